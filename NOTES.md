@@ -1,0 +1,17 @@
+# Notes
+
+## Open questions about the spec
+- **May a clock's speed change?** We assume so: it may wander anywhere within the limit, at any
+  time. Assuming a steady speed would give narrower ranges, which a warming crystal would escape.
+- **Which exchange is to blame for a contradiction?** The stamps can't say, so we name a set of
+  messages that can't all be right, and refuse the one that came last. If a bad message gets in
+  first, it's the later, good ones that are refused, and each refusal names the bad one.
+
+## Rules that must always hold
+1. If my drift limit holds and my stamps are honest, the true reading is inside the range that I
+   get, however the relation was reversed, chained or intersected.
+2. More evidence never widens a range.
+3. Two events are ordered only when their ranges don't overlap, and never in the wrong order.
+4. Messages that contradict the limit are refused and named, and change nothing.
+5. Honest messages are never called a contradiction while the limit holds.
+6. A range between two clocks is no wider than their messages and their limit make necessary.
