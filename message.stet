@@ -1,0 +1,16 @@
+// The stamped messages that relations are built from.
+
+// A message that went from one clock's device to another's. All that's assumed of it is that the
+// sender read `sent` no later than the receiver read `received`.
+pub data Message { sender: Text, sent: Int, receiver: Text, received: Int }
+
+pub fn Message.new(sender: Str, sent: Int, receiver: Str, received: Int) -> Message {
+  Message { sender, sent, receiver, received }
+}
+
+pub Message is Shown {
+  fn text(self) -> Text { "{@sender} {@sent} -> {@receiver} {@received}" }
+}
+
+// The messages that some conclusion rests on.
+pub type Evidence = List<Frozen<Message>>
