@@ -24,6 +24,8 @@ pub fn Curve.bent_at(corner: Corner, slope_before: Fraction, slope_after: Fracti
 
 pub fn Curve.at(self, x: Fraction) -> Fraction { @pieces[@index_at(x)].line.at(x) }
 
+pub fn Curve.evidence_at(self, x: Fraction) -> Evidence { @pieces[@index_at(x)].evidence }
+
 // Returns the x at which the curve reaches y.
 pub fn Curve.solve(self, y: Fraction) -> Fraction {
   index = @pieces.partition_point(piece => piece.ends_by(piece.line.solve(y)))
