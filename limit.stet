@@ -14,7 +14,7 @@ pub type Hertz = Int where it > 0
 
 // Over any stretch of time, the target advances at least `slowest` and at most `fastest` ticks for
 // each tick of the source.
-pub type Limit { pub readonly slowest: Fraction, pub readonly fastest: Fraction }
+pub type Limit { internal readonly slowest: Fraction, internal readonly fastest: Fraction }
   where slowest.is_positive() and fastest.is_positive()
 
 // The target's speed, as the source measures it, is within `drift` parts per million of nominal.
