@@ -106,6 +106,18 @@ pub fn Relation.latest(self, reading: Int) -> Int fails NoRange {
   curve.at(end_of_tick(reading)).ceiling().sub_int(1).to_int() else fail NoRange.overflow
 }
 
+// Says when an event that the source stamped happened, compared with one that the target stamped.
+pub fn Relation.compare(self, source_reading: Int, target_reading: Int) -> Order {
+  if @forward.rules_out(end_of_tick(source_reading), Fraction(target_reading)) { return :before }
+  if @backward.rules_out(end_of_tick(target_reading), Fraction(source_reading)) { return :after }
+  :too_close
+}
+
+// Returns the relation from the target to the source. Nothing is lost.
+pub fn Relation.reversed(self) -> Relation {
+  Relation { source: @target, target: @source, forward: @backward, backward: @forward }
+}
+
 // Fails unless these are the relation's two clocks, in either order.
 fn Relation.check_clocks(self, one: Str, another: Str) fails WrongClock {
   if one != @source and one != @target { fail WrongClock.unrelated(one) }

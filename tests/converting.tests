@@ -63,3 +63,14 @@ test "a relation takes only messages between its own two clocks" {
   expect relation.add(Message("a", 0, "a", 0)) fails WrongClock.repeated("a")
   expect Relation("a", "a", ten_percent()) fails WrongClock.repeated("a")
 }
+
+test "a reversed relation pairs the same readings" {
+  relation = a_to_b()
+  reversed = relation.reversed()
+  expect (reversed.source, reversed.target) == ("b", "a")
+  for a in 80..140 {
+    for b in 470..550 {
+      expect relation.convert(a).has(b) == reversed.convert(b).has(a)
+    }
+  }
+}
