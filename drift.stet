@@ -78,6 +78,20 @@ pub fn Relation.add(edit self, message: Message) fails Contradiction | WrongCloc
   }
 }
 
+// Adds each message that agrees with those before it, and returns a contradiction for each that
+// doesn't. If any message is between the wrong clocks, none is added.
+pub fn Relation.add_consistent(edit self, messages: [Message]) -> List<Contradiction>
+    fails WrongClock {
+  for message in messages { @check_clocks(message.sender, message.receiver) }
+
+  var refused = List<Contradiction>()
+  for message in messages {
+    @add(message) catch Contradiction(found) { refused.push(found) }
+  }
+
+  refused
+}
+
 fn add_unless_refuted(message: Message, edit bound: Bound, opposite: Bound) fails Contradiction {
   corner = corner_of(message)
   if opposite.conflict_with(corner) is some(evidence) { fail contradiction_of(evidence) }

@@ -64,6 +64,22 @@ test "a relation takes only messages between its own two clocks" {
   expect Relation("a", "a", ten_percent()) fails WrongClock.repeated("a")
 }
 
+test "a batch carries on past a contradiction" {
+  var relation = a_to_b()
+  too_slow = Message("a", 1_120, "b", 600)
+  refused = relation.add_consistent([too_slow, Message("a", 1_120, "b", 1_530)])
+  expect refused.map(found => "{found}")
+    == ["these messages contradict the drift limit: a 1120 -> b 600, b 510 -> a 119"]
+  expect relation.convert(1_120) == range(1_410, 1_532)
+}
+
+test "a batch with a stray message changes nothing" {
+  var relation = a_to_b()
+  batch = [Message("a", 1_120, "b", 1_530), Message("a", 0, "c", 0)]
+  expect relation.add_consistent(batch) fails WrongClock.unrelated("c")
+  expect relation.convert(1_120) == a_to_b().convert(1_120)
+}
+
 test "a reversed relation pairs the same readings" {
   relation = a_to_b()
   reversed = relation.reversed()
