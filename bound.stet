@@ -40,6 +40,16 @@ pub fn Bound.add(edit self, corner: Corner) {
   if edit @curve is some(curve) { curve.lower_around(corner.x, bent) } else { @curve = bent }
 }
 
+// Returns the bound from this one's source to the next one's target.
+pub fn Bound.chain(self, next: Bound) -> Bound {
+  limit = @limit.chain(next.limit)
+  if @curve is some(first) and next.curve is some(second) {
+    Bound { limit, curve: first.then(second) }
+  } else {
+    Bound(limit)
+  }
+}
+
 // Takes a corner of a bound in the opposite direction. If each says that its own source got there
 // first, this returns the evidence for both.
 pub fn Bound.conflict_with(self, opposite: Corner) -> Evidence? {

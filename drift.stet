@@ -132,6 +132,25 @@ pub fn Relation.reversed(self) -> Relation {
   Relation { source: @target, target: @source, forward: @backward, backward: @forward }
 }
 
+// Extends this relation to a third clock. `next` relates that clock and this relation's target, in
+// either direction.
+pub fn Relation.chain(self, next: Relation) -> Relation fails WrongClock {
+  onward = next.starting_from(@target)
+  if onward.target == @source { fail WrongClock.repeated(@source) }
+  Relation {
+    source: @source,
+    target: onward.target,
+    forward: @forward.chain(onward.forward),
+    backward: onward.backward.chain(@backward),
+  }
+}
+
+fn Relation.starting_from(self, clock: Str) -> Relation fails WrongClock {
+  if clock == @source { return self }
+  if clock == @target { return @reversed() }
+  fail WrongClock.unrelated(clock)
+}
+
 // Fails unless these are the relation's two clocks, in either order.
 fn Relation.check_clocks(self, one: Str, another: Str) fails WrongClock {
   if one != @source and one != @target { fail WrongClock.unrelated(one) }

@@ -32,6 +32,22 @@ pub fn Curve.solve(self, y: Fraction) -> Fraction {
   @pieces[index].line.solve(y)
 }
 
+// Returns the curve that applies this one and then the next.
+pub fn Curve.then(self, next: Curve) -> Curve {
+  var pieces = List<Frozen<Piece>>()
+  for piece in @pieces {
+    var from = piece.from
+    loop {
+      step = piece.composed_step(next.piece_after(from.map(x => piece.line.at(x))), from)
+      from = step.piece.to
+      join(edit pieces, step.piece)
+      if step.is_last { break }
+    }
+  }
+
+  Curve { pieces }
+}
+
 // Lowers this curve to the other wherever that's lower. That must be in just one stretch, around x,
 // since only the pieces there are visited.
 pub fn Curve.lower_around(edit self, x: Fraction, other: Curve) {

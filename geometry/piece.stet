@@ -30,6 +30,12 @@ pub fn Piece.lower_step(self, other: Piece, from: Fraction?) -> Step {
 
 fn has_reached(from: Fraction?, x: Fraction) -> Bool { from is some(start) and x.is_at_most(start) }
 
+// Returns this piece and then the next applied in turn, from `from` for as long as both go on.
+pub fn Piece.composed_step(self, next: Piece, from: Fraction?) -> Step {
+  to = next.to.map(y => @line.solve(y))
+  @cut_to_fit(Piece { from, to, line: @line.then(next.line), evidence: @evidence + next.evidence })
+}
+
 // Makes a step of `next`, without whatever lies past this piece's end.
 fn Piece.cut_to_fit(self, take next: Piece) -> Step {
   if next.to is some(to) and not @ends_by(to) { return Step { piece: next, is_last: false } }

@@ -13,4 +13,6 @@ pub fn round_trip(source: Str, target: Str, limit: Limit, stamps: [Int; 4]) -> R
 
 pub fn a_to_b() -> Relation { round_trip("a", "b", ten_percent(), [100, 505, 510, 119]) }
 
+pub fn b_to_c() -> Relation { round_trip("b", "c", ten_percent(), [1_000, 20, 25, 1_009]) }
+
 pub fn range(earliest: Int, latest: Int) -> Range { Range { earliest, latest } }
