@@ -50,6 +50,35 @@ pub fn Bound.chain(self, next: Bound) -> Bound {
   }
 }
 
+// Returns what both bounds show, given a limit that's within both of theirs.
+pub fn Bound.intersect(self, other: Bound, limit: Limit) -> Bound {
+  Bound { limit, curve: lower_of(@curve_under(limit), other.curve_under(limit)) }
+}
+
+// Returns the curve that a tighter limit gives, under which each corner says more about the times
+// around it.
+fn Bound.curve_under(self, limit: Limit) -> Curve? {
+  curve = try @curve
+  if @limit.is_within(limit) { return curve }
+
+  var tighter = Bound(limit)
+  for corner in curve.corners() { tighter.add(corner) }
+  lower_of(curve, tighter.curve)
+}
+
+fn lower_of(one: Curve?, another: Curve?) -> Curve? {
+  if one is some(a) and another is some(b) { a.min(b) } else { one else another }
+}
+
+// Returns the evidence for a conflict at any corner of the opposite bound.
+pub fn Bound.find_conflict(self, opposite: Bound) -> Evidence? {
+  for corner in (try opposite.curve).corners() {
+    if @conflict_with(corner) is some(evidence) { return evidence }
+  }
+
+  none
+}
+
 // Takes a corner of a bound in the opposite direction. If each says that its own source got there
 // first, this returns the evidence for both.
 pub fn Bound.conflict_with(self, opposite: Corner) -> Evidence? {

@@ -30,6 +30,9 @@ pub type Relation {
 // Messages whose stamps can't all be right if the limits hold.
 pub data Contradiction { messages: List<Message> }
 
+// Two limits on the same clocks have no speed in common.
+pub data DisjointLimits {}
+
 // A call named one clock twice, or one that the relation isn't about.
 pub type WrongClock = repeated(Text) | unrelated(Text)
 
@@ -41,6 +44,10 @@ pub Contradiction is Shown {
     listed = @messages.map(message => "{message}").join(", ")
     "these messages contradict the drift limit: {listed}"
   }
+}
+
+pub DisjointLimits is Shown {
+  fn text(self) -> Text { "the two drift limits have no speed in common" }
 }
 
 pub WrongClock is Shown {
@@ -143,6 +150,22 @@ pub fn Relation.chain(self, next: Relation) -> Relation fails WrongClock {
     forward: @forward.chain(onward.forward),
     backward: onward.backward.chain(@backward),
   }
+}
+
+// Combines two relations between the same clocks, in either direction. Both limits are taken to
+// hold, so the tighter one applies to the evidence of both.
+pub fn Relation.intersect(self, other: Relation) -> Relation
+    fails Contradiction | DisjointLimits | WrongClock {
+  @check_clocks(other.source, other.target)
+  aligned = other.starting_from(@source)
+  limit = @forward.limit.intersect(aligned.forward.limit) else fail DisjointLimits {}
+  forward = @forward.intersect(aligned.forward, limit)
+  backward = @backward.intersect(aligned.backward, limit.reversed())
+
+  // The gap between the two bounds is narrowest at a corner of one of them.
+  conflict = forward.find_conflict(backward) else backward.find_conflict(forward)
+  if conflict is some(evidence) { fail contradiction_of(evidence) }
+  Relation { source: @source, target: @target, forward, backward }
 }
 
 fn Relation.starting_from(self, clock: Str) -> Relation fails WrongClock {

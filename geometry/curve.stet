@@ -32,6 +32,15 @@ pub fn Curve.solve(self, y: Fraction) -> Fraction {
   @pieces[index].line.solve(y)
 }
 
+// Returns a point on each piece, from left to right. Every bend is among them.
+pub fn Curve.corners(self) -> List<Corner> { @pieces.map(piece => corner_on(piece.value)) }
+
+fn corner_on(piece: Piece) -> Corner {
+  // New lines are drawn through corners, so their numbers would keep growing if left unreduced.
+  x = piece.landmark().reduced()
+  Corner { x, y: piece.line.at(x).reduced(), evidence: piece.evidence }
+}
+
 // Returns the curve that applies this one and then the next.
 pub fn Curve.then(self, next: Curve) -> Curve {
   var pieces = List<Frozen<Piece>>()
@@ -47,6 +56,9 @@ pub fn Curve.then(self, next: Curve) -> Curve {
 
   Curve { pieces }
 }
+
+// Returns the curve that follows whichever of the two is lower.
+pub fn Curve.min(self, other: Curve) -> Curve { Curve { pieces: lowered(@pieces, other) } }
 
 // Lowers this curve to the other wherever that's lower. That must be in just one stretch, around x,
 // since only the pieces there are visited.

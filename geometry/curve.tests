@@ -41,3 +41,18 @@ test "a curve that's nowhere lower adds no pieces" {
   curve.lower_around(Fraction(2), Bend { x: 2, y: 9, before: 1, after: 3 }.curve())
   expect curve.pieces.size == 2
 }
+
+test "curves compose and take minimums point by point" (a: Bend, b: Bend, c: Bend) {
+  lower = a.curve().min(b.curve())
+  composed = lower.then(c.curve())
+  for x in -20..=20 {
+    y = Fraction(min(a.halves_at(x), b.halves_at(x)), 2)
+    expect is_same(lower.at(Fraction(x)), y)
+    expect is_same(composed.at(Fraction(x)), c.curve().at(y))
+  }
+}
+
+test "taking the same minimum again adds no pieces" (a: Bend, b: Bend) {
+  lower = a.curve().min(b.curve())
+  expect lower.min(a.curve()).min(b.curve()).pieces.size == lower.pieces.size
+}

@@ -10,6 +10,9 @@ pub data Piece { from: Fraction?, to: Fraction?, line: Line, evidence: Evidence 
 // Returns true if none of the piece is to the right of x.
 pub fn Piece.ends_by(self, x: Fraction) -> Bool { @to is some(to) and to.is_at_most(x) }
 
+// Returns an x in the piece, which is one of its ends if it has any.
+pub fn Piece.landmark(self) -> Fraction { @to else @from else Fraction(0) }
+
 // The next piece in a sweep along another piece, and whether it reaches the end of that one.
 pub data Step { piece: Piece, is_last: Bool }
 

@@ -89,3 +89,23 @@ test "a relation refuses and converts just as the model does" (speeds: Speeds, m
   (relation, model) = build(speeds, messages)
   expect_same_answers(relation, model)
 }
+
+test "an intersection is the model of both sets of messages under the tighter limit" (
+  speeds: Speeds,
+  other_drift: Tenths,
+  ours: [Stamps],
+  theirs: [Stamps],
+) {
+  (one, our_model) = build(speeds, ours)
+  (another, their_model) = build(Speeds { ..speeds, drift: other_drift }, theirs)
+  tighter = Speeds { ..speeds, drift: min(speeds.drift, other_drift) }
+  kept = our_model.kept + their_model.kept
+  if kept.all(m => kept.all(n => tighter.agree(m, n))) {
+    expect_same_answers(one.intersect(another.reversed()), Model { speeds: tighter, kept })
+  } else {
+    expect one.intersect(another) fails Contradiction(found)
+      and kept.any(
+        m => kept.any(n => not tighter.agree(m, n) and found.messages == [m.message(), n.message()])
+      )
+  }
+}

@@ -1,0 +1,39 @@
+import drift { Contradiction, DisjointLimits, Limit, Message, Relation, WrongClock }
+import ./samples { a_to_b, b_to_c, range, round_trip, ten_percent }
+
+test "an intersection takes each end from whichever route is tighter" {
+  chained = a_to_b().chain(b_to_c())
+  direct = round_trip("a", "c", ten_percent(), [111, -450, -600, 109])
+  expect direct.convert(110) == range(-600, -450)
+
+  // The chain shows that c is past -525 when a is at 120. In the ten ticks before that, c gains up
+  // to 12.1 by the limit of the chain, but only 11 by the direct one.
+  expect chained.convert(110).earliest == -538
+  expect direct.intersect(chained).convert(110) == range(-536, -450)
+  expect chained.intersect(direct.reversed()).convert(110) == range(-536, -450)
+}
+
+test "routes that disagree name a loop of messages" {
+  direct = round_trip("a", "c", ten_percent(), [100, 5, 6, 119])
+  expect direct.intersect(a_to_b().chain(b_to_c())) fails Contradiction(found)
+    and found.messages
+      == [Message("c", 6, "a", 119), Message("a", 100, "b", 505), Message("b", 1_000, "c", 20)]
+}
+
+test "a tighter limit can expose a contradiction in messages that were accepted" {
+  loose = round_trip("a", "b", ten_percent(), [0, 0, 1_050, 1_000])
+  expect loose.intersect(Relation("a", "b", Limit.ppm(100))) fails Contradiction(found)
+    and found.messages == [Message("b", 1_050, "a", 1_000), Message("a", 0, "b", 0)]
+}
+
+test "bounds with no drift, and so no bends, can still disagree" {
+  steady = Limit.ppm(0)
+  chained = round_trip("a", "b", steady, [0; 4]).chain(round_trip("b", "c", steady, [0; 4]))
+  expect chained.intersect(round_trip("a", "c", steady, [0, 2, 2, 0])).convert(0) == range(1, 2)
+  expect chained.intersect(round_trip("a", "c", steady, [0, 3, 3, 0])) fails Contradiction(_)
+}
+
+test "an intersection needs the same clocks, and a speed that both limits allow" {
+  expect a_to_b().intersect(b_to_c()) fails WrongClock.unrelated("c")
+  expect a_to_b().intersect(Relation("a", "b", Limit.ppm(5, 1, 1_000))) fails DisjointLimits {}
+}
