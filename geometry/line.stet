@@ -2,13 +2,30 @@
 
 import big { Integer }
 import ./fraction { Fraction }
+import ./rational { Rational, along }
 
 // The line y = (rise * x + offset) / run.
 pub type Line { rise: Integer, run: Integer, offset: Integer }
   where rise.sign() > 0 and run.sign() > 0
 
+pub spec fn Line.height(self, x: Rational) -> Rational {
+  opaque
+  Rational {
+    numerator: @rise.value() * x.numerator + @offset.value() * x.denominator,
+    denominator: @run.value() * x.denominator,
+  }
+}
+
+pub proof fn Line.rises(self, x: Rational, y: Rational) {
+  about @height(x), @height(y)
+  claim x.is_at_most(y) == @height(x).is_at_most(@height(y))
+}
+
 pub fn Line.through(x: Fraction, y: Fraction, slope: Fraction) -> Line {
   require slope.is_positive()
+  claim every t: Rational {
+    result.height(t) == along(x.value(), y.value(), slope.value(), t)
+  }
 
   rise = slope.numerator.mul(y.denominator)
   run = slope.denominator.mul(x.denominator)
@@ -20,6 +37,8 @@ pub fn Line.through(x: Fraction, y: Fraction, slope: Fraction) -> Line {
 }
 
 pub fn Line.at(self, x: Fraction) -> Fraction {
+  claim result.value() == @height(x.value())
+
   Fraction {
     numerator: @rise.mul(x.numerator).add(@offset.mul(x.denominator)),
     denominator: @run.mul(x.denominator),
@@ -28,6 +47,8 @@ pub fn Line.at(self, x: Fraction) -> Fraction {
 
 // Returns the x at which the line reaches y.
 pub fn Line.solve(self, y: Fraction) -> Fraction {
+  claim @height(result.value()).equals(y.value())
+
   Fraction {
     numerator: @run.mul(y.numerator).sub(@offset.mul(y.denominator)),
     denominator: @rise.mul(y.denominator),
@@ -36,6 +57,8 @@ pub fn Line.solve(self, y: Fraction) -> Fraction {
 
 // Returns the line that applies this one and then the next.
 pub fn Line.then(self, next: Line) -> Line {
+  claim every x: Rational { result.height(x) == next.height(@height(x)) }
+
   Line {
     rise: @rise.mul(next.rise),
     run: @run.mul(next.run),
@@ -46,10 +69,35 @@ pub fn Line.then(self, next: Line) -> Line {
 // How a line lies against another.
 pub type Comparison = never_above | always_above | below_until(Fraction) | above_until(Fraction)
 
+// Whether this is true at x, where the two lines have these heights.
+pub spec fn Comparison.holds_at(self, x: Rational, own: Rational, other: Rational) -> Bool {
+  match self {
+    :never_above => own.is_at_most(other)
+    :always_above => other.is_below(own)
+    :below_until(crossing) => are_ordered_alike(own, other, x, crossing.value())
+    :above_until(crossing) => are_ordered_alike(other, own, x, crossing.value())
+  }
+}
+
+spec fn are_ordered_alike(a: Rational, b: Rational, c: Rational, d: Rational) -> Bool {
+  a.is_at_most(b) == c.is_at_most(d) and b.is_at_most(a) == d.is_at_most(c)
+}
+
 pub fn Line.compare(self, other: Line) -> Comparison {
+  claim every x: Rational { result.holds_at(x, @height(x), other.height(x)) }
+
   // This line is at or below the other wherever gain * x <= gap.
   gain = @rise.mul(other.run).sub(other.rise.mul(@run))
   gap = other.offset.mul(@run).sub(@offset.mul(other.run))
+  prove every x: Rational {
+    @height(x).is_at_most(other.height(x))
+        == (gain.value() * x.numerator <= gap.value() * x.denominator)
+      and other.height(x).is_at_most(@height(x))
+        == (gain.value() * x.numerator >= gap.value() * x.denominator)
+  } by {
+    heights_compare(self, other, x, gain.value(), gap.value())
+  }
+
   if gain.sign() > 0 {
     return :below_until(Fraction { numerator: gap, denominator: gain })
   }
@@ -58,5 +106,18 @@ pub fn Line.compare(self, other: Line) -> Comparison {
     return :above_until(Fraction { numerator: gap.neg(), denominator: gain.neg() })
   }
 
+  prove gain.value() == 0 and (gap.sign() >= 0) == (gap.value() >= 0)
   if gap.sign() >= 0 { :never_above } else { :always_above }
+}
+
+proof fn heights_compare(a: Line, b: Line, x: Rational, gain: Int, gap: Int) {
+  require gain == a.rise.value() * b.run.value() - b.rise.value() * a.run.value()
+  require gap == b.offset.value() * a.run.value() - a.offset.value() * b.run.value()
+  claim a.height(x).is_at_most(b.height(x)) == (gain * x.numerator <= gap * x.denominator)
+  claim b.height(x).is_at_most(a.height(x)) == (gain * x.numerator >= gap * x.denominator)
+
+  p = a.height(x)
+  q = b.height(x)
+  prove p.numerator * q.denominator - q.numerator * p.denominator
+    == (gain * x.numerator - gap * x.denominator) * x.denominator
 }

@@ -1,0 +1,51 @@
+// The numbers that claims talk about. None of this is built into a program.
+
+pub spec data Rational { numerator: Int, denominator: Int } where denominator > 0
+
+pub spec fn whole(n: Int) -> Rational { Rational { numerator: n, denominator: 1 } }
+
+// This is opaque because most proofs only need the two laws of order below, and not its products.
+pub spec fn Rational.is_at_most(self, other: Rational) -> Bool {
+  opaque
+  @numerator * other.denominator <= other.numerator * @denominator
+}
+
+pub spec fn Rational.is_below(self, other: Rational) -> Bool { not other.is_at_most(self) }
+
+pub spec fn Rational.equals(self, other: Rational) -> Bool {
+  @is_at_most(other) and other.is_at_most(self)
+}
+
+pub proof fn order_is_total(a: Rational, b: Rational) {
+  about a.is_at_most(b)
+  claim a.is_at_most(b) or b.is_at_most(a)
+}
+
+pub proof fn order_is_transitive(a: Rational, b: Rational, c: Rational) {
+  about a.is_at_most(b), b.is_at_most(c)
+  claim if a.is_at_most(b) and b.is_at_most(c) { a.is_at_most(c) }
+}
+
+pub spec fn Rational.plus(self, other: Rational) -> Rational {
+  Rational {
+    numerator: @numerator * other.denominator + other.numerator * @denominator,
+    denominator: @denominator * other.denominator,
+  }
+}
+
+pub spec fn Rational.minus(self, other: Rational) -> Rational {
+  @plus(Rational { numerator: -other.numerator, denominator: other.denominator })
+}
+
+pub spec fn Rational.times(self, other: Rational) -> Rational {
+  Rational {
+    numerator: @numerator * other.numerator,
+    denominator: @denominator * other.denominator,
+  }
+}
+
+// The height at t of the line through (x, y) that has this slope.
+pub spec fn along(x: Rational, y: Rational, slope: Rational, t: Rational) -> Rational {
+  opaque
+  y.plus(slope.times(t.minus(x)))
+}
