@@ -1,41 +1,94 @@
 // Unbroken, rising curves that are made of straight pieces.
 
+part curve_lemmas
+
 import ../message { Evidence }
 import ./fraction { Fraction }
 import ./line { Line }
-import ./piece { Piece }
+import ./piece { Piece, is_between }
+import ./rational { Rational, bent, lesser }
+import ./stretch {
+  has_no_gaps, has_swept, is_rising, is_stretch, join, passes, splice_is_stretch, splice_passes,
+  two_pieces_rise,
+}
 
 // The pieces run from left to right, and cover every x. They're shared, so that a curve is cheap to
 // copy and to splice.
 pub type Curve { pieces: List<Frozen<Piece>> }
+  claim is_stretch(@pieces, none, none) and is_rising(@pieces)
 
 // A point on a curve, with the evidence for it.
 pub data Corner { x: Fraction, y: Fraction, evidence: Evidence }
 
+pub spec fn Curve.height(self, x: Rational) -> Rational {
+  opaque
+
+  claim passes(@pieces, x, result)
+
+  has_no_gaps(@pieces, none, none, x)
+  index = @pieces.find_where(piece => piece.spans(x)) else never
+  @pieces[index].line.height(x)
+}
+
+pub proof fn Curve.rises(self, x: Rational, u: Rational) {
+  about @height(x), @height(u)
+  claim x.is_at_most(u) == @height(x).is_at_most(@height(u))
+}
+
 // Returns the curve that has one slope up to a corner, and another after it.
 pub fn Curve.bent_at(corner: Corner, slope_before: Fraction, slope_after: Fraction) -> Curve {
   require slope_before.is_positive(), slope_after.is_positive()
+  claim every t: Rational {
+    result.height(t).equals(
+      bent(corner.x.value(), corner.y.value(), slope_before.value(), slope_after.value(), t)
+    )
+  }
 
   Corner { x, y, evidence } = corner
   before = Piece { from: none, to: x, line: Line.through(x, y, slope_before), evidence }
   after = Piece { from: x, to: none, line: Line.through(x, y, slope_after), evidence }
-  Curve { pieces: [Frozen.of(before), Frozen.of(after)] }
+  prove before.line.height(x.value()).equals(after.line.height(x.value()))
+  pieces: List<Frozen<Piece>> = [Frozen.of(before), Frozen.of(after)]
+  proof two_pieces_rise(pieces, x)
+  Curve { pieces }
 }
 
-pub fn Curve.at(self, x: Fraction) -> Fraction { @pieces[@index_at(x)].line.at(x) }
+pub fn Curve.at(self, x: Fraction) -> Fraction {
+  claim result.value().equals(@height(x.value()))
+
+  @pieces[@index_at(x)].line.at(x)
+}
 
 pub fn Curve.evidence_at(self, x: Fraction) -> Evidence { @pieces[@index_at(x)].evidence }
 
 // Returns the x at which the curve reaches y.
 pub fn Curve.solve(self, y: Fraction) -> Fraction {
-  index = @pieces.partition_point(piece => piece.ends_by(piece.line.solve(y)))
+  claim @height(result.value()).equals(y.value())
+
+  index = @search(:vertical, y)
+  proof @follows_its_piece(index)
+  proof if index > 0 { @follows_its_piece(index - 1) }
+  prove if @pieces[index].from is some(x) { @height(x.value()).is_at_most(y.value()) }
+  prove if @pieces[index].from is some(x) {
+    @pieces[index].line.height(x.value()).is_at_most(y.value())
+  }
+
   @pieces[index].line.solve(y)
 }
 
 // Returns a point on each piece, from left to right. Every bend is among them.
-pub fn Curve.corners(self) -> List<Corner> { @pieces.map(piece => corner_on(piece.value)) }
+pub fn Curve.corners(self) -> List<Corner> {
+  claim every corner in result { corner.y.value().equals(@height(corner.x.value())) }
 
-fn corner_on(piece: Piece) -> Corner {
+  List.filled_by(@pieces.size, index => @corner(index))
+}
+
+fn Curve.corner(self, index: Int) -> Corner {
+  claim result.y.value().equals(@height(result.x.value()))
+
+  piece = @pieces[index]
+  proof @follows_its_piece(index)
+
   // New lines are drawn through corners, so their numbers would keep growing if left unreduced.
   x = piece.landmark().reduced()
   Corner { x, y: piece.line.at(x).reduced(), evidence: piece.evidence }
@@ -43,10 +96,24 @@ fn corner_on(piece: Piece) -> Corner {
 
 // Returns the curve that applies this one and then the next.
 pub fn Curve.then(self, next: Curve) -> Curve {
+  claim every x: Rational { result.height(x).equals(next.height(@height(x))) }
+
   var pieces = List<Frozen<Piece>>()
-  for piece in @pieces {
+  for index, piece in @pieces {
+    invariant if index == 0 {
+      pieces.is_empty()
+    } else {
+      is_stretch(pieces, none, @pieces[index - 1].to)
+    }
+
+    invariant is_composition(pieces, self, next)
+
+    proof @follows_its_piece(index)
     var from = piece.from
     loop {
+      invariant piece.spans_start(from) and has_swept(pieces, none, from)
+      invariant is_composition(pieces, self, next)
+
       step = piece.composed_step(next.piece_after(from.map(x => piece.line.at(x))), from)
       from = step.piece.to
       join(edit pieces, step.piece)
@@ -58,51 +125,119 @@ pub fn Curve.then(self, next: Curve) -> Curve {
 }
 
 // Returns the curve that follows whichever of the two is lower.
-pub fn Curve.min(self, other: Curve) -> Curve { Curve { pieces: lowered(@pieces, other) } }
+pub fn Curve.min(self, other: Curve) -> Curve {
+  claim every x: Rational { result.height(x).equals(lesser(@height(x), other.height(x))) }
+
+  Curve { pieces: @lowered(0, @pieces.size - 1, other) }
+}
 
 // Lowers this curve to the other wherever that's lower. That must be in just one stretch, around x,
 // since only the pieces there are visited.
 pub fn Curve.lower_around(edit self, x: Fraction, other: Curve) {
+  claim every t: Rational {
+    @height(t).equals((old self).height(t))
+      or @height(t).equals(lesser((old self).height(t), other.height(t)))
+  }
+
   middle = @index_at(x)
   var first = middle, last = middle
-  while other.is_below_end(@pieces[first].line, @pieces[first].from) { first -= 1 }
-  while other.is_below_end(@pieces[last].line, @pieces[last].to) { last += 1 }
-  @pieces.replace_range(first, last + 1, lowered(@pieces[first..=last], other))
+  while other.is_below_end(@pieces[first].line, @pieces[first].from) {
+    invariant 0 <= first <= middle
+
+    first -= 1
+  }
+
+  while other.is_below_end(@pieces[last].line, @pieces[last].to) {
+    invariant middle <= last < @pieces.size
+
+    last += 1
+  }
+
+  patch = @lowered(first, last, other)
+  proof @follows_its_piece(first)
+  proof @follows_its_piece(last)
+  proof @patch_fits(first, last, patch, other)
+  @pieces.replace_range(first, last + 1, patch)
 }
 
 fn Curve.is_below_end(self, line: Line, end: Fraction?) -> Bool {
+  claim result == (end is some(x) and @height(x.value()).is_below(line.height(x.value())))
+
   end is some(x) and not line.at(x).is_at_most(@at(x))
 }
 
-// Returns pieces that cover the same stretch as these, and follow the curve where that's lower.
-fn lowered(pieces: [Frozen<Piece>], curve: Curve) -> List<Frozen<Piece>> {
-  var out = List<Frozen<Piece>>()
-  for piece in pieces {
+// Returns the stretch from one piece to another, lowered to the other curve wherever that's lower.
+fn Curve.lowered(self, first: Int, last: Int, other: Curve) -> List<Frozen<Piece>> {
+  require 0 <= first <= last < @pieces.size
+  claim is_stretch(result, @pieces[first].from, @pieces[last].to)
+  claim is_minimum(result, self, other)
+
+  var pieces = List<Frozen<Piece>>()
+  for index in first..last + 1 {
+    invariant if index == first {
+      pieces.is_empty()
+    } else {
+      is_stretch(pieces, @pieces[first].from, @pieces[index - 1].to)
+    }
+
+    invariant is_minimum(pieces, self, other)
+
+    proof @follows_its_piece(index)
+    piece = @pieces[index]
     var from = piece.from
     loop {
-      step = piece.lower_step(curve.piece_after(from), from)
+      invariant piece.spans_start(from) and has_swept(pieces, @pieces[first].from, from)
+      invariant is_minimum(pieces, self, other)
+
+      step = piece.lower_step(other.piece_after(from), from)
       from = step.piece.to
-      join(edit out, step.piece)
+      join(edit pieces, step.piece)
       if step.is_last { break }
     }
   }
 
-  out
-}
-
-// Adds a piece at the right. One that only continues the last is merged with it, so that a curve
-// doesn't grow each time it meets another.
-fn join(edit pieces: List<Frozen<Piece>>, take next: Piece) {
-  if pieces.last() is some(last) and last.line == next.line and last.evidence == next.evidence {
-    pieces[pieces.size - 1] = Frozen.of(Piece { ..next, from: last.from })
-  } else {
-    pieces.push(Frozen.of(next))
-  }
+  pieces
 }
 
 // Where two pieces meet, this chooses the one on the right.
-fn Curve.index_at(self, x: Fraction) -> Int { @pieces.partition_point(piece => piece.ends_by(x)) }
+fn Curve.index_at(self, x: Fraction) -> Int {
+  claim 0 <= result < @pieces.size
+    and @pieces[result].spans(x.value())
+    and @follows(@pieces[result].value)
+
+  index = @search(:horizontal, x)
+  proof @follows_its_piece(index)
+  index
+}
 
 fn Curve.piece_after(self, from: Fraction?) -> read Piece {
+  claim result.spans_start(from) and @follows(result)
+
+  proof @follows_its_piece(0)
   @pieces[if from is some(x) { @index_at(x) } else { 0 }].value
+}
+
+type Axis = horizontal | vertical
+
+// Returns the index of the first piece that goes on past a point on one of the axes.
+fn Curve.search(self, axis: Axis, point: Fraction) -> Int {
+  claim 0 <= result < @pieces.size and not @ends_by(result, axis, point)
+  claim result == 0 or @ends_by(result - 1, axis, point)
+
+  var low = 0, high = @pieces.size - 1
+  while low < high {
+    invariant 0 <= low <= high < @pieces.size and not @ends_by(high, axis, point)
+    invariant low == 0 or @ends_by(low - 1, axis, point)
+
+    middle = (low + high) / 2
+    piece = @pieces[middle]
+    has_ended = match axis {
+      :horizontal => piece.ends_by(point)
+      :vertical => piece.ends_by(piece.line.solve(point))
+    }
+
+    if has_ended { low = middle + 1 } else { high = middle }
+  }
+
+  low
 }

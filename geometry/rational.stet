@@ -16,6 +16,10 @@ pub spec fn Rational.equals(self, other: Rational) -> Bool {
   @is_at_most(other) and other.is_at_most(self)
 }
 
+pub spec fn lesser(a: Rational, b: Rational) -> Rational {
+  if a.is_at_most(b) { a } else { b }
+}
+
 pub proof fn order_is_total(a: Rational, b: Rational) {
   about a.is_at_most(b)
   claim a.is_at_most(b) or b.is_at_most(a)
@@ -47,5 +51,19 @@ pub spec fn Rational.times(self, other: Rational) -> Rational {
 // The height at t of the line through (x, y) that has this slope.
 pub spec fn along(x: Rational, y: Rational, slope: Rational, t: Rational) -> Rational {
   opaque
+
+  claim if t.equals(x) { result.equals(y) }
+
   y.plus(slope.times(t.minus(x)))
+}
+
+// The same for a line that changes its slope at (x, y).
+pub spec fn bent(
+  x: Rational,
+  y: Rational,
+  slope_before: Rational,
+  slope_after: Rational,
+  t: Rational,
+) -> Rational {
+  along(x, y, if t.is_at_most(x) { slope_before } else { slope_after }, t)
 }

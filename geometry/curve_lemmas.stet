@@ -1,0 +1,91 @@
+// The terms and lemmas that only the proofs in curve.stet use.
+
+part of curve
+
+spec fn Curve.follows(self, piece: Piece) -> Bool {
+  every x: Rational {
+    if piece.spans(x) { piece.line.height(x).equals(@height(x)) }
+  }
+}
+
+proof fn Curve.follows_its_piece(self, index: Int) {
+  require 0 <= index < @pieces.size
+  claim @follows(@pieces[index].value)
+
+  piece = @pieces[index]
+  prove every x: Rational {
+    if piece.spans(x) { passes(@pieces, x, piece.line.height(x)) }
+  }
+}
+
+spec fn is_composition(pieces: [Frozen<Piece>], first: Curve, next: Curve) -> Bool {
+  every x: Rational, y: Rational {
+    if passes(pieces, x, y) { y.equals(next.height(first.height(x))) }
+  }
+}
+
+spec fn Curve.is_lower_at(self, end: Fraction?, other: Curve) -> Bool {
+  end is not some(x) or @height(x.value()).is_at_most(other.height(x.value()))
+}
+
+// The height at x once the curve has been lowered to the other, from one end to another.
+spec fn Curve.patched(self, from: Fraction?, to: Fraction?, other: Curve, x: Rational) -> Rational {
+  if is_between(from, x, to) { lesser(@height(x), other.height(x)) } else { @height(x) }
+}
+
+proof fn Curve.patched_rises(
+  self,
+  from: Fraction?,
+  to: Fraction?,
+  other: Curve,
+  x: Rational,
+  u: Rational,
+) {
+  require @is_lower_at(from, other), @is_lower_at(to, other)
+  claim x.is_at_most(u) == @patched(from, to, other, x).is_at_most(@patched(from, to, other, u))
+}
+
+// A lowered stretch joins up with the rest of the curve, provided that neither of its ends moved.
+proof fn Curve.patch_fits(self, first: Int, last: Int, patch: [Frozen<Piece>], other: Curve) {
+  spec from = @pieces[first].from
+  spec to = @pieces[last].to
+  spec spliced = @pieces[..first] + patch + @pieces[last + 1..]
+
+  require 0 <= first <= last < @pieces.size
+  require is_stretch(patch, from, to), is_minimum(patch, self, other)
+  require @is_lower_at(from, other), @is_lower_at(to, other)
+
+  claim is_stretch(spliced, none, none) and is_rising(spliced)
+  claim every x: Rational, y: Rational {
+    if passes(spliced, x, y) { y.equals(@patched(from, to, other, x)) }
+  }
+
+  splice_is_stretch(@pieces, first, last, patch)
+  prove every x: Rational, y: Rational {
+    if passes(spliced, x, y) { y.equals(@patched(from, to, other, x)) }
+  } by {
+    splice_passes(@pieces, first, last, patch, x, y)
+  }
+
+  prove every x: Rational, y: Rational, u: Rational, v: Rational {
+    if passes(spliced, x, y) and passes(spliced, u, v) { x.is_at_most(u) == y.is_at_most(v) }
+  } by {
+    @patched_rises(from, to, other, x, u)
+  }
+}
+
+spec fn is_minimum(pieces: [Frozen<Piece>], a: Curve, b: Curve) -> Bool {
+  every x: Rational, y: Rational {
+    if passes(pieces, x, y) { y.equals(lesser(a.height(x), b.height(x))) }
+  }
+}
+
+spec fn Curve.ends_by(self, index: Int, axis: Axis, point: Fraction) -> Bool {
+  require 0 <= index < @pieces.size
+
+  end = @pieces[index].to else return false
+  match axis {
+    :horizontal => end.value().is_at_most(point.value())
+    :vertical => @pieces[index].line.height(end.value()).is_at_most(point.value())
+  }
+}
