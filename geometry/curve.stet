@@ -30,6 +30,14 @@ pub spec fn Curve.height(self, x: Rational) -> Rational {
   @pieces[index].line.height(x)
 }
 
+pub spec fn Curve.solution(self, y: Rational) -> Rational {
+  opaque
+
+  claim @height(result).equals(y)
+
+  @solution_from(0, y)
+}
+
 pub proof fn Curve.rises(self, x: Rational, u: Rational) {
   about @height(x), @height(u)
   claim x.is_at_most(u) == @height(x).is_at_most(@height(u))

@@ -18,6 +18,26 @@ proof fn Curve.follows_its_piece(self, index: Int) {
   }
 }
 
+// The x at which the curve reaches y, given that it hasn't done so before this piece.
+spec fn Curve.solution_from(self, index: Int, y: Rational) -> Rational {
+  opaque
+
+  require 0 <= index < @pieces.size
+  require @pieces[index].from is not some(start) or @height(start.value()).is_at_most(y)
+  decreases @pieces.size - index
+  claim @height(result).equals(y)
+
+  piece = @pieces[index]
+  if piece.to is some(end) and @height(end.value()).is_at_most(y) {
+    return @solution_from(index + 1, y)
+  }
+
+  @follows_its_piece(index)
+  prove if piece.from is some(x) { piece.line.height(x.value()).is_at_most(y) }
+  prove if piece.to is some(x) { y.is_at_most(piece.line.height(x.value())) }
+  piece.line.solution(y)
+}
+
 spec fn is_composition(pieces: [Frozen<Piece>], first: Curve, next: Curve) -> Bool {
   every x: Rational, y: Rational {
     if passes(pieces, x, y) { y.equals(next.height(first.height(x))) }

@@ -43,6 +43,8 @@ pub fn Fraction.times(self, other: Fraction) -> Fraction {
 
 pub fn Fraction.reciprocal(self) -> Fraction {
   require @is_positive()
+  claim result.value()
+    == Rational { numerator: @value().denominator, denominator: @value().numerator }
 
   Fraction { numerator: @denominator, denominator: @numerator }
 }

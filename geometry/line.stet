@@ -16,6 +16,17 @@ pub spec fn Line.height(self, x: Rational) -> Rational {
   }
 }
 
+pub spec fn Line.solution(self, y: Rational) -> Rational {
+  opaque
+
+  claim @height(result).equals(y)
+
+  Rational {
+    numerator: @run.value() * y.numerator - @offset.value() * y.denominator,
+    denominator: @rise.value() * y.denominator,
+  }
+}
+
 pub proof fn Line.rises(self, x: Rational, y: Rational) {
   about @height(x), @height(y)
   claim x.is_at_most(y) == @height(x).is_at_most(@height(y))

@@ -1,0 +1,77 @@
+// Laws of rational arithmetic, for the proofs about drift limits.
+
+import ./rational { Rational, along }
+
+pub proof fn multiplying_keeps_order(a: Rational, b: Rational, factor: Rational) {
+  require factor.numerator > 0
+  claim a.is_at_most(b) == factor.times(a).is_at_most(factor.times(b))
+
+  ordered_alike(factor.times(a), factor.times(b), a, b, factor.numerator * factor.denominator)
+}
+
+proof fn subtracting_reverses_order(a: Rational, b: Rational, c: Rational) {
+  claim a.is_at_most(b) == c.minus(b).is_at_most(c.minus(a))
+
+  ordered_alike(c.minus(b), c.minus(a), a, b, c.denominator * c.denominator)
+}
+
+// A point is at or under a line if it has climbed no more than the line has.
+pub proof fn under_line_ahead(x: Rational, y: Rational, slope: Rational, u: Rational, v: Rational) {
+  claim v.minus(y).is_at_most(slope.times(u.minus(x))) == v.is_at_most(along(x, y, slope, u))
+
+  moving_a_term(v, y, slope.times(u.minus(x)))
+}
+
+// It's also at or under the line if it has at least as far to climb.
+pub proof fn under_line_behind(
+  x: Rational,
+  y: Rational,
+  slope: Rational,
+  u: Rational,
+  v: Rational,
+) {
+  claim slope.times(x.minus(u)).is_at_most(y.minus(v)) == v.is_at_most(along(x, y, slope, u))
+
+  under_line_ahead(x, y, slope, u, v)
+  ordered_alike(slope.times(x.minus(u)), y.minus(v), v.minus(y), slope.times(u.minus(x)), 1)
+}
+
+// Of two parallel lines, the one through the lower point is lower everywhere.
+pub proof fn parallel_lines_keep_order(
+  x: Rational,
+  low: Rational,
+  same_x: Rational,
+  high: Rational,
+  slope: Rational,
+  u: Rational,
+) {
+  require x.equals(same_x), low.is_below(high), slope.numerator > 0
+  claim along(x, low, slope, u).is_below(along(same_x, high, slope, u))
+
+  climb = slope.times(u.minus(x))
+  subtracting_reverses_order(same_x, x, u)
+  multiplying_keeps_order(u.minus(x), u.minus(same_x), slope)
+  sums_keep_order(low, high, climb, slope.times(u.minus(same_x)))
+}
+
+proof fn sums_keep_order(a: Rational, b: Rational, c: Rational, d: Rational) {
+  require a.is_below(b), c.is_at_most(d)
+  claim a.plus(c).is_below(b.plus(d))
+
+  ordered_alike(b.plus(c), a.plus(c), b, a, c.denominator * c.denominator)
+  ordered_alike(b.plus(c), b.plus(d), c, d, b.denominator * b.denominator)
+}
+
+proof fn moving_a_term(a: Rational, b: Rational, c: Rational) {
+  claim a.minus(b).is_at_most(c) == a.is_at_most(b.plus(c))
+}
+
+// A whole number that has the sign of a - b.
+spec fn excess(a: Rational, b: Rational) -> Int {
+  a.numerator * b.denominator - b.numerator * a.denominator
+}
+
+proof fn ordered_alike(a: Rational, b: Rational, c: Rational, d: Rational, factor: Int) {
+  require factor > 0, excess(a, b) == excess(c, d) * factor
+  claim a.is_at_most(b) == c.is_at_most(d)
+}
