@@ -4,18 +4,56 @@
 
 import ./geometry/curve { Corner, Curve }
 import ./geometry/fraction { Fraction }
+import ./geometry/rational { Rational }
 import ./limit { Limit }
 import ./message { Evidence, Message }
+import ./truth { TrueClock, World }
 
 // Whenever the source is at x, the target is strictly below the curve at x. There's no curve until
 // there's evidence, and its slopes are always within the limit.
 pub type Bound { pub readonly limit: Limit, pub readonly curve: Curve? }
 
+// Whether the bound says that the target can't have reached y when the source is at x.
+pub spec fn Bound.excludes(self, x: Rational, y: Rational) -> Bool { is_under(@curve, x, y) }
+
+spec fn is_under(curve: Curve?, x: Rational, y: Rational) -> Bool {
+  curve is some(known) and known.height(x).is_at_most(y)
+}
+
+// Whether the clocks keep to the limit, and are never where the bound says that they can't be.
+pub spec fn Bound.holds(self, source: TrueClock, target: TrueClock) -> Bool {
+  @limit.holds(source, target) and stays_above(@curve, source, target)
+}
+
+spec fn stays_above(curve: Curve?, source: TrueClock, target: TrueClock) -> Bool {
+  opaque
+  every time: Rational {
+    not is_under(curve, source.position(time), target.position(time))
+  }
+}
+
+pub spec fn Bound.is_within(self, other: Bound) -> Bool {
+  every x: Rational, y: Rational {
+    if other.excludes(x, y) { @excludes(x, y) }
+  }
+}
+
+// Whether the target was below the corner's y when the source was at its x.
+pub spec fn is_true(corner: Corner, source: TrueClock, target: TrueClock) -> Bool {
+  target.position(source.time_of(corner.x.value())).is_below(corner.y.value())
+}
+
 pub fn Bound.new(take limit: Limit) -> Bound { Bound { limit, curve: none } }
 
 // Returns what a message shows: when the sender's clock reached `sent`, the receiver's hadn't yet
 // ticked past `received`.
-pub fn corner_of(take message: Message) -> Corner {
+pub fn corner_of(message: Message) -> Corner {
+  claim every world: World {
+    if message.is_honest_in(world) {
+      is_true(result, world.clock(message.sender), world.clock(message.receiver))
+    }
+  }
+
   Corner {
     x: Fraction(message.sent),
     y: end_of_tick(message.received),
@@ -28,20 +66,60 @@ pub fn end_of_tick(reading: Int) -> Fraction { Fraction(i128(reading) + 1) }
 
 // Returns true if the target can't have reached y when the source is at x.
 pub fn Bound.rules_out(self, x: Fraction, y: Fraction) -> Bool {
+  claim result == @excludes(x.value(), y.value())
+
   @curve is some(curve) and curve.at(x).is_at_most(y)
 }
 
 // Learns that the target was below the corner's y when the source was at its x.
 pub fn Bound.add(edit self, corner: Corner) {
+  claim @is_within(old self)
+  claim every a: TrueClock, b: TrueClock {
+    if (old self).holds(a, b) and is_true(corner, a, b) { @holds(a, b) }
+  }
+
   if @rules_out(corner.x, corner.y) { return }
 
-  // The target is furthest on if it ran at its slowest up to the corner, and at its fastest since.
-  bent = Curve.bent_at(corner, @limit.slowest, @limit.fastest)
-  if edit @curve is some(curve) { curve.lower_around(corner.x, bent) } else { @curve = bent }
+  furthest = furthest_from(corner, @limit)
+  spec added = furthest
+  if edit @curve is some(curve) {
+    // No slope of the curve is outside the limit, so it's above `furthest` in just one stretch.
+    curve.lower_around(corner.x, furthest)
+  } else {
+    @curve = furthest
+  }
+
+  proof mixture_stays_above(@curve, old @curve, some(added))
+}
+
+// The target is furthest on if it ran at its slowest up to the corner, and at its fastest since.
+fn furthest_from(corner: Corner, limit: Limit) -> Curve {
+  claim every a: TrueClock, b: TrueClock {
+    if limit.holds(a, b) and is_true(corner, a, b) { stays_above(some(result), a, b) }
+  }
+
+  furthest = Curve.bent_at(corner, limit.slowest, limit.fastest)
+  prove every a: TrueClock, b: TrueClock, time: Rational {
+    if limit.holds(a, b) and is_true(corner, a, b) {
+      b.position(time).is_below(furthest.height(a.position(time)))
+    }
+  } by {
+    limit.confines(a, b, corner.x.value(), corner.y.value(), time)
+  }
+
+  furthest
 }
 
 // Returns the bound from this one's source to the next one's target.
 pub fn Bound.chain(self, next: Bound) -> Bound {
+  claim every x: Rational, z: Rational {
+    result.excludes(x, z) == (@curve is some(curve) and next.excludes(curve.height(x), z))
+  }
+
+  claim every a: TrueClock, b: TrueClock, c: TrueClock {
+    if @holds(a, b) and next.holds(b, c) { result.holds(a, c) }
+  }
+
   limit = @limit.chain(next.limit)
   if @curve is some(first) and next.curve is some(second) {
     Bound { limit, curve: first.then(second) }
@@ -52,27 +130,57 @@ pub fn Bound.chain(self, next: Bound) -> Bound {
 
 // Returns what both bounds show, given a limit that's within both of theirs.
 pub fn Bound.intersect(self, other: Bound, limit: Limit) -> Bound {
+  claim result.is_within(self) and result.is_within(other)
+  claim every a: TrueClock, b: TrueClock {
+    if @holds(a, b) and other.holds(a, b) and limit.holds(a, b) { result.holds(a, b) }
+  }
+
   Bound { limit, curve: lower_of(@curve_under(limit), other.curve_under(limit)) }
 }
 
 // Returns the curve that a tighter limit gives, under which each corner says more about the times
 // around it.
 fn Bound.curve_under(self, limit: Limit) -> Curve? {
+  claim every x: Rational, y: Rational {
+    if @excludes(x, y) { is_under(result, x, y) }
+  }
+
+  claim every a: TrueClock, b: TrueClock {
+    if @holds(a, b) and limit.holds(a, b) { stays_above(result, a, b) }
+  }
+
   curve = try @curve
   if @limit.is_within(limit) { return curve }
 
   var tighter = Bound(limit)
-  for corner in curve.corners() { tighter.add(corner) }
+  for corner in curve.corners() {
+    invariant every a: TrueClock, b: TrueClock {
+      if @holds(a, b) and limit.holds(a, b) { tighter.holds(a, b) }
+    }
+
+    proof @excluded_corner_is_true(corner)
+    tighter.add(corner)
+  }
+
   lower_of(curve, tighter.curve)
 }
 
 fn lower_of(one: Curve?, another: Curve?) -> Curve? {
+  claim every x: Rational, y: Rational {
+    is_under(result, x, y) == (is_under(one, x, y) or is_under(another, x, y))
+  }
+
   if one is some(a) and another is some(b) { a.min(b) } else { one else another }
 }
 
 // Returns the evidence for a conflict at any corner of the opposite bound.
 pub fn Bound.find_conflict(self, opposite: Bound) -> Evidence? {
+  claim every a: TrueClock, b: TrueClock {
+    if @holds(a, b) and opposite.holds(b, a) { result is none }
+  }
+
   for corner in (try opposite.curve).corners() {
+    proof opposite.excluded_corner_is_true(corner)
     if @conflict_with(corner) is some(evidence) { return evidence }
   }
 
@@ -82,7 +190,34 @@ pub fn Bound.find_conflict(self, opposite: Bound) -> Evidence? {
 // Takes a corner of a bound in the opposite direction. If each says that its own source got there
 // first, this returns the evidence for both.
 pub fn Bound.conflict_with(self, opposite: Corner) -> Evidence? {
+  claim every a: TrueClock, b: TrueClock {
+    if @holds(a, b) and is_true(opposite, b, a) { result is none }
+  } by {
+    time = b.time_of(opposite.x.value())
+    prove not @excludes(a.position(time), b.position(time))
+  }
+
   curve = try @curve
   if not @rules_out(opposite.y, opposite.x) { return none }
   opposite.evidence + curve.evidence_at(opposite.y)
+}
+
+proof fn Bound.excluded_corner_is_true(self, corner: Corner) {
+  require @excludes(corner.x.value(), corner.y.value())
+  claim every a: TrueClock, b: TrueClock {
+    if @holds(a, b) { is_true(corner, a, b) }
+  } by {
+    time = a.time_of(corner.x.value())
+    prove not @excludes(a.position(time), b.position(time))
+  }
+}
+
+proof fn mixture_stays_above(mixture: Curve?, one: Curve?, another: Curve?) {
+  require every x: Rational, y: Rational {
+    if is_under(mixture, x, y) { is_under(one, x, y) or is_under(another, x, y) }
+  }
+
+  claim every a: TrueClock, b: TrueClock {
+    if stays_above(one, a, b) and stays_above(another, a, b) { stays_above(mixture, a, b) }
+  }
 }

@@ -1,11 +1,23 @@
 // The stamped messages that relations are built from.
 
+import ./geometry/rational { Rational }
+import ./truth { World }
+
 // A message that went from one clock's device to another's. All that's assumed of it is that the
 // sender read `sent` no later than the receiver read `received`.
 pub data Message { sender: Text, sent: Int, receiver: Text, received: Int }
 
 pub fn Message.new(sender: Str, sent: Int, receiver: Str, received: Int) -> Message {
   Message { sender, sent, receiver, received }
+}
+
+// Whether the clocks really showed these stamps, in this order.
+internal spec fn Message.is_honest_in(self, world: World) -> Bool {
+  any departure: Rational, arrival: Rational {
+    departure.is_at_most(arrival)
+      and world.clock(@sender).reads(departure, @sent)
+      and world.clock(@receiver).reads(arrival, @received)
+  }
 }
 
 pub Message is Shown {
