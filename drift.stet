@@ -6,6 +6,7 @@
 pub module
 
 import ./bound { Bound, corner_of, end_of_tick }
+import ./failures
 import ./geometry/fraction { Fraction }
 import ./limit as limits
 import ./message as stamped
@@ -19,53 +20,17 @@ pub type Message = stamped.Message
 pub type Range = ranges.Range
 pub type Order = ranges.Order
 
+pub type Contradiction = failures.Contradiction
+pub type DisjointLimits = failures.DisjointLimits
+pub type WrongClock = failures.WrongClock
+pub type NoRange = failures.NoRange
+
 // What's known about two named clocks. It converts readings of the source to ranges on the target.
 pub type Relation {
   pub readonly source: Text,
   pub readonly target: Text,
   forward: Bound,   // How far the target can have got, at each position of the source.
   backward: Bound,  // How far the source can have got, at each position of the target.
-}
-
-// Messages whose stamps can't all be right if the limits hold.
-pub data Contradiction { messages: List<Message> }
-
-// Two limits on the same clocks have no speed in common.
-pub data DisjointLimits {}
-
-// A call named one clock twice, or one that the relation isn't about.
-pub type WrongClock = repeated(Text) | unrelated(Text)
-
-// Why a reading can't be converted.
-pub type NoRange = unbounded | overflow
-
-pub Contradiction is Shown {
-  fn text(self) -> Text {
-    listed = @messages.map(message => "{message}").join(", ")
-    "these messages contradict the drift limit: {listed}"
-  }
-}
-
-pub DisjointLimits is Shown {
-  fn text(self) -> Text { "the two drift limits have no speed in common" }
-}
-
-pub WrongClock is Shown {
-  fn text(self) -> Text {
-    match self {
-      :repeated(name) => "expected two different clocks, but both are {name}"
-      :unrelated(name) => "the relation isn't about the clock {name}"
-    }
-  }
-}
-
-pub NoRange is Shown {
-  fn text(self) -> Text {
-    match self {
-      :unbounded => "the range is unbounded until a message has gone each way"
-      :overflow => "the range doesn't fit in 64 bits"
-    }
-  }
 }
 
 // Returns a relation that has no evidence yet.
