@@ -202,6 +202,26 @@ pub fn Bound.conflict_with(self, opposite: Corner) -> Evidence? {
   opposite.evidence + curve.evidence_at(opposite.y)
 }
 
+// If a point is excluded, the source gets past its x before the target reaches its y.
+pub proof fn Bound.orders_times(
+  self,
+  source: TrueClock,
+  target: TrueClock,
+  x: Rational,
+  y: Rational,
+) {
+  claim every first: Rational, second: Rational {
+    if @holds(source, target)
+        and @excludes(x, y)
+        and source.position(first).is_at_most(x)
+        and y.is_at_most(target.position(second)) {
+      first.is_below(second)
+    }
+  } by {
+    prove not @excludes(source.position(first), target.position(first))
+  }
+}
+
 proof fn Bound.excluded_corner_is_true(self, corner: Corner) {
   require @excludes(corner.x.value(), corner.y.value())
   claim every a: TrueClock, b: TrueClock {

@@ -8,9 +8,11 @@ pub module
 import ./bound { Bound, corner_of, end_of_tick }
 import ./failures
 import ./geometry/fraction { Fraction }
+import ./geometry/rational { Rational, whole }
 import ./limit as limits
 import ./message as stamped
 import ./range as ranges
+import ./truth { World }
 
 pub type Limit = limits.Limit
 pub type Ppm = limits.Ppm
@@ -32,9 +34,47 @@ pub type Relation {
   forward: Bound,   // How far the target can have got, at each position of the source.
   backward: Bound,  // How far the source can have got, at each position of the target.
 }
+  claim @source != @target
+
+// Whether the clocks keep to the relation's limit, and to all that it says of them. The claims
+// below show that this is so of every relation that's built from true limits and honest messages.
+internal spec fn Relation.is_true_in(self, world: World) -> Bool {
+  (source, target) = (world.clock(@source), world.clock(@target))
+  @forward.holds(source, target) and @backward.holds(target, source)
+}
+
+// Whether this relation rules out all that the other does. proved.stet shows that its ranges are
+// then no wider.
+internal spec fn Relation.is_within(self, other: Relation) -> Bool {
+  @source == other.source
+    and @target == other.target
+    and @forward.is_within(other.forward)
+    and @backward.is_within(other.backward)
+}
+
+internal spec fn Relation.is_between(self, one: Text, another: Text) -> Bool {
+  (one == @source and another == @target) or (one == @target and another == @source)
+}
+
+// Whether the source's tick is known to end before the target's begins.
+internal spec fn Relation.puts_before(self, source_reading: Int, target_reading: Int) -> Bool {
+  @forward.excludes(whole(source_reading + 1), whole(target_reading))
+}
+
+internal spec fn Relation.puts_after(self, source_reading: Int, target_reading: Int) -> Bool {
+  @backward.excludes(whole(target_reading + 1), whole(source_reading))
+}
 
 // Returns a relation that has no evidence yet.
 pub fn Relation.new(source: Str, target: Str, limit: Limit) -> Relation fails WrongClock {
+  claim fails == (source == target)
+  claim if succeeds { result.source == source and result.target == target }
+  claim every world: World {
+    if succeeds and limit.holds(world.clock(source), world.clock(target)) {
+      result.is_true_in(world)
+    }
+  }
+
   if source == target { fail WrongClock.repeated(source) }
   Relation { source, target, forward: Bound(limit), backward: Bound(limit.reversed()) }
 }
@@ -42,6 +82,15 @@ pub fn Relation.new(source: Str, target: Str, limit: Limit) -> Relation fails Wr
 // Tightens the relation with a message that went either way between its clocks. A message that's
 // refused changes nothing, and is the first in its contradiction.
 pub fn Relation.add(edit self, message: Message) fails Contradiction | WrongClock {
+  claim @is_within(old self)
+  claim if fails { identical(self, old self) }
+  claim (fails WrongClock) == not @is_between(message.sender, message.receiver)
+  claim every world: World {
+    if (old self).is_true_in(world) and message.is_honest_in(world) {
+      @is_true_in(world) and not (fails Contradiction)
+    }
+  }
+
   @check_clocks(message.sender, message.receiver)
   if message.sender == @source {
     add_unless_refuted(message, edit @forward, @backward)
@@ -54,14 +103,32 @@ pub fn Relation.add(edit self, message: Message) fails Contradiction | WrongCloc
 // doesn't. If any message is between the wrong clocks, none is added.
 pub fn Relation.add_consistent(edit self, messages: [Message]) -> List<Contradiction>
     fails WrongClock {
+  claim @is_within(old self)
+  claim every world: World {
+    if succeeds and (old self).is_true_in(world) and are_honest_in(messages, world) {
+      @is_true_in(world) and result.is_empty()
+    }
+  }
+
   for message in messages { @check_clocks(message.sender, message.receiver) }
 
   var refused = List<Contradiction>()
   for message in messages {
+    invariant @is_within(old self)
+    invariant every world: World {
+      if (old self).is_true_in(world) and are_honest_in(messages, world) {
+        @is_true_in(world) and refused.is_empty()
+      }
+    }
+
     @add(message) catch Contradiction(found) { refused.push(found) }
   }
 
   refused
+}
+
+spec fn are_honest_in(messages: [Message], world: World) -> Bool {
+  every message in messages { message.is_honest_in(world) }
 }
 
 fn add_unless_refuted(message: Message, edit bound: Bound, opposite: Bound) fails Contradiction {
@@ -72,28 +139,85 @@ fn add_unless_refuted(message: Message, edit bound: Bound, opposite: Bound) fail
 
 // Returns what the target could have read while the source showed this reading.
 pub fn Relation.convert(self, reading: Int) -> Range fails NoRange {
+  // The true reading is always inside the range.
+  claim every world: World, time: Rational {
+    if succeeds and @is_true_in(world) and world.clock(@source).reads(time, reading) {
+      world.clock(@target).reads_within(time, result.earliest, result.latest)
+    }
+  }
+
   @convert_range(Range.exactly(reading))
 }
 
 // Returns what the target could have read while the source showed any of these readings.
 pub fn Relation.convert_range(self, readings: Range) -> Range fails NoRange {
+  claim every world: World, time: Rational {
+    if succeeds
+        and @is_true_in(world)
+        and world.clock(@source).reads_within(time, readings.earliest, readings.latest) {
+      world.clock(@target).reads_within(time, result.earliest, result.latest)
+    }
+  }
+
   Range { earliest: @earliest(readings.earliest), latest: @latest(readings.latest) }
 }
 
 // Returns the start of a reading's range. This only needs a message from the target to the source.
 pub fn Relation.earliest(self, reading: Int) -> Int fails NoRange {
+  claim (fails :unbounded) == (@backward.curve is none)
+  claim if succeeds {
+    @puts_after(reading, result - 1) and not @puts_after(reading, result)
+  }
+
+  claim every world: World, time: Rational {
+    if succeeds and @is_true_in(world) and world.clock(@source).has_reached(time, reading) {
+      world.clock(@target).has_reached(time, result)
+    }
+  }
+
   curve = @backward.curve else fail NoRange.unbounded
   curve.solve(Fraction(reading)).floor().to_int() else fail NoRange.overflow
 }
 
 // Returns the end of a reading's range. This only needs a message from the source to the target.
 pub fn Relation.latest(self, reading: Int) -> Int fails NoRange {
+  claim (fails :unbounded) == (@forward.curve is none)
+  claim if succeeds {
+    @puts_before(reading, result + 1) and not @puts_before(reading, result)
+  }
+
+  claim every world: World, time: Rational {
+    if succeeds and @is_true_in(world) and not world.clock(@source).has_reached(time, reading + 1) {
+      not world.clock(@target).has_reached(time, result + 1)
+    }
+  }
+
   curve = @forward.curve else fail NoRange.unbounded
   curve.at(end_of_tick(reading)).ceiling().sub_int(1).to_int() else fail NoRange.overflow
 }
 
 // Says when an event that the source stamped happened, compared with one that the target stamped.
 pub fn Relation.compare(self, source_reading: Int, target_reading: Int) -> Order {
+  claim (result == :before) == @puts_before(source_reading, target_reading)
+  claim (result == :after) == (result != :before and @puts_after(source_reading, target_reading))
+
+  // Events are never put in the wrong order.
+  claim every world: World, ours: Rational, theirs: Rational {
+    if @is_true_in(world)
+        and world.clock(@source).reads(ours, source_reading)
+        and world.clock(@target).reads(theirs, target_reading) {
+      match result {
+        :before => ours.is_below(theirs)
+        :after => theirs.is_below(ours)
+        :too_close => true
+      }
+    }
+  } by {
+    (source, target) = (world.clock(@source), world.clock(@target))
+    @forward.orders_times(source, target, whole(source_reading + 1), whole(target_reading))
+    @backward.orders_times(target, source, whole(target_reading + 1), whole(source_reading))
+  }
+
   if @forward.rules_out(end_of_tick(source_reading), Fraction(target_reading)) { return :before }
   if @backward.rules_out(end_of_tick(target_reading), Fraction(source_reading)) { return :after }
   :too_close
@@ -101,12 +225,26 @@ pub fn Relation.compare(self, source_reading: Int, target_reading: Int) -> Order
 
 // Returns the relation from the target to the source. Nothing is lost.
 pub fn Relation.reversed(self) -> Relation {
+  claim result.source == @target and result.target == @source
+  claim every world: World { result.is_true_in(world) == @is_true_in(world) }
+
   Relation { source: @target, target: @source, forward: @backward, backward: @forward }
 }
 
 // Extends this relation to a third clock. `next` relates that clock and this relation's target, in
 // either direction.
 pub fn Relation.chain(self, next: Relation) -> Relation fails WrongClock {
+  claim succeeds
+    == ((next.source == @target or next.target == @target)
+      and not next.is_between(@source, @target))
+  claim if succeeds {
+    result.source == @source and next.is_between(@target, result.target)
+  }
+
+  claim every world: World {
+    if succeeds and @is_true_in(world) and next.is_true_in(world) { result.is_true_in(world) }
+  }
+
   onward = next.starting_from(@target)
   if onward.target == @source { fail WrongClock.repeated(@source) }
   Relation {
@@ -121,6 +259,18 @@ pub fn Relation.chain(self, next: Relation) -> Relation fails WrongClock {
 // hold, so the tighter one applies to the evidence of both.
 pub fn Relation.intersect(self, other: Relation) -> Relation
     fails Contradiction | DisjointLimits | WrongClock {
+  claim (fails WrongClock) == not @is_between(other.source, other.target)
+  claim if succeeds { result.is_within(self) }
+  claim if succeeds {
+    result.is_within(if other.source == @source { other } else { other.reversed() })
+  }
+
+  claim every world: World {
+    if @is_between(other.source, other.target) and @is_true_in(world) and other.is_true_in(world) {
+      succeeds and result.is_true_in(world)
+    }
+  }
+
   @check_clocks(other.source, other.target)
   aligned = other.starting_from(@source)
   limit = @forward.limit.intersect(aligned.forward.limit) else fail DisjointLimits {}

@@ -76,6 +76,13 @@ pub fn Limit.each_ppm(
   source_hz: Hertz = 1,
   target_hz: Hertz = 1,
 ) -> Limit {
+  claim every time: TrueClock, a: TrueClock, b: TrueClock {
+    if Limit.ppm(source_drift, 1, source_hz).holds(time, a)
+        and Limit.ppm(target_drift, 1, target_hz).holds(time, b) {
+      result.holds(a, b)
+    }
+  }
+
   Limit.ppm(source_drift, 1, source_hz).reversed().chain(Limit.ppm(target_drift, 1, target_hz))
 }
 

@@ -13,6 +13,7 @@ pub fn Message.new(sender: Str, sent: Int, receiver: Str, received: Int) -> Mess
 
 // Whether the clocks really showed these stamps, in this order.
 internal spec fn Message.is_honest_in(self, world: World) -> Bool {
+  opaque
   any departure: Rational, arrival: Rational {
     departure.is_at_most(arrival)
       and world.clock(@sender).reads(departure, @sent)

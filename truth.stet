@@ -13,9 +13,13 @@ pub spec fn TrueClock.position(self, time: Rational) -> Rational { @progress.hei
 
 pub spec fn TrueClock.time_of(self, position: Rational) -> Rational { @progress.solution(position) }
 
+pub spec fn TrueClock.has_reached(self, time: Rational, reading: Int) -> Bool {
+  whole(reading).is_at_most(@position(time))
+}
+
 // Whether the clock's reading, which is its position rounded down, is from `low` to `high`.
 pub spec fn TrueClock.reads_within(self, time: Rational, low: Int, high: Int) -> Bool {
-  whole(low).is_at_most(@position(time)) and @position(time).is_below(whole(high + 1))
+  @has_reached(time, low) and not @has_reached(time, high + 1)
 }
 
 pub spec fn TrueClock.reads(self, time: Rational, reading: Int) -> Bool {
