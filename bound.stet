@@ -4,7 +4,7 @@
 
 import ./geometry/curve { Corner, Curve }
 import ./geometry/fraction { Fraction }
-import ./geometry/rational { Rational }
+import ./geometry/rational { Rational, whole }
 import ./limit { Limit }
 import ./message { Evidence, Message }
 import ./truth { TrueClock, World }
@@ -33,6 +33,14 @@ spec fn stays_above(curve: Curve?, source: TrueClock, target: TrueClock) -> Bool
 }
 
 pub spec fn Bound.is_within(self, other: Bound) -> Bool {
+  claim every x: Rational {
+    if result and other.curve is some(higher) {
+      @curve is some(lower) and lower.height(x).is_at_most(higher.height(x))
+    }
+  }
+
+  claim if result and other.curve is some(higher) { @excludes(whole(0), higher.height(whole(0))) }
+
   every x: Rational, y: Rational {
     if other.excludes(x, y) { @excludes(x, y) }
   }
@@ -200,6 +208,18 @@ pub fn Bound.conflict_with(self, opposite: Corner) -> Evidence? {
   curve = try @curve
   if not @rules_out(opposite.y, opposite.x) { return none }
   opposite.evidence + curve.evidence_at(opposite.y)
+}
+
+pub proof fn chaining_keeps_within(
+  first: Bound,
+  wider_first: Bound,
+  next: Bound,
+  wider_next: Bound,
+) {
+  require first.is_within(wider_first), next.is_within(wider_next)
+  claim if first.chain(next) returns chained and wider_first.chain(wider_next) returns wider {
+    chained.is_within(wider)
+  }
 }
 
 // If a point is excluded, the source gets past its x before the target reaches its y.

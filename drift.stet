@@ -5,10 +5,12 @@
 
 pub module
 
-import ./bound { Bound, corner_of, end_of_tick }
+part laws
+
+import ./bound { Bound, chaining_keeps_within, corner_of, end_of_tick }
 import ./failures
 import ./geometry/fraction { Fraction }
-import ./geometry/rational { Rational, whole }
+import ./geometry/rational { Rational, whole, wholes_keep_order }
 import ./limit as limits
 import ./message as stamped
 import ./range as ranges
@@ -43,7 +45,7 @@ internal spec fn Relation.is_true_in(self, world: World) -> Bool {
   @forward.holds(source, target) and @backward.holds(target, source)
 }
 
-// Whether this relation rules out all that the other does. proved.stet shows that its ranges are
+// Whether this relation rules out all that the other does. laws.stet shows that its ranges are
 // then no wider.
 internal spec fn Relation.is_within(self, other: Relation) -> Bool {
   @source == other.source
@@ -151,6 +153,14 @@ pub fn Relation.convert(self, reading: Int) -> Range fails NoRange {
 
 // Returns what the target could have read while the source showed any of these readings.
 pub fn Relation.convert_range(self, readings: Range) -> Range fails NoRange {
+  claim if fails :unbounded { @forward.curve is none or @backward.curve is none }
+  claim every other: Int {
+    if succeeds {
+      @puts_after(readings.earliest, other) == (other < result.earliest)
+        and @puts_before(readings.latest, other) == (result.latest < other)
+    }
+  }
+
   claim every world: World, time: Rational {
     if succeeds
         and @is_true_in(world)
@@ -169,6 +179,15 @@ pub fn Relation.earliest(self, reading: Int) -> Int fails NoRange {
     @puts_after(reading, result - 1) and not @puts_after(reading, result)
   }
 
+  claim every other: Int {
+    if succeeds { @puts_after(reading, other) == (other < result) }
+  } by {
+    if succeeds {
+      wholes_keep_order(other + 1, result)
+      wholes_keep_order(result + 1, other + 1)
+    }
+  }
+
   claim every world: World, time: Rational {
     if succeeds and @is_true_in(world) and world.clock(@source).has_reached(time, reading) {
       world.clock(@target).has_reached(time, result)
@@ -184,6 +203,15 @@ pub fn Relation.latest(self, reading: Int) -> Int fails NoRange {
   claim (fails :unbounded) == (@forward.curve is none)
   claim if succeeds {
     @puts_before(reading, result + 1) and not @puts_before(reading, result)
+  }
+
+  claim every other: Int {
+    if succeeds { @puts_before(reading, other) == (result < other) }
+  } by {
+    if succeeds {
+      wholes_keep_order(result + 1, other)
+      wholes_keep_order(other, result)
+    }
   }
 
   claim every world: World, time: Rational {

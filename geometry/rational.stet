@@ -30,6 +30,8 @@ pub proof fn order_is_transitive(a: Rational, b: Rational, c: Rational) {
   claim if a.is_at_most(b) and b.is_at_most(c) { a.is_at_most(c) }
 }
 
+pub proof fn wholes_keep_order(a: Int, b: Int) { claim whole(a).is_at_most(whole(b)) == (a <= b) }
+
 pub spec fn Rational.plus(self, other: Rational) -> Rational {
   Rational {
     numerator: @numerator * other.denominator + other.numerator * @denominator,
