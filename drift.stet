@@ -67,6 +67,15 @@ internal spec fn Relation.puts_after(self, source_reading: Int, target_reading: 
   @backward.excludes(whole(target_reading + 1), whole(source_reading))
 }
 
+// Whether the message would have had to arrive before it was sent.
+internal spec fn Relation.puts_arrival_first(self, message: Message) -> Bool {
+  if message.sender == @source {
+    @puts_after(message.sent, message.received)
+  } else {
+    @puts_before(message.received, message.sent)
+  }
+}
+
 // Returns a relation that has no evidence yet.
 pub fn Relation.new(source: Str, target: Str, limit: Limit) -> Relation fails WrongClock {
   claim fails == (source == target)
@@ -87,6 +96,7 @@ pub fn Relation.add(edit self, message: Message) fails Contradiction | WrongCloc
   claim @is_within(old self)
   claim if fails { identical(self, old self) }
   claim (fails WrongClock) == not @is_between(message.sender, message.receiver)
+  claim if not (fails WrongClock) { fails == (old self).puts_arrival_first(message) }
   claim every world: World {
     if (old self).is_true_in(world) and message.is_honest_in(world) {
       @is_true_in(world) and not (fails Contradiction)
