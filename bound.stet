@@ -162,10 +162,6 @@ fn Bound.curve_under(self, limit: Limit) -> Curve? {
 
   var tighter = Bound(limit)
   for corner in curve.corners() {
-    invariant every a: TrueClock, b: TrueClock {
-      if @holds(a, b) and limit.holds(a, b) { tighter.holds(a, b) }
-    }
-
     proof @excluded_corner_is_true(corner)
     tighter.add(corner)
   }

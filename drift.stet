@@ -126,13 +126,6 @@ pub fn Relation.add_consistent(edit self, messages: [Message]) -> List<Contradic
 
   var refused = List<Contradiction>()
   for message in messages {
-    invariant @is_within(old self)
-    invariant every world: World {
-      if (old self).is_true_in(world) and are_honest_in(messages, world) {
-        @is_true_in(world) and refused.is_empty()
-      }
-    }
-
     @add(message) catch Contradiction(found) { refused.push(found) }
   }
 

@@ -125,8 +125,6 @@ internal fn Limit.intersect(self, other: Limit) -> Limit? {
   } by {
     @overlaps(self, a, b)
     @overlaps(other, a, b)
-    other.overlaps(self, a, b)
-    other.overlaps(other, a, b)
   }
 
   slowest = if other.slowest.is_at_most(@slowest) { @slowest } else { other.slowest }
@@ -145,7 +143,6 @@ proof fn Limit.overlaps(self, other: Limit, source: TrueClock, target: TrueClock
   claim @slowest.value().is_at_most(other.fastest.value())
 
   (start, end) = (source.time_of(whole(0)), source.time_of(whole(1)))
-  prove whole(0).is_below(whole(1))
   prove source.position(start).is_below(source.position(end)) and start.is_at_most(end)
   tick = source.advance(start, end)
   prove @allows(tick, target.advance(start, end)) and other.allows(tick, target.advance(start, end))

@@ -9,12 +9,6 @@ pub proof fn multiplying_keeps_order(a: Rational, b: Rational, factor: Rational)
   ordered_alike(factor.times(a), factor.times(b), a, b, factor.numerator * factor.denominator)
 }
 
-proof fn subtracting_reverses_order(a: Rational, b: Rational, c: Rational) {
-  claim a.is_at_most(b) == c.minus(b).is_at_most(c.minus(a))
-
-  ordered_alike(c.minus(b), c.minus(a), a, b, c.denominator * c.denominator)
-}
-
 // A point is at or under a line if it has climbed no more than the line has.
 pub proof fn under_line_ahead(x: Rational, y: Rational, slope: Rational, u: Rational, v: Rational) {
   claim v.minus(y).is_at_most(slope.times(u.minus(x))) == v.is_at_most(along(x, y, slope, u))
@@ -33,7 +27,6 @@ pub proof fn under_line_behind(
   claim slope.times(x.minus(u)).is_at_most(y.minus(v)) == v.is_at_most(along(x, y, slope, u))
 
   under_line_ahead(x, y, slope, u, v)
-  ordered_alike(slope.times(x.minus(u)), y.minus(v), v.minus(y), slope.times(u.minus(x)), 1)
 }
 
 // Of two parallel lines, the one through the lower point is lower everywhere.
@@ -49,8 +42,6 @@ pub proof fn parallel_lines_keep_order(
   claim along(x, low, slope, u).is_below(along(same_x, high, slope, u))
 
   climb = slope.times(u.minus(x))
-  subtracting_reverses_order(same_x, x, u)
-  multiplying_keeps_order(u.minus(x), u.minus(same_x), slope)
   sums_keep_order(low, high, climb, slope.times(u.minus(same_x)))
 }
 

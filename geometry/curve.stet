@@ -55,7 +55,6 @@ pub fn Curve.bent_at(corner: Corner, slope_before: Fraction, slope_after: Fracti
   Corner { x, y, evidence } = corner
   before = Piece { from: none, to: x, line: Line.through(x, y, slope_before), evidence }
   after = Piece { from: x, to: none, line: Line.through(x, y, slope_after), evidence }
-  prove before.line.height(x.value()).equals(after.line.height(x.value()))
   pieces: List<Frozen<Piece>> = [Frozen.of(before), Frozen.of(after)]
   proof two_pieces_rise(pieces, x)
   Curve { pieces }
@@ -149,17 +148,8 @@ pub fn Curve.lower_around(edit self, x: Fraction, other: Curve) {
 
   middle = @index_at(x)
   var first = middle, last = middle
-  while other.is_below_end(@pieces[first].line, @pieces[first].from) {
-    invariant 0 <= first <= middle
-
-    first -= 1
-  }
-
-  while other.is_below_end(@pieces[last].line, @pieces[last].to) {
-    invariant middle <= last < @pieces.size
-
-    last += 1
-  }
+  while other.is_below_end(@pieces[first].line, @pieces[first].from) { first -= 1 }
+  while other.is_below_end(@pieces[last].line, @pieces[last].to) { last += 1 }
 
   patch = @lowered(first, last, other)
   proof @follows_its_piece(first)
@@ -221,7 +211,6 @@ fn Curve.index_at(self, x: Fraction) -> Int {
 fn Curve.piece_after(self, from: Fraction?) -> read Piece {
   claim result.spans_start(from) and @follows(result)
 
-  proof @follows_its_piece(0)
   @pieces[if from is some(x) { @index_at(x) } else { 0 }].value
 }
 

@@ -53,18 +53,6 @@ spec fn Curve.patched(self, from: Fraction?, to: Fraction?, other: Curve, x: Rat
   if is_between(from, x, to) { lesser(@height(x), other.height(x)) } else { @height(x) }
 }
 
-proof fn Curve.patched_rises(
-  self,
-  from: Fraction?,
-  to: Fraction?,
-  other: Curve,
-  x: Rational,
-  u: Rational,
-) {
-  require @is_lower_at(from, other), @is_lower_at(to, other)
-  claim x.is_at_most(u) == @patched(from, to, other, x).is_at_most(@patched(from, to, other, u))
-}
-
 // A lowered stretch joins up with the rest of the curve, provided that neither of its ends moved.
 proof fn Curve.patch_fits(self, first: Int, last: Int, patch: [Frozen<Piece>], other: Curve) {
   spec from = @pieces[first].from
@@ -89,8 +77,6 @@ proof fn Curve.patch_fits(self, first: Int, last: Int, patch: [Frozen<Piece>], o
 
   prove every x: Rational, y: Rational, u: Rational, v: Rational {
     if passes(spliced, x, y) and passes(spliced, u, v) { x.is_at_most(u) == y.is_at_most(v) }
-  } by {
-    @patched_rises(from, to, other, x, u)
   }
 }
 

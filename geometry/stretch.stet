@@ -104,6 +104,7 @@ pub proof fn splice_passes(
 
   claim (passes(patch, x, y) and is_between(from, x, to)) or (passes(pieces, x, y) and is_outside)
 
+  // Each of the three parts is a stretch of its own.
   if passes(patch, x, y) {
     stays_between_ends(patch, from, to, x, y)
   } else if passes(pieces[..first], x, y) {
