@@ -15,3 +15,13 @@
 4. Messages that contradict the limit are refused and named, and change nothing.
 5. Honest messages are never called a contradiction while the limit holds.
 6. A range between two clocks is no wider than their messages and their limit make necessary.
+
+## Other rules
+- An exchange is given as its separate messages, so a request can be accepted and its reply refused.
+- A drift of 100% or more can't be stated, since it would let a clock stop.
+- Clock names are compared exactly. A relation's two must differ, so a chain can't end at its start.
+- `chain` and `intersect` turn their argument around if it faces the other way.
+- A chain's limit is the product of its links' limits, and applies to messages that are added to it.
+- An intersection takes both limits to hold, and applies the tighter one to all of its evidence. If
+  it has several contradictions, it reports one.
+- `add_consistent` adds nothing if any of its messages is between the wrong clocks.
