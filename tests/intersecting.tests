@@ -20,6 +20,15 @@ test "routes that disagree name a loop of messages" {
       == [Message("c", 6, "a", 119), Message("a", 100, "b", 505), Message("b", 1_000, "c", 20)]
 }
 
+test "a message that only conflicts between a chain's corners is found from either side" {
+  // The chain shows that c is past -248 when a is at 400, midway along one of its straight pieces.
+  chained = a_to_b().chain(b_to_c())
+  var direct = Relation("a", "c", Limit.ppm(500_000))
+  direct.add(Message("a", 400, "c", -249))
+  expect chained.intersect(direct) fails Contradiction(_)
+  expect chained.reversed().intersect(direct) fails Contradiction(_)
+}
+
 test "a tighter limit can expose a contradiction in messages that were accepted" {
   loose = round_trip("a", "b", ten_percent(), [0, 0, 1_050, 1_000])
   expect loose.intersect(Relation("a", "b", Limit.ppm(100))) fails Contradiction(found)
