@@ -1,7 +1,13 @@
 // Limits on how fast one clock, the target, may run against another, the source.
 
+part limit_lemmas
+
 import ./geometry/algebra
 import ./geometry/fraction { Fraction }
+import ./geometry/point {
+  Point, higher_is_over, over_a_lower_line, over_its_line, point, slopes_multiply,
+  swapping_turns_over,
+}
 import ./geometry/rational { Rational, bent, whole }
 import ./truth { TrueClock }
 
@@ -19,6 +25,7 @@ pub type Hertz = Int where it > 0
 // each tick of the source.
 pub type Limit { internal readonly slowest: Fraction, internal readonly fastest: Fraction }
   where slowest.is_positive() and fastest.is_positive()
+  claim @slowest.value().is_at_most(@fastest.value())
 
 internal spec fn Limit.allows(self, source_ticks: Rational, target_ticks: Rational) -> Bool {
   opaque
@@ -33,6 +40,29 @@ internal spec fn Limit.holds(self, source: TrueClock, target: TrueClock) -> Bool
       @allows(source.advance(start, end), target.advance(start, end))
     }
   }
+}
+
+// Whether a target that's below p's y when the source is at p's x must also be below q's y at q's
+// x, at its slowest and at its fastest.
+internal spec fn Limit.carries(self, p: Point, q: Point) -> Bool {
+  opaque
+  q.is_over(p, @slowest.value()) and q.is_over(p, @fastest.value())
+}
+
+// Whether the other limit allows every speed that this one does.
+internal spec fn Limit.is_inside(self, other: Limit) -> Bool {
+  other.slowest.value().is_at_most(@slowest.value())
+    and @fastest.value().is_at_most(other.fastest.value())
+}
+
+internal spec fn Limit.is_reverse_of(self, other: Limit) -> Bool {
+  @slowest.value() == other.fastest.value().reciprocal()
+    and @fastest.value() == other.slowest.value().reciprocal()
+}
+
+internal spec fn Limit.is_product_of(self, first: Limit, next: Limit) -> Bool {
+  @slowest.value() == first.slowest.value().times(next.slowest.value())
+    and @fastest.value() == first.fastest.value().times(next.fastest.value())
 }
 
 // Whether the limit is the nominal speed, give or take `parts` in every `per`.
@@ -83,11 +113,35 @@ pub fn Limit.each_ppm(
     }
   }
 
-  Limit.ppm(source_drift, 1, source_hz).reversed().chain(Limit.ppm(target_drift, 1, target_hz))
+  // It's no looser than one clock being at its slowest while the other is at its fastest.
+  spec slowest = actual_hertz(target_hz, -target_drift).over(actual_hertz(source_hz, source_drift))
+  spec fastest = actual_hertz(target_hz, target_drift).over(actual_hertz(source_hz, -source_drift))
+  claim result.slowest.value().equals(slowest) and result.fastest.value().equals(fastest)
+
+  (source, target) = (Limit.ppm(source_drift, 1, source_hz), Limit.ppm(target_drift, 1, target_hz))
+  proof algebra.equal_quotients(
+    target.slowest.value(),
+    source.fastest.value(),
+    actual_hertz(target_hz, -target_drift),
+    actual_hertz(source_hz, source_drift),
+  )
+  proof algebra.equal_quotients(
+    target.fastest.value(),
+    source.slowest.value(),
+    actual_hertz(target_hz, target_drift),
+    actual_hertz(source_hz, -source_drift),
+  )
+  source.reversed().chain(target)
+}
+
+// The ticks per second of a clock that's this many parts per million fast.
+spec fn actual_hertz(nominal: Int, drift: Int) -> Rational {
+  Rational { numerator: nominal * (million + drift), denominator: million }
 }
 
 // Returns the same limit, with the source and the target swapped.
 internal fn Limit.reversed(self) -> Limit {
+  claim result.is_reverse_of(self)
   claim every a: Rational, b: Rational { @allows(a, b) == result.allows(b, a) }
   claim every a: TrueClock, b: TrueClock {
     if @holds(a, b) { result.holds(b, a) }
@@ -98,6 +152,7 @@ internal fn Limit.reversed(self) -> Limit {
 
 // Returns the limit from this one's source to the next one's target.
 internal fn Limit.chain(self, next: Limit) -> Limit {
+  claim result.is_product_of(self, next)
   claim every a: Rational, b: Rational, c: Rational {
     if @allows(a, b) and next.allows(b, c) { result.allows(a, c) }
   } by {
@@ -111,11 +166,24 @@ internal fn Limit.chain(self, next: Limit) -> Limit {
     if @holds(a, b) and next.holds(b, c) { result.holds(a, c) }
   }
 
+  proof algebra.products_keep_order(
+    @slowest.value(),
+    @fastest.value(),
+    next.slowest.value(),
+    next.fastest.value(),
+  )
   Limit { slowest: @slowest.times(next.slowest), fastest: @fastest.times(next.fastest) }
 }
 
 // Returns the speeds that both limits allow, or none if there aren't any.
 internal fn Limit.intersect(self, other: Limit) -> Limit? {
+  claim if result is some(both) { both.is_inside(self) and both.is_inside(other) }
+  claim every limit: Limit {
+    if limit.is_inside(self) and limit.is_inside(other) {
+      result is some(both) and limit.is_inside(both)
+    }
+  }
+
   claim every a: Rational, b: Rational {
     if @allows(a, b) and other.allows(a, b) and result is some(both) { both.allows(a, b) }
   }
@@ -134,46 +202,7 @@ internal fn Limit.intersect(self, other: Limit) -> Limit? {
 
 // Returns true if the other limit allows every speed that this one does.
 internal fn Limit.is_within(self, other: Limit) -> Bool {
+  claim result == @is_inside(other)
+
   other.slowest.is_at_most(@slowest) and @fastest.is_at_most(other.fastest)
-}
-
-// Two limits that both hold have a speed in common, such as the one over the source's first tick.
-proof fn Limit.overlaps(self, other: Limit, source: TrueClock, target: TrueClock) {
-  require @holds(source, target), other.holds(source, target)
-  claim @slowest.value().is_at_most(other.fastest.value())
-
-  (start, end) = (source.time_of(whole(0)), source.time_of(whole(1)))
-  prove source.position(start).is_below(source.position(end)) and start.is_at_most(end)
-  tick = source.advance(start, end)
-  prove @allows(tick, target.advance(start, end)) and other.allows(tick, target.advance(start, end))
-  prove @slowest.value().times(tick).is_at_most(other.fastest.value().times(tick))
-  algebra.multiplying_keeps_order(@slowest.value(), other.fastest.value(), tick)
-}
-
-// If the target was below y when the source was at x, it's always below the bent line from there.
-internal proof fn Limit.confines(
-  self,
-  source: TrueClock,
-  target: TrueClock,
-  x: Rational,
-  y: Rational,
-  time: Rational,
-) {
-  require @holds(source, target), target.position(source.time_of(x)).is_below(y)
-  claim target.position(time)
-    .is_below(bent(x, y, @slowest.value(), @fastest.value(), source.position(time)))
-
-  then = source.time_of(x)
-  (source_then, target_then) = (source.position(then), target.position(then))
-  (source_now, target_now) = (source.position(time), target.position(time))
-  prove source_now.is_at_most(x) == time.is_at_most(then)
-  if time.is_at_most(then) {
-    prove @allows(source.advance(time, then), target.advance(time, then))
-    algebra.under_line_behind(source_then, target_then, @slowest.value(), source_now, target_now)
-    algebra.parallel_lines_keep_order(source_then, target_then, x, y, @slowest.value(), source_now)
-  } else {
-    prove @allows(source.advance(then, time), target.advance(then, time))
-    algebra.under_line_ahead(source_then, target_then, @fastest.value(), source_now, target_now)
-    algebra.parallel_lines_keep_order(source_then, target_then, x, y, @fastest.value(), source_now)
-  }
 }

@@ -9,6 +9,26 @@ pub proof fn multiplying_keeps_order(a: Rational, b: Rational, factor: Rational)
   ordered_alike(factor.times(a), factor.times(b), a, b, factor.numerator * factor.denominator)
 }
 
+pub proof fn products_keep_order(a: Rational, b: Rational, c: Rational, d: Rational) {
+  require a.numerator > 0, d.numerator > 0, a.is_at_most(b), c.is_at_most(d)
+  claim a.times(c).is_at_most(b.times(d))
+
+  multiplying_keeps_order(c, d, a)
+  multiplying_keeps_order(a, b, d)
+  prove a.times(d) == d.times(a) and b.times(d) == d.times(b)
+}
+
+pub proof fn equal_quotients(a: Rational, b: Rational, c: Rational, d: Rational) {
+  require a.numerator > 0, b.numerator > 0, c.numerator > 0, d.numerator > 0
+  require a.equals(c), b.equals(d)
+  claim a.over(b).equals(c.over(d))
+
+  prove b.reciprocal().equals(d.reciprocal())
+
+  products_keep_order(b.reciprocal(), d.reciprocal(), a, c)
+  products_keep_order(d.reciprocal(), b.reciprocal(), c, a)
+}
+
 // A point is at or under a line if it has climbed no more than the line has.
 pub proof fn under_line_ahead(x: Rational, y: Rational, slope: Rational, u: Rational, v: Rational) {
   claim v.minus(y).is_at_most(slope.times(u.minus(x))) == v.is_at_most(along(x, y, slope, u))
@@ -53,16 +73,37 @@ proof fn sums_keep_order(a: Rational, b: Rational, c: Rational, d: Rational) {
   ordered_alike(b.plus(c), b.plus(d), c, d, b.denominator * b.denominator)
 }
 
-proof fn moving_a_term(a: Rational, b: Rational, c: Rational) {
+pub proof fn moving_a_term(a: Rational, b: Rational, c: Rational) {
   claim a.minus(b).is_at_most(c) == a.is_at_most(b.plus(c))
+  claim c.is_at_most(a.minus(b)) == b.plus(c).is_at_most(a)
+}
+
+pub proof fn sign_of_difference(a: Rational, b: Rational) {
+  claim (a.minus(b).numerator >= 0) == b.is_at_most(a)
+  claim (a.minus(b).numerator <= 0) == a.is_at_most(b)
+}
+
+pub proof fn steeper_climbs_more(gentle: Rational, steep: Rational, run: Rational) {
+  require gentle.is_at_most(steep)
+  claim if run.numerator >= 0 { gentle.times(run).is_at_most(steep.times(run)) }
+  claim if run.numerator <= 0 { steep.times(run).is_at_most(gentle.times(run)) }
+
+  factor = run.numerator * run.denominator
+  if run.numerator > 0 {
+    ordered_alike(gentle.times(run), steep.times(run), gentle, steep, factor)
+  }
+
+  if run.numerator < 0 {
+    ordered_alike(steep.times(run), gentle.times(run), gentle, steep, -factor)
+  }
 }
 
 // A whole number that has the sign of a - b.
-spec fn excess(a: Rational, b: Rational) -> Int {
+pub spec fn excess(a: Rational, b: Rational) -> Int {
   a.numerator * b.denominator - b.numerator * a.denominator
 }
 
-proof fn ordered_alike(a: Rational, b: Rational, c: Rational, d: Rational, factor: Int) {
+pub proof fn ordered_alike(a: Rational, b: Rational, c: Rational, d: Rational, factor: Int) {
   require factor > 0, excess(a, b) == excess(c, d) * factor
   claim a.is_at_most(b) == c.is_at_most(d)
 }

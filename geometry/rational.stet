@@ -50,6 +50,18 @@ pub spec fn Rational.times(self, other: Rational) -> Rational {
   }
 }
 
+pub spec fn Rational.reciprocal(self) -> Rational {
+  require @numerator > 0
+
+  Rational { numerator: @denominator, denominator: @numerator }
+}
+
+pub spec fn Rational.over(self, other: Rational) -> Rational {
+  require other.numerator > 0
+
+  other.reciprocal().times(self)
+}
+
 // The height at t of the line through (x, y) that has this slope.
 pub spec fn along(x: Rational, y: Rational, slope: Rational, t: Rational) -> Rational {
   opaque

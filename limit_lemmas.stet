@@ -1,0 +1,110 @@
+// Lemmas about limits.
+
+part of limit
+
+// Two limits that both hold have a speed in common, such as the one over the source's first tick.
+proof fn Limit.overlaps(self, other: Limit, source: TrueClock, target: TrueClock) {
+  require @holds(source, target), other.holds(source, target)
+  claim @slowest.value().is_at_most(other.fastest.value())
+
+  (start, end) = (source.time_of(whole(0)), source.time_of(whole(1)))
+  prove source.position(start).is_below(source.position(end)) and start.is_at_most(end)
+  tick = source.advance(start, end)
+  prove @allows(tick, target.advance(start, end)) and other.allows(tick, target.advance(start, end))
+  prove @slowest.value().times(tick).is_at_most(other.fastest.value().times(tick))
+  algebra.multiplying_keeps_order(@slowest.value(), other.fastest.value(), tick)
+}
+
+// If the target was below y when the source was at x, it's always below the bent line from there.
+internal proof fn Limit.confines(
+  self,
+  source: TrueClock,
+  target: TrueClock,
+  x: Rational,
+  y: Rational,
+  time: Rational,
+) {
+  require @holds(source, target), target.position(source.time_of(x)).is_below(y)
+  claim target.position(time)
+    .is_below(bent(x, y, @slowest.value(), @fastest.value(), source.position(time)))
+
+  then = source.time_of(x)
+  (source_then, target_then) = (source.position(then), target.position(then))
+  (source_now, target_now) = (source.position(time), target.position(time))
+  prove source_now.is_at_most(x) == time.is_at_most(then)
+  if time.is_at_most(then) {
+    prove @allows(source.advance(time, then), target.advance(time, then))
+    algebra.under_line_behind(source_then, target_then, @slowest.value(), source_now, target_now)
+    algebra.parallel_lines_keep_order(source_then, target_then, x, y, @slowest.value(), source_now)
+  } else {
+    prove @allows(source.advance(then, time), target.advance(then, time))
+    algebra.under_line_ahead(source_then, target_then, @fastest.value(), source_now, target_now)
+    algebra.parallel_lines_keep_order(source_then, target_then, x, y, @fastest.value(), source_now)
+  }
+}
+
+// The points that p carries to are those on or above the bent line from there.
+internal proof fn Limit.carries_above_bend(self, p: Point, q: Point) {
+  claim @carries(p, q) == bent(p.x, p.y, @slowest.value(), @fastest.value(), q.x).is_at_most(q.y)
+
+  over_its_line(q, p, @slowest.value())
+  over_its_line(q, p, @fastest.value())
+  over_a_lower_line(q, p, @slowest.value(), @fastest.value())
+}
+
+internal proof fn Limit.carries_upward(self, p: Point, q: Point) {
+  require p.x.equals(q.x)
+  claim @carries(p, q) == p.y.is_at_most(q.y)
+
+  higher_is_over(q, p, @slowest.value())
+  higher_is_over(q, p, @fastest.value())
+}
+
+internal proof fn Limit.carries_on(self, p: Point, q: Point, r: Point) {
+  about @carries(p, q), @carries(q, r)
+  claim if @carries(p, q) and @carries(q, r) { @carries(p, r) }
+}
+
+internal proof fn Limit.carries_further(self, looser: Limit, p: Point, q: Point) {
+  require @is_inside(looser)
+  claim if looser.carries(p, q) { @carries(p, q) }
+
+  over_a_lower_line(q, p, looser.slowest.value(), @slowest.value())
+  over_a_lower_line(q, p, @slowest.value(), @fastest.value())
+  over_a_lower_line(q, p, @fastest.value(), looser.fastest.value())
+}
+
+internal proof fn Limit.carries_back(self, reversed: Limit, p: Point, q: Point) {
+  require reversed.is_reverse_of(self)
+  claim @carries(p, q) == reversed.carries(q.swapped(), p.swapped())
+
+  swapping_turns_over(q, p, @slowest.value())
+  swapping_turns_over(q, p, @fastest.value())
+}
+
+// A middle clock goes from p to q within the first limit. If the chain's limit carries z to w on
+// the last clock, then so does the next one's.
+internal proof fn Limit.carries_through(
+  self,
+  first: Limit,
+  next: Limit,
+  p: Point,
+  q: Point,
+  z: Rational,
+  w: Rational,
+) {
+  require @is_product_of(first, next), @carries(point(p.x, z), point(q.x, w))
+  require q.y.is_at_most(bent(p.x, p.y, first.slowest.value(), first.fastest.value(), q.x))
+  require q.x.is_at_most(p.x) == q.y.is_at_most(p.y)
+  claim next.carries(point(p.y, z), point(q.y, w))
+
+  if q.x.is_at_most(p.x) {
+    over_its_line(q, p, first.slowest.value())
+    slopes_multiply(q, p, z, w, first.slowest.value(), next.slowest.value())
+  } else {
+    over_its_line(q, p, first.fastest.value())
+    slopes_multiply(q, p, z, w, first.fastest.value(), next.fastest.value())
+  }
+
+  over_a_lower_line(point(q.y, w), point(p.y, z), next.slowest.value(), next.fastest.value())
+}
