@@ -38,6 +38,29 @@ pub spec fn Curve.solution(self, y: Rational) -> Rational {
   @solution_from(0, y)
 }
 
+// The slopes at which the curve goes on forever, to the left and to the right.
+pub spec fn Curve.first_slope(self) -> Rational { @pieces[0].line.slope() }
+
+pub spec fn Curve.last_slope(self) -> Rational { @pieces[@pieces.size - 1].line.slope() }
+
+// Whether each of the curve's ends has the slope that one of these two has there.
+pub spec fn Curve.ends_like(self, a: Curve, b: Curve) -> Bool {
+  (@first_slope() == a.first_slope() or @first_slope() == b.first_slope())
+    and (@last_slope() == a.last_slope() or @last_slope() == b.last_slope())
+}
+
+// Whether this curve is below the other in just one stretch, which is around x.
+pub spec fn Curve.dips_around(self, x: Rational, other: Curve) -> Bool {
+  opaque
+  every far: Rational, near: Rational {
+    if @height(far).is_below(other.height(far))
+        and ((far.is_at_most(near) and near.is_at_most(x))
+          or (x.is_at_most(near) and near.is_at_most(far))) {
+      @height(near).is_below(other.height(near))
+    }
+  }
+}
+
 pub proof fn Curve.rises(self, x: Rational, u: Rational) {
   about @height(x), @height(u)
   claim x.is_at_most(u) == @height(x).is_at_most(@height(u))
@@ -46,6 +69,8 @@ pub proof fn Curve.rises(self, x: Rational, u: Rational) {
 // Returns the curve that has one slope up to a corner, and another after it.
 pub fn Curve.bent_at(corner: Corner, slope_before: Fraction, slope_after: Fraction) -> Curve {
   require slope_before.is_positive(), slope_after.is_positive()
+  claim result.first_slope().equals(slope_before.value())
+  claim result.last_slope().equals(slope_after.value())
   claim every t: Rational {
     result.height(t).equals(
       bent(corner.x.value(), corner.y.value(), slope_before.value(), slope_after.value(), t)
@@ -104,6 +129,8 @@ fn Curve.corner(self, index: Int) -> Corner {
 // Returns the curve that applies this one and then the next.
 pub fn Curve.then(self, next: Curve) -> Curve {
   claim every x: Rational { result.height(x).equals(next.height(@height(x))) }
+  claim result.first_slope() == @first_slope().times(next.first_slope())
+  claim result.last_slope() == @last_slope().times(next.last_slope())
 
   var pieces = List<Frozen<Piece>>()
   for index, piece in @pieces {
@@ -113,13 +140,13 @@ pub fn Curve.then(self, next: Curve) -> Curve {
       is_stretch(pieces, none, @pieces[index - 1].to)
     }
 
-    invariant is_composition(pieces, self, next)
+    invariant is_composition(pieces, self, next) and has_composed_ends(pieces, self, next)
 
     proof @follows_its_piece(index)
     var from = piece.from
     loop {
       invariant piece.spans_start(from) and has_swept(pieces, none, from)
-      invariant is_composition(pieces, self, next)
+      invariant is_composition(pieces, self, next) and has_composed_ends(pieces, self, next)
 
       step = piece.composed_step(next.piece_after(from.map(x => piece.line.at(x))), from)
       from = step.piece.to
@@ -134,6 +161,7 @@ pub fn Curve.then(self, next: Curve) -> Curve {
 // Returns the curve that follows whichever of the two is lower.
 pub fn Curve.min(self, other: Curve) -> Curve {
   claim every x: Rational { result.height(x).equals(lesser(@height(x), other.height(x))) }
+  claim result.ends_like(self, other)
 
   Curve { pieces: @lowered(0, @pieces.size - 1, other) }
 }
@@ -146,10 +174,27 @@ pub fn Curve.lower_around(edit self, x: Fraction, other: Curve) {
       or @height(t).equals(lesser((old self).height(t), other.height(t)))
   }
 
+  claim every t: Rational {
+    if other.dips_around(x.value(), old self) {
+      @height(t).equals(lesser((old self).height(t), other.height(t)))
+    }
+  }
+
+  claim @ends_like(old self, other)
+
   middle = @index_at(x)
   var first = middle, last = middle
-  while other.is_below_end(@pieces[first].line, @pieces[first].from) { first -= 1 }
-  while other.is_below_end(@pieces[last].line, @pieces[last].to) { last += 1 }
+  while other.is_below_end(@pieces[first].line, @pieces[first].from) {
+    invariant 0 <= first <= middle and is_between(@pieces[first].from, x.value(), none)
+
+    first -= 1
+  }
+
+  while other.is_below_end(@pieces[last].line, @pieces[last].to) {
+    invariant middle <= last < @pieces.size and is_between(none, x.value(), @pieces[last].to)
+
+    last += 1
+  }
 
   patch = @lowered(first, last, other)
   proof @follows_its_piece(first)
@@ -168,7 +213,7 @@ fn Curve.is_below_end(self, line: Line, end: Fraction?) -> Bool {
 fn Curve.lowered(self, first: Int, last: Int, other: Curve) -> List<Frozen<Piece>> {
   require 0 <= first <= last < @pieces.size
   claim is_stretch(result, @pieces[first].from, @pieces[last].to)
-  claim is_minimum(result, self, other)
+  claim is_minimum(result, self, other) and has_either_ends(result, self, other)
 
   var pieces = List<Frozen<Piece>>()
   for index in first..last + 1 {
@@ -178,14 +223,14 @@ fn Curve.lowered(self, first: Int, last: Int, other: Curve) -> List<Frozen<Piece
       is_stretch(pieces, @pieces[first].from, @pieces[index - 1].to)
     }
 
-    invariant is_minimum(pieces, self, other)
+    invariant is_minimum(pieces, self, other) and has_either_ends(pieces, self, other)
 
     proof @follows_its_piece(index)
     piece = @pieces[index]
     var from = piece.from
     loop {
       invariant piece.spans_start(from) and has_swept(pieces, @pieces[first].from, from)
-      invariant is_minimum(pieces, self, other)
+      invariant is_minimum(pieces, self, other) and has_either_ends(pieces, self, other)
 
       step = piece.lower_step(other.piece_after(from), from)
       from = step.piece.to
@@ -209,7 +254,7 @@ fn Curve.index_at(self, x: Fraction) -> Int {
 }
 
 fn Curve.piece_after(self, from: Fraction?) -> read Piece {
-  claim result.spans_start(from) and @follows(result)
+  claim result.spans_start(from) and @follows(result) and @has_end_slopes(result)
 
   @pieces[if from is some(x) { @index_at(x) } else { 0 }].value
 }

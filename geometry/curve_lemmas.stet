@@ -8,9 +8,17 @@ spec fn Curve.follows(self, piece: Piece) -> Bool {
   }
 }
 
+// Whether a piece that goes on forever does so at the curve's own slope.
+spec fn Curve.has_end_slopes(self, piece: Piece) -> Bool {
+  (piece.from is not none or piece.line.slope() == @first_slope())
+    and (piece.to is not none or piece.line.slope() == @last_slope())
+}
+
 proof fn Curve.follows_its_piece(self, index: Int) {
   require 0 <= index < @pieces.size
-  claim @follows(@pieces[index].value)
+  claim @follows(@pieces[index].value) and @has_end_slopes(@pieces[index].value)
+
+  prove if index + 1 < @pieces.size { @pieces[index + 1].from == @pieces[index].to }
 
   piece = @pieces[index]
   prove every x: Rational {
@@ -42,6 +50,24 @@ spec fn is_composition(pieces: [Frozen<Piece>], first: Curve, next: Curve) -> Bo
   every x: Rational, y: Rational {
     if passes(pieces, x, y) { y.equals(next.height(first.height(x))) }
   }
+}
+
+spec fn has_composed_ends(pieces: [Frozen<Piece>], first: Curve, next: Curve) -> Bool {
+  if pieces.is_empty() { return true }
+  (left, right) = (pieces[0], pieces[pieces.size - 1])
+  (left.from is not none or left.line.slope() == first.first_slope().times(next.first_slope()))
+    and (right.to is not none or right.line.slope() == first.last_slope().times(next.last_slope()))
+}
+
+spec fn has_either_ends(pieces: [Frozen<Piece>], a: Curve, b: Curve) -> Bool {
+  if pieces.is_empty() { return true }
+  (left, right) = (pieces[0], pieces[pieces.size - 1])
+  (left.from is not none
+      or left.line.slope() == a.first_slope()
+      or left.line.slope() == b.first_slope())
+    and (right.to is not none
+      or right.line.slope() == a.last_slope()
+      or right.line.slope() == b.last_slope())
 }
 
 spec fn Curve.is_lower_at(self, end: Fraction?, other: Curve) -> Bool {

@@ -27,6 +27,10 @@ pub spec fn Line.solution(self, y: Rational) -> Rational {
   }
 }
 
+pub spec fn Line.slope(self) -> Rational {
+  Rational { numerator: @rise.value(), denominator: @run.value() }
+}
+
 pub proof fn Line.rises(self, x: Rational, y: Rational) {
   about @height(x), @height(y)
   claim x.is_at_most(y) == @height(x).is_at_most(@height(y))
@@ -34,6 +38,7 @@ pub proof fn Line.rises(self, x: Rational, y: Rational) {
 
 pub fn Line.through(x: Fraction, y: Fraction, slope: Fraction) -> Line {
   require slope.is_positive()
+  claim result.slope().equals(slope.value())
   claim every t: Rational {
     result.height(t) == along(x.value(), y.value(), slope.value(), t)
   }
@@ -69,6 +74,7 @@ pub fn Line.solve(self, y: Fraction) -> Fraction {
 // Returns the line that applies this one and then the next.
 pub fn Line.then(self, next: Line) -> Line {
   claim every x: Rational { result.height(x) == next.height(@height(x)) }
+  claim result.slope() == @slope().times(next.slope())
 
   Line {
     rise: @rise.mul(next.rise),

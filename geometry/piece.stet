@@ -3,7 +3,7 @@
 import ../message { Evidence }
 import ./fraction { Fraction }
 import ./line { Line }
-import ./rational { Rational, lesser }
+import ./rational { Rational, lesser, whole }
 
 // The part of a line from one x to another, including both. An end that's none goes on forever.
 pub data Piece { from: Fraction?, to: Fraction?, line: Line, evidence: Evidence }
@@ -30,8 +30,13 @@ pub spec fn Piece.is_proper(self) -> Bool { @spans_start(@from) }
 // Returns true if none of the piece is to the right of x.
 pub fn Piece.ends_by(self, x: Fraction) -> Bool { @to is some(to) and to.is_at_most(x) }
 
+pub spec fn Piece.mark(self) -> Rational {
+  if (@to else @from) is some(end) { end.value() } else { whole(0) }
+}
+
 // Returns an x in the piece, which is one of its ends if it has any.
 pub fn Piece.landmark(self) -> Fraction {
+  claim result.value() == @mark()
   claim if @is_proper() { @spans(result.value()) }
 
   @to else @from else Fraction(0)
@@ -55,6 +60,8 @@ pub spec fn Step.moves_along(self, swept: Piece, from: Fraction?) -> Bool {
 pub fn Piece.lower_step(self, other: Piece, from: Fraction?) -> Step {
   proved require @spans_start(from), other.spans_start(from)
   claim result.moves_along(self, from)
+  claim result.piece.line == @line or result.piece.line == other.line
+  claim if result.piece.to is none { other.to is none }
   claim every x: Rational, y: Rational {
     if result.piece.passes(x, y) {
       @spans(x) and other.spans(x) and y.equals(lesser(@line.height(x), other.line.height(x)))
@@ -95,6 +102,8 @@ pub fn Piece.composed_step(self, next: Piece, from: Fraction?) -> Step {
   }
 
   claim result.moves_along(self, from)
+  claim result.piece.line.slope() == @line.slope().times(next.line.slope())
+  claim if result.piece.to is none { next.to is none }
   claim every x: Rational, y: Rational {
     if result.piece.passes(x, y) { @spans(x) and next.passes(@line.height(x), y) }
   }

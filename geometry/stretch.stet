@@ -45,6 +45,8 @@ pub fn join(edit pieces: List<Frozen<Piece>>, take next: Piece) {
   proved require next.is_proper()
   proved require has_swept(pieces, start, next.from)
   claim is_stretch(pieces, start, old next.to)
+  claim pieces[0].line == if old pieces.is_empty() { old next.line } else { (old pieces)[0].line }
+  claim pieces[pieces.size - 1].line == old next.line
   claim every x: Rational, y: Rational {
     if passes(pieces, x, y) { passes(old pieces, x, y) or (old next).passes(x, y) }
   }
