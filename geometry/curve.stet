@@ -1,12 +1,13 @@
 // Unbroken, rising curves that are made of straight pieces.
 
-part curve_lemmas
+part curve_corners, curve_lemmas
 
 import ../message { Evidence }
 import ./fraction { Fraction }
 import ./line { Line }
 import ./piece { Piece, is_between }
-import ./rational { Rational, bent, lesser }
+import ./point { Point, over_a_lower_line, point }
+import ./rational { Rational, bent, lesser, whole }
 import ./stretch {
   has_no_gaps, has_swept, is_rising, is_stretch, join, passes, splice_is_stretch, splice_passes,
   two_pieces_rise,
@@ -111,11 +112,18 @@ pub fn Curve.solve(self, y: Fraction) -> Fraction {
 // Returns a point on each piece, from left to right. Every bend is among them.
 pub fn Curve.corners(self) -> List<Corner> {
   claim every corner in result { corner.y.value().equals(@height(corner.x.value())) }
+  claim every x: Rational {
+    if @has_corner_at(x) {
+      any corner in result { corner.x.value().equals(x) }
+    }
+  }
 
   List.filled_by(@pieces.size, index => @corner(index))
 }
 
 fn Curve.corner(self, index: Int) -> Corner {
+  require 0 <= index < @pieces.size
+  claim result.x.value().equals(@pieces[index].mark())
   claim result.y.value().equals(@height(result.x.value()))
 
   piece = @pieces[index]

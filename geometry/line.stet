@@ -2,7 +2,8 @@
 
 import big { Integer }
 import ./fraction { Fraction }
-import ./rational { Rational, along }
+import ./point { Point, higher_is_over, on_one_line, over_a_lower_line, point }
+import ./rational { Rational, along, whole }
 
 // The line y = (rise * x + offset) / run.
 pub type Line { rise: Integer, run: Integer, offset: Integer }
@@ -137,4 +138,34 @@ proof fn heights_compare(a: Line, b: Line, x: Rational, gain: Int, gap: Int) {
   q = b.height(x)
   prove p.numerator * q.denominator - q.numerator * p.denominator
     == (gain * x.numerator - gap * x.denominator) * x.denominator
+}
+
+// Two points on a line are on the same line at its slope.
+pub proof fn Line.joins(self, p: Point, q: Point) {
+  require p.y.equals(@height(p.x)), q.y.equals(@height(q.x))
+  claim p.is_over(q, @slope())
+
+  (exact_p, exact_q) = (point(p.x, @height(p.x)), point(q.x, @height(q.x)))
+  higher_is_over(p, exact_p, @slope())
+  higher_is_over(exact_q, q, @slope())
+  on_one_line(exact_p, exact_q, @slope(), @offset.value())
+}
+
+// If two lines in turn take x back to where it was or further, they do so for all on one side of x.
+pub proof fn Line.keeps_falling_back(self, next: Line, x: Rational, u: Rational) {
+  spec slope = @slope().times(next.slope())
+
+  require next.height(@height(x)).is_at_most(x)
+  require (slope.is_at_most(whole(1)) and x.is_at_most(u))
+    or (whole(1).is_at_most(slope) and u.is_at_most(x))
+
+  claim next.height(@height(u)).is_at_most(u)
+
+  (p, q) = (point(x, next.height(@height(x))), point(u, next.height(@height(u))))
+  on_one_line(p, q, slope, @offset.value() * next.rise.value() + @run.value() * next.offset.value())
+  if slope.is_at_most(whole(1)) { over_a_lower_line(p, q, slope, whole(1)) }
+  if whole(1).is_at_most(slope) { over_a_lower_line(p, q, whole(1), slope) }
+  higher_is_over(point(x, x), p, whole(1))
+  on_one_line(point(u, u), point(x, x), whole(1), 0)
+  higher_is_over(point(u, u), q, whole(1))
 }

@@ -88,3 +88,22 @@ pub proof fn slopes_multiply(
   algebra.multiplying_keeps_order(rise, first.times(run), next)
   prove next.times(first.times(run)) == first.times(next).times(run)
 }
+
+// Whether the point is on the line y = slope * x + offset / slope.denominator.
+pub spec fn Point.is_on(self, slope: Rational, offset: Int) -> Bool {
+  @y.numerator == slope.numerator * @x.numerator + offset * @x.denominator
+    and @y.denominator == slope.denominator * @x.denominator
+}
+
+pub proof fn on_one_line(p: Point, q: Point, slope: Rational, offset: Int) {
+  require p.is_on(slope, offset), q.is_on(slope, offset)
+  claim p.is_over(q, slope) and q.is_over(p, slope)
+
+  intercept_is_offset(p, slope, offset)
+  intercept_is_offset(q, slope, offset)
+}
+
+proof fn intercept_is_offset(p: Point, slope: Rational, offset: Int) {
+  require p.is_on(slope, offset)
+  claim p.intercept(slope).equals(Rational { numerator: offset, denominator: slope.denominator })
+}
