@@ -2,9 +2,13 @@
 //
 // A clock's *position* is a fraction that grows smoothly, and its *reading* is that, rounded down.
 
+part bound_lemmas
+
+import ./geometry/algebra { products_keep_order }
 import ./geometry/curve { Corner, Curve }
 import ./geometry/fraction { Fraction }
-import ./geometry/rational { Rational, whole }
+import ./geometry/point { Point, point }
+import ./geometry/rational { Rational, bent, whole }
 import ./limit { Limit }
 import ./message { Evidence, Message }
 import ./truth { TrueClock, World }
@@ -12,6 +16,22 @@ import ./truth { TrueClock, World }
 // Whenever the source is at x, the target is strictly below the curve at x. There's no curve until
 // there's evidence, and its slopes are always within the limit.
 pub type Bound { pub readonly limit: Limit, pub readonly curve: Curve? }
+  claim keeps_to(@curve, @limit) and fans_out(@curve, @limit)
+
+// Whether the curve rules out all that the limit shows from the points that it rules out.
+spec fn keeps_to(curve: Curve?, limit: Limit) -> Bool {
+  opaque
+  every p: Point, q: Point {
+    if is_under(curve, p.x, p.y) and limit.carries(p, q) { is_under(curve, q.x, q.y) }
+  }
+}
+
+// Whether the curve ends as one message's does, so that only its corners can say anything new.
+spec fn fans_out(curve: Curve?, limit: Limit) -> Bool {
+  curve is not some(known)
+    or (known.first_slope().is_at_most(limit.slowest.value())
+      and limit.fastest.value().is_at_most(known.last_slope()))
+}
 
 // Whether the bound says that the target can't have reached y when the source is at x.
 pub spec fn Bound.excludes(self, x: Rational, y: Rational) -> Bool { is_under(@curve, x, y) }
@@ -56,6 +76,7 @@ pub fn Bound.new(take limit: Limit) -> Bound { Bound { limit, curve: none } }
 // Returns what a message shows: when the sender's clock reached `sent`, the receiver's hadn't yet
 // ticked past `received`.
 pub fn corner_of(message: Message) -> Corner {
+  claim result.point() == message.point()
   claim every world: World {
     if message.is_honest_in(world) {
       is_true(result, world.clock(message.sender), world.clock(message.receiver))
@@ -81,32 +102,68 @@ pub fn Bound.rules_out(self, x: Fraction, y: Fraction) -> Bool {
 
 // Learns that the target was below the corner's y when the source was at its x.
 pub fn Bound.add(edit self, corner: Corner) {
-  claim @is_within(old self)
+  claim @is_within(old self) and @limit == old @limit
+  claim every x: Rational, y: Rational {
+    @excludes(x, y) == ((old self).excludes(x, y) or @limit.carries(corner.point(), point(x, y)))
+  }
+
   claim every a: TrueClock, b: TrueClock {
     if (old self).holds(a, b) and is_true(corner, a, b) { @holds(a, b) }
   }
 
-  if @rules_out(corner.x, corner.y) { return }
+  if @rules_out(corner.x, corner.y) {
+    prove every q: Point {
+      if @limit.carries(corner.point(), q) { @excludes(q.x, q.y) }
+    } by {
+      @carries(corner.point(), q)
+    }
+
+    return
+  }
 
   furthest = furthest_from(corner, @limit)
   spec added = furthest
+  spec before = @curve
   if edit @curve is some(curve) {
     // No slope of the curve is outside the limit, so it's above `furthest` in just one stretch.
+    proof dips_once(curve, @limit, corner.point(), furthest)
     curve.lower_around(corner.x, furthest)
   } else {
     @curve = furthest
   }
 
-  proof mixture_stays_above(@curve, old @curve, some(added))
+  prove every x: Rational, y: Rational {
+    is_under(@curve, x, y) == (is_under(before, x, y) or is_under(some(added), x, y))
+  }
+
+  proof union_keeps_to(@curve, before, some(added), @limit)
+  proof mixture_stays_above(@curve, before, some(added))
 }
 
 // The target is furthest on if it ran at its slowest up to the corner, and at its fastest since.
 fn furthest_from(corner: Corner, limit: Limit) -> Curve {
+  claim keeps_to(some(result), limit) and fans_out(some(result), limit)
+  claim every t: Rational {
+    result.height(t).equals(
+      bent(corner.x.value(), corner.y.value(), limit.slowest.value(), limit.fastest.value(), t)
+    )
+  }
+
+  claim every x: Rational, y: Rational {
+    is_under(some(result), x, y) == limit.carries(corner.point(), point(x, y))
+  }
+
   claim every a: TrueClock, b: TrueClock {
     if limit.holds(a, b) and is_true(corner, a, b) { stays_above(some(result), a, b) }
   }
 
   furthest = Curve.bent_at(corner, limit.slowest, limit.fastest)
+  prove every q: Point {
+    is_under(some(furthest), q.x, q.y) == limit.carries(corner.point(), q)
+  } by {
+    limit.carries_above_bend(corner.point(), q)
+  }
+
   prove every a: TrueClock, b: TrueClock, time: Rational {
     if limit.holds(a, b) and is_true(corner, a, b) {
       b.position(time).is_below(furthest.height(a.position(time)))
@@ -120,6 +177,7 @@ fn furthest_from(corner: Corner, limit: Limit) -> Curve {
 
 // Returns the bound from this one's source to the next one's target.
 pub fn Bound.chain(self, next: Bound) -> Bound {
+  claim result.limit.is_product_of(@limit, next.limit)
   claim every x: Rational, z: Rational {
     result.excludes(x, z) == (@curve is some(curve) and next.excludes(curve.height(x), z))
   }
@@ -130,7 +188,21 @@ pub fn Bound.chain(self, next: Bound) -> Bound {
 
   limit = @limit.chain(next.limit)
   if @curve is some(first) and next.curve is some(second) {
-    Bound { limit, curve: first.then(second) }
+    composed = first.then(second)
+    proof composition_keeps_to(self, next, limit, composed)
+    proof products_keep_order(
+      first.first_slope(),
+      @limit.slowest.value(),
+      second.first_slope(),
+      next.limit.slowest.value(),
+    )
+    proof products_keep_order(
+      @limit.fastest.value(),
+      first.last_slope(),
+      next.limit.fastest.value(),
+      second.last_slope(),
+    )
+    Bound { limit, curve: composed }
   } else {
     Bound(limit)
   }
@@ -138,6 +210,8 @@ pub fn Bound.chain(self, next: Bound) -> Bound {
 
 // Returns what both bounds show, given a limit that's within both of theirs.
 pub fn Bound.intersect(self, other: Bound, limit: Limit) -> Bound {
+  proved require limit.is_inside(@limit), limit.is_inside(other.limit)
+  claim result.limit == limit
   claim result.is_within(self) and result.is_within(other)
   claim every a: TrueClock, b: TrueClock {
     if @holds(a, b) and other.holds(a, b) and limit.holds(a, b) { result.holds(a, b) }
@@ -149,6 +223,8 @@ pub fn Bound.intersect(self, other: Bound, limit: Limit) -> Bound {
 // Returns the curve that a tighter limit gives, under which each corner says more about the times
 // around it.
 fn Bound.curve_under(self, limit: Limit) -> Curve? {
+  proved require limit.is_inside(@limit)
+  claim keeps_to(result, limit) and fans_out(result, limit)
   claim every x: Rational, y: Rational {
     if @excludes(x, y) { is_under(result, x, y) }
   }
@@ -158,12 +234,37 @@ fn Bound.curve_under(self, limit: Limit) -> Curve? {
   }
 
   curve = try @curve
-  if @limit.is_within(limit) { return curve }
+  if @limit.is_within(limit) {
+    prove every p: Point, q: Point {
+      if limit.carries(p, q) { @limit.carries(p, q) }
+    } by {
+      @limit.carries_further(limit, p, q)
+    }
+
+    return curve
+  }
 
   var tighter = Bound(limit)
-  for corner in curve.corners() {
+  corners = curve.corners()
+  for index, corner in corners {
+    invariant tighter.limit == limit
+    invariant every done in corners[..index] { tighter.excludes(done.x.value(), done.y.value()) }
+
     proof @excluded_corner_is_true(corner)
     tighter.add(corner)
+    proof limit.carries_upward(corner.point(), corner.point())
+  }
+
+  prove every x: Rational {
+    if curve.has_corner_at(x) { tighter.excludes(x, curve.height(x)) }
+  }
+
+  prove every p: Point, q: Point {
+    if @excludes(p.x, p.y) and limit.carries(p, q) {
+      @excludes(q.x, q.y) or tighter.excludes(q.x, q.y)
+    }
+  } by {
+    corners_are_enough(curve, tighter, p, q)
   }
 
   lower_of(curve, tighter.curve)
@@ -172,6 +273,10 @@ fn Bound.curve_under(self, limit: Limit) -> Curve? {
 fn lower_of(one: Curve?, another: Curve?) -> Curve? {
   claim every x: Rational, y: Rational {
     is_under(result, x, y) == (is_under(one, x, y) or is_under(another, x, y))
+  }
+
+  claim every limit: Limit {
+    if fans_out(one, limit) and fans_out(another, limit) { fans_out(result, limit) }
   }
 
   if one is some(a) and another is some(b) { a.min(b) } else { one else another }
@@ -204,56 +309,4 @@ pub fn Bound.conflict_with(self, opposite: Corner) -> Evidence? {
   curve = try @curve
   if not @rules_out(opposite.y, opposite.x) { return none }
   opposite.evidence + curve.evidence_at(opposite.y)
-}
-
-pub proof fn chaining_keeps_within(
-  first: Bound,
-  wider_first: Bound,
-  next: Bound,
-  wider_next: Bound,
-) {
-  require first.is_within(wider_first), next.is_within(wider_next)
-  claim if first.chain(next) returns chained and wider_first.chain(wider_next) returns wider {
-    chained.is_within(wider)
-  }
-}
-
-// If a point is excluded, the source gets past its x before the target reaches its y.
-pub proof fn Bound.orders_times(
-  self,
-  source: TrueClock,
-  target: TrueClock,
-  x: Rational,
-  y: Rational,
-) {
-  claim every first: Rational, second: Rational {
-    if @holds(source, target)
-        and @excludes(x, y)
-        and source.position(first).is_at_most(x)
-        and y.is_at_most(target.position(second)) {
-      first.is_below(second)
-    }
-  } by {
-    prove not @excludes(source.position(first), target.position(first))
-  }
-}
-
-proof fn Bound.excluded_corner_is_true(self, corner: Corner) {
-  require @excludes(corner.x.value(), corner.y.value())
-  claim every a: TrueClock, b: TrueClock {
-    if @holds(a, b) { is_true(corner, a, b) }
-  } by {
-    time = a.time_of(corner.x.value())
-    prove not @excludes(a.position(time), b.position(time))
-  }
-}
-
-proof fn mixture_stays_above(mixture: Curve?, one: Curve?, another: Curve?) {
-  require every x: Rational, y: Rational {
-    if is_under(mixture, x, y) { is_under(one, x, y) or is_under(another, x, y) }
-  }
-
-  claim every a: TrueClock, b: TrueClock {
-    if stays_above(one, a, b) and stays_above(another, a, b) { stays_above(mixture, a, b) }
-  }
 }

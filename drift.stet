@@ -37,6 +37,7 @@ pub type Relation {
   backward: Bound,  // How far the source can have got, at each position of the target.
 }
   claim @source != @target
+  claim @backward.limit.is_reverse_of(@forward.limit)
 
 // Whether the clocks keep to the relation's limit, and to all that it says of them. The claims
 // below show that this is so of every relation that's built from true limits and honest messages.

@@ -108,3 +108,24 @@ internal proof fn Limit.carries_through(
 
   over_a_lower_line(point(q.y, w), point(p.y, z), next.slowest.value(), next.fastest.value())
 }
+
+// Each point on the bent line from p carries to those that are further out.
+internal proof fn Limit.carries_outward(self, p: Point, near: Point, far: Point) {
+  require near.y.equals(bent(p.x, p.y, @slowest.value(), @fastest.value(), near.x))
+  require far.y.equals(bent(p.x, p.y, @slowest.value(), @fastest.value(), far.x))
+  require near.x.lies_between(p.x, far.x)
+  claim @carries(near, far)
+
+  slope = if far.x.is_at_most(p.x) { @slowest.value() } else { @fastest.value() }
+  over_its_line(near, p, slope)
+  over_its_line(far, p, slope)
+  over_a_lower_line(far, near, @slowest.value(), @fastest.value())
+}
+
+// A point that q is over, at the speed that takes the target furthest, carries to q.
+internal proof fn Limit.carries_toward(self, p: Point, q: Point) {
+  claim if p.x.is_at_most(q.x) and q.is_over(p, @fastest.value()) { @carries(p, q) }
+  claim if q.x.is_at_most(p.x) and q.is_over(p, @slowest.value()) { @carries(p, q) }
+
+  over_a_lower_line(q, p, @slowest.value(), @fastest.value())
+}

@@ -1,6 +1,7 @@
 // The stamped messages that relations are built from.
 
-import ./geometry/rational { Rational }
+import ./geometry/point { Point, point }
+import ./geometry/rational { Rational, whole }
 import ./truth { World }
 
 // A message that went from one clock's device to another's. All that's assumed of it is that the
@@ -10,6 +11,9 @@ pub data Message { sender: Text, sent: Int, receiver: Text, received: Int }
 pub fn Message.new(sender: Str, sent: Int, receiver: Str, received: Int) -> Message {
   Message { sender, sent, receiver, received }
 }
+
+// When the sender's clock reached this point's x, the receiver's was below its y.
+internal spec fn Message.point(self) -> Point { point(whole(@sent), whole(@received + 1)) }
 
 // Whether the clocks really showed these stamps, in this order.
 internal spec fn Message.is_honest_in(self, world: World) -> Bool {

@@ -21,6 +21,8 @@ pub type Curve { pieces: List<Frozen<Piece>> }
 // A point on a curve, with the evidence for it.
 pub data Corner { x: Fraction, y: Fraction, evidence: Evidence }
 
+pub spec fn Corner.point(self) -> Point { point(@x.value(), @y.value()) }
+
 pub spec fn Curve.height(self, x: Rational) -> Rational {
   opaque
 
@@ -54,9 +56,7 @@ pub spec fn Curve.ends_like(self, a: Curve, b: Curve) -> Bool {
 pub spec fn Curve.dips_around(self, x: Rational, other: Curve) -> Bool {
   opaque
   every far: Rational, near: Rational {
-    if @height(far).is_below(other.height(far))
-        and ((far.is_at_most(near) and near.is_at_most(x))
-          or (x.is_at_most(near) and near.is_at_most(far))) {
+    if @height(far).is_below(other.height(far)) and near.lies_between(x, far) {
       @height(near).is_below(other.height(near))
     }
   }
@@ -208,6 +208,7 @@ pub fn Curve.lower_around(edit self, x: Fraction, other: Curve) {
   proof @follows_its_piece(first)
   proof @follows_its_piece(last)
   proof @patch_fits(first, last, patch, other)
+  proof @patch_covers_dip(@pieces[first].from, @pieces[last].to, x.value(), other)
   @pieces.replace_range(first, last + 1, patch)
 }
 

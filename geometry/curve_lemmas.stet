@@ -106,6 +106,16 @@ proof fn Curve.patch_fits(self, first: Int, last: Int, patch: [Frozen<Piece>], o
   }
 }
 
+// Past an end at which this curve is the lower, the other doesn't dip under it again.
+proof fn Curve.patch_covers_dip(self, from: Fraction?, to: Fraction?, x: Rational, other: Curve) {
+  require is_between(from, x, to), @is_lower_at(from, other), @is_lower_at(to, other)
+  claim every t: Rational {
+    if other.dips_around(x, self) and not is_between(from, t, to) {
+      @height(t).is_at_most(other.height(t))
+    }
+  }
+}
+
 spec fn is_minimum(pieces: [Frozen<Piece>], a: Curve, b: Curve) -> Bool {
   every x: Rational, y: Rational {
     if passes(pieces, x, y) { y.equals(lesser(a.height(x), b.height(x))) }

@@ -16,6 +16,11 @@ pub spec fn Rational.equals(self, other: Rational) -> Bool {
   @is_at_most(other) and other.is_at_most(self)
 }
 
+// Whether this is between the two, whichever of them is the greater.
+pub spec fn Rational.lies_between(self, a: Rational, b: Rational) -> Bool {
+  (a.is_at_most(self) and @is_at_most(b)) or (b.is_at_most(self) and @is_at_most(a))
+}
+
 pub spec fn lesser(a: Rational, b: Rational) -> Rational {
   if a.is_at_most(b) { a } else { b }
 }

@@ -1,0 +1,149 @@
+// Lemmas about bounds.
+
+part of bound
+
+pub proof fn chaining_keeps_within(
+  first: Bound,
+  wider_first: Bound,
+  next: Bound,
+  wider_next: Bound,
+) {
+  require first.is_within(wider_first), next.is_within(wider_next)
+  claim if first.chain(next) returns chained and wider_first.chain(wider_next) returns wider {
+    chained.is_within(wider)
+  }
+}
+
+// If a point is excluded, the source gets past its x before the target reaches its y.
+pub proof fn Bound.orders_times(
+  self,
+  source: TrueClock,
+  target: TrueClock,
+  x: Rational,
+  y: Rational,
+) {
+  claim every first: Rational, second: Rational {
+    if @holds(source, target)
+        and @excludes(x, y)
+        and source.position(first).is_at_most(x)
+        and y.is_at_most(target.position(second)) {
+      first.is_below(second)
+    }
+  } by {
+    prove not @excludes(source.position(first), target.position(first))
+  }
+}
+
+proof fn Bound.excluded_corner_is_true(self, corner: Corner) {
+  require @excludes(corner.x.value(), corner.y.value())
+  claim every a: TrueClock, b: TrueClock {
+    if @holds(a, b) { is_true(corner, a, b) }
+  } by {
+    time = a.time_of(corner.x.value())
+    prove not @excludes(a.position(time), b.position(time))
+  }
+}
+
+proof fn mixture_stays_above(mixture: Curve?, one: Curve?, another: Curve?) {
+  require every x: Rational, y: Rational {
+    if is_under(mixture, x, y) { is_under(one, x, y) or is_under(another, x, y) }
+  }
+
+  claim every a: TrueClock, b: TrueClock {
+    if stays_above(one, a, b) and stays_above(another, a, b) { stays_above(mixture, a, b) }
+  }
+}
+
+pub proof fn Bound.carries(self, p: Point, q: Point) {
+  claim if @excludes(p.x, p.y) and @limit.carries(p, q) { @excludes(q.x, q.y) }
+
+  carried(@curve, @limit, p, q)
+}
+
+proof fn carried(curve: Curve?, limit: Limit, p: Point, q: Point) {
+  require keeps_to(curve, limit)
+  claim if is_under(curve, p.x, p.y) and limit.carries(p, q) { is_under(curve, q.x, q.y) }
+}
+
+proof fn union_keeps_to(union: Curve?, one: Curve?, another: Curve?, limit: Limit) {
+  require keeps_to(one, limit), keeps_to(another, limit)
+  require every x: Rational, y: Rational {
+    is_under(union, x, y) == (is_under(one, x, y) or is_under(another, x, y))
+  }
+
+  claim keeps_to(union, limit)
+
+  prove every p: Point, q: Point {
+    if is_under(union, p.x, p.y) and limit.carries(p, q) { is_under(union, q.x, q.y) }
+  } by {
+    carried(one, limit, p, q)
+    carried(another, limit, p, q)
+  }
+}
+
+// A curve that keeps to a limit is above the furthest one from a corner in just one stretch.
+proof fn dips_once(curve: Curve, limit: Limit, corner: Point, furthest: Curve) {
+  require keeps_to(some(curve), limit)
+  require every t: Rational {
+    furthest.height(t)
+      .equals(bent(corner.x, corner.y, limit.slowest.value(), limit.fastest.value(), t))
+  }
+
+  claim furthest.dips_around(corner.x, curve)
+
+  prove every far: Rational, near: Rational {
+    if furthest.height(far).is_below(curve.height(far)) and near.lies_between(corner.x, far) {
+      furthest.height(near).is_below(curve.height(near))
+    }
+  } by {
+    limit.carries_outward(corner, furthest.point_at(near), furthest.point_at(far))
+    carried(some(curve), limit, furthest.point_at(near), furthest.point_at(far))
+  }
+}
+
+proof fn composition_keeps_to(first: Bound, next: Bound, limit: Limit, composed: Curve) {
+  require limit.is_product_of(first.limit, next.limit)
+  require first.curve is some(inner)
+    and next.curve is some(outer)
+    and every x: Rational { composed.height(x).equals(outer.height(inner.height(x))) }
+  claim keeps_to(some(composed), limit)
+
+  inner = first.curve else never
+  prove every p: Point, q: Point {
+    if is_under(some(composed), p.x, p.y) and limit.carries(p, q) {
+      is_under(some(composed), q.x, q.y)
+    }
+  } by {
+    (from, to) = (inner.point_at(p.x), inner.point_at(q.x))
+    reach = point(
+      q.x,
+      bent(from.x, from.y, first.limit.slowest.value(), first.limit.fastest.value(), q.x),
+    )
+    first.limit.carries_above_bend(from, reach)
+    first.carries(from, reach)
+    limit.carries_through(first.limit, next.limit, from, to, p.y, q.y)
+    next.carries(point(from.y, p.y), point(to.y, q.y))
+    prove next.excludes(from.y, p.y) and next.excludes(to.y, q.y)
+  }
+}
+
+// Under a tighter limit, whatever follows from a point on a curve follows from one of its corners.
+proof fn corners_are_enough(curve: Curve, tighter: Bound, p: Point, q: Point) {
+  spec limit = tighter.limit
+
+  require fans_out(some(curve), limit), is_under(some(curve), p.x, p.y), limit.carries(p, q)
+  require every x: Rational {
+    if curve.has_corner_at(x) { tighter.excludes(x, curve.height(x)) }
+  }
+
+  claim is_under(some(curve), q.x, q.y) or tighter.excludes(q.x, q.y)
+
+  limit.carries_upward(curve.point_at(p.x), p)
+  prove limit.carries(curve.point_at(p.x), q)
+  slope = if p.x.is_at_most(q.x) { limit.fastest.value() } else { limit.slowest.value() }
+  reached = curve.point_at(curve.slide(p.x, slope, q.x))
+  prove q.is_over(curve.point_at(p.x), slope)
+  limit.carries_toward(reached, q)
+  prove limit.carries(reached, q)
+  if reached.x == q.x { limit.carries_upward(reached, q) } else { tighter.carries(reached, q) }
+}
