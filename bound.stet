@@ -66,6 +66,20 @@ pub spec fn Bound.is_within(self, other: Bound) -> Bool {
   }
 }
 
+// Whether this bound and one in the opposite direction never both say that their source got
+// somewhere first.
+pub spec fn Bound.agrees_with(self, opposite: Bound) -> Bool {
+  opaque
+  every x: Rational, y: Rational { not (@excludes(x, y) and opposite.excludes(y, x)) }
+}
+
+// Whether they agree at each corner of the opposite one.
+pub spec fn Bound.agrees_at_corners(self, opposite: Bound) -> Bool {
+  opposite.curve is not some(curve) or every y: Rational {
+    if curve.has_corner_at(y) { not @excludes(curve.height(y), y) }
+  }
+}
+
 // Whether the target was below the corner's y when the source was at its x.
 pub spec fn is_true(corner: Corner, source: TrueClock, target: TrueClock) -> Bool {
   target.position(source.time_of(corner.x.value())).is_below(corner.y.value())
@@ -175,13 +189,17 @@ fn furthest_from(corner: Corner, limit: Limit) -> Curve {
   furthest
 }
 
+// Whether this bound rules out just what the next one does, with the first's target at its
+// furthest.
+pub spec fn Bound.is_chain_of(self, first: Bound, next: Bound) -> Bool {
+  @limit.is_product_of(first.limit, next.limit) and every x: Rational, z: Rational {
+    @excludes(x, z) == (first.curve is some(curve) and next.excludes(curve.height(x), z))
+  }
+}
+
 // Returns the bound from this one's source to the next one's target.
 pub fn Bound.chain(self, next: Bound) -> Bound {
-  claim result.limit.is_product_of(@limit, next.limit)
-  claim every x: Rational, z: Rational {
-    result.excludes(x, z) == (@curve is some(curve) and next.excludes(curve.height(x), z))
-  }
-
+  claim result.is_chain_of(self, next)
   claim every a: TrueClock, b: TrueClock, c: TrueClock {
     if @holds(a, b) and next.holds(b, c) { result.holds(a, c) }
   }
@@ -284,6 +302,7 @@ fn lower_of(one: Curve?, another: Curve?) -> Curve? {
 
 // Returns the evidence for a conflict at any corner of the opposite bound.
 pub fn Bound.find_conflict(self, opposite: Bound) -> Evidence? {
+  claim if result is none { @agrees_at_corners(opposite) } else { not @agrees_with(opposite) }
   claim every a: TrueClock, b: TrueClock {
     if @holds(a, b) and opposite.holds(b, a) { result is none }
   }
@@ -299,6 +318,7 @@ pub fn Bound.find_conflict(self, opposite: Bound) -> Evidence? {
 // Takes a corner of a bound in the opposite direction. If each says that its own source got there
 // first, this returns the evidence for both.
 pub fn Bound.conflict_with(self, opposite: Corner) -> Evidence? {
+  claim (result is not none) == @excludes(opposite.y.value(), opposite.x.value())
   claim every a: TrueClock, b: TrueClock {
     if @holds(a, b) and is_true(opposite, b, a) { result is none }
   } by {

@@ -147,3 +147,77 @@ proof fn corners_are_enough(curve: Curve, tighter: Bound, p: Point, q: Point) {
   prove limit.carries(reached, q)
   if reached.x == q.x { limit.carries_upward(reached, q) } else { tighter.carries(reached, q) }
 }
+
+pub proof fn agreement_is_mutual(one: Bound, another: Bound) {
+  claim one.agrees_with(another) == another.agrees_with(one)
+}
+
+// A bound that has learned a corner still agrees with an opposite one that allowed that corner.
+pub proof fn learning_keeps_agreement(newer: Bound, older: Bound, opposite: Bound, corner: Point) {
+  require opposite.limit.is_reverse_of(newer.limit), older.agrees_with(opposite)
+  require not opposite.excludes(corner.y, corner.x)
+  require every x: Rational, y: Rational {
+    if newer.excludes(x, y) {
+      older.excludes(x, y) or newer.limit.carries(corner, point(x, y))
+    }
+  }
+
+  claim newer.agrees_with(opposite) and opposite.agrees_with(newer)
+
+  prove every x: Rational, y: Rational {
+    if newer.limit.carries(corner, point(x, y)) { not opposite.excludes(y, x) }
+  } by {
+    newer.limit.carries_back(opposite.limit, corner, point(x, y))
+    opposite.carries(point(y, x), corner.swapped())
+  }
+
+  agreement_is_mutual(newer, opposite)
+}
+
+// The gap between two opposite bounds is narrowest at a corner of one of them.
+pub proof fn agreement_spreads_from_corners(one: Bound, another: Bound) {
+  require another.limit.is_reverse_of(one.limit)
+  require one.agrees_at_corners(another), another.agrees_at_corners(one)
+  claim one.agrees_with(another)
+
+  if one.curve is some(there) and another.curve is some(back) {
+    (slowest, fastest) = (one.limit.slowest.value(), one.limit.fastest.value())
+    products_keep_order(there.first_slope(), fastest, back.first_slope(), fastest.reciprocal())
+    products_keep_order(slowest, there.last_slope(), slowest.reciprocal(), back.last_slope())
+    prove fastest.times(fastest.reciprocal()).equals(whole(1))
+      and slowest.times(slowest.reciprocal()).equals(whole(1))
+    prove every x: Rational { not there.falls_back(back, x) } by {
+      if there.falls_back(back, x) {
+        corner = there.falling_corner(back, x)
+        prove another.excludes(there.height(corner), corner)
+        prove one.excludes(back.height(there.height(corner)), there.height(corner))
+      }
+    }
+
+    prove every x: Rational, y: Rational {
+      if one.excludes(x, y) and another.excludes(y, x) { there.falls_back(back, x) }
+    }
+  }
+}
+
+pub proof fn chaining_keeps_agreement(
+  first: Bound,
+  next: Bound,
+  chained: Bound,
+  first_back: Bound,
+  next_back: Bound,
+  chained_back: Bound,
+) {
+  require first.agrees_with(first_back), next.agrees_with(next_back)
+  require chained.is_chain_of(first, next), chained_back.is_chain_of(next_back, first_back)
+  claim chained.agrees_with(chained_back)
+
+  if first.curve is some(there) and next_back.curve is some(back) {
+    prove every x: Rational, z: Rational {
+      not (chained.excludes(x, z) and chained_back.excludes(z, x))
+    } by {
+      prove not first_back.excludes(there.height(x), x)
+      prove not next.excludes(back.height(z), z)
+    }
+  }
+}

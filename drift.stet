@@ -7,7 +7,10 @@ pub module
 
 part laws
 
-import ./bound { Bound, chaining_keeps_within, corner_of, end_of_tick }
+import ./bound {
+  Bound, agreement_is_mutual, agreement_spreads_from_corners, chaining_keeps_agreement,
+  learning_keeps_agreement, chaining_keeps_within, corner_of, end_of_tick,
+}
 import ./failures
 import ./geometry/fraction { Fraction }
 import ./geometry/rational { Rational, whole, wholes_keep_order }
@@ -38,6 +41,9 @@ pub type Relation {
 }
   claim @source != @target
   claim @backward.limit.is_reverse_of(@forward.limit)
+
+  // No instant is ruled out from both sides, so no range ends before it starts.
+  claim @forward.agrees_with(@backward)
 
 // Whether the clocks keep to the relation's limit, and to all that it says of them. The claims
 // below show that this is so of every relation that's built from true limits and honest messages.
@@ -105,6 +111,7 @@ pub fn Relation.add(edit self, message: Message) fails Contradiction | WrongCloc
   }
 
   @check_clocks(message.sender, message.receiver)
+  proof agreement_is_mutual(@forward, @backward)
   if message.sender == @source {
     add_unless_refuted(message, edit @forward, @backward)
   } else {
@@ -138,9 +145,14 @@ spec fn are_honest_in(messages: [Message], world: World) -> Bool {
 }
 
 fn add_unless_refuted(message: Message, edit bound: Bound, opposite: Bound) fails Contradiction {
+  proved require opposite.limit.is_reverse_of(bound.limit), bound.agrees_with(opposite)
+  claim bound.agrees_with(opposite) and opposite.agrees_with(bound)
+
+  proof agreement_is_mutual(bound, opposite)
   corner = corner_of(message)
   if opposite.conflict_with(corner) is some(evidence) { fail contradiction_of(evidence) }
   bound.add(corner)
+  proof learning_keeps_agreement(bound, old bound, opposite, corner.point())
 }
 
 // Returns what the target could have read while the source showed this reading.
@@ -173,7 +185,9 @@ pub fn Relation.convert_range(self, readings: Range) -> Range fails NoRange {
     }
   }
 
-  Range { earliest: @earliest(readings.earliest), latest: @latest(readings.latest) }
+  (earliest, latest) = (@earliest(readings.earliest), @latest(readings.latest))
+  proof @leaves_room(readings, earliest, latest)
+  Range { earliest, latest }
 }
 
 // Returns the start of a reading's range. This only needs a message from the target to the source.
@@ -260,6 +274,7 @@ pub fn Relation.reversed(self) -> Relation {
   claim result.source == @target and result.target == @source
   claim every world: World { result.is_true_in(world) == @is_true_in(world) }
 
+  proof agreement_is_mutual(@forward, @backward)
   Relation { source: @target, target: @source, forward: @backward, backward: @forward }
 }
 
@@ -279,12 +294,12 @@ pub fn Relation.chain(self, next: Relation) -> Relation fails WrongClock {
 
   onward = next.starting_from(@target)
   if onward.target == @source { fail WrongClock.repeated(@source) }
-  Relation {
-    source: @source,
-    target: onward.target,
-    forward: @forward.chain(onward.forward),
-    backward: onward.backward.chain(@backward),
-  }
+  forward = @forward.chain(onward.forward)
+  backward = onward.backward.chain(@backward)
+  proof chaining_keeps_agreement(
+    @forward, onward.forward, forward, @backward, onward.backward, backward,
+  )
+  Relation { source: @source, target: onward.target, forward, backward }
 }
 
 // Combines two relations between the same clocks, in either direction. Both limits are taken to
@@ -312,6 +327,7 @@ pub fn Relation.intersect(self, other: Relation) -> Relation
   // The gap between the two bounds is narrowest at a corner of one of them.
   conflict = forward.find_conflict(backward) else backward.find_conflict(forward)
   if conflict is some(evidence) { fail contradiction_of(evidence) }
+  proof agreement_spreads_from_corners(forward, backward)
   Relation { source: @source, target: @target, forward, backward }
 }
 

@@ -56,3 +56,14 @@ pub proof fn reversing_loses_nothing(relation: Relation, ours: Int, theirs: Int)
     there.has(theirs) == back.has(ours)
   }
 }
+
+// No range ends before it starts.
+proof fn Relation.leaves_room(self, readings: Range, earliest: Int, latest: Int) {
+  require @backward.excludes(whole(earliest), whole(readings.earliest))
+  require @forward.excludes(whole(readings.latest + 1), whole(latest + 1))
+  claim earliest <= latest
+
+  wholes_keep_order(readings.earliest, readings.latest + 1)
+  wholes_keep_order(latest + 1, earliest)
+  prove not @forward.excludes(whole(readings.earliest), whole(earliest))
+}
