@@ -5,6 +5,9 @@
 
 pub module
 
+must only panic explicitly
+must terminate
+
 part laws
 
 import ./bound {
@@ -72,6 +75,17 @@ internal spec fn Relation.puts_before(self, source_reading: Int, target_reading:
 
 internal spec fn Relation.puts_after(self, source_reading: Int, target_reading: Int) -> Bool {
   @backward.excludes(whole(target_reading + 1), whole(source_reading))
+}
+
+// Whether a reading's range has a start, which no Int can hold.
+spec fn Relation.starts_outside_ints(self, reading: Int) -> Bool {
+  @backward.curve is not none
+    and (@puts_after(reading, Int.max_value()) or not @puts_after(reading, Int.min_value() - 1))
+}
+
+spec fn Relation.ends_outside_ints(self, reading: Int) -> Bool {
+  @forward.curve is not none
+    and (@puts_before(reading, Int.min_value()) or not @puts_before(reading, Int.max_value() + 1))
 }
 
 // Whether the message would have had to arrive before it was sent.
@@ -170,6 +184,10 @@ pub fn Relation.convert(self, reading: Int) -> Range fails NoRange {
 // Returns what the target could have read while the source showed any of these readings.
 pub fn Relation.convert_range(self, readings: Range) -> Range fails NoRange {
   claim if fails :unbounded { @forward.curve is none or @backward.curve is none }
+  claim if fails :overflow {
+    @starts_outside_ints(readings.earliest) or @ends_outside_ints(readings.latest)
+  }
+
   claim every other: Int {
     if succeeds {
       @puts_after(readings.earliest, other) == (other < result.earliest)
@@ -193,6 +211,7 @@ pub fn Relation.convert_range(self, readings: Range) -> Range fails NoRange {
 // Returns the start of a reading's range. This only needs a message from the target to the source.
 pub fn Relation.earliest(self, reading: Int) -> Int fails NoRange {
   claim (fails :unbounded) == (@backward.curve is none)
+  claim (fails :overflow) == @starts_outside_ints(reading)
   claim if succeeds {
     @puts_after(reading, result - 1) and not @puts_after(reading, result)
   }
@@ -213,12 +232,15 @@ pub fn Relation.earliest(self, reading: Int) -> Int fails NoRange {
   }
 
   curve = @backward.curve else fail NoRange.unbounded
-  curve.solve(Fraction(reading)).floor().to_int() else fail NoRange.overflow
+  start = curve.solve(Fraction(reading)).floor()
+  proof place_among_ints(start.value())
+  start.to_int() else fail NoRange.overflow
 }
 
 // Returns the end of a reading's range. This only needs a message from the source to the target.
 pub fn Relation.latest(self, reading: Int) -> Int fails NoRange {
   claim (fails :unbounded) == (@forward.curve is none)
+  claim (fails :overflow) == @ends_outside_ints(reading)
   claim if succeeds {
     @puts_before(reading, result + 1) and not @puts_before(reading, result)
   }
@@ -239,7 +261,9 @@ pub fn Relation.latest(self, reading: Int) -> Int fails NoRange {
   }
 
   curve = @forward.curve else fail NoRange.unbounded
-  curve.at(end_of_tick(reading)).ceiling().sub_int(1).to_int() else fail NoRange.overflow
+  end = curve.at(end_of_tick(reading)).ceiling().sub_int(1)
+  proof place_among_ints(end.value())
+  end.to_int() else fail NoRange.overflow
 }
 
 // Says when an event that the source stamped happened, compared with one that the target stamped.

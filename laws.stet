@@ -67,3 +67,12 @@ proof fn Relation.leaves_room(self, readings: Range, earliest: Int, latest: Int)
   wholes_keep_order(latest + 1, earliest)
   prove not @forward.excludes(whole(readings.earliest), whole(earliest))
 }
+
+// How the tick from n to n + 1 lies against the ends of the Ints.
+proof fn place_among_ints(n: Int) {
+  spec low = whole(Int.min_value())
+  spec high = whole(Int.max_value() + 1)
+
+  claim if n < Int.min_value() { whole(n + 1).is_at_most(low) } else { low.is_at_most(whole(n)) }
+  claim if n > Int.max_value() { high.is_at_most(whole(n)) } else { whole(n + 1).is_at_most(high) }
+}

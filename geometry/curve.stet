@@ -152,11 +152,19 @@ pub fn Curve.then(self, next: Curve) -> Curve {
 
     proof @follows_its_piece(index)
     var from = piece.from
-    loop {
+    for at in next.index_after(from.map(x => piece.line.at(x)))..next.pieces.size {
+      invariant 0 <= at < next.pieces.size
+      invariant if from is some(x) {
+        next.pieces[at].spans(piece.line.height(x.value()))
+      } else {
+        at == 0
+      }
+
       invariant piece.spans_start(from) and has_swept(pieces, none, from)
       invariant is_composition(pieces, self, next) and has_composed_ends(pieces, self, next)
 
-      step = piece.composed_step(next.piece_after(from.map(x => piece.line.at(x))), from)
+      proof next.follows_its_piece(at)
+      step = piece.composed_step(next.pieces[at], from)
       from = step.piece.to
       join(edit pieces, step.piece)
       if step.is_last { break }
@@ -237,11 +245,21 @@ fn Curve.lowered(self, first: Int, last: Int, other: Curve) -> List<Frozen<Piece
     proof @follows_its_piece(index)
     piece = @pieces[index]
     var from = piece.from
-    loop {
+    for at in other.index_after(from)..other.pieces.size {
+      invariant 0 <= at < other.pieces.size and other.pieces[at].spans_start(from)
       invariant piece.spans_start(from) and has_swept(pieces, @pieces[first].from, from)
       invariant is_minimum(pieces, self, other) and has_either_ends(pieces, self, other)
 
-      step = piece.lower_step(other.piece_after(from), from)
+      proof other.follows_its_piece(at)
+      rival = other.pieces[at]
+      var step = piece.lower_step(rival, from)
+      if not step.is_last and step.piece.to != rival.to {
+        // The two have crossed, which straight pieces do only once.
+        from = step.piece.to
+        join(edit pieces, step.piece)
+        step = piece.lower_step(rival, from)
+      }
+
       from = step.piece.to
       join(edit pieces, step.piece)
       if step.is_last { break }
@@ -262,10 +280,10 @@ fn Curve.index_at(self, x: Fraction) -> Int {
   index
 }
 
-fn Curve.piece_after(self, from: Fraction?) -> read Piece {
-  claim result.spans_start(from) and @follows(result) and @has_end_slopes(result)
+fn Curve.index_after(self, from: Fraction?) -> Int {
+  claim 0 <= result < @pieces.size and @pieces[result].spans_start(from)
 
-  @pieces[if from is some(x) { @index_at(x) } else { 0 }].value
+  if from is some(x) { @index_at(x) } else { 0 }
 }
 
 type Axis = horizontal | vertical

@@ -27,6 +27,11 @@ pub spec fn Piece.spans_start(self, from: Fraction?) -> Bool {
 // Whether the piece's ends are in order.
 pub spec fn Piece.is_proper(self) -> Bool { @spans_start(@from) }
 
+// Whether the two pieces' lines have the same height where a sweep has got to.
+pub spec fn Piece.meets(self, other: Piece, reached: Fraction?) -> Bool {
+  reached is some(x) and @line.height(x.value()).equals(other.line.height(x.value()))
+}
+
 // Returns true if none of the piece is to the right of x.
 pub fn Piece.ends_by(self, x: Fraction) -> Bool { @to is some(to) and to.is_at_most(x) }
 
@@ -62,6 +67,11 @@ pub fn Piece.lower_step(self, other: Piece, from: Fraction?) -> Step {
   claim result.moves_along(self, from)
   claim result.piece.line == @line or result.piece.line == other.line
   claim if result.piece.to is none { other.to is none }
+  claim result.is_last
+    or result.piece.to == other.to
+    or (other.spans_start(result.piece.to)
+      and @meets(other, result.piece.to)
+      and not @meets(other, from))
   claim every x: Rational, y: Rational {
     if result.piece.passes(x, y) {
       @spans(x) and other.spans(x) and y.equals(lesser(@line.height(x), other.line.height(x)))
@@ -104,6 +114,10 @@ pub fn Piece.composed_step(self, next: Piece, from: Fraction?) -> Step {
   claim result.moves_along(self, from)
   claim result.piece.line.slope() == @line.slope().times(next.line.slope())
   claim if result.piece.to is none { next.to is none }
+  claim result.is_last
+    or (result.piece.to is some(x)
+      and next.to is some(y)
+      and @line.height(x.value()).equals(y.value()))
   claim every x: Rational, y: Rational {
     if result.piece.passes(x, y) { @spans(x) and next.passes(@line.height(x), y) }
   }
