@@ -66,6 +66,25 @@ pub spec fn Bound.is_within(self, other: Bound) -> Bool {
   }
 }
 
+// Whether the bound would rule out a point, once it had those of the messages that its source sent.
+pub spec fn Bound.would_exclude(
+  self,
+  source: Text,
+  messages: [Message],
+  x: Rational,
+  y: Rational,
+) -> Bool {
+  @excludes(x, y) or any message in messages {
+    message.sender == source and @limit.carries(message.point(), point(x, y))
+  }
+}
+
+pub spec fn Bound.extends(self, older: Bound, source: Text, messages: [Message]) -> Bool {
+  @limit == older.limit and every x: Rational, y: Rational {
+    @excludes(x, y) == older.would_exclude(source, messages, x, y)
+  }
+}
+
 // Whether this bound and one in the opposite direction never both say that their source got
 // somewhere first.
 pub spec fn Bound.agrees_with(self, opposite: Bound) -> Bool {

@@ -221,3 +221,24 @@ pub proof fn chaining_keeps_agreement(
     }
   }
 }
+
+pub proof fn Bound.excludes_in_ticks(
+  self,
+  blank: Bound,
+  source: Text,
+  messages: [Message],
+  source_tick: Int,
+  target_tick: Int,
+) {
+  spec q = point(whole(source_tick + 1), whole(target_tick))
+
+  require blank.curve is none, @extends(blank, source, messages)
+
+  claim @excludes(q.x, q.y) == @limit.orders_by_any(messages, source, source_tick, target_tick)
+
+  prove every message in messages {
+    @limit.carries(message.point(), q) == @limit.orders(message, source_tick, target_tick)
+  } by {
+    @limit.carries_in_ticks(message, source_tick, target_tick)
+  }
+}

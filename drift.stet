@@ -64,6 +64,32 @@ internal spec fn Relation.is_within(self, other: Relation) -> Bool {
     and @backward.is_within(other.backward)
 }
 
+// Whether this relation rules out exactly what the older one does, and what each of these messages
+// does under the same limit. laws.stet says what that is in ticks.
+internal spec fn Relation.extends(self, older: Relation, messages: [Message]) -> Bool {
+  @source == older.source
+    and @target == older.target
+    and @forward.extends(older.forward, @source, messages)
+    and @backward.extends(older.backward, @target, messages)
+}
+
+internal spec fn Relation.is_blank(self) -> Bool {
+  @forward.curve is none and @backward.curve is none
+}
+
+// Whether the relation puts the start of the message's first stamp before the end of its second.
+internal spec fn Relation.knows(self, message: Message) -> Bool {
+  @bound_from(message.sender).excludes(message.point().x, message.point().y)
+}
+
+spec fn Relation.bound_from(self, clock: Text) -> Bound {
+  if clock == @source { @forward } else { @backward }
+}
+
+spec fn Relation.bound_to(self, clock: Text) -> Bound {
+  if clock == @source { @backward } else { @forward }
+}
+
 internal spec fn Relation.is_between(self, one: Text, another: Text) -> Bool {
   (one == @source and another == @target) or (one == @target and another == @source)
 }
@@ -101,6 +127,7 @@ internal spec fn Relation.puts_arrival_first(self, message: Message) -> Bool {
 pub fn Relation.new(source: Str, target: Str, limit: Limit) -> Relation fails WrongClock {
   claim fails == (source == target)
   claim if succeeds { result.source == source and result.target == target }
+  claim if succeeds { result.is_blank() and result.forward.limit == limit }
   claim every world: World {
     if succeeds and limit.holds(world.clock(source), world.clock(target)) {
       result.is_true_in(world)
@@ -115,6 +142,7 @@ pub fn Relation.new(source: Str, target: Str, limit: Limit) -> Relation fails Wr
 // refused changes nothing, and is the first in its contradiction.
 pub fn Relation.add(edit self, message: Message) fails Contradiction | WrongClock {
   claim @is_within(old self)
+  claim if succeeds { @knows(message) and @extends(old self, [message]) }
   claim if fails { identical(self, old self) }
   claim (fails WrongClock) == not @is_between(message.sender, message.receiver)
   claim if not (fails WrongClock) { fails == (old self).puts_arrival_first(message) }
@@ -161,11 +189,13 @@ spec fn are_honest_in(messages: [Message], world: World) -> Bool {
 fn add_unless_refuted(message: Message, edit bound: Bound, opposite: Bound) fails Contradiction {
   proved require opposite.limit.is_reverse_of(bound.limit), bound.agrees_with(opposite)
   claim bound.agrees_with(opposite) and opposite.agrees_with(bound)
+  claim if succeeds { bound.excludes(message.point().x, message.point().y) }
 
   proof agreement_is_mutual(bound, opposite)
   corner = corner_of(message)
   if opposite.conflict_with(corner) is some(evidence) { fail contradiction_of(evidence) }
   bound.add(corner)
+  proof bound.limit.carries_upward(corner.point(), corner.point())
   proof learning_keeps_agreement(bound, old bound, opposite, corner.point())
 }
 
@@ -296,6 +326,7 @@ pub fn Relation.compare(self, source_reading: Int, target_reading: Int) -> Order
 // Returns the relation from the target to the source. Nothing is lost.
 pub fn Relation.reversed(self) -> Relation {
   claim result.source == @target and result.target == @source
+  claim result.forward == @backward and result.backward == @forward
   claim every world: World { result.is_true_in(world) == @is_true_in(world) }
 
   proof agreement_is_mutual(@forward, @backward)
@@ -310,6 +341,13 @@ pub fn Relation.chain(self, next: Relation) -> Relation fails WrongClock {
       and not next.is_between(@source, @target))
   claim if succeeds {
     result.source == @source and next.is_between(@target, result.target)
+  }
+
+  // It rules out just what the next relation does, with the middle clock at either end of its
+  // range.
+  claim if succeeds {
+    result.forward.is_chain_of(@forward, next.bound_from(@target))
+      and result.backward.is_chain_of(next.bound_to(@target), @backward)
   }
 
   claim every world: World {

@@ -42,6 +42,63 @@ pub proof fn evidence_carries_through(
   chaining_keeps_within(next.forward, older_next.forward, first.backward, older_first.backward)
 }
 
+// A message that was accepted is never forgotten, and any reply that contradicts it is refused.
+pub proof fn contradictions_are_found(
+  newer: Relation,
+  older: Relation,
+  message: Message,
+  reply: Message,
+) {
+  spec bound = newer.bound_from(message.sender)
+
+  require older.knows(message), newer.is_within(older), reply.sender != message.sender
+  require newer.is_between(message.sender, message.receiver),
+    newer.is_between(reply.sender, reply.receiver)
+
+  claim newer.knows(message)
+  claim if bound.limit.orders(message, reply.received, reply.sent) {
+    newer.puts_arrival_first(reply)
+  }
+
+  bound.limit.carries_in_ticks(message, reply.received, reply.sent)
+  bound.carries(message.point(), reply.point().swapped())
+}
+
+// A relation extends the one that it started as by all of the messages that it has accepted since.
+pub proof fn extensions_add_up(
+  first: Relation,
+  second: Relation,
+  third: Relation,
+  earlier: [Message],
+  later: [Message],
+) {
+  require second.extends(first, earlier), third.extends(second, later)
+  claim third.extends(first, earlier + later)
+}
+
+// A range between two clocks leaves out a reading exactly when one of their messages rules it out.
+pub proof fn ranges_follow_messages(
+  relation: Relation,
+  blank: Relation,
+  messages: [Message],
+  ours: Int,
+  theirs: Int,
+) {
+  spec is_before = relation.forward.limit.orders_by_any(messages, relation.source, ours, theirs)
+  spec is_after = relation.backward.limit.orders_by_any(messages, relation.target, theirs, ours)
+
+  require blank.is_blank(), relation.extends(blank, messages)
+
+  claim if relation.convert(ours) returns range {
+    (range.latest < theirs) == is_before and (theirs < range.earliest) == is_after
+  }
+
+  relation.forward.excludes_in_ticks(blank.forward, relation.source, messages, ours, theirs)
+  relation.backward.excludes_in_ticks(blank.backward, relation.target, messages, theirs, ours)
+  prove relation.puts_before(ours, theirs) == is_before
+    and relation.puts_after(ours, theirs) == is_after
+}
+
 // Two events are ordered exactly when one is outside the other's range.
 pub proof fn order_follows_ranges(relation: Relation, ours: Int, theirs: Int) {
   claim if relation.convert(ours) returns range {

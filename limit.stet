@@ -5,10 +5,11 @@ part limit_lemmas
 import ./geometry/algebra
 import ./geometry/fraction { Fraction }
 import ./geometry/point {
-  Point, higher_is_over, over_a_lower_line, over_its_line, point, slopes_multiply,
+  Point, higher_is_over, over_a_lower_line, over_by_climbing, over_its_line, point, slopes_multiply,
   swapping_turns_over,
 }
 import ./geometry/rational { Rational, bent, whole }
+import ./message { Message }
 import ./truth { TrueClock }
 
 const million = 1_000_000
@@ -47,6 +48,29 @@ internal spec fn Limit.holds(self, source: TrueClock, target: TrueClock) -> Bool
 internal spec fn Limit.carries(self, p: Point, q: Point) -> Bool {
   opaque
   q.is_over(p, @slowest.value()) and q.is_over(p, @fastest.value())
+}
+
+// Whether a message from the source shows that one of its ticks ended before one of the target's
+// began, since no speed within the limit would take the target there in time.
+internal spec fn Limit.orders(self, message: Message, source_tick: Int, target_tick: Int) -> Bool {
+  opaque
+  available = whole(source_tick + 1 - message.sent)
+  needed = whole(target_tick - (message.received + 1))
+  @slowest.value().times(available).is_at_most(needed)
+    and @fastest.value().times(available).is_at_most(needed)
+}
+
+internal spec fn Limit.orders_by_any(
+  self,
+  messages: [Message],
+  source: Text,
+  source_tick: Int,
+  target_tick: Int,
+) -> Bool {
+  opaque
+  any message in messages {
+    message.sender == source and @orders(message, source_tick, target_tick)
+  }
 }
 
 // Whether the other limit allows every speed that this one does.

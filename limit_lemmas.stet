@@ -129,3 +129,20 @@ internal proof fn Limit.carries_toward(self, p: Point, q: Point) {
 
   over_a_lower_line(q, p, @slowest.value(), @fastest.value())
 }
+
+internal proof fn Limit.carries_in_ticks(
+  self,
+  message: Message,
+  source_tick: Int,
+  target_tick: Int,
+) {
+  spec q = point(whole(source_tick + 1), whole(target_tick))
+
+  claim @carries(message.point(), q) == @orders(message, source_tick, target_tick)
+
+  p = message.point()
+  prove q.x.minus(p.x) == whole(source_tick + 1 - message.sent)
+  prove q.y.minus(p.y) == whole(target_tick - (message.received + 1))
+  over_by_climbing(q, p, @slowest.value())
+  over_by_climbing(q, p, @fastest.value())
+}
