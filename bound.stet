@@ -52,7 +52,10 @@ spec fn stays_above(curve: Curve?, source: TrueClock, target: TrueClock) -> Bool
   }
 }
 
+// Whether this bound rules out every speed and every point that the other does.
 pub spec fn Bound.is_within(self, other: Bound) -> Bool {
+  opaque
+
   claim every x: Rational {
     if result and other.curve is some(higher) {
       @curve is some(lower) and lower.height(x).is_at_most(higher.height(x))
@@ -61,7 +64,7 @@ pub spec fn Bound.is_within(self, other: Bound) -> Bool {
 
   claim if result and other.curve is some(higher) { @excludes(whole(0), higher.height(whole(0))) }
 
-  every x: Rational, y: Rational {
+  @limit.is_inside(other.limit) and every x: Rational, y: Rational {
     if other.excludes(x, y) { @excludes(x, y) }
   }
 }
@@ -211,6 +214,7 @@ fn furthest_from(corner: Corner, limit: Limit) -> Curve {
 // Whether this bound rules out just what the next one does, with the first's target at its
 // furthest.
 pub spec fn Bound.is_chain_of(self, first: Bound, next: Bound) -> Bool {
+  opaque
   @limit.is_product_of(first.limit, next.limit) and every x: Rational, z: Rational {
     @excludes(x, z) == (first.curve is some(curve) and next.excludes(curve.height(x), z))
   }
@@ -250,6 +254,12 @@ pub fn Bound.intersect(self, other: Bound, limit: Limit) -> Bound {
   proved require limit.is_inside(@limit), limit.is_inside(other.limit)
   claim result.limit == limit
   claim result.is_within(self) and result.is_within(other)
+  claim every common: Bound {
+    if common.is_within(self) and common.is_within(other) and common.limit.is_inside(limit) {
+      common.is_within(result)
+    }
+  }
+
   claim every a: TrueClock, b: TrueClock {
     if @holds(a, b) and other.holds(a, b) and limit.holds(a, b) { result.holds(a, b) }
   }
@@ -262,6 +272,10 @@ pub fn Bound.intersect(self, other: Bound, limit: Limit) -> Bound {
 fn Bound.curve_under(self, limit: Limit) -> Curve? {
   proved require limit.is_inside(@limit)
   claim keeps_to(result, limit) and fans_out(result, limit)
+  claim every inner: Bound {
+    if inner.is_within(self) and inner.limit.is_inside(limit) { inner.covers(result) }
+  }
+
   claim every x: Rational, y: Rational {
     if @excludes(x, y) { is_under(result, x, y) }
   }
@@ -285,9 +299,14 @@ fn Bound.curve_under(self, limit: Limit) -> Curve? {
   corners = curve.corners()
   for index, corner in corners {
     invariant tighter.limit == limit
+    invariant every inner: Bound {
+      if inner.is_within(self) and inner.limit.is_inside(limit) { inner.covers(tighter.curve) }
+    }
+
     invariant every done in corners[..index] { tighter.excludes(done.x.value(), done.y.value()) }
 
     proof @excluded_corner_is_true(corner)
+    proof @passes_on(corner.point(), limit)
     tighter.add(corner)
     proof limit.carries_upward(corner.point(), corner.point())
   }

@@ -9,9 +9,25 @@ pub proof fn chaining_keeps_within(
   wider_next: Bound,
 ) {
   require first.is_within(wider_first), next.is_within(wider_next)
-  claim if first.chain(next) returns chained and wider_first.chain(wider_next) returns wider {
-    chained.is_within(wider)
+  claim every chained: Bound, wider: Bound {
+    if chained.is_chain_of(first, next) and wider.is_chain_of(wider_first, wider_next) {
+      chained.is_within(wider)
+    }
+  } by {
+    first.limit.products_stay_inside(wider_first.limit, next.limit, wider_next.limit)
+    prove chained.limit.is_inside(wider.limit)
+    prove every x: Rational, z: Rational {
+      if wider.excludes(x, z) { chained.excludes(x, z) }
+    } by {
+      (lower, higher) = (first.curve else never, wider_first.curve else never)
+      prove next.excludes(higher.height(x), z) and lower.height(x).is_at_most(higher.height(x))
+    }
   }
+}
+
+pub proof fn within_is_transitive(a: Bound, b: Bound, c: Bound) {
+  about a.is_within(b), b.is_within(c)
+  claim if a.is_within(b) and b.is_within(c) { a.is_within(c) }
 }
 
 // If a point is excluded, the source gets past its x before the target reaches its y.
@@ -241,4 +257,47 @@ pub proof fn Bound.excludes_in_ticks(
   } by {
     @limit.carries_in_ticks(message, source_tick, target_tick)
   }
+}
+
+spec fn Bound.covers(self, curve: Curve?) -> Bool {
+  every x: Rational, y: Rational {
+    if is_under(curve, x, y) { @excludes(x, y) }
+  }
+}
+
+// Any bound within this one and the limit knows all that the limit shows from an excluded point.
+proof fn Bound.passes_on(self, p: Point, limit: Limit) {
+  require @excludes(p.x, p.y)
+  claim every inner: Bound, x: Rational, y: Rational {
+    if inner.is_within(self) and inner.limit.is_inside(limit) and limit.carries(p, point(x, y)) {
+      inner.excludes(x, y)
+    }
+  } by {
+    inner.limit.carries_further(limit, p, point(x, y))
+    inner.carries(p, point(x, y))
+  }
+}
+
+pub proof fn extending_keeps_within(
+  inner: Bound,
+  extended: Bound,
+  outer: Bound,
+  outer_extended: Bound,
+  source: Text,
+  messages: [Message],
+) {
+  require inner.is_within(outer)
+  require extended.extends(inner, source, messages), outer_extended.extends(outer, source, messages)
+  claim extended.is_within(outer_extended)
+
+  prove every p: Point, q: Point {
+    if outer.limit.carries(p, q) { inner.limit.carries(p, q) }
+  } by {
+    inner.limit.carries_further(outer.limit, p, q)
+  }
+}
+
+pub proof fn wider_bounds_agree(inner: Bound, inner_back: Bound, outer: Bound, outer_back: Bound) {
+  require inner.is_within(outer), inner_back.is_within(outer_back), inner.agrees_with(inner_back)
+  claim outer.agrees_with(outer_back) and outer_back.agrees_with(outer)
 }

@@ -12,7 +12,8 @@ part laws
 
 import ./bound {
   Bound, agreement_is_mutual, agreement_spreads_from_corners, chaining_keeps_agreement,
-  learning_keeps_agreement, chaining_keeps_within, corner_of, end_of_tick,
+  extending_keeps_within, wider_bounds_agree, learning_keeps_agreement, chaining_keeps_within,
+  corner_of, end_of_tick,
 }
 import ./failures
 import ./geometry/fraction { Fraction }
@@ -88,6 +89,10 @@ spec fn Relation.bound_from(self, clock: Text) -> Bound {
 
 spec fn Relation.bound_to(self, clock: Text) -> Bound {
   if clock == @source { @backward } else { @forward }
+}
+
+spec fn Relation.facing_like(self, other: Relation) -> Relation {
+  if @source == other.source { self } else { @reversed() }
 }
 
 internal spec fn Relation.is_between(self, one: Text, another: Text) -> Bool {
@@ -369,9 +374,19 @@ pub fn Relation.chain(self, next: Relation) -> Relation fails WrongClock {
 pub fn Relation.intersect(self, other: Relation) -> Relation
     fails Contradiction | DisjointLimits | WrongClock {
   claim (fails WrongClock) == not @is_between(other.source, other.target)
-  claim if succeeds { result.is_within(self) }
+  claim if not (fails WrongClock) {
+    (fails DisjointLimits) == not @forward.limit.shares_a_speed(other.bound_from(@source).limit)
+  }
+
+  // It's the widest relation that's within both, and fails only if there's none.
   claim if succeeds {
-    result.is_within(if other.source == @source { other } else { other.reversed() })
+    result.is_within(self) and result.is_within(other.facing_like(self))
+  }
+
+  claim every common: Relation {
+    if common.is_within(self) and common.is_within(other.facing_like(self)) {
+      succeeds and common.is_within(result)
+    }
   }
 
   claim every world: World {
@@ -383,8 +398,22 @@ pub fn Relation.intersect(self, other: Relation) -> Relation
   @check_clocks(other.source, other.target)
   aligned = other.starting_from(@source)
   limit = @forward.limit.intersect(aligned.forward.limit) else fail DisjointLimits {}
+  reversed = limit.reversed()
+  proof limit.reverses_stay_inside(@forward.limit, reversed, @backward.limit)
+  proof limit.reverses_stay_inside(aligned.forward.limit, reversed, aligned.backward.limit)
   forward = @forward.intersect(aligned.forward, limit)
-  backward = @backward.intersect(aligned.backward, limit.reversed())
+  backward = @backward.intersect(aligned.backward, reversed)
+  prove every common: Relation {
+    if common.is_within(self) and common.is_within(aligned) {
+      common.forward.is_within(forward)
+        and common.backward.is_within(backward)
+        and forward.agrees_with(backward)
+        and backward.agrees_with(forward)
+    }
+  } by {
+    common.forward.limit.reverses_stay_inside(limit, common.backward.limit, reversed)
+    wider_bounds_agree(common.forward, common.backward, forward, backward)
+  }
 
   // The gap between the two bounds is narrowest at a corner of one of them.
   conflict = forward.find_conflict(backward) else backward.find_conflict(forward)

@@ -42,6 +42,46 @@ pub proof fn evidence_carries_through(
   chaining_keeps_within(next.forward, older_next.forward, first.backward, older_first.backward)
 }
 
+// Nor of an intersection that's made from it.
+pub proof fn evidence_carries_into_intersections(
+  one: Relation,
+  older_one: Relation,
+  another: Relation,
+  older_another: Relation,
+) {
+  require one.is_within(older_one), another.is_within(older_another)
+  claim if one.intersect(another) returns newer
+      and older_one.intersect(older_another) returns older {
+    newer.is_within(older)
+  }
+
+  prove if one.intersect(another) returns newer {
+    newer.is_within(older_one) and newer.is_within(older_another.facing_like(older_one))
+  }
+}
+
+// Nor of what that relation becomes with further messages.
+pub proof fn evidence_outlasts_messages(
+  newer: Relation,
+  newer_extended: Relation,
+  older: Relation,
+  older_extended: Relation,
+  messages: [Message],
+) {
+  require newer.is_within(older)
+  require newer_extended.extends(newer, messages), older_extended.extends(older, messages)
+  claim newer_extended.is_within(older_extended)
+
+  extending_keeps_within(
+    newer.forward, newer_extended.forward, older.forward, older_extended.forward, newer.source,
+    messages,
+  )
+  extending_keeps_within(
+    newer.backward, newer_extended.backward, older.backward, older_extended.backward, newer.target,
+    messages,
+  )
+}
+
 // A message that was accepted is never forgotten, and any reply that contradicts it is refused.
 pub proof fn contradictions_are_found(
   newer: Relation,

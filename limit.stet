@@ -79,6 +79,11 @@ internal spec fn Limit.is_inside(self, other: Limit) -> Bool {
     and @fastest.value().is_at_most(other.fastest.value())
 }
 
+internal spec fn Limit.shares_a_speed(self, other: Limit) -> Bool {
+  @slowest.value().is_at_most(other.fastest.value())
+    and other.slowest.value().is_at_most(@fastest.value())
+}
+
 internal spec fn Limit.is_reverse_of(self, other: Limit) -> Bool {
   @slowest.value() == other.fastest.value().reciprocal()
     and @fastest.value() == other.slowest.value().reciprocal()
@@ -201,6 +206,7 @@ internal fn Limit.chain(self, next: Limit) -> Limit {
 
 // Returns the speeds that both limits allow, or none if there aren't any.
 internal fn Limit.intersect(self, other: Limit) -> Limit? {
+  claim (result is not none) == @shares_a_speed(other)
   claim if result is some(both) { both.is_inside(self) and both.is_inside(other) }
   claim every limit: Limit {
     if limit.is_inside(self) and limit.is_inside(other) {

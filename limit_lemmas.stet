@@ -146,3 +146,35 @@ internal proof fn Limit.carries_in_ticks(
   over_by_climbing(q, p, @slowest.value())
   over_by_climbing(q, p, @fastest.value())
 }
+
+internal proof fn Limit.products_stay_inside(self, looser: Limit, next: Limit, looser_next: Limit) {
+  require @is_inside(looser), next.is_inside(looser_next)
+  claim every product: Limit, looser_product: Limit {
+    if product.is_product_of(self, next) and looser_product.is_product_of(looser, looser_next) {
+      product.is_inside(looser_product)
+    }
+  }
+
+  algebra.products_keep_order(
+    looser.slowest.value(),
+    @slowest.value(),
+    looser_next.slowest.value(),
+    next.slowest.value(),
+  )
+  algebra.products_keep_order(
+    @fastest.value(),
+    looser.fastest.value(),
+    next.fastest.value(),
+    looser_next.fastest.value(),
+  )
+}
+
+internal proof fn Limit.reverses_stay_inside(
+  self,
+  other: Limit,
+  reversed: Limit,
+  other_reversed: Limit,
+) {
+  require reversed.is_reverse_of(self), other_reversed.is_reverse_of(other)
+  claim reversed.is_inside(other_reversed) == @is_inside(other)
+}
