@@ -1,6 +1,6 @@
 // Unbroken, rising curves that are made of straight pieces.
 
-part curve_corners, curve_lemmas
+part curve_corners, curve_evidence, curve_lemmas
 
 import ../message { Evidence }
 import ./fraction { Fraction }
@@ -9,8 +9,8 @@ import ./piece { Piece, is_between }
 import ./point { Point, over_a_lower_line, point }
 import ./rational { Rational, bent, lesser, whole }
 import ./stretch {
-  has_no_gaps, has_swept, is_rising, is_stretch, join, passes, splice_is_stretch, splice_passes,
-  two_pieces_rise,
+  has_no_gaps, has_swept, is_rising, is_stretch, join, passes, rests_on, splice_rests_on,
+  splice_is_stretch, splice_passes, two_pieces_rise,
 }
 
 // The pieces run from left to right, and cover every x. They're shared, so that a curve is cheap to
@@ -72,6 +72,10 @@ pub fn Curve.bent_at(corner: Corner, slope_before: Fraction, slope_after: Fracti
   require slope_before.is_positive(), slope_after.is_positive()
   claim result.first_slope().equals(slope_before.value())
   claim result.last_slope().equals(slope_after.value())
+  claim every t: Rational, evidence: Evidence {
+    if result.rests_on(t, evidence) { evidence == corner.evidence }
+  }
+
   claim every t: Rational {
     result.height(t).equals(
       bent(corner.x.value(), corner.y.value(), slope_before.value(), slope_after.value(), t)
@@ -92,7 +96,11 @@ pub fn Curve.at(self, x: Fraction) -> Fraction {
   @pieces[@index_at(x)].line.at(x)
 }
 
-pub fn Curve.evidence_at(self, x: Fraction) -> Evidence { @pieces[@index_at(x)].evidence }
+pub fn Curve.evidence_at(self, x: Fraction) -> Evidence {
+  claim @rests_on(x.value(), result)
+
+  @pieces[@index_at(x)].evidence
+}
 
 // Returns the x at which the curve reaches y.
 pub fn Curve.solve(self, y: Fraction) -> Fraction {
@@ -111,6 +119,7 @@ pub fn Curve.solve(self, y: Fraction) -> Fraction {
 
 // Returns a point on each piece, from left to right. Every bend is among them.
 pub fn Curve.corners(self) -> List<Corner> {
+  claim every corner in result { @rests_on(corner.x.value(), corner.evidence) }
   claim every corner in result { corner.y.value().equals(@height(corner.x.value())) }
   claim every x: Rational {
     if @has_corner_at(x) {
@@ -124,6 +133,7 @@ pub fn Curve.corners(self) -> List<Corner> {
 fn Curve.corner(self, index: Int) -> Corner {
   require 0 <= index < @pieces.size
   claim result.x.value().equals(@pieces[index].mark())
+    and @rests_on(result.x.value(), result.evidence)
   claim result.y.value().equals(@height(result.x.value()))
 
   piece = @pieces[index]
@@ -139,6 +149,9 @@ pub fn Curve.then(self, next: Curve) -> Curve {
   claim every x: Rational { result.height(x).equals(next.height(@height(x))) }
   claim result.first_slope() == @first_slope().times(next.first_slope())
   claim result.last_slope() == @last_slope().times(next.last_slope())
+  claim every x: Rational, evidence: Evidence {
+    if result.rests_on(x, evidence) { is_joint(evidence, self, next, x) }
+  }
 
   var pieces = List<Frozen<Piece>>()
   for index, piece in @pieces {
@@ -149,6 +162,7 @@ pub fn Curve.then(self, next: Curve) -> Curve {
     }
 
     invariant is_composition(pieces, self, next) and has_composed_ends(pieces, self, next)
+    invariant has_joint_evidence(pieces, self, next)
 
     proof @follows_its_piece(index)
     var from = piece.from
@@ -162,9 +176,11 @@ pub fn Curve.then(self, next: Curve) -> Curve {
 
       invariant piece.spans_start(from) and has_swept(pieces, none, from)
       invariant is_composition(pieces, self, next) and has_composed_ends(pieces, self, next)
+      invariant has_joint_evidence(pieces, self, next)
 
       proof next.follows_its_piece(at)
       step = piece.composed_step(next.pieces[at], from)
+      proof composed_piece_fits(step.piece, self, index, next, at)
       from = step.piece.to
       join(edit pieces, step.piece)
       if step.is_last { break }
@@ -177,7 +193,7 @@ pub fn Curve.then(self, next: Curve) -> Curve {
 // Returns the curve that follows whichever of the two is lower.
 pub fn Curve.min(self, other: Curve) -> Curve {
   claim every x: Rational { result.height(x).equals(lesser(@height(x), other.height(x))) }
-  claim result.ends_like(self, other)
+  claim result.ends_like(self, other) and result.is_mixture_of(self, other)
 
   Curve { pieces: @lowered(0, @pieces.size - 1, other) }
 }
@@ -196,7 +212,7 @@ pub fn Curve.lower_around(edit self, x: Fraction, other: Curve) {
     }
   }
 
-  claim @ends_like(old self, other)
+  claim @ends_like(old self, other) and @is_mixture_of(old self, other)
 
   middle = @index_at(x)
   var first = middle, last = middle
@@ -217,6 +233,7 @@ pub fn Curve.lower_around(edit self, x: Fraction, other: Curve) {
   proof @follows_its_piece(last)
   proof @patch_fits(first, last, patch, other)
   proof @patch_covers_dip(@pieces[first].from, @pieces[last].to, x.value(), other)
+  proof @patch_keeps_evidence(first, last, patch, other)
   @pieces.replace_range(first, last + 1, patch)
 }
 
@@ -231,6 +248,7 @@ fn Curve.lowered(self, first: Int, last: Int, other: Curve) -> List<Frozen<Piece
   require 0 <= first <= last < @pieces.size
   claim is_stretch(result, @pieces[first].from, @pieces[last].to)
   claim is_minimum(result, self, other) and has_either_ends(result, self, other)
+  claim has_lower_evidence(result, self, other)
 
   var pieces = List<Frozen<Piece>>()
   for index in first..last + 1 {
@@ -241,6 +259,7 @@ fn Curve.lowered(self, first: Int, last: Int, other: Curve) -> List<Frozen<Piece
     }
 
     invariant is_minimum(pieces, self, other) and has_either_ends(pieces, self, other)
+    invariant has_lower_evidence(pieces, self, other)
 
     proof @follows_its_piece(index)
     piece = @pieces[index]
@@ -249,15 +268,18 @@ fn Curve.lowered(self, first: Int, last: Int, other: Curve) -> List<Frozen<Piece
       invariant 0 <= at < other.pieces.size and other.pieces[at].spans_start(from)
       invariant piece.spans_start(from) and has_swept(pieces, @pieces[first].from, from)
       invariant is_minimum(pieces, self, other) and has_either_ends(pieces, self, other)
+      invariant has_lower_evidence(pieces, self, other)
 
       proof other.follows_its_piece(at)
       rival = other.pieces[at]
       var step = piece.lower_step(rival, from)
+      proof lower_piece_fits(step.piece, self, index, other, at)
       if not step.is_last and step.piece.to != rival.to {
         // The two have crossed, which straight pieces do only once.
         from = step.piece.to
         join(edit pieces, step.piece)
         step = piece.lower_step(rival, from)
+        proof lower_piece_fits(step.piece, self, index, other, at)
       }
 
       from = step.piece.to

@@ -60,6 +60,17 @@ pub spec fn Step.moves_along(self, swept: Piece, from: Fraction?) -> Bool {
     }
 }
 
+// Whether this piece is part of whichever of the two is lower, and has that one's evidence.
+pub spec fn Piece.is_lower_of(self, a: Piece, b: Piece) -> Bool {
+  opaque
+  ((@line == a.line and @evidence == a.evidence) or (@line == b.line and @evidence == b.evidence))
+    and every x: Rational, y: Rational {
+      if @passes(x, y) {
+        a.spans(x) and b.spans(x) and y.equals(lesser(a.line.height(x), b.line.height(x)))
+      }
+    }
+}
+
 // Returns whichever of two pieces is lower just after `from`, for as long as both go on and it
 // stays the lower. A tie goes to this piece.
 pub fn Piece.lower_step(self, other: Piece, from: Fraction?) -> Step {
@@ -72,11 +83,7 @@ pub fn Piece.lower_step(self, other: Piece, from: Fraction?) -> Step {
     or (other.spans_start(result.piece.to)
       and @meets(other, result.piece.to)
       and not @meets(other, from))
-  claim every x: Rational, y: Rational {
-    if result.piece.passes(x, y) {
-      @spans(x) and other.spans(x) and y.equals(lesser(@line.height(x), other.line.height(x)))
-    }
-  }
+  claim result.piece.is_lower_of(self, other)
 
   (is_lower, crossing): (Bool, Fraction?) = match @line.compare(other.line) {
     :never_above => (true, none)
@@ -102,6 +109,13 @@ pub fn Piece.lower_step(self, other: Piece, from: Fraction?) -> Step {
 
 fn has_reached(from: Fraction?, x: Fraction) -> Bool { from is some(start) and x.is_at_most(start) }
 
+pub spec fn Piece.is_composed_of(self, first: Piece, next: Piece) -> Bool {
+  opaque
+  @evidence == first.evidence + next.evidence and every x: Rational, y: Rational {
+    if @passes(x, y) { first.spans(x) and next.passes(first.line.height(x), y) }
+  }
+}
+
 // Returns this piece and then the next applied in turn, from `from` for as long as both go on.
 pub fn Piece.composed_step(self, next: Piece, from: Fraction?) -> Step {
   proved require @spans_start(from)
@@ -118,9 +132,7 @@ pub fn Piece.composed_step(self, next: Piece, from: Fraction?) -> Step {
     or (result.piece.to is some(x)
       and next.to is some(y)
       and @line.height(x.value()).equals(y.value()))
-  claim every x: Rational, y: Rational {
-    if result.piece.passes(x, y) { @spans(x) and next.passes(@line.height(x), y) }
-  }
+  claim result.piece.is_composed_of(self, next)
 
   to = next.to.map(y => @line.solve(y))
   @cut_to_fit(Piece { from, to, line: @line.then(next.line), evidence: @evidence + next.evidence })

@@ -1,5 +1,6 @@
 // A *stretch* is a list of pieces, each of which starts at the x where the one before it ends.
 
+import ../message { Evidence }
 import ./fraction { Fraction }
 import ./piece { Piece, is_between }
 import ./rational { Rational }
@@ -29,6 +30,12 @@ pub spec fn passes(pieces: [Frozen<Piece>], x: Rational, y: Rational) -> Bool {
   any piece in pieces { piece.passes(x, y) }
 }
 
+// Whether this is the evidence of a piece at x.
+pub spec fn rests_on(pieces: [Frozen<Piece>], x: Rational, evidence: Evidence) -> Bool {
+  opaque
+  any piece in pieces { piece.spans(x) and piece.evidence == evidence }
+}
+
 // Whether further right always means higher. That also makes two pieces agree where they meet.
 pub spec fn is_rising(pieces: [Frozen<Piece>]) -> Bool {
   opaque
@@ -49,6 +56,12 @@ pub fn join(edit pieces: List<Frozen<Piece>>, take next: Piece) {
   claim pieces[pieces.size - 1].line == old next.line
   claim every x: Rational, y: Rational {
     if passes(pieces, x, y) { passes(old pieces, x, y) or (old next).passes(x, y) }
+  }
+
+  claim every x: Rational, evidence: Evidence {
+    if rests_on(pieces, x, evidence) {
+      rests_on(old pieces, x, evidence) or ((old next).spans(x) and evidence == old next.evidence)
+    }
   }
 
   if pieces.last() is some(last) and last.line == next.line and last.evidence == next.evidence {
@@ -113,6 +126,51 @@ pub proof fn splice_passes(
     stays_between_ends(pieces[..first], none, from, x, y)
   } else {
     stays_between_ends(pieces[last + 1..], to, none, x, y)
+  }
+}
+
+// The same for the evidence at x.
+pub proof fn splice_rests_on(
+  pieces: [Frozen<Piece>],
+  first: Int,
+  last: Int,
+  patch: [Frozen<Piece>],
+  x: Rational,
+  evidence: Evidence,
+) {
+  spec from = pieces[first].from
+  spec to = pieces[last].to
+  spec is_outside =
+    (from is not none and is_between(none, x, from)) or (to is not none and is_between(to, x, none))
+
+  require is_stretch(pieces, none, none), 0 <= first <= last < pieces.size
+  require is_stretch(patch, from, to),
+    rests_on(pieces[..first] + patch + pieces[last + 1..], x, evidence)
+
+  claim (rests_on(patch, x, evidence) and is_between(from, x, to))
+    or (rests_on(pieces, x, evidence) and is_outside)
+
+  if rests_on(patch, x, evidence) {
+    rests_between_ends(patch, from, to, x, evidence)
+  } else if rests_on(pieces[..first], x, evidence) {
+    rests_between_ends(pieces[..first], none, from, x, evidence)
+  } else {
+    rests_between_ends(pieces[last + 1..], to, none, x, evidence)
+  }
+}
+
+proof fn rests_between_ends(
+  pieces: [Frozen<Piece>],
+  from: Fraction?,
+  to: Fraction?,
+  x: Rational,
+  evidence: Evidence,
+) {
+  require is_stretch(pieces, from, to), rests_on(pieces, x, evidence)
+  claim is_between(from, x, to)
+
+  if pieces.first_where(piece => piece.spans(x)) is some(piece) {
+    stays_between_ends(pieces, from, to, x, piece.line.height(x))
   }
 }
 
