@@ -2,15 +2,15 @@
 //
 // A clock's *position* is a fraction that grows smoothly, and its *reading* is that, rounded down.
 
-part bound_lemmas
+part bound_evidence, bound_lemmas
 
 import ./geometry/algebra { products_keep_order }
-import ./geometry/curve { Corner, Curve }
+import ./geometry/curve { Corner, Curve, is_joint }
 import ./geometry/fraction { Fraction }
 import ./geometry/point { Point, point }
 import ./geometry/rational { Rational, bent, whole }
 import ./limit { Limit }
-import ./message { Evidence, Message }
+import ./message { Evidence, Message, is_drawn_from, is_honest }
 import ./truth { TrueClock, World }
 
 // Whenever the source is at x, the target is strictly below the curve at x. There's no curve until
@@ -113,6 +113,7 @@ pub fn Bound.new(take limit: Limit) -> Bound { Bound { limit, curve: none } }
 // ticked past `received`.
 pub fn corner_of(message: Message) -> Corner {
   claim result.point() == message.point()
+  claim result.evidence.size == 1 and result.evidence[0].value == message
   claim every world: World {
     if message.is_honest_in(world) {
       is_true(result, world.clock(message.sender), world.clock(message.receiver))
@@ -147,6 +148,18 @@ pub fn Bound.add(edit self, corner: Corner) {
     if (old self).holds(a, b) and is_true(corner, a, b) { @holds(a, b) }
   }
 
+  claim every a: TrueClock, b: TrueClock, world: World {
+    if (old self).is_justified(a, b, world) and is_justified_corner(corner, a, b, world) {
+      @is_justified(a, b, world)
+    }
+  }
+
+  claim every given: List<Message>, links: Int {
+    if draws_on(old @curve, given, links) and is_drawn_from(corner.evidence, given, links) {
+      draws_on(@curve, given, links)
+    }
+  }
+
   if @rules_out(corner.x, corner.y) {
     prove every q: Point {
       if @limit.carries(corner.point(), q) { @excludes(q.x, q.y) }
@@ -173,6 +186,7 @@ pub fn Bound.add(edit self, corner: Corner) {
   }
 
   proof union_keeps_to(@curve, before, some(added), @limit)
+  proof mixture_inherits(@curve, before, some(added))
   proof mixture_stays_above(@curve, before, some(added))
 }
 
@@ -191,6 +205,22 @@ fn furthest_from(corner: Corner, limit: Limit) -> Curve {
 
   claim every a: TrueClock, b: TrueClock {
     if limit.holds(a, b) and is_true(corner, a, b) { stays_above(some(result), a, b) }
+  }
+
+  claim every a: TrueClock, b: TrueClock, world: World {
+    if limit.holds(a, b) and is_justified_corner(corner, a, b, world) {
+      is_justified(some(result), a, b, world)
+    }
+  } by {
+    prove every x: Rational {
+      if is_true(corner, a, b) {
+        b.position(a.time_of(x)).is_below(result.height(a.position(a.time_of(x))))
+      }
+    }
+  }
+
+  claim every given: List<Message>, links: Int {
+    if is_drawn_from(corner.evidence, given, links) { draws_on(some(result), given, links) }
   }
 
   furthest = Curve.bent_at(corner, limit.slowest, limit.fastest)
@@ -227,9 +257,22 @@ pub fn Bound.chain(self, next: Bound) -> Bound {
     if @holds(a, b) and next.holds(b, c) { result.holds(a, c) }
   }
 
+  claim every a: TrueClock, b: TrueClock, c: TrueClock, world: World {
+    if @is_justified(a, b, world) and next.is_justified(b, c, world) {
+      result.is_justified(a, c, world)
+    }
+  }
+
+  claim every given: List<Message>, m: Int, n: Int {
+    if draws_on(@curve, given, m) and draws_on(next.curve, given, n) {
+      draws_on(result.curve, given, m + n)
+    }
+  }
+
   limit = @limit.chain(next.limit)
   if @curve is some(first) and next.curve is some(second) {
     composed = first.then(second)
+    proof composition_inherits(first, second, composed)
     proof composition_keeps_to(self, next, limit, composed)
     proof products_keep_order(
       first.first_slope(),
@@ -264,6 +307,18 @@ pub fn Bound.intersect(self, other: Bound, limit: Limit) -> Bound {
     if @holds(a, b) and other.holds(a, b) and limit.holds(a, b) { result.holds(a, b) }
   }
 
+  claim every a: TrueClock, b: TrueClock, world: World {
+    if @is_justified(a, b, world) and other.is_justified(a, b, world) and limit.holds(a, b) {
+      result.is_justified(a, b, world)
+    }
+  }
+
+  claim every given: List<Message>, links: Int {
+    if draws_on(@curve, given, links) and draws_on(other.curve, given, links) {
+      draws_on(result.curve, given, links)
+    }
+  }
+
   Bound { limit, curve: lower_of(@curve_under(limit), other.curve_under(limit)) }
 }
 
@@ -284,6 +339,8 @@ fn Bound.curve_under(self, limit: Limit) -> Curve? {
     if @holds(a, b) and limit.holds(a, b) { stays_above(result, a, b) }
   }
 
+  claim @lends_evidence(result, limit)
+
   curve = try @curve
   if @limit.is_within(limit) {
     prove every p: Point, q: Point {
@@ -298,7 +355,7 @@ fn Bound.curve_under(self, limit: Limit) -> Curve? {
   var tighter = Bound(limit)
   corners = curve.corners()
   for index, corner in corners {
-    invariant tighter.limit == limit
+    invariant tighter.limit == limit and @lends_evidence(tighter.curve, limit)
     invariant every inner: Bound {
       if inner.is_within(self) and inner.limit.is_inside(limit) { inner.covers(tighter.curve) }
     }
@@ -306,6 +363,7 @@ fn Bound.curve_under(self, limit: Limit) -> Curve? {
     invariant every done in corners[..index] { tighter.excludes(done.x.value(), done.y.value()) }
 
     proof @excluded_corner_is_true(corner)
+    proof corner_inherits(curve, corner)
     proof @passes_on(corner.point(), limit)
     tighter.add(corner)
     proof limit.carries_upward(corner.point(), corner.point())
@@ -335,6 +393,8 @@ fn lower_of(one: Curve?, another: Curve?) -> Curve? {
     if fans_out(one, limit) and fans_out(another, limit) { fans_out(result, limit) }
   }
 
+  claim inherits(result, one, another) by { mixture_inherits(result, one, another) }
+
   if one is some(a) and another is some(b) { a.min(b) } else { one else another }
 }
 
@@ -345,7 +405,25 @@ pub fn Bound.find_conflict(self, opposite: Bound) -> Evidence? {
     if @holds(a, b) and opposite.holds(b, a) { result is none }
   }
 
-  for corner in (try opposite.curve).corners() {
+  claim every a: TrueClock, b: TrueClock, world: World {
+    if @is_justified(a, b, world)
+        and opposite.is_justified(b, a, world)
+        and result is some(evidence) {
+      not is_honest(evidence, world)
+    }
+  }
+
+  claim every given: List<Message>, links: Int {
+    if draws_on(@curve, given, links)
+        and draws_on(opposite.curve, given, links)
+        and result is some(evidence) {
+      is_drawn_from(evidence, given, 2 * links)
+    }
+  }
+
+  curve = try opposite.curve
+  for corner in curve.corners() {
+    proof corner_inherits(curve, corner)
     proof opposite.excluded_corner_is_true(corner)
     if @conflict_with(corner) is some(evidence) { return evidence }
   }
@@ -364,7 +442,26 @@ pub fn Bound.conflict_with(self, opposite: Corner) -> Evidence? {
     prove not @excludes(a.position(time), b.position(time))
   }
 
+  claim if result is some(evidence) { opposite.evidence.is_prefix_of(evidence) }
+  claim every a: TrueClock, b: TrueClock, world: World {
+    if @is_justified(a, b, world)
+        and is_justified_corner(opposite, b, a, world)
+        and result is some(evidence) {
+      not is_honest(evidence, world)
+    }
+  }
+
+  claim every given: List<Message>, m: Int, n: Int {
+    if is_drawn_from(opposite.evidence, given, m)
+        and draws_on(@curve, given, n)
+        and result is some(evidence) {
+      is_drawn_from(evidence, given, m + n)
+    }
+  }
+
   curve = try @curve
   if not @rules_out(opposite.y, opposite.x) { return none }
-  opposite.evidence + curve.evidence_at(opposite.y)
+  own = curve.evidence_at(opposite.y)
+  proof conflict_is_real(curve, opposite, own)
+  opposite.evidence + own
 }

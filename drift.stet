@@ -13,7 +13,7 @@ part laws
 import ./bound {
   Bound, agreement_is_mutual, agreement_spreads_from_corners, chaining_keeps_agreement,
   extending_keeps_within, wider_bounds_agree, learning_keeps_agreement, chaining_keeps_within,
-  corner_of, end_of_tick,
+  corner_of, draws_on, end_of_tick,
 }
 import ./failures
 import ./geometry/fraction { Fraction }
@@ -54,6 +54,20 @@ pub type Relation {
 internal spec fn Relation.is_true_in(self, world: World) -> Bool {
   (source, target) = (world.clock(@source), world.clock(@target))
   @forward.holds(source, target) and @backward.holds(target, source)
+}
+
+// Whether the clocks keep to the relation's limit, and to each part of it whose messages are
+// honest. That's so of every relation that's built from true limits, whatever messages it was
+// given.
+internal spec fn Relation.is_justified_in(self, world: World) -> Bool {
+  (source, target) = (world.clock(@source), world.clock(@target))
+  @forward.is_justified(source, target, world) and @backward.is_justified(target, source, world)
+}
+
+// Whether all of the relation's evidence is among these messages, and reaches from one of its
+// clocks to the other in no more than `links` of them.
+internal spec fn Relation.draws_on(self, given: [Message], links: Int) -> Bool {
+  links >= 1 and draws_on(@forward.curve, given, links) and draws_on(@backward.curve, given, links)
 }
 
 // Whether this relation rules out all that the other does. laws.stet shows that its ranges are
@@ -135,8 +149,12 @@ pub fn Relation.new(source: Str, target: Str, limit: Limit) -> Relation fails Wr
   claim if succeeds { result.is_blank() and result.forward.limit == limit }
   claim every world: World {
     if succeeds and limit.holds(world.clock(source), world.clock(target)) {
-      result.is_true_in(world)
+      result.is_true_in(world) and result.is_justified_in(world)
     }
+  }
+
+  claim every given: List<Message> {
+    if succeeds { result.draws_on(given, 1) }
   }
 
   if source == target { fail WrongClock.repeated(source) }
@@ -154,6 +172,21 @@ pub fn Relation.add(edit self, message: Message) fails Contradiction | WrongCloc
   claim every world: World {
     if (old self).is_true_in(world) and message.is_honest_in(world) {
       @is_true_in(world) and not (fails Contradiction)
+    }
+  }
+
+  // A contradiction names this message and one for each link, and they can't all be honest.
+  claim if fails Contradiction(found) { found.messages.first() == message }
+  claim every world: World {
+    if (old self).is_justified_in(world) {
+      @is_justified_in(world) and if fails Contradiction(found) { found.is_real_in(world) }
+    }
+  }
+
+  claim every given: List<Message>, links: Int {
+    if (old self).draws_on(given, links) and given.has(message) {
+      @draws_on(given, links)
+        and if fails Contradiction(found) { found.is_drawn_from(given, 1 + links) }
     }
   }
 
@@ -333,6 +366,10 @@ pub fn Relation.reversed(self) -> Relation {
   claim result.source == @target and result.target == @source
   claim result.forward == @backward and result.backward == @forward
   claim every world: World { result.is_true_in(world) == @is_true_in(world) }
+  claim every world: World { result.is_justified_in(world) == @is_justified_in(world) }
+  claim every given: List<Message>, links: Int {
+    result.draws_on(given, links) == @draws_on(given, links)
+  }
 
   proof agreement_is_mutual(@forward, @backward)
   Relation { source: @target, target: @source, forward: @backward, backward: @forward }
@@ -357,6 +394,18 @@ pub fn Relation.chain(self, next: Relation) -> Relation fails WrongClock {
 
   claim every world: World {
     if succeeds and @is_true_in(world) and next.is_true_in(world) { result.is_true_in(world) }
+  }
+
+  claim every world: World {
+    if succeeds and @is_justified_in(world) and next.is_justified_in(world) {
+      result.is_justified_in(world)
+    }
+  }
+
+  claim every given: List<Message>, m: Int, n: Int {
+    if succeeds and @draws_on(given, m) and next.draws_on(given, n) {
+      result.draws_on(given, m + n)
+    }
   }
 
   onward = next.starting_from(@target)
@@ -392,6 +441,22 @@ pub fn Relation.intersect(self, other: Relation) -> Relation
   claim every world: World {
     if @is_between(other.source, other.target) and @is_true_in(world) and other.is_true_in(world) {
       succeeds and result.is_true_in(world)
+    }
+  }
+
+  // A contradiction names a message for each link there and back, and they can't all be honest.
+  claim every world: World {
+    if @is_justified_in(world) and other.is_justified_in(world) {
+      not (fails DisjointLimits)
+        and (if succeeds { result.is_justified_in(world) })
+        and if fails Contradiction(found) { found.is_real_in(world) }
+    }
+  }
+
+  claim every given: List<Message>, links: Int {
+    if @draws_on(given, links) and other.draws_on(given, links) {
+      (if succeeds { result.draws_on(given, links) })
+        and if fails Contradiction(found) { found.is_drawn_from(given, 2 * links) }
     }
   }
 
@@ -436,5 +501,15 @@ fn Relation.check_clocks(self, one: Str, another: Str) fails WrongClock {
 }
 
 fn contradiction_of(evidence: stamped.Evidence) -> Contradiction {
+  claim result.messages.size == evidence.size
+  claim every i, message in evidence { result.messages[i] == message.value }
+  claim every world: World {
+    result.is_real_in(world) == not stamped.is_honest(evidence, world)
+  }
+
+  claim every given: List<Message>, most: Int {
+    result.is_drawn_from(given, most) == stamped.is_drawn_from(evidence, given, most)
+  }
+
   Contradiction { messages: evidence.map(message => message.value) }
 }

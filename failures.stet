@@ -1,9 +1,20 @@
 // The ways in which a relation can refuse a call.
 
 import ./message { Message }
+import ./truth { World }
 
 // Messages whose stamps can't all be right if the limits hold.
 pub data Contradiction { messages: List<Message> }
+
+// Whether any of the messages has a stamp that its clock didn't show, or arrived before it was
+// sent.
+internal spec fn Contradiction.is_real_in(self, world: World) -> Bool {
+  any message in @messages { not message.is_honest_in(world) }
+}
+
+internal spec fn Contradiction.is_drawn_from(self, given: [Message], most: Int) -> Bool {
+  @messages.size <= most and every message in @messages { given.has(message) }
+}
 
 // Two limits on the same clocks have no speed in common.
 pub data DisjointLimits {}

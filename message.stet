@@ -31,3 +31,11 @@ pub Message is Shown {
 
 // The messages that some conclusion rests on.
 pub type Evidence = List<Frozen<Message>>
+
+internal spec fn is_honest(evidence: [Frozen<Message>], world: World) -> Bool {
+  every message in evidence { message.value.is_honest_in(world) }
+}
+
+internal spec fn is_drawn_from(evidence: [Frozen<Message>], given: [Message], most: Int) -> Bool {
+  evidence.size <= most and every message in evidence { given.has(message.value) }
+}
