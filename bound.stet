@@ -83,6 +83,7 @@ pub spec fn Bound.would_exclude(
 }
 
 pub spec fn Bound.extends(self, older: Bound, source: Text, messages: [Message]) -> Bool {
+  opaque
   @limit == older.limit and every x: Rational, y: Rational {
     @excludes(x, y) == older.would_exclude(source, messages, x, y)
   }

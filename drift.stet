@@ -60,6 +60,7 @@ internal spec fn Relation.is_true_in(self, world: World) -> Bool {
 // honest. That's so of every relation that's built from true limits, whatever messages it was
 // given.
 internal spec fn Relation.is_justified_in(self, world: World) -> Bool {
+  opaque
   (source, target) = (world.clock(@source), world.clock(@target))
   @forward.is_justified(source, target, world) and @backward.is_justified(target, source, world)
 }
@@ -67,6 +68,7 @@ internal spec fn Relation.is_justified_in(self, world: World) -> Bool {
 // Whether all of the relation's evidence is among these messages, and reaches from one of its
 // clocks to the other in no more than `links` of them.
 internal spec fn Relation.draws_on(self, given: [Message], links: Int) -> Bool {
+  opaque
   links >= 1 and draws_on(@forward.curve, given, links) and draws_on(@backward.curve, given, links)
 }
 
@@ -82,6 +84,7 @@ internal spec fn Relation.is_within(self, other: Relation) -> Bool {
 // Whether this relation rules out exactly what the older one does, and what each of these messages
 // does under the same limit. laws.stet says what that is in ticks.
 internal spec fn Relation.extends(self, older: Relation, messages: [Message]) -> Bool {
+  opaque
   @source == older.source
     and @target == older.target
     and @forward.extends(older.forward, @source, messages)
@@ -203,21 +206,101 @@ pub fn Relation.add(edit self, message: Message) fails Contradiction | WrongCloc
 // doesn't. If any message is between the wrong clocks, none is added.
 pub fn Relation.add_consistent(edit self, messages: [Message]) -> List<Contradiction>
     fails WrongClock {
+  spec sifted = (old self).sift(messages)
+
   claim @is_within(old self)
+  claim fails == any message in messages { not @is_between(message.sender, message.receiver) }
+  claim if fails { identical(self, old self) }
+  claim if succeeds {
+    @extends(old self, sifted.accepted) and are_led_by(result, sifted.refused)
+  }
+
   claim every world: World {
     if succeeds and (old self).is_true_in(world) and are_honest_in(messages, world) {
       @is_true_in(world) and result.is_empty()
     }
   }
 
+  claim every world: World {
+    if succeeds and (old self).is_justified_in(world) {
+      @is_justified_in(world) and every found in result { found.is_real_in(world) }
+    }
+  }
+
+  claim every given: List<Message>, links: Int {
+    if succeeds and (old self).draws_on(given, links) and are_among(messages, given) {
+      @draws_on(given, links) and every found in result { found.is_drawn_from(given, 1 + links) }
+    }
+  }
+
   for message in messages { @check_clocks(message.sender, message.receiver) }
 
+  prove every message in messages { @is_between(message.sender, message.receiver) }
+
   var refused = List<Contradiction>()
-  for message in messages {
+  for index, message in messages {
+    invariant @source == old @source and @target == old @target and @is_within(old self)
+    invariant every world: World {
+      if (old self).is_true_in(world) and are_honest_in(messages, world) {
+        @is_true_in(world) and refused.is_empty()
+      }
+    }
+
+    invariant every world: World {
+      if (old self).is_justified_in(world) {
+        @is_justified_in(world) and every found in refused { found.is_real_in(world) }
+      }
+    }
+
+    invariant every given: List<Message>, links: Int {
+      if (old self).draws_on(given, links) and are_among(messages, given) {
+        @draws_on(given, links) and every found in refused { found.is_drawn_from(given, 1 + links) }
+      }
+    }
+
+    invariant @extends(old self, (old self).sift(messages[..index]).accepted)
+    invariant are_led_by(refused, (old self).sift(messages[..index]).refused)
+
+    spec before = self
+    spec accepted = (old self).sift(messages[..index]).accepted
+    proof refusals_follow_messages(self, old self, accepted, message)
     @add(message) catch Contradiction(found) { refused.push(found) }
+    prove messages[..index + 1][..index] == messages[..index]
+    proof if not before.puts_arrival_first(message) {
+      extensions_add_up(old self, before, self, accepted, [message])
+    }
   }
 
   refused
+}
+
+spec data Sifted { accepted: List<Message>, refused: List<Message> }
+
+// What `add` would do with each of these messages in turn.
+spec fn Relation.sift(self, messages: [Message]) -> Sifted {
+  last = messages.last() else return Sifted { accepted: [], refused: [] }
+  earlier = @sift(messages[..messages.size - 1])
+  if @would_refuse(earlier.accepted, last) {
+    Sifted { ..earlier, refused: earlier.refused + [last] }
+  } else {
+    Sifted { ..earlier, accepted: earlier.accepted + [last] }
+  }
+}
+
+// Whether `add` would refuse a message after it had accepted these, as laws.stet shows.
+spec fn Relation.would_refuse(self, accepted: [Message], message: Message) -> Bool {
+  opaque
+  @bound_to(message.sender)
+    .would_exclude(message.receiver, accepted, message.point().y, message.point().x)
+}
+
+spec fn are_led_by(contradictions: [Contradiction], messages: [Message]) -> Bool {
+  contradictions.size == messages.size
+    and every i, found in contradictions { found.messages.first() == messages[i] }
+}
+
+spec fn are_among(messages: [Message], given: [Message]) -> Bool {
+  every message in messages { given.has(message) }
 }
 
 spec fn are_honest_in(messages: [Message], world: World) -> Bool {
@@ -239,6 +322,13 @@ fn add_unless_refuted(message: Message, edit bound: Bound, opposite: Bound) fail
 
 // Returns what the target could have read while the source showed this reading.
 pub fn Relation.convert(self, reading: Int) -> Range fails NoRange {
+  claim every other: Int {
+    if succeeds {
+      @puts_after(reading, other) == (other < result.earliest)
+        and @puts_before(reading, other) == (result.latest < other)
+    }
+  }
+
   // The true reading is always inside the range.
   claim every world: World, time: Rational {
     if succeeds and @is_true_in(world) and world.clock(@source).reads(time, reading) {

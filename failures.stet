@@ -9,10 +9,12 @@ pub data Contradiction { messages: List<Message> }
 // Whether any of the messages has a stamp that its clock didn't show, or arrived before it was
 // sent.
 internal spec fn Contradiction.is_real_in(self, world: World) -> Bool {
+  opaque
   any message in @messages { not message.is_honest_in(world) }
 }
 
 internal spec fn Contradiction.is_drawn_from(self, given: [Message], most: Int) -> Bool {
+  opaque
   @messages.size <= most and every message in @messages { given.has(message) }
 }
 

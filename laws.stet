@@ -116,6 +116,17 @@ pub proof fn extensions_add_up(
   claim third.extends(first, earlier + later)
 }
 
+// What `add` refuses depends only on the first relation, and on the messages that it has accepted.
+pub proof fn refusals_follow_messages(
+  relation: Relation,
+  first: Relation,
+  accepted: [Message],
+  message: Message,
+) {
+  require relation.extends(first, accepted), relation.is_between(message.sender, message.receiver)
+  claim relation.puts_arrival_first(message) == first.would_refuse(accepted, message)
+}
+
 // A range between two clocks leaves out a reading exactly when one of their messages rules it out.
 pub proof fn ranges_follow_messages(
   relation: Relation,
