@@ -45,6 +45,24 @@ test "a chain takes direct messages, and names the whole loop if one contradicts
   expect chained.convert(110) == range(-450, -413)
 }
 
+test "a chain judges direct messages by its own limit, and not by what its links have measured" {
+  // b kept pace with a, and never drifts from c, so c can't have gained 50 ticks on a. But each is
+  // within the chain's ranges, and the two are within its limit of each other.
+  var paced = round_trip("a", "b", ten_percent(), [0, 0, 0, 0])
+  _ = paced.add_consistent([Message("a", 1_000, "b", 1_000), Message("b", 1_000, "a", 1_000)])
+  var chained = paced.chain(round_trip("b", "c", Limit.ppm(0), [0, 100, 0, 100]))
+  chained.add(Message("a", 0, "c", 0))
+  chained.add(Message("c", 1_050, "a", 1_000))
+  expect chained.convert(1_000) == range(1_048, 1_102)
+
+  // Going back through a finds the contradiction, since b and c have the tighter limit.
+  var direct = Relation("a", "c", ten_percent())
+  _ = direct.add_consistent([Message("a", 0, "c", 0), Message("c", 1_050, "a", 1_000)])
+  expect paced.reversed()
+    .chain(direct)
+    .intersect(Relation("b", "c", Limit.ppm(0))) fails Contradiction(_)
+}
+
 test "a chain needs three clocks, with one in common" {
   expect a_to_b().chain(Relation("c", "d", ten_percent())) fails WrongClock.unrelated("b")
   expect a_to_b().chain(a_to_b().reversed()) fails WrongClock.repeated("a")
