@@ -356,7 +356,6 @@ fn Bound.curve_under(self, limit: Limit) -> Curve? {
   var tighter = Bound(limit)
   corners = curve.corners()
   for index, corner in corners {
-    invariant tighter.limit == limit and @lends_evidence(tighter.curve, limit)
     invariant every inner: Bound {
       if inner.is_within(self) and inner.limit.is_inside(limit) { inner.covers(tighter.curve) }
     }
@@ -367,7 +366,6 @@ fn Bound.curve_under(self, limit: Limit) -> Curve? {
     proof corner_inherits(curve, corner)
     proof @passes_on(corner.point(), limit)
     tighter.add(corner)
-    proof limit.carries_upward(corner.point(), corner.point())
   }
 
   prove every x: Rational {

@@ -125,6 +125,5 @@ proof fn conflict_is_real(curve: Curve, opposite: Corner, evidence: Evidence) {
     }
   } by {
     prove b.position(a.time_of(x)).is_below(b.position(b.time_of(y)))
-    prove a.position(a.time_of(x)).is_below(a.position(b.time_of(y)))
   }
 }

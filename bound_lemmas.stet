@@ -15,7 +15,6 @@ pub proof fn chaining_keeps_within(
     }
   } by {
     first.limit.products_stay_inside(wider_first.limit, next.limit, wider_next.limit)
-    prove chained.limit.is_inside(wider.limit)
     prove every x: Rational, z: Rational {
       if wider.excludes(x, z) { chained.excludes(x, z) }
     } by {
@@ -72,8 +71,6 @@ proof fn mixture_stays_above(mixture: Curve?, one: Curve?, another: Curve?) {
 
 pub proof fn Bound.carries(self, p: Point, q: Point) {
   claim if @excludes(p.x, p.y) and @limit.carries(p, q) { @excludes(q.x, q.y) }
-
-  carried(@curve, @limit, p, q)
 }
 
 proof fn carried(curve: Curve?, limit: Limit, p: Point, q: Point) {
@@ -88,13 +85,6 @@ proof fn union_keeps_to(union: Curve?, one: Curve?, another: Curve?, limit: Limi
   }
 
   claim keeps_to(union, limit)
-
-  prove every p: Point, q: Point {
-    if is_under(union, p.x, p.y) and limit.carries(p, q) { is_under(union, q.x, q.y) }
-  } by {
-    carried(one, limit, p, q)
-    carried(another, limit, p, q)
-  }
 }
 
 // A curve that keeps to a limit is above the furthest one from a corner in just one stretch.
@@ -155,7 +145,6 @@ proof fn corners_are_enough(curve: Curve, tighter: Bound, p: Point, q: Point) {
   claim is_under(some(curve), q.x, q.y) or tighter.excludes(q.x, q.y)
 
   limit.carries_upward(curve.point_at(p.x), p)
-  prove limit.carries(curve.point_at(p.x), q)
   slope = if p.x.is_at_most(q.x) { limit.fastest.value() } else { limit.slowest.value() }
   reached = curve.point_at(curve.slide(p.x, slope, q.x))
   prove q.is_over(curve.point_at(p.x), slope)
@@ -184,10 +173,10 @@ pub proof fn learning_keeps_agreement(newer: Bound, older: Bound, opposite: Boun
     if newer.limit.carries(corner, point(x, y)) { not opposite.excludes(y, x) }
   } by {
     newer.limit.carries_back(opposite.limit, corner, point(x, y))
+
+    // If the opposite bound ruled out this point, it would rule out the corner too.
     opposite.carries(point(y, x), corner.swapped())
   }
-
-  agreement_is_mutual(newer, opposite)
 }
 
 // The gap between two opposite bounds is narrowest at a corner of one of them.
@@ -208,10 +197,6 @@ pub proof fn agreement_spreads_from_corners(one: Bound, another: Bound) {
         prove another.excludes(there.height(corner), corner)
         prove one.excludes(back.height(there.height(corner)), there.height(corner))
       }
-    }
-
-    prove every x: Rational, y: Rational {
-      if one.excludes(x, y) and another.excludes(y, x) { there.falls_back(back, x) }
     }
   }
 }

@@ -194,7 +194,6 @@ pub fn Relation.add(edit self, message: Message) fails Contradiction | WrongCloc
   }
 
   @check_clocks(message.sender, message.receiver)
-  proof agreement_is_mutual(@forward, @backward)
   if message.sender == @source {
     add_unless_refuted(message, edit @forward, @backward)
   } else {
@@ -239,33 +238,15 @@ pub fn Relation.add_consistent(edit self, messages: [Message]) -> List<Contradic
 
   var refused = List<Contradiction>()
   for index, message in messages {
-    invariant @source == old @source and @target == old @target and @is_within(old self)
-    invariant every world: World {
-      if (old self).is_true_in(world) and are_honest_in(messages, world) {
-        @is_true_in(world) and refused.is_empty()
-      }
-    }
-
-    invariant every world: World {
-      if (old self).is_justified_in(world) {
-        @is_justified_in(world) and every found in refused { found.is_real_in(world) }
-      }
-    }
-
-    invariant every given: List<Message>, links: Int {
-      if (old self).draws_on(given, links) and are_among(messages, given) {
-        @draws_on(given, links) and every found in refused { found.is_drawn_from(given, 1 + links) }
-      }
-    }
-
     invariant @extends(old self, (old self).sift(messages[..index]).accepted)
+
+    // Each message that `add` has refused so far has its contradiction, in order.
     invariant are_led_by(refused, (old self).sift(messages[..index]).refused)
 
     spec before = self
     spec accepted = (old self).sift(messages[..index]).accepted
     proof refusals_follow_messages(self, old self, accepted, message)
     @add(message) catch Contradiction(found) { refused.push(found) }
-    prove messages[..index + 1][..index] == messages[..index]
     proof if not before.puts_arrival_first(message) {
       extensions_add_up(old self, before, self, accepted, [message])
     }
@@ -461,7 +442,6 @@ pub fn Relation.reversed(self) -> Relation {
     result.draws_on(given, links) == @draws_on(given, links)
   }
 
-  proof agreement_is_mutual(@forward, @backward)
   Relation { source: @target, target: @source, forward: @backward, backward: @forward }
 }
 
@@ -554,8 +534,6 @@ pub fn Relation.intersect(self, other: Relation) -> Relation
   aligned = other.starting_from(@source)
   limit = @forward.limit.intersect(aligned.forward.limit) else fail DisjointLimits {}
   reversed = limit.reversed()
-  proof limit.reverses_stay_inside(@forward.limit, reversed, @backward.limit)
-  proof limit.reverses_stay_inside(aligned.forward.limit, reversed, aligned.backward.limit)
   forward = @forward.intersect(aligned.forward, limit)
   backward = @backward.intersect(aligned.backward, reversed)
   prove every common: Relation {

@@ -54,10 +54,6 @@ pub proof fn evidence_carries_into_intersections(
       and older_one.intersect(older_another) returns older {
     newer.is_within(older)
   }
-
-  prove if one.intersect(another) returns newer {
-    newer.is_within(older_one) and newer.is_within(older_another.facing_like(older_one))
-  }
 }
 
 // Nor of what that relation becomes with further messages.
@@ -146,8 +142,6 @@ pub proof fn ranges_follow_messages(
 
   relation.forward.excludes_in_ticks(blank.forward, relation.source, messages, ours, theirs)
   relation.backward.excludes_in_ticks(blank.backward, relation.target, messages, theirs, ours)
-  prove relation.puts_before(ours, theirs) == is_before
-    and relation.puts_after(ours, theirs) == is_after
 }
 
 // Two events are ordered exactly when one is outside the other's range.

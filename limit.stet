@@ -171,7 +171,11 @@ spec fn actual_hertz(nominal: Int, drift: Int) -> Rational {
 // Returns the same limit, with the source and the target swapped.
 internal fn Limit.reversed(self) -> Limit {
   claim result.is_reverse_of(self)
-  claim every a: Rational, b: Rational { @allows(a, b) == result.allows(b, a) }
+  claim every a: Rational, b: Rational { @allows(a, b) == result.allows(b, a) } by {
+    algebra.dividing_moves_a_factor(@slowest.value(), a, b)
+    algebra.dividing_moves_a_factor(@fastest.value(), a, b)
+  }
+
   claim every a: TrueClock, b: TrueClock {
     if @holds(a, b) { result.holds(b, a) }
   }
@@ -186,6 +190,8 @@ internal fn Limit.chain(self, next: Limit) -> Limit {
     if @allows(a, b) and next.allows(b, c) { result.allows(a, c) }
   } by {
     algebra.multiplying_keeps_order(@slowest.value().times(a), b, next.slowest.value())
+
+    // The same at the fastest speeds.
     algebra.multiplying_keeps_order(b, @fastest.value().times(a), next.fastest.value())
     prove result.slowest.value().times(a) == next.slowest.value().times(@slowest.value().times(a))
     prove result.fastest.value().times(a) == next.fastest.value().times(@fastest.value().times(a))
@@ -221,8 +227,7 @@ internal fn Limit.intersect(self, other: Limit) -> Limit? {
   claim every a: TrueClock, b: TrueClock {
     if @holds(a, b) and other.holds(a, b) { result is some(both) and both.holds(a, b) }
   } by {
-    @overlaps(self, a, b)
-    @overlaps(other, a, b)
+    @overlaps(other, a, b)  // Neither limit's slowest speed is above the other's fastest.
   }
 
   slowest = if other.slowest.is_at_most(@slowest) { @slowest } else { other.slowest }

@@ -11,7 +11,6 @@ proof fn Limit.overlaps(self, other: Limit, source: TrueClock, target: TrueClock
   prove source.position(start).is_below(source.position(end)) and start.is_at_most(end)
   tick = source.advance(start, end)
   prove @allows(tick, target.advance(start, end)) and other.allows(tick, target.advance(start, end))
-  prove @slowest.value().times(tick).is_at_most(other.fastest.value().times(tick))
   algebra.multiplying_keeps_order(@slowest.value(), other.fastest.value(), tick)
 }
 
@@ -57,7 +56,7 @@ internal proof fn Limit.carries_upward(self, p: Point, q: Point) {
   claim @carries(p, q) == p.y.is_at_most(q.y)
 
   higher_is_over(q, p, @slowest.value())
-  higher_is_over(q, p, @fastest.value())
+  higher_is_over(q, p, @fastest.value())  // Straight up, the speed makes no difference.
 }
 
 internal proof fn Limit.carries_on(self, p: Point, q: Point, r: Point) {
@@ -141,8 +140,6 @@ internal proof fn Limit.carries_in_ticks(
   claim @carries(message.point(), q) == @orders(message, source_tick, target_tick)
 
   p = message.point()
-  prove q.x.minus(p.x) == whole(source_tick + 1 - message.sent)
-  prove q.y.minus(p.y) == whole(target_tick - (message.received + 1))
   over_by_climbing(q, p, @slowest.value())
   over_by_climbing(q, p, @fastest.value())
 }

@@ -9,24 +9,24 @@ pub proof fn multiplying_keeps_order(a: Rational, b: Rational, factor: Rational)
   ordered_alike(factor.times(a), factor.times(b), a, b, factor.numerator * factor.denominator)
 }
 
+pub proof fn dividing_moves_a_factor(factor: Rational, a: Rational, b: Rational) {
+  require factor.numerator > 0
+  claim factor.times(a).is_at_most(b) == a.is_at_most(b.over(factor))
+  claim b.is_at_most(factor.times(a)) == b.over(factor).is_at_most(a)
+}
+
 pub proof fn products_keep_order(a: Rational, b: Rational, c: Rational, d: Rational) {
   require a.numerator > 0, d.numerator > 0, a.is_at_most(b), c.is_at_most(d)
   claim a.times(c).is_at_most(b.times(d))
 
-  multiplying_keeps_order(c, d, a)
-  multiplying_keeps_order(a, b, d)
-  prove a.times(d) == d.times(a) and b.times(d) == d.times(b)
+  multiplying_keeps_order(c, d, a)  // a * c <= a * d
+  multiplying_keeps_order(a, b, d)  // a * d <= b * d
 }
 
 pub proof fn equal_quotients(a: Rational, b: Rational, c: Rational, d: Rational) {
   require a.numerator > 0, b.numerator > 0, c.numerator > 0, d.numerator > 0
   require a.equals(c), b.equals(d)
   claim a.over(b).equals(c.over(d))
-
-  prove b.reciprocal().equals(d.reciprocal())
-
-  products_keep_order(b.reciprocal(), d.reciprocal(), a, c)
-  products_keep_order(d.reciprocal(), b.reciprocal(), c, a)
 }
 
 // A point is at or under a line if it has climbed no more than the line has.
@@ -89,6 +89,8 @@ pub proof fn steeper_climbs_more(gentle: Rational, steep: Rational, run: Rationa
   claim if run.numerator <= 0 { steep.times(run).is_at_most(gentle.times(run)) }
 
   factor = run.numerator * run.denominator
+
+  // The slopes' order carries over to a run forward, and turns around for one backward.
   if run.numerator > 0 {
     ordered_alike(gentle.times(run), steep.times(run), gentle, steep, factor)
   }

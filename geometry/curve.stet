@@ -161,6 +161,7 @@ pub fn Curve.then(self, next: Curve) -> Curve {
       is_stretch(pieces, none, @pieces[index - 1].to)
     }
 
+    // All that's been made so far is part of the composition.
     invariant is_composition(pieces, self, next) and has_composed_ends(pieces, self, next)
     invariant has_joint_evidence(pieces, self, next)
 
@@ -176,9 +177,8 @@ pub fn Curve.then(self, next: Curve) -> Curve {
 
       invariant piece.spans_start(from) and has_swept(pieces, none, from)
       invariant is_composition(pieces, self, next) and has_composed_ends(pieces, self, next)
-      invariant has_joint_evidence(pieces, self, next)
+      invariant has_joint_evidence(pieces, self, next)  // As in the outer loop.
 
-      proof next.follows_its_piece(at)
       step = piece.composed_step(next.pieces[at], from)
       proof composed_piece_fits(step.piece, self, index, next, at)
       from = step.piece.to
@@ -259,7 +259,7 @@ fn Curve.lowered(self, first: Int, last: Int, other: Curve) -> List<Frozen<Piece
     }
 
     invariant is_minimum(pieces, self, other) and has_either_ends(pieces, self, other)
-    invariant has_lower_evidence(pieces, self, other)
+    invariant has_lower_evidence(pieces, self, other)  // Each piece has the lower curve's.
 
     proof @follows_its_piece(index)
     piece = @pieces[index]

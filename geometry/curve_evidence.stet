@@ -70,14 +70,6 @@ proof fn composed_piece_fits(made: Piece, first: Curve, index: Int, next: Curve,
   first.rests_on_its_piece(index)
   next.follows_its_piece(at)
   next.rests_on_its_piece(at)
-  prove every x: Rational {
-    if made.spans(x) {
-      first.rests_on(x, first.pieces[index].evidence)
-        and next.rests_on(first.height(x), next.pieces[at].evidence)
-    }
-  } by {
-    prove made.passes(x, made.line.height(x))
-  }
 }
 
 // A piece that's the lower of one from each curve is part of the minimum.

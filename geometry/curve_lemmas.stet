@@ -18,8 +18,6 @@ proof fn Curve.follows_its_piece(self, index: Int) {
   require 0 <= index < @pieces.size
   claim @follows(@pieces[index].value) and @has_end_slopes(@pieces[index].value)
 
-  prove if index + 1 < @pieces.size { @pieces[index + 1].from == @pieces[index].to }
-
   piece = @pieces[index]
   prove every x: Rational {
     if piece.spans(x) { passes(@pieces, x, piece.line.height(x)) }

@@ -32,7 +32,6 @@ pub proof fn over_its_line(q: Point, p: Point, slope: Rational) {
   claim q.is_over(p, slope) == along(p.x, p.y, slope, q.x).is_at_most(q.y)
   claim p.is_over(q, slope) == q.y.is_at_most(along(p.x, p.y, slope, q.x))
 
-  over_by_climbing(q, p, slope)
   (needed, climbed) = (slope.times(q.x.minus(p.x)), q.y.minus(p.y))
   ordered_alike(q.intercept(slope), p.intercept(slope), climbed, needed, slope.denominator)
   moving_a_term(q.y, p.y, needed)
@@ -100,7 +99,7 @@ pub proof fn on_one_line(p: Point, q: Point, slope: Rational, offset: Int) {
   claim p.is_over(q, slope) and q.is_over(p, slope)
 
   intercept_is_offset(p, slope, offset)
-  intercept_is_offset(q, slope, offset)
+  intercept_is_offset(q, slope, offset)  // So the two have the same intercept.
 }
 
 proof fn intercept_is_offset(p: Point, slope: Rational, offset: Int) {

@@ -150,6 +150,7 @@ pub proof fn splice_rests_on(
   claim (rests_on(patch, x, evidence) and is_between(from, x, to))
     or (rests_on(pieces, x, evidence) and is_outside)
 
+  // Each of the three parts is a stretch of its own.
   if rests_on(patch, x, evidence) {
     rests_between_ends(patch, from, to, x, evidence)
   } else if rests_on(pieces[..first], x, evidence) {
