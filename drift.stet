@@ -303,6 +303,8 @@ fn add_unless_refuted(message: Message, edit bound: Bound, opposite: Bound) fail
 
 // Returns what the target could have read while the source showed this reading.
 pub fn Relation.convert(self, reading: Int) -> Range fails NoRange {
+  claim if fails :unbounded { @forward.curve is none or @backward.curve is none }
+  claim if fails :overflow { @starts_outside_ints(reading) or @ends_outside_ints(reading) }
   claim every other: Int {
     if succeeds {
       @puts_after(reading, other) == (other < result.earliest)
