@@ -6,6 +6,11 @@
 - **Which exchange is to blame for a contradiction?** The stamps can't say, so we name a set of
   messages that can't all be right, and refuse the one that came last. If a bad message gets in
   first, it's the later, good ones that are refused, and each refusal names the bad one.
+- **Should a chain remember its middle clock?** We assume not: it's a relation between its two ends,
+  with the product of its links' limits. Say a and b were seen to keep pace, and b never drifts from
+  c. The chain from a to c still accepts two direct messages that show c gaining 5% on a, if each is
+  within its ranges and a's limit is 10% (tests/chaining.tests). Its ranges stay safe for honest
+  stamps, but that contradiction only shows by chaining from b through a to c, and intersecting.
 
 ## Rules that must always hold
 1. If my drift limit holds and my stamps are honest, the true reading is inside the range that I
@@ -15,6 +20,7 @@
 4. Messages that contradict the limit are refused and named, and change nothing.
 5. Honest messages are never called a contradiction while the limit holds.
 6. A range between two clocks is no wider than their messages and their limit make necessary.
+7. No call panics or runs forever, whatever stamps it's given.
 
 ## Other rules
 - An exchange is given as its separate messages, so a request can be accepted and its reply refused.

@@ -3,7 +3,8 @@ Turns a reading on one device's clock into a guaranteed range on another's. You 
 the clocks' drift, and the stamps of messages that they exchanged. It gives you a relation that you
 can reverse, chain through a third clock, intersect with another, and tighten with more messages.
 
-Add it to your project with `stet add DIR clocks/drift`, where DIR is this folder.
+Add it to your project with `stet add DIR clocks/drift`, where DIR is this folder. That takes a
+minute or two, since it repeats the proof that no check in the package can fail.
 
 ```stet
 import clocks/drift { Limit, Message, Relation }
@@ -60,27 +61,63 @@ A fault that looks like a slow message can't be noticed, so a relation that has 
 message is no proof that its limit holds.
 
 ## What's proved
-These are proved for every call that returns. truth.stet describes the clocks that they're about,
-and the claims are in drift.stet and laws.stet.
-- Under those assumptions, the true reading is inside the range, however the relation was built,
-  reversed, chained or intersected. Events are never put in the wrong order, and no contradiction is
-  ever reported.
-- Adding a message never widens a range, in that relation or in one that's reversed or chained from
-  it. An intersection's ranges are no wider than either relation's.
+truth.stet describes the clocks that the proofs are about, and the claims are in drift.stet,
+laws.stet, limit.stet and range.stet.
+
+**Answers are true.** Under those assumptions, the true reading is inside the range, however the
+relation was built, reversed, chained or intersected. Events are never put in the wrong order, and
+no contradiction is ever reported.
+
+The rest holds even if the stamps are wrong.
+
+**Ranges are exact.**
+- A limit allows just the speeds that you stated. A chain's is the product of its links' limits, and
+  an intersection's is the speeds that both allow.
+- An accepted message is learned, and is never forgotten by adding more or by intersecting. The
+  relation then rules out just what it did before, and what that message does under its limit. So a
+  range between two clocks leaves out a reading exactly when one of their messages rules it out.
+- A chain rules out just what its second link does, with the middle clock at the unrounded ends of
+  the first link's range.
+- An intersection is the widest relation that's no wider than either part, and has both limits. It
+  fails only if there's no such relation.
+- A relation and its reverse pair up the same readings.
 - Where a reading has a range, its event is ordered against exactly the readings outside that range.
   Two ranges are ordered exactly when they don't overlap.
-- A relation and its reverse pair up the same readings.
+
+**More evidence never widens a range,** in that relation or in any that's made from it by reversing,
+chaining, intersecting or adding the same messages.
+
+**Contradictions are found and named.**
 - A message between the right clocks is refused exactly when the relation already puts its arrival
-  before its sending, and a refused message changes nothing.
+  before its sending. That includes any that contradicts an accepted message under the relation's
+  limit. A refused message changes nothing.
+- No relation contradicts itself, so no range ends before it starts.
+- If the limits hold, the messages that a `Contradiction` names can't all be honest. They're all
+  messages that you gave. From `add`, they're the refused one and then at most one for each link of
+  the relation's longest chain, and from `intersect`, at most two for each link.
+- `add_consistent` accepts and refuses just what `add` would, one message at a time. With a message
+  between the wrong clocks, it fails and changes nothing.
+
+**Calls end,** and no index, sum or other check in this package can fail, apart from the one below.
+An overflow is reported only when an end of the range doesn't fit in an Int.
+
+## Where the proofs stop
+- The proofs' clocks change speed at any number of moments. That this covers speeds that vary
+  smoothly is argued in truth.stet.
+- They rely on the claims of Stet's big integers. Its greatest common divisor isn't proved, so each
+  is checked on every call, and a wrong one would panic. Running out of memory isn't covered.
+- A chain keeps its limit and its ranges, and not its middle clock. So messages that are added to it,
+  or intersected with it, may be accepted although all of the links' messages together would refute
+  them, and its ranges may then be wider than all of those allow. NOTES.md has an example.
 
 ## What's only tested
-- Between two clocks, ranges are as narrow as the messages allow, and every contradiction is found.
-  Both are compared with a plain model.
-- Contradictions that run through a third clock are found, and the messages that one names conflict
-  by themselves.
-- Tightening a relation never widens an intersection that's then made from it.
-- Calls end, don't panic, and report an overflow only when there is one. That a range doesn't end
-  before it starts is checked on every call.
+- That no narrower range would be safe, for one link or a chain of them. The test makes up clocks
+  that keep their limits, fit every accepted message, and read each end of the range.
+- That ranges and refusals match two plain models. One is of two clocks. The other is of chains that
+  take direct messages, are intersected under tighter limits, and are chained again.
+- That a contradiction lists its messages in order around a loop, and that they're refused again by
+  themselves.
+- The clock that a `WrongClock` names, and the text of each failure.
 
 ## Speed
 The arithmetic is exact, and only the final range is rounded. A relation keeps just the messages
