@@ -106,8 +106,8 @@ An overflow is reported only when an end of the range doesn't fit in an Int.
   smoothly is argued in truth.stet.
 - They rely on the claims of Stet's big integers. Its greatest common divisor isn't proved, so each
   is checked on every call, and a wrong one would panic. Running out of memory isn't covered.
-- A chain keeps its limit and its ranges, and not its middle clock. So messages that are added to it,
-  or intersected with it, may be accepted although all of the links' messages together would refute
+- A chain keeps its limit and its ranges, and not its middle clock. So messages that are added to
+  it, or intersected with it, may be accepted although the links' messages together would refute
   them, and its ranges may then be wider than all of those allow. NOTES.md has an example.
 
 ## What's only tested

@@ -499,6 +499,14 @@ pub fn Relation.intersect(self, other: Relation) -> Relation
     (fails DisjointLimits) == not @forward.limit.shares_a_speed(other.bound_from(@source).limit)
   }
 
+  claim every limit: Limit {
+    if succeeds
+        and limit.is_inside(@forward.limit)
+        and limit.is_inside(other.bound_from(@source).limit) {
+      limit.is_inside(result.forward.limit)
+    }
+  }
+
   // It's the widest relation that's within both, and fails only if there's none.
   claim if succeeds {
     result.is_within(self) and result.is_within(other.facing_like(self))
