@@ -46,3 +46,16 @@ test "an intersection needs the same clocks, and a speed that both limits allow"
   expect a_to_b().intersect(b_to_c()) fails WrongClock.unrelated("c")
   expect a_to_b().intersect(Relation("a", "b", Limit.ppm(5, 1, 1_000))) fails DisjointLimits {}
 }
+
+test "clocks that share an oscillator can be tightened through each other again and again" {
+  var audio_video = round_trip("audio", "video", Limit.ppm(0, 48_000, 90_000), [0, 90, 90, 96])
+  var video_host = round_trip("video", "host", Limit.ppm(0, 90_000, 1_000), [0, 1, 1, 180])
+  var audio_host = round_trip("audio", "host", Limit.ppm(0, 48_000, 1_000), [0, 9, 9, 480])
+  for _ in 0..60 {
+    audio_host = audio_video.chain(video_host).intersect(audio_host)
+    audio_video = audio_host.chain(video_host).intersect(audio_video)
+    video_host = audio_video.reversed().chain(audio_host).intersect(video_host)
+  }
+
+  expect audio_host.convert(48_000) == range(998, 1_003)
+}
