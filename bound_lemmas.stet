@@ -15,6 +15,7 @@ pub proof fn chaining_keeps_within(
     }
   } by {
     first.limit.products_stay_inside(wider_first.limit, next.limit, wider_next.limit)
+    prove chained.limit.is_inside(wider.limit)
     prove every x: Rational, z: Rational {
       if wider.excludes(x, z) { chained.excludes(x, z) }
     } by {

@@ -484,6 +484,9 @@ pub fn Relation.chain(self, next: Relation) -> Relation fails WrongClock {
   if onward.target == @source { fail WrongClock.repeated(@source) }
   forward = @forward.chain(onward.forward)
   backward = onward.backward.chain(@backward)
+  proof @forward.limit.products_reverse(
+    onward.forward.limit, @backward.limit, onward.backward.limit,
+  )
   proof chaining_keeps_agreement(
     @forward, onward.forward, forward, @backward, onward.backward, backward,
   )

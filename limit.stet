@@ -5,8 +5,8 @@ part limit_lemmas
 import ./geometry/algebra
 import ./geometry/fraction { Fraction }
 import ./geometry/point {
-  Point, higher_is_over, over_a_lower_line, over_by_climbing, over_its_line, point, slopes_multiply,
-  swapping_turns_over,
+  Point, equal_slopes_agree, higher_is_over, over_a_lower_line, over_by_climbing, over_its_line,
+  point, slopes_multiply, swapping_turns_over,
 }
 import ./geometry/rational { Rational, bent, whole }
 import ./message { Message }
@@ -85,13 +85,13 @@ internal spec fn Limit.shares_a_speed(self, other: Limit) -> Bool {
 }
 
 internal spec fn Limit.is_reverse_of(self, other: Limit) -> Bool {
-  @slowest.value() == other.fastest.value().reciprocal()
-    and @fastest.value() == other.slowest.value().reciprocal()
+  @slowest.value().equals(other.fastest.value().reciprocal())
+    and @fastest.value().equals(other.slowest.value().reciprocal())
 }
 
 internal spec fn Limit.is_product_of(self, first: Limit, next: Limit) -> Bool {
-  @slowest.value() == first.slowest.value().times(next.slowest.value())
-    and @fastest.value() == first.fastest.value().times(next.fastest.value())
+  @slowest.value().equals(first.slowest.value().times(next.slowest.value()))
+    and @fastest.value().equals(first.fastest.value().times(next.fastest.value()))
 }
 
 // Whether the limit is the nominal speed, give or take `parts` in every `per`.
@@ -171,6 +171,8 @@ spec fn actual_hertz(nominal: Int, drift: Int) -> Rational {
 // Returns the same limit, with the source and the target swapped.
 internal fn Limit.reversed(self) -> Limit {
   claim result.is_reverse_of(self)
+  claim result.slowest.value() == @fastest.value().reciprocal()
+    and result.fastest.value() == @slowest.value().reciprocal()
   claim every a: Rational, b: Rational { @allows(a, b) == result.allows(b, a) } by {
     algebra.dividing_moves_a_factor(@slowest.value(), a, b)
     algebra.dividing_moves_a_factor(@fastest.value(), a, b)
@@ -190,11 +192,11 @@ internal fn Limit.chain(self, next: Limit) -> Limit {
     if @allows(a, b) and next.allows(b, c) { result.allows(a, c) }
   } by {
     algebra.multiplying_keeps_order(@slowest.value().times(a), b, next.slowest.value())
+    algebra.scaling_in_turn(result.slowest.value(), @slowest.value(), next.slowest.value(), a)
 
     // The same at the fastest speeds.
     algebra.multiplying_keeps_order(b, @fastest.value().times(a), next.fastest.value())
-    prove result.slowest.value().times(a) == next.slowest.value().times(@slowest.value().times(a))
-    prove result.fastest.value().times(a) == next.fastest.value().times(@fastest.value().times(a))
+    algebra.scaling_in_turn(result.fastest.value(), @fastest.value(), next.fastest.value(), a)
   }
 
   claim every a: TrueClock, b: TrueClock, c: TrueClock {
@@ -207,7 +209,12 @@ internal fn Limit.chain(self, next: Limit) -> Limit {
     next.slowest.value(),
     next.fastest.value(),
   )
-  Limit { slowest: @slowest.times(next.slowest), fastest: @fastest.times(next.fastest) }
+
+  // Reducing keeps the numbers from growing when a chain is fed back into its own links.
+  Limit {
+    slowest: @slowest.times(next.slowest).reduced(),
+    fastest: @fastest.times(next.fastest).reduced(),
+  }
 }
 
 // Returns the speeds that both limits allow, or none if there aren't any.

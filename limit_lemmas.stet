@@ -79,6 +79,18 @@ internal proof fn Limit.carries_back(self, reversed: Limit, p: Point, q: Point) 
 
   swapping_turns_over(q, p, @slowest.value())
   swapping_turns_over(q, p, @fastest.value())
+  equal_slopes_agree(
+    p.swapped(),
+    q.swapped(),
+    reversed.fastest.value(),
+    @slowest.value().reciprocal(),
+  )
+  equal_slopes_agree(
+    p.swapped(),
+    q.swapped(),
+    reversed.slowest.value(),
+    @fastest.value().reciprocal(),
+  )
 }
 
 // A middle clock goes from p to q within the first limit. If the chain's limit carries z to w on
@@ -97,11 +109,24 @@ internal proof fn Limit.carries_through(
   require q.x.is_at_most(p.x) == q.y.is_at_most(p.y)
   claim next.carries(point(p.y, z), point(q.y, w))
 
+  (start, end) = (point(p.x, z), point(q.x, w))
   if q.x.is_at_most(p.x) {
     over_its_line(q, p, first.slowest.value())
+    equal_slopes_agree(
+      end,
+      start,
+      @slowest.value(),
+      first.slowest.value().times(next.slowest.value()),
+    )
     slopes_multiply(q, p, z, w, first.slowest.value(), next.slowest.value())
   } else {
     over_its_line(q, p, first.fastest.value())
+    equal_slopes_agree(
+      end,
+      start,
+      @fastest.value(),
+      first.fastest.value().times(next.fastest.value()),
+    )
     slopes_multiply(q, p, z, w, first.fastest.value(), next.fastest.value())
   }
 
@@ -174,4 +199,43 @@ internal proof fn Limit.reverses_stay_inside(
 ) {
   require reversed.is_reverse_of(self), other_reversed.is_reverse_of(other)
   claim reversed.is_inside(other_reversed) == @is_inside(other)
+
+  algebra.reciprocals_turn_order(@slowest.value(), other.slowest.value())
+  algebra.reciprocals_turn_order(@fastest.value(), other.fastest.value())
+}
+
+internal proof fn Limit.reversal_is_mutual(self, other: Limit) {
+  about @is_reverse_of(other)
+  claim @is_reverse_of(other) == other.is_reverse_of(self)
+}
+
+// Chaining the reverses of two limits gives the reverse of their chain.
+internal proof fn Limit.products_reverse(self, next: Limit, back: Limit, next_back: Limit) {
+  require back.is_reverse_of(self), next_back.is_reverse_of(next)
+  claim every product: Limit, product_back: Limit {
+    if product.is_product_of(self, next) and product_back.is_product_of(next_back, back) {
+      product_back.is_reverse_of(product)
+    }
+  } by {
+    algebra.reciprocals_multiply(
+      @slowest.value(),
+      next.slowest.value(),
+      back.fastest.value(),
+      next_back.fastest.value(),
+    )
+    algebra.reciprocals_multiply(
+      @fastest.value(),
+      next.fastest.value(),
+      back.slowest.value(),
+      next_back.slowest.value(),
+    )
+    algebra.reciprocals_turn_order(
+      product.slowest.value(),
+      @slowest.value().times(next.slowest.value()),
+    )
+    algebra.reciprocals_turn_order(
+      product.fastest.value(),
+      @fastest.value().times(next.fastest.value()),
+    )
+  }
 }

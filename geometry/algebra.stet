@@ -23,6 +23,31 @@ pub proof fn products_keep_order(a: Rational, b: Rational, c: Rational, d: Ratio
   multiplying_keeps_order(a, b, d)  // a * d <= b * d
 }
 
+pub proof fn scaling_in_turn(product: Rational, first: Rational, next: Rational, a: Rational) {
+  require product.equals(first.times(next))
+  claim product.times(a).equals(next.times(first.times(a)))
+
+  steeper_climbs_more(product, first.times(next), a)
+  steeper_climbs_more(first.times(next), product, a)
+  prove first.times(next).times(a) == next.times(first.times(a))
+}
+
+pub proof fn reciprocals_turn_order(a: Rational, b: Rational) {
+  require a.numerator > 0, b.numerator > 0
+  claim a.is_at_most(b) == b.reciprocal().is_at_most(a.reciprocal())
+  claim b.is_at_most(a) == a.reciprocal().is_at_most(b.reciprocal())
+}
+
+pub proof fn reciprocals_multiply(a: Rational, b: Rational, under_a: Rational, under_b: Rational) {
+  require a.numerator > 0, b.numerator > 0, under_a.numerator > 0, under_b.numerator > 0
+  require under_a.equals(a.reciprocal()), under_b.equals(b.reciprocal())
+  claim under_b.times(under_a).equals(a.times(b).reciprocal())
+
+  products_keep_order(under_b, b.reciprocal(), under_a, a.reciprocal())
+  products_keep_order(b.reciprocal(), under_b, a.reciprocal(), under_a)
+  prove b.reciprocal().times(a.reciprocal()) == a.times(b).reciprocal()
+}
+
 pub proof fn equal_quotients(a: Rational, b: Rational, c: Rational, d: Rational) {
   require a.numerator > 0, b.numerator > 0, c.numerator > 0, d.numerator > 0
   require a.equals(c), b.equals(d)

@@ -56,6 +56,14 @@ pub proof fn over_a_lower_line(q: Point, p: Point, gentle: Rational, steep: Rati
   algebra.steeper_climbs_more(gentle, steep, q.x.minus(p.x))
 }
 
+pub proof fn equal_slopes_agree(q: Point, p: Point, one: Rational, another: Rational) {
+  require one.equals(another)
+  claim q.is_over(p, one) == q.is_over(p, another)
+
+  over_a_lower_line(q, p, one, another)
+  over_a_lower_line(q, p, another, one)
+}
+
 pub proof fn swapping_turns_over(q: Point, p: Point, slope: Rational) {
   require slope.numerator > 0
   claim q.is_over(p, slope) == p.swapped().is_over(q.swapped(), slope.reciprocal())
