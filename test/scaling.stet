@@ -1,19 +1,31 @@
-// Checks that each job takes about as long with a long log as with a short one.
+// Checks that each job takes about as long for each message or call, however long the log is.
 
 import drift { Limit, Message, Relation }
+import random
 
 const second = 1_000_000_000
-const short = 20_000
-const long = 400_000
-const conversions = 2_000
+const short = 5_000
+const long = 200_000
+const batches = 10
+const batch_size = 200
 
 // A longer log misses the processor's cache more often, and its searches take a few more steps.
 const most_slowdown = 4
 
+type Arrival = oldest_first | newest_first | shuffled | filling_gaps | from_both_ends
+type Call = convert | compare | reverse | refuse | add_to_copy | add_while_reversed
+
 fn main() -> u8 {
-  adds = keeps_pace("add newest first", nanos_to_add)
-  reverses = keeps_pace("reverse and convert", nanos_to_reverse)
-  if adds and reverses { 0 } else { 1 }
+  var passed: List<Bool> = [keeps_pace("chain and intersect", nanos_to_combine)]
+  for arrival in Arrival.all {
+    passed.push(keeps_pace("add {arrival}", count => nanos_to_add(arrival, count)))
+  }
+
+  for call in Call.all {
+    passed.push(keeps_pace("{call}", count => nanos_to_call(call, count)))
+  }
+
+  if passed.has(false) { 1 } else { 0 }
 }
 
 fn keeps_pace<E>(job: Str, nanos_each: fn(Int) -> Int fails E) -> Bool fails E {
@@ -22,24 +34,77 @@ fn keeps_pace<E>(job: Str, nanos_each: fn(Int) -> Int fails E) -> Bool fails E {
   slow <= most_slowdown * quick
 }
 
-// The messages are a second apart and equally quick, so the relation has to keep every one.
-fn nanos_to_add(count: Int) -> Int {
-  var relation = Relation("a", "b", Limit.ppm(100))
+fn nanos_to_add(arrival: Arrival, count: Int) -> Int {
+  seconds = arrival.seconds(count)
   began = Clock.monotonic()
-  for i in reverse 0..count {
-    relation.add(Message("a", i * second, "b", i * second + 200_000))
-  }
-
-  (Clock.monotonic() - began).micros() * 1_000 / count
+  _ = relate("a", "b", seconds)
+  nanos_since(began) / count
 }
 
-fn nanos_to_reverse(count: Int) -> Int {
-  var relation = Relation("a", "b", Limit.ppm(100))
-  for i in 0..count {
-    relation.add(Message("a", i * second, "b", i * second + 200_000))
+fn nanos_to_combine(count: Int) -> Int {
+  seconds = Arrival.oldest_first.seconds(count)
+  (first, next) = (relate("a", "b", seconds), relate("b", "c", seconds))
+  direct = relate("a", "c", seconds)
+  began = Clock.monotonic()
+  _ = first.chain(next).intersect(direct)
+  nanos_since(began) / count
+}
+
+// A batch is so brief that one pause would swamp it, so this takes the quickest of several.
+fn nanos_to_call(call: Call, count: Int) -> Int {
+  var relation = relate("a", "b", Arrival.oldest_first.seconds(count))
+  var quickest = Int.max_value()
+  for batch in 0..batches {
+    began = Clock.monotonic()
+    for i in 0..batch_size { call.make(edit relation, count + batch * batch_size + i) }
+    quickest = min(quickest, nanos_since(began))
   }
 
-  began = Clock.monotonic()
-  for i in 0..conversions { _ = relation.reversed().earliest(i * second) }
-  (Clock.monotonic() - began).micros() * 1_000 / conversions
+  quickest / batch_size
 }
+
+fn Call.make(self, edit relation: Relation, seconds: Int) {
+  now = seconds * second
+  match self {
+    :convert => _ = relation.latest(now)
+    :compare => _ = relation.compare(now, now)
+    :reverse => _ = relation.reversed().earliest(now)
+    :refuse => _ = relation.add_consistent([Message("b", 2 * now, "a", now)])
+    :add_to_copy => {
+      var trial = copy relation
+      trial.add(message_at(seconds, "a", "b"))
+    }
+    :add_while_reversed => {
+      reversed = relation.reversed()
+      relation.add(message_at(seconds, "a", "b"))
+      _ = reversed.earliest(now)
+    }
+  }
+}
+
+// Returns the second at which each message was sent, in the order that they're added.
+fn Arrival.seconds(self, count: Int) -> List<Int> {
+  var seconds = List.filled_by(count, i => i), rng = random.new(1)
+  match self {
+    :oldest_first => {}
+    :newest_first => seconds.reverse()
+    :shuffled => rng.shuffle(edit seconds)
+    :filling_gaps => seconds.sort_by(i => i % 2)
+    :from_both_ends => seconds.sort_by(i => min(i, count - i))
+  }
+
+  seconds
+}
+
+fn relate(source: Str, target: Str, seconds: [Int]) -> Relation {
+  var relation = Relation(source, target, Limit.ppm(100))
+  for sent in seconds { relation.add(message_at(sent, source, target)) }
+  relation
+}
+
+// The messages are equally quick, so a relation has to keep every one.
+fn message_at(seconds: Int, sender: Str, receiver: Str) -> Message {
+  Message(sender, seconds * second, receiver, seconds * second + 200_000)
+}
+
+fn nanos_since(began: MonotonicTime) -> Int { (Clock.monotonic() - began).micros() * 1_000 }
