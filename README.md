@@ -98,14 +98,15 @@ chaining, intersecting or adding the same messages.
 - `add_consistent` accepts and refuses just what `add` would, one message at a time. With a message
   between the wrong clocks, it fails and changes nothing.
 
-**Calls end,** and no index, sum or other check in this package can fail, apart from the one below.
+**Calls end,** and no index, sum or other check in this package can fail, apart from two below.
 An overflow is reported only when an end of the range doesn't fit in an Int.
 
 ## Where the proofs stop
 - The proofs' clocks change speed at any number of moments. That this covers speeds that vary
   smoothly is argued in truth.stet.
 - They rely on the claims of Stet's big integers. Its greatest common divisor isn't proved, so each
-  is checked on every call, and a wrong one would panic. Running out of memory isn't covered.
+  is checked on every call, and a wrong one would panic. Running out of memory isn't covered, and
+  nor is the check that a relation has no more parts than any memory could hold.
 - A chain keeps its limit and its ranges, and not its middle clock. So messages that are added to
   it, or intersected with it, may be accepted although the links' messages together would refute
   them, and its ranges may then be wider than all of those allow. NOTES.md has an example.
@@ -117,12 +118,17 @@ An overflow is reported only when an end of the range doesn't fit in an Int.
   take direct messages, are intersected under tighter limits, and are chained again.
 - That a contradiction lists its messages in order around a loop, and that they're refused again by
   themselves.
+- How long calls take: that a long log doesn't slow them, in any order, and that relations stop
+  growing when they're tightened through each other again and again.
 - The clock that a `WrongClock` names, and the text of each failure.
 
 ## Speed
 The arithmetic is exact, and only the final range is rounded. A relation keeps just the messages
 that tighten it somewhere, at about 1 KB each. bench/main.stet times a day of exchanges, one a
-second, in which all 172,800 messages are kept. Adding one takes about 6 µs in order and 25 µs
-shuffled, and a conversion about 3 µs. Chaining two such days takes a second, and intersecting that
-with a third takes four. A chain or an intersection is a snapshot, so make it once and convert many
-readings, and make it again to take in its parts' later messages.
+second, in which all 172,800 messages are kept. Adding one takes about 6 µs in order, oldest or
+newest first, and 25 µs shuffled. A conversion takes about 3 µs. Those grow only slowly with more
+messages, and copying or reversing a relation shares its evidence, so it's as quick as a conversion.
+
+Chaining two such days takes a second, and intersecting that with a third takes five. A chain or an
+intersection is a snapshot, so make it once and convert many readings, and make it again to take in
+its parts' later messages.

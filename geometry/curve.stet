@@ -8,6 +8,7 @@ import ./line { Line }
 import ./piece { Piece, is_between }
 import ./point { Point, over_a_lower_line, point }
 import ./rational { Rational, bent, lesser, whole }
+import ./sequence { Sequence }
 import ./stretch {
   has_no_gaps, has_swept, is_rising, is_stretch, join, passes, rests_on, splice_rests_on,
   splice_is_stretch, splice_passes, two_pieces_rise,
@@ -15,8 +16,8 @@ import ./stretch {
 
 // The pieces run from left to right, and cover every x. They're shared, so that a curve is cheap to
 // copy and to splice.
-pub type Curve { pieces: List<Frozen<Piece>> }
-  claim is_stretch(@pieces, none, none) and is_rising(@pieces)
+pub type Curve { pieces: Sequence<Frozen<Piece>> }
+  claim is_stretch(@pieces.items(), none, none) and is_rising(@pieces.items())
 
 // A point on a curve, with the evidence for it.
 pub data Corner { x: Fraction, y: Fraction, evidence: Evidence }
@@ -26,11 +27,11 @@ pub spec fn Corner.point(self) -> Point { point(@x.value(), @y.value()) }
 pub spec fn Curve.height(self, x: Rational) -> Rational {
   opaque
 
-  claim passes(@pieces, x, result)
+  claim passes(@pieces.items(), x, result)
 
-  has_no_gaps(@pieces, none, none, x)
-  index = @pieces.find_where(piece => piece.spans(x)) else never
-  @pieces[index].line.height(x)
+  has_no_gaps(@pieces.items(), none, none, x)
+  index = @pieces.items().find_where(piece => piece.spans(x)) else never
+  @pieces.items()[index].line.height(x)
 }
 
 pub spec fn Curve.solution(self, y: Rational) -> Rational {
@@ -42,9 +43,9 @@ pub spec fn Curve.solution(self, y: Rational) -> Rational {
 }
 
 // The slopes at which the curve goes on forever, to the left and to the right.
-pub spec fn Curve.first_slope(self) -> Rational { @pieces[0].line.slope() }
+pub spec fn Curve.first_slope(self) -> Rational { @pieces.items()[0].line.slope() }
 
-pub spec fn Curve.last_slope(self) -> Rational { @pieces[@pieces.size - 1].line.slope() }
+pub spec fn Curve.last_slope(self) -> Rational { @pieces.items()[@pieces.size - 1].line.slope() }
 
 // Whether each of the curve's ends has the slope that one of these two has there.
 pub spec fn Curve.ends_like(self, a: Curve, b: Curve) -> Bool {
@@ -87,19 +88,19 @@ pub fn Curve.bent_at(corner: Corner, slope_before: Fraction, slope_after: Fracti
   after = Piece { from: x, to: none, line: Line.through(x, y, slope_after), evidence }
   pieces: List<Frozen<Piece>> = [Frozen.of(before), Frozen.of(after)]
   proof two_pieces_rise(pieces, x)
-  Curve { pieces }
+  Curve { pieces: Sequence.of(pieces) }
 }
 
 pub fn Curve.at(self, x: Fraction) -> Fraction {
   claim result.value().equals(@height(x.value()))
 
-  @pieces[@index_at(x)].line.at(x)
+  @pieces.at(@index_at(x)).line.at(x)
 }
 
 pub fn Curve.evidence_at(self, x: Fraction) -> Evidence {
   claim @rests_on(x.value(), result)
 
-  @pieces[@index_at(x)].evidence
+  @pieces.at(@index_at(x)).evidence
 }
 
 // Returns the x at which the curve reaches y.
@@ -109,12 +110,12 @@ pub fn Curve.solve(self, y: Fraction) -> Fraction {
   index = @search(:vertical, y)
   proof @follows_its_piece(index)
   proof if index > 0 { @follows_its_piece(index - 1) }
-  prove if @pieces[index].from is some(x) { @height(x.value()).is_at_most(y.value()) }
-  prove if @pieces[index].from is some(x) {
-    @pieces[index].line.height(x.value()).is_at_most(y.value())
+  prove if @pieces.items()[index].from is some(x) { @height(x.value()).is_at_most(y.value()) }
+  prove if @pieces.items()[index].from is some(x) {
+    @pieces.items()[index].line.height(x.value()).is_at_most(y.value())
   }
 
-  @pieces[index].line.solve(y)
+  @pieces.at(index).line.solve(y)
 }
 
 // Returns a point on each piece, from left to right. Every bend is among them.
@@ -132,11 +133,11 @@ pub fn Curve.corners(self) -> List<Corner> {
 
 fn Curve.corner(self, index: Int) -> Corner {
   require 0 <= index < @pieces.size
-  claim result.x.value().equals(@pieces[index].mark())
+  claim result.x.value().equals(@pieces.items()[index].mark())
     and @rests_on(result.x.value(), result.evidence)
   claim result.y.value().equals(@height(result.x.value()))
 
-  piece = @pieces[index]
+  piece = @pieces.at(index)
   proof @follows_its_piece(index)
 
   // New lines are drawn through corners, so their numbers would keep growing if left unreduced.
@@ -154,11 +155,11 @@ pub fn Curve.then(self, next: Curve) -> Curve {
   }
 
   var pieces = List<Frozen<Piece>>()
-  for index, piece in @pieces {
+  for index in 0..@pieces.size {
     invariant if index == 0 {
       pieces.is_empty()
     } else {
-      is_stretch(pieces, none, @pieces[index - 1].to)
+      is_stretch(pieces, none, @pieces.items()[index - 1].to)
     }
 
     // All that's been made so far is part of the composition.
@@ -166,11 +167,12 @@ pub fn Curve.then(self, next: Curve) -> Curve {
     invariant has_joint_evidence(pieces, self, next)
 
     proof @follows_its_piece(index)
+    piece = @pieces.at(index)
     var from = piece.from
     for at in next.index_after(from.map(x => piece.line.at(x)))..next.pieces.size {
       invariant 0 <= at < next.pieces.size
       invariant if from is some(x) {
-        next.pieces[at].spans(piece.line.height(x.value()))
+        next.pieces.items()[at].spans(piece.line.height(x.value()))
       } else {
         at == 0
       }
@@ -179,7 +181,7 @@ pub fn Curve.then(self, next: Curve) -> Curve {
       invariant is_composition(pieces, self, next) and has_composed_ends(pieces, self, next)
       invariant has_joint_evidence(pieces, self, next)  // As in the outer loop.
 
-      step = piece.composed_step(next.pieces[at], from)
+      step = piece.composed_step(next.pieces.at(at), from)
       proof composed_piece_fits(step.piece, self, index, next, at)
       from = step.piece.to
       join(edit pieces, step.piece)
@@ -187,7 +189,7 @@ pub fn Curve.then(self, next: Curve) -> Curve {
     }
   }
 
-  Curve { pieces }
+  Curve { pieces: Sequence.of(pieces) }
 }
 
 // Returns the curve that follows whichever of the two is lower.
@@ -195,7 +197,7 @@ pub fn Curve.min(self, other: Curve) -> Curve {
   claim every x: Rational { result.height(x).equals(lesser(@height(x), other.height(x))) }
   claim result.ends_like(self, other) and result.is_mixture_of(self, other)
 
-  Curve { pieces: @lowered(0, @pieces.size - 1, other) }
+  Curve { pieces: Sequence.of(@lowered(0, @pieces.size - 1, other)) }
 }
 
 // Lowers this curve to the other wherever that's lower. That must be in just one stretch, around x,
@@ -216,25 +218,33 @@ pub fn Curve.lower_around(edit self, x: Fraction, other: Curve) {
 
   middle = @index_at(x)
   var first = middle, last = middle
-  while other.is_below_end(@pieces[first].line, @pieces[first].from) {
-    invariant 0 <= first <= middle and is_between(@pieces[first].from, x.value(), none)
+  loop {
+    invariant 0 <= first <= middle and is_between(@pieces.items()[first].from, x.value(), none)
+    decreases first
 
+    piece = @pieces.at(first)
+    if not other.is_below_end(piece.line, piece.from) { break }
     first -= 1
   }
 
-  while other.is_below_end(@pieces[last].line, @pieces[last].to) {
-    invariant middle <= last < @pieces.size and is_between(none, x.value(), @pieces[last].to)
+  loop {
+    invariant middle <= last < @pieces.size
+      and is_between(none, x.value(), @pieces.items()[last].to)
+    decreases @pieces.size - last
 
+    piece = @pieces.at(last)
+    if not other.is_below_end(piece.line, piece.to) { break }
     last += 1
   }
 
-  patch = @lowered(first, last, other)
   proof @follows_its_piece(first)
   proof @follows_its_piece(last)
+  proof @spans_its_end(last)
+  patch = @lowered(first, last, other)
   proof @patch_fits(first, last, patch, other)
-  proof @patch_covers_dip(@pieces[first].from, @pieces[last].to, x.value(), other)
+  proof @patch_covers_dip(@pieces.items()[first].from, @pieces.items()[last].to, x.value(), other)
   proof @patch_keeps_evidence(first, last, patch, other)
-  @pieces.replace_range(first, last + 1, patch)
+  @pieces = @pieces.spliced(first, last + 1, patch)
 }
 
 fn Curve.is_below_end(self, line: Line, end: Fraction?) -> Bool {
@@ -246,7 +256,7 @@ fn Curve.is_below_end(self, line: Line, end: Fraction?) -> Bool {
 // Returns the stretch from one piece to another, lowered to the other curve wherever that's lower.
 fn Curve.lowered(self, first: Int, last: Int, other: Curve) -> List<Frozen<Piece>> {
   require 0 <= first <= last < @pieces.size
-  claim is_stretch(result, @pieces[first].from, @pieces[last].to)
+  claim is_stretch(result, @pieces.items()[first].from, @pieces.items()[last].to)
   claim is_minimum(result, self, other) and has_either_ends(result, self, other)
   claim has_lower_evidence(result, self, other)
 
@@ -255,23 +265,23 @@ fn Curve.lowered(self, first: Int, last: Int, other: Curve) -> List<Frozen<Piece
     invariant if index == first {
       pieces.is_empty()
     } else {
-      is_stretch(pieces, @pieces[first].from, @pieces[index - 1].to)
+      is_stretch(pieces, @pieces.items()[first].from, @pieces.items()[index - 1].to)
     }
 
     invariant is_minimum(pieces, self, other) and has_either_ends(pieces, self, other)
     invariant has_lower_evidence(pieces, self, other)  // Each piece has the lower curve's.
 
     proof @follows_its_piece(index)
-    piece = @pieces[index]
+    piece = @pieces.at(index)
     var from = piece.from
     for at in other.index_after(from)..other.pieces.size {
-      invariant 0 <= at < other.pieces.size and other.pieces[at].spans_start(from)
-      invariant piece.spans_start(from) and has_swept(pieces, @pieces[first].from, from)
+      invariant 0 <= at < other.pieces.size and other.pieces.items()[at].spans_start(from)
+      invariant piece.spans_start(from) and has_swept(pieces, @pieces.items()[first].from, from)
       invariant is_minimum(pieces, self, other) and has_either_ends(pieces, self, other)
       invariant has_lower_evidence(pieces, self, other)
 
       proof other.follows_its_piece(at)
-      rival = other.pieces[at]
+      rival = other.pieces.at(at)
       var step = piece.lower_step(rival, from)
       proof lower_piece_fits(step.piece, self, index, other, at)
       if not step.is_last and step.piece.to != rival.to {
@@ -294,8 +304,8 @@ fn Curve.lowered(self, first: Int, last: Int, other: Curve) -> List<Frozen<Piece
 // Where two pieces meet, this chooses the one on the right.
 fn Curve.index_at(self, x: Fraction) -> Int {
   claim 0 <= result < @pieces.size
-    and @pieces[result].spans(x.value())
-    and @follows(@pieces[result].value)
+    and @pieces.items()[result].spans(x.value())
+    and @follows(@pieces.items()[result].value)
 
   index = @search(:horizontal, x)
   proof @follows_its_piece(index)
@@ -303,7 +313,7 @@ fn Curve.index_at(self, x: Fraction) -> Int {
 }
 
 fn Curve.index_after(self, from: Fraction?) -> Int {
-  claim 0 <= result < @pieces.size and @pieces[result].spans_start(from)
+  claim 0 <= result < @pieces.size and @pieces.items()[result].spans_start(from)
 
   if from is some(x) { @index_at(x) } else { 0 }
 }
@@ -321,7 +331,7 @@ fn Curve.search(self, axis: Axis, point: Fraction) -> Int {
     invariant low == 0 or @ends_by(low - 1, axis, point)
 
     middle = (low + high) / 2
-    piece = @pieces[middle]
+    piece = @pieces.at(middle)
     has_ended = match axis {
       :horizontal => piece.ends_by(point)
       :vertical => piece.ends_by(piece.line.solve(point))

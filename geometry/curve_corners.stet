@@ -7,7 +7,7 @@ pub spec fn Curve.point_at(self, x: Rational) -> Point { point(x, @height(x)) }
 // Whether `corners` has a point at x.
 pub spec fn Curve.has_corner_at(self, x: Rational) -> Bool {
   opaque
-  any piece in @pieces { piece.mark().equals(x) }
+  any piece in @pieces.items() { piece.mark().equals(x) }
 }
 
 // Slides along the curve from x without rising over the line that has this slope. It ends at a
@@ -21,7 +21,7 @@ pub spec fn Curve.slide(self, x: Rational, slope: Rational, stop: Rational) -> R
   claim if x.is_at_most(stop) { result.is_at_most(stop) } else { stop.is_at_most(result) }
 
   index = @index_spanning(x)
-  piece = @pieces[index]
+  piece = @pieces.items()[index]
   @follows_its_piece(index)
   @ends_at_corners(index)
 
@@ -68,7 +68,7 @@ pub spec fn Curve.falling_corner(self, other: Curve, x: Rational) -> Rational {
   claim @has_corner_at(result) or other.has_corner_at(@height(result))
 
   (ours, theirs) = (@index_spanning(x), other.index_spanning(@height(x)))
-  (first, next) = (@pieces[ours], other.pieces[theirs])
+  (first, next) = (@pieces.items()[ours], other.pieces.items()[theirs])
   @follows_its_piece(ours)
   @ends_at_corners(ours)
   other.follows_its_piece(theirs)
@@ -113,15 +113,15 @@ spec fn Curve.last_start(self, ours: Fraction?, theirs: Fraction?) -> Rational {
 spec fn Curve.index_spanning(self, x: Rational) -> Int {
   opaque
 
-  claim 0 <= result < @pieces.size and @pieces[result].spans(x)
+  claim 0 <= result < @pieces.size and @pieces.items()[result].spans(x)
 
-  has_no_gaps(@pieces, none, none, x)
-  @pieces.find_where(piece => piece.spans(x)) else never
+  has_no_gaps(@pieces.items(), none, none, x)
+  @pieces.items().find_where(piece => piece.spans(x)) else never
 }
 
 // Each end of a piece is a corner, and a piece with no ends has one at zero.
 proof fn Curve.ends_at_corners(self, index: Int) {
-  spec piece = @pieces[index]
+  spec piece = @pieces.items()[index]
 
   require 0 <= index < @pieces.size
 
@@ -131,5 +131,7 @@ proof fn Curve.ends_at_corners(self, index: Int) {
     }
   }
 
-  prove if piece.from is some(start) { index > 0 and @pieces[index - 1].mark() == start.value() }
+  prove if piece.from is some(start) {
+    index > 0 and @pieces.items()[index - 1].mark() == start.value()
+  }
 }

@@ -3,7 +3,7 @@
 part of curve
 
 pub spec fn Curve.rests_on(self, x: Rational, evidence: Evidence) -> Bool {
-  rests_on(@pieces, x, evidence)
+  rests_on(@pieces.items(), x, evidence)
 }
 
 // Whether the curve has this height at x, on this evidence.
@@ -50,14 +50,14 @@ spec fn has_lower_evidence(pieces: [Frozen<Piece>], a: Curve, b: Curve) -> Bool 
 proof fn Curve.rests_on_its_piece(self, index: Int) {
   require 0 <= index < @pieces.size
   claim every x: Rational {
-    if @pieces[index].spans(x) { @rests_on(x, @pieces[index].evidence) }
+    if @pieces.items()[index].spans(x) { @rests_on(x, @pieces.items()[index].evidence) }
   }
 }
 
 // A piece that's composed of one from each curve is part of the composition.
 proof fn composed_piece_fits(made: Piece, first: Curve, index: Int, next: Curve, at: Int) {
   require 0 <= index < first.pieces.size, 0 <= at < next.pieces.size
-  require made.is_composed_of(first.pieces[index].value, next.pieces[at].value)
+  require made.is_composed_of(first.pieces.items()[index].value, next.pieces.items()[at].value)
   claim every x: Rational, y: Rational {
     if made.passes(x, y) { y.equals(next.height(first.height(x))) }
   }
@@ -75,7 +75,7 @@ proof fn composed_piece_fits(made: Piece, first: Curve, index: Int, next: Curve,
 // A piece that's the lower of one from each curve is part of the minimum.
 proof fn lower_piece_fits(made: Piece, a: Curve, index: Int, b: Curve, at: Int) {
   require 0 <= index < a.pieces.size, 0 <= at < b.pieces.size
-  require made.is_lower_of(a.pieces[index].value, b.pieces[at].value)
+  require made.is_lower_of(a.pieces.items()[index].value, b.pieces.items()[at].value)
   claim every x: Rational, y: Rational {
     if made.passes(x, y) { y.equals(lesser(a.height(x), b.height(x))) }
   }
@@ -100,9 +100,9 @@ proof fn Curve.patch_keeps_evidence(
   patch: [Frozen<Piece>],
   other: Curve,
 ) {
-  spec from = @pieces[first].from
-  spec to = @pieces[last].to
-  spec spliced = @pieces[..first] + patch + @pieces[last + 1..]
+  spec from = @pieces.items()[first].from
+  spec to = @pieces.items()[last].to
+  spec spliced = @pieces.items()[..first] + patch + @pieces.items()[last + 1..]
 
   require 0 <= first <= last < @pieces.size
   require is_stretch(patch, from, to), has_lower_evidence(patch, self, other)
@@ -114,6 +114,6 @@ proof fn Curve.patch_keeps_evidence(
         or other.shows(x, @patched(from, to, other, x), evidence)
     }
   } by {
-    splice_rests_on(@pieces, first, last, patch, x, evidence)
+    splice_rests_on(@pieces.items(), first, last, patch, x, evidence)
   }
 }

@@ -16,12 +16,24 @@ spec fn Curve.has_end_slopes(self, piece: Piece) -> Bool {
 
 proof fn Curve.follows_its_piece(self, index: Int) {
   require 0 <= index < @pieces.size
-  claim @follows(@pieces[index].value) and @has_end_slopes(@pieces[index].value)
+  claim @follows(@pieces.items()[index].value) and @has_end_slopes(@pieces.items()[index].value)
 
-  piece = @pieces[index]
+  piece = @pieces.items()[index]
   prove every x: Rational {
-    if piece.spans(x) { passes(@pieces, x, piece.line.height(x)) }
+    if piece.spans(x) { passes(@pieces.items(), x, piece.line.height(x)) }
   }
+}
+
+proof fn Curve.spans_its_end(self, index: Int) {
+  spec piece = @pieces.items()[index]
+
+  require 0 <= index < @pieces.size
+
+  claim if piece.to is some(end) {
+    piece.spans(end.value()) and piece.line.height(end.value()).equals(@height(end.value()))
+  }
+
+  @follows_its_piece(index)
 }
 
 // The x at which the curve reaches y, given that it hasn't done so before this piece.
@@ -29,11 +41,11 @@ spec fn Curve.solution_from(self, index: Int, y: Rational) -> Rational {
   opaque
 
   require 0 <= index < @pieces.size
-  require @pieces[index].from is not some(start) or @height(start.value()).is_at_most(y)
+  require @pieces.items()[index].from is not some(start) or @height(start.value()).is_at_most(y)
   decreases @pieces.size - index
   claim @height(result).equals(y)
 
-  piece = @pieces[index]
+  piece = @pieces.items()[index]
   if piece.to is some(end) and @height(end.value()).is_at_most(y) {
     return @solution_from(index + 1, y)
   }
@@ -79,9 +91,9 @@ spec fn Curve.patched(self, from: Fraction?, to: Fraction?, other: Curve, x: Rat
 
 // A lowered stretch joins up with the rest of the curve, provided that neither of its ends moved.
 proof fn Curve.patch_fits(self, first: Int, last: Int, patch: [Frozen<Piece>], other: Curve) {
-  spec from = @pieces[first].from
-  spec to = @pieces[last].to
-  spec spliced = @pieces[..first] + patch + @pieces[last + 1..]
+  spec from = @pieces.items()[first].from
+  spec to = @pieces.items()[last].to
+  spec spliced = @pieces.items()[..first] + patch + @pieces.items()[last + 1..]
 
   require 0 <= first <= last < @pieces.size
   require is_stretch(patch, from, to), is_minimum(patch, self, other)
@@ -92,11 +104,11 @@ proof fn Curve.patch_fits(self, first: Int, last: Int, patch: [Frozen<Piece>], o
     if passes(spliced, x, y) { y.equals(@patched(from, to, other, x)) }
   }
 
-  splice_is_stretch(@pieces, first, last, patch)
+  splice_is_stretch(@pieces.items(), first, last, patch)
   prove every x: Rational, y: Rational {
     if passes(spliced, x, y) { y.equals(@patched(from, to, other, x)) }
   } by {
-    splice_passes(@pieces, first, last, patch, x, y)
+    splice_passes(@pieces.items(), first, last, patch, x, y)
   }
 
   prove every x: Rational, y: Rational, u: Rational, v: Rational {
@@ -123,9 +135,9 @@ spec fn is_minimum(pieces: [Frozen<Piece>], a: Curve, b: Curve) -> Bool {
 spec fn Curve.ends_by(self, index: Int, axis: Axis, point: Fraction) -> Bool {
   require 0 <= index < @pieces.size
 
-  end = @pieces[index].to else return false
+  end = @pieces.items()[index].to else return false
   match axis {
     :horizontal => end.value().is_at_most(point.value())
-    :vertical => @pieces[index].line.height(end.value()).is_at_most(point.value())
+    :vertical => @pieces.items()[index].line.height(end.value()).is_at_most(point.value())
   }
 }
