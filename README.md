@@ -80,12 +80,13 @@ The rest holds even if the stamps are wrong.
   the first link's range.
 - An intersection is the widest relation that's no wider than either part, and has both limits. It
   fails only if there's no such relation.
-- A relation and its reverse pair up the same readings.
+- A relation and its reverse pair up the same readings, and agree on the order of events.
 - Where a reading has a range, its event is ordered against exactly the readings outside that range.
   Two ranges are ordered exactly when they don't overlap.
 
 **More evidence never widens a range,** in that relation or in any that's made from it by reversing,
-chaining, intersecting or adding the same messages.
+chaining, intersecting or adding the same messages. Nor does it take a reading's range away, or undo
+the order of two events.
 
 **Contradictions are found and named.**
 - A message between the right clocks is refused exactly when the relation already puts its arrival

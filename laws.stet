@@ -15,10 +15,52 @@ pub proof fn ranges_never_widen(newer: Relation, older: Relation, reading: Int) 
     outer.earliest <= inner.earliest and inner.latest <= outer.latest
   }
 
-  claim if older.convert(reading) succeeds { not (newer.convert(reading) fails :unbounded) }
+  // Nor does it take a range away, or leave one end unbounded again.
+  claim if older.convert(reading) succeeds { not (newer.convert(reading) fails) }
+  claim if older.earliest(reading) succeeds { not (newer.earliest(reading) fails :unbounded) }
+  claim if older.latest(reading) succeeds { not (newer.latest(reading) fails :unbounded) }
 
   prove if newer.earliest(reading) returns now { not older.puts_after(reading, now) }
   prove if newer.latest(reading) returns now { not older.puts_before(reading, now) }
+
+  // A range that's inside one that fits in Ints fits too.
+  newer.leaves_a_reading(reading, Int.min_value())
+  newer.leaves_a_reading(reading, Int.max_value() + 1)
+  prove if older.earliest(reading) succeeds { newer.puts_after(reading, Int.min_value() - 1) }
+  prove if older.latest(reading) succeeds { newer.puts_before(reading, Int.max_value() + 1) }
+}
+
+// Nor does it widen the range of several readings.
+pub proof fn converted_ranges_never_widen(newer: Relation, older: Relation, readings: Range) {
+  require newer.is_within(older)
+  claim if older.convert_range(readings) returns outer
+      and newer.convert_range(readings) returns inner {
+    outer.earliest <= inner.earliest and inner.latest <= outer.latest
+  }
+
+  prove if newer.convert_range(readings) returns inner {
+    not older.puts_after(readings.earliest, inner.earliest)
+      and not older.puts_before(readings.latest, inner.latest)
+  }
+}
+
+// Nor does it undo the order of two events.
+pub proof fn orders_are_kept(newer: Relation, older: Relation, ours: Int, theirs: Int) {
+  require newer.is_within(older)
+  claim older.compare(ours, theirs) == :too_close
+    or newer.compare(ours, theirs) == older.compare(ours, theirs)
+
+  newer.orders_one_way(ours, theirs)
+}
+
+// No two events are each before the other, so a reversed relation gives the opposite order.
+pub proof fn reversing_turns_order(relation: Relation, ours: Int, theirs: Int) {
+  claim (relation.compare(ours, theirs) == :before)
+    == (relation.reversed().compare(theirs, ours) == :after)
+  claim (relation.compare(ours, theirs) == :after)
+    == (relation.reversed().compare(theirs, ours) == :before)
+
+  relation.orders_one_way(ours, theirs)
 }
 
 // Nor does it widen a range of anything that's reversed or chained from that relation.
@@ -159,6 +201,14 @@ pub proof fn reversing_loses_nothing(relation: Relation, ours: Int, theirs: Int)
   }
 }
 
+proof fn Relation.orders_one_way(self, ours: Int, theirs: Int) {
+  claim not (@puts_before(ours, theirs) and @puts_after(ours, theirs))
+
+  wholes_keep_order(ours, ours + 1)
+  wholes_keep_order(theirs, theirs + 1)
+  prove if @puts_before(ours, theirs) { @forward.excludes(whole(ours), whole(theirs + 1)) }
+}
+
 // No range ends before it starts.
 proof fn Relation.leaves_room(self, readings: Range, earliest: Int, latest: Int) {
   require @backward.excludes(whole(earliest), whole(readings.earliest))
@@ -168,6 +218,14 @@ proof fn Relation.leaves_room(self, readings: Range, earliest: Int, latest: Int)
   wholes_keep_order(readings.earliest, readings.latest + 1)
   wholes_keep_order(latest + 1, earliest)
   prove not @forward.excludes(whole(readings.earliest), whole(earliest))
+}
+
+// No relation rules out both the readings below a split, and all of the rest.
+proof fn Relation.leaves_a_reading(self, ours: Int, split: Int) {
+  claim not (@puts_after(ours, split - 1) and @puts_before(ours, split))
+
+  wholes_keep_order(ours, ours + 1)
+  prove if @puts_before(ours, split) { @forward.excludes(whole(ours), whole(split)) }
 }
 
 // How the tick from n to n + 1 lies against the ends of the Ints.
