@@ -51,14 +51,21 @@ If the clocks' ticks differ, give any limit their rates, as in
 until a message has gone each way, and with `NoRange.overflow` if the range doesn't fit in Ints.
 Names that don't match fail with `WrongClock`.
 
+A drift below zero or of 100% or more, a rate below 1, or a `Range` that ends before it starts is a
+panic in your code. Check figures from outside with `Ppm.of`, `Ppb.of` or `Hertz.of`.
+
 ## What it assumes
 - Each clock runs forward smoothly, and its reading is the number of whole ticks. Unwrap a counter
   that wraps, and give a clock a new name when it's reset or stepped.
+- A tick is the step that the clock really takes. If it reports milliseconds but moves 16 at a time,
+  divide its stamps by 16 and give its rate to match, or ranges can miss the true reading.
 - The limit holds over every stretch of time. Within it, speeds may change as often as they like.
 - The sender stamps a message no later than the receiver does. Delays may be long and lopsided.
 
 A fault that looks like a slow message can't be noticed, so a relation that has accepted every
-message is no proof that its limit holds.
+message is no proof that its limit holds. And a bad stamp that's accepted is believed: ranges can be
+wrong, and good messages are refused. If many contradictions name one accepted message, build the
+relation again without it.
 
 ## What's proved
 truth.stet describes the clocks that the proofs are about, and the claims are in drift.stet,

@@ -90,3 +90,15 @@ test "a reversed relation pairs the same readings" {
     }
   }
 }
+
+test "a bad message that gets in first is believed, and named by each good one that it refuses" {
+  bad = Message("a", 100, "b", 0)
+  good = [Message("a", 100, "b", 505), Message("b", 510, "a", 119), Message("b", 610, "a", 219)]
+  var relation = Relation("a", "b", ten_percent())
+  refused = relation.add_consistent([bad] + good)
+  expect refused.map(found => found.messages) == [[good[1], bad], [good[2], bad]]
+  expect relation.latest(110) == 13
+
+  var rebuilt = Relation("a", "b", ten_percent())
+  expect rebuilt.add_consistent(good).is_empty() and rebuilt.convert(110) == range(499, 518)
+}
