@@ -161,15 +161,7 @@ pub fn Bound.add(edit self, corner: Corner) {
     }
   }
 
-  if @rules_out(corner.x, corner.y) {
-    prove every q: Point {
-      if @limit.carries(corner.point(), q) { @excludes(q.x, q.y) }
-    } by {
-      @carries(corner.point(), q)
-    }
-
-    return
-  }
+  if @rules_out(corner.x, corner.y) { return }
 
   furthest = furthest_from(corner, @limit)
   spec added = furthest
@@ -186,7 +178,6 @@ pub fn Bound.add(edit self, corner: Corner) {
     is_under(@curve, x, y) == (is_under(before, x, y) or is_under(some(added), x, y))
   }
 
-  proof union_keeps_to(@curve, before, some(added), @limit)
   proof mixture_inherits(@curve, before, some(added))
   proof mixture_stays_above(@curve, before, some(added))
 }

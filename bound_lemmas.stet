@@ -79,15 +79,6 @@ proof fn carried(curve: Curve?, limit: Limit, p: Point, q: Point) {
   claim if is_under(curve, p.x, p.y) and limit.carries(p, q) { is_under(curve, q.x, q.y) }
 }
 
-proof fn union_keeps_to(union: Curve?, one: Curve?, another: Curve?, limit: Limit) {
-  require keeps_to(one, limit), keeps_to(another, limit)
-  require every x: Rational, y: Rational {
-    is_under(union, x, y) == (is_under(one, x, y) or is_under(another, x, y))
-  }
-
-  claim keeps_to(union, limit)
-}
-
 // A curve that keeps to a limit is above the furthest one from a corner in just one stretch.
 proof fn dips_once(curve: Curve, limit: Limit, corner: Point, furthest: Curve) {
   require keeps_to(some(curve), limit)

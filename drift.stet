@@ -293,11 +293,9 @@ fn add_unless_refuted(message: Message, edit bound: Bound, opposite: Bound) fail
   claim bound.agrees_with(opposite) and opposite.agrees_with(bound)
   claim if succeeds { bound.excludes(message.point().x, message.point().y) }
 
-  proof agreement_is_mutual(bound, opposite)
   corner = corner_of(message)
   if opposite.conflict_with(corner) is some(evidence) { fail contradiction_of(evidence) }
   bound.add(corner)
-  proof bound.limit.carries_upward(corner.point(), corner.point())
   proof learning_keeps_agreement(bound, old bound, opposite, corner.point())
 }
 

@@ -206,7 +206,6 @@ proof fn Relation.orders_one_way(self, ours: Int, theirs: Int) {
 
   wholes_keep_order(ours, ours + 1)
   wholes_keep_order(theirs, theirs + 1)
-  prove if @puts_before(ours, theirs) { @forward.excludes(whole(ours), whole(theirs + 1)) }
 }
 
 // No range ends before it starts.
@@ -225,7 +224,6 @@ proof fn Relation.leaves_a_reading(self, ours: Int, split: Int) {
   claim not (@puts_after(ours, split - 1) and @puts_before(ours, split))
 
   wholes_keep_order(ours, ours + 1)
-  prove if @puts_before(ours, split) { @forward.excludes(whole(ours), whole(split)) }
 }
 
 // How the tick from n to n + 1 lies against the ends of the Ints.

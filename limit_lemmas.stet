@@ -85,6 +85,8 @@ internal proof fn Limit.carries_back(self, reversed: Limit, p: Point, q: Point) 
     reversed.fastest.value(),
     @slowest.value().reciprocal(),
   )
+
+  // The same at the other end of the limit.
   equal_slopes_agree(
     p.swapped(),
     q.swapped(),
@@ -121,6 +123,8 @@ internal proof fn Limit.carries_through(
     slopes_multiply(q, p, z, w, first.slowest.value(), next.slowest.value())
   } else {
     over_its_line(q, p, first.fastest.value())
+
+    // Going forward, it's the fastest speeds that multiply.
     equal_slopes_agree(
       end,
       start,

@@ -26,10 +26,6 @@ pub proof fn products_keep_order(a: Rational, b: Rational, c: Rational, d: Ratio
 pub proof fn scaling_in_turn(product: Rational, first: Rational, next: Rational, a: Rational) {
   require product.equals(first.times(next))
   claim product.times(a).equals(next.times(first.times(a)))
-
-  steeper_climbs_more(product, first.times(next), a)
-  steeper_climbs_more(first.times(next), product, a)
-  prove first.times(next).times(a) == next.times(first.times(a))
 }
 
 pub proof fn reciprocals_turn_order(a: Rational, b: Rational) {
@@ -42,10 +38,6 @@ pub proof fn reciprocals_multiply(a: Rational, b: Rational, under_a: Rational, u
   require a.numerator > 0, b.numerator > 0, under_a.numerator > 0, under_b.numerator > 0
   require under_a.equals(a.reciprocal()), under_b.equals(b.reciprocal())
   claim under_b.times(under_a).equals(a.times(b).reciprocal())
-
-  products_keep_order(under_b, b.reciprocal(), under_a, a.reciprocal())
-  products_keep_order(b.reciprocal(), under_b, a.reciprocal(), under_a)
-  prove b.reciprocal().times(a.reciprocal()) == a.times(b).reciprocal()
 }
 
 pub proof fn equal_quotients(a: Rational, b: Rational, c: Rational, d: Rational) {

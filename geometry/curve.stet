@@ -164,7 +164,7 @@ pub fn Curve.then(self, next: Curve) -> Curve {
 
     // All that's been made so far is part of the composition.
     invariant is_composition(pieces, self, next) and has_composed_ends(pieces, self, next)
-    invariant has_joint_evidence(pieces, self, next)
+    invariant has_joint_evidence(pieces, self, next)  // Each piece has both curves' evidence.
 
     proof @follows_its_piece(index)
     piece = @pieces.at(index)
@@ -238,7 +238,6 @@ pub fn Curve.lower_around(edit self, x: Fraction, other: Curve) {
   }
 
   proof @follows_its_piece(first)
-  proof @follows_its_piece(last)
   proof @spans_its_end(last)
   patch = @lowered(first, last, other)
   proof @patch_fits(first, last, patch, other)

@@ -106,7 +106,7 @@ pub proof fn on_one_line(p: Point, q: Point, slope: Rational, offset: Int) {
   require p.is_on(slope, offset), q.is_on(slope, offset)
   claim p.is_over(q, slope) and q.is_over(p, slope)
 
-  intercept_is_offset(p, slope, offset)
+  intercept_is_offset(p, slope, offset)  // Each point's intercept is the line's own.
   intercept_is_offset(q, slope, offset)  // So the two have the same intercept.
 }
 
