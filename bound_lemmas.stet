@@ -145,10 +145,6 @@ proof fn corners_are_enough(curve: Curve, tighter: Bound, p: Point, q: Point) {
   if reached.x == q.x { limit.carries_upward(reached, q) } else { tighter.carries(reached, q) }
 }
 
-pub proof fn agreement_is_mutual(one: Bound, another: Bound) {
-  claim one.agrees_with(another) == another.agrees_with(one)
-}
-
 // A bound that has learned a corner still agrees with an opposite one that allowed that corner.
 pub proof fn learning_keeps_agreement(newer: Bound, older: Bound, opposite: Bound, corner: Point) {
   require opposite.limit.is_reverse_of(newer.limit), older.agrees_with(opposite)

@@ -11,9 +11,9 @@ must terminate
 part laws
 
 import ./bound {
-  Bound, agreement_is_mutual, agreement_spreads_from_corners, chaining_keeps_agreement,
-  extending_keeps_within, wider_bounds_agree, learning_keeps_agreement, chaining_keeps_within,
-  corner_of, draws_on, end_of_tick,
+  Bound, agreement_spreads_from_corners, chaining_keeps_agreement, extending_keeps_within,
+  wider_bounds_agree, learning_keeps_agreement, chaining_keeps_within, corner_of, draws_on,
+  end_of_tick,
 }
 import ./failures
 import ./geometry/fraction { Fraction }
