@@ -115,6 +115,8 @@ An overflow is reported only when an end of the range doesn't fit in an Int.
 - They rely on the claims of Stet's big integers. Its greatest common divisor isn't proved, so each
   is checked on every call, and a wrong one would panic. Running out of memory isn't covered, and
   nor is the check that a relation has no more parts than any memory could hold.
+- Nor is running out of stack, so `stet add` lists three recursions as unproved guards. Each walks
+  down a tree that's proved to stay balanced, which is a few dozen levels at most.
 - A chain keeps its limit and its ranges, and not its middle clock. So messages that are added to
   it, or intersected with it, may be accepted although the links' messages together would refute
   them, and its ranges may then be wider than all of those allow. NOTES.md has an example.
