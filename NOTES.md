@@ -1,38 +1,39 @@
 # Notes
 
 ## Open questions about the spec
-- **May a clock's speed change?** We assume so: it may wander anywhere within the limit, at any
-  time. Assuming a steady speed would give narrower ranges, which a warming crystal would escape.
-- **Which exchange is to blame for a contradiction?** The stamps can't say, so we name a set of
-  messages that can't all be right, and refuse the one that came last. If a bad message gets in
-  first, it's the later, good ones that are refused, and each refusal names the bad one.
-  Until the caller builds the relation again without it, its ranges and orders can be wrong. The
-  alternative is to keep every message, so that one can be withdrawn or outvoted.
-- **Should a chain remember its middle clock?** We assume not: it's a relation between its two ends,
-  with the product of its links' limits. Say a and b were seen to keep pace, and b never drifts from
-  c. The chain from a to c still accepts two direct messages that show c gaining 5% on a, if each is
-  within its ranges and a's limit is 10% (tests/chaining.tests). Its ranges stay safe for honest
-  stamps, but that contradiction only shows by chaining from b through a to c, and intersecting.
-  It costs precision too. With a at 100 ppm and a slow link from b to c, both at 1 ppm, a quick
-  exchange between a and c left a range 523 ms wide an hour later, where going through a gave 29 ms.
-  The alternative is a network type that keeps every link, and tightens each through the others.
-- **May a clock move several ticks at a time?** We assume not, so the caller has to scale the stamps
-  of a coarse clock. One that doesn't can get wrong ranges, with no warning. The alternative is for
-  a limit to take each clock's resolution, and widen ranges by it.
+There are none.
 
 ## Rules that must always hold
 1. If my drift limit holds and my stamps are honest, the true reading is inside the range that I
-   get, however the relation was reversed, chained or intersected.
+   get, however the relation was reversed, chained or intersected, and in a network too.
 2. More evidence never widens a range.
 3. Two events are ordered only when their ranges don't overlap, and never in the wrong order.
 4. Messages that contradict the limit are refused and named, and change nothing.
 5. Honest messages are never called a contradiction while the limit holds.
-6. A range between two clocks is no wider than their messages and their limit make necessary.
+6. A range between two clocks is no wider than their messages and their limit make necessary. In a
+   network, that counts every accepted message and every clock's limit.
 7. No call panics or runs forever, whatever stamps it's given.
 8. A long log doesn't make adding, converting or reversing much slower, in whatever order it comes.
+   Of a network, this only asks that a day's 86,400 honest messages among 20 clocks are added, as
+   they happen or as one batch in any order, with 100,000 conversions onto the reference and 1,000
+   comparisons, in under a minute. A withdrawal may cost as much as that batch.
 9. Combining relations again and again, with no new messages, doesn't keep making them larger.
+10. A network's ranges, orders and refusals depend only on its clocks and the messages that it now
+    holds, never on their order or on anything refused or withdrawn.
+11. A network refuses a message exactly when no clocks that keep their limits could have produced
+    both it and the accepted ones, however many devices that involves.
+12. The reasons for an end of a range are accepted messages along one route, and the same clocks
+    with only those messages give the same end.
+
+Rules 2 to 5 and 7 hold for relations and networks alike.
 
 ## Other rules
+- A clock's speed may wander anywhere within its limit, at any time.
+- A contradiction names a set of messages that can't all be right, and blames none of them. The one
+  that came last is refused, even if a bad one got in first.
+- A chain doesn't remember its middle clock, and a relation can't withdraw a message. A network does
+  both.
+- A clock moves one tick at a time, so the caller scales the stamps of a coarse one.
 - An exchange is given as its separate messages, so a request can be accepted and its reply refused.
 - A drift of 100% or more can't be stated, since it would let a clock stop.
 - Clock names are compared exactly. A relation's two must differ, so a chain can't end at its start.
@@ -41,3 +42,8 @@
 - An intersection takes both limits to hold, and applies the tighter one to all of its evidence. If
   it has several contradictions, it reports one.
 - `add_consistent` adds nothing if any of its messages is between the wrong clocks.
+- In a network, each limit is against the reference, and no other is assumed.
+- A network doesn't remember a message that it refused or that was withdrawn.
+- Withdrawing a message that names an unknown clock, or one clock twice, fails as a wrong clock.
+- A network fails with `WrongClock.repeated` for a name that has already joined, and with
+  `WrongClock.unrelated` for one that hasn't.
