@@ -1,0 +1,61 @@
+import ../limit { Limit }
+import ../message { Message }
+
+type Clock = Int where 0 <= it < 4
+type Tenths = Int where 0 <= it <= 9
+type Reading = Int where -20 <= it <= 20
+type Delay = Int where 0 <= it <= 6
+
+// Every clock really shows the reference's time, so that no message is a contradiction.
+type Note { sender: Clock, receiver: Clock, sent: Reading, delay: Delay }
+
+// Bellman and Ford's search, for the latest time of an event that has a route to the reference.
+fn plain_time(scale: Scale, hops: [Hop], event: Event) -> Integer? {
+  var departures = List<(Event, Integer)>()
+  for _ in 0..hops.size {
+    departures = hops.filter_map(hop => {
+      (hop.from, (try best_time(scale, departures, hop.to)).sub(Integer.from_i128(hop.hair)))
+    })
+  }
+
+  best_time(scale, departures, event)
+}
+
+fn best_time(scale: Scale, departures: [(Event, Integer)], event: Event) -> Integer? {
+  if event.clock == 0 { return scale.lag(event, 0) }
+  var best: Integer? = none
+  for (departure, time) in departures {
+    if departure.clock != event.clock { continue }
+    total = scale.lag(event, departure.position).add(time)
+    if best is not some(least) or total.compare(least) < 0 { best = total }
+  }
+
+  best
+}
+
+test "latest times match a plain search, and no slack is negative" (
+  drifts: [Tenths; 3],
+  notes: [Note; 14],
+  readings: [Reading; 4],
+) {
+  scale = Scale([Limit.ppm(0)] + drifts.map(tenths => Limit.ppm(tenths * 100_000)))
+  var graph = Graph(scale)
+  for note in notes {
+    if note.sender == note.receiver { continue }
+    message = Message("{note.sender}", note.sent, "{note.receiver}", note.sent + note.delay)
+    graph.add(Hop(message, note.sender, note.receiver))
+    for stop in graph.stops {
+      expect stop.steps_in.all(step => step is not some(known) or known.slack.sign() >= 0)
+    }
+  }
+
+  for clock, reading in readings {
+    event = Event.start_of(clock, reading)
+    time = graph.place(event).time
+    if plain_time(scale, graph.hops, event) is some(expected) {
+      expect time == expected
+    } else {
+      expect time.compare(scale.horizon) > 0
+    }
+  }
+}

@@ -1,0 +1,31 @@
+// Messages as the search for routes sees them, with clocks as numbers.
+
+import siphash { siphash }
+import ../message { Message }
+
+const reach: i128 = i128(Int.max_value()) + 1
+
+// The start or the end of any tick.
+pub type Position = i128 where -reach <= it <= reach
+
+// The instant at which a clock reaches a position. Clock 0 is the reference.
+pub data Event { clock: Int, position: Position }
+
+pub fn Event.start_of(clock: Int, reading: Int) -> Event { Event { clock, position: reading } }
+
+pub fn Event.end_of(clock: Int, reading: Int) -> Event {
+  Event { clock, position: i128(reading) + 1 }
+}
+
+// One event came strictly before another, which the search takes to mean by at least a hair. All
+// hairs together are too short to change an answer. Each message has its own length of hair, so
+// that routes don't tie, and the one that's found doesn't depend on the order of the messages.
+pub data Hop { from: Event, to: Event, hair: u64 }
+
+pub fn Hop.new(message: Message, sender: Int, receiver: Int) -> Hop {
+  Hop {
+    from: Event.start_of(sender, message.sent),
+    to: Event.end_of(receiver, message.received),
+    hair: siphash([0; 16], "{message}") | 1,
+  }
+}

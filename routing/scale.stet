@@ -1,0 +1,66 @@
+// A unit of time so small that every clock's shortest and longest ticks are whole numbers of it.
+// The search can then be exact with nothing but sums and comparisons.
+
+import big { Integer }
+import ../geometry/fraction { Fraction }
+import ../limit { Limit }
+import ./hop { Event, Position }
+
+// A route has fewer than 2^57 hops, and each hair, or each walk in ticks, is at most 2^64. So this
+// many bits hold the total of either, with room to spare.
+const route_bits = 128
+
+// The horizon is a time that's far longer than the lag along any route.
+pub type Scale { ticks: List<Tick>, pub readonly horizon: Integer }
+
+// How long one of a clock's ticks can take.
+type Tick { shortest: Integer, longest: Integer }
+
+// Takes each clock's limit against the reference, in the order of their numbers.
+pub fn Scale.new(limits: [Limit]) -> Scale {
+  var parts = one()
+  for limit in limits {
+    parts = common_multiple(common_multiple(parts, limit.slowest), limit.fastest)
+  }
+
+  // Lengths that differ at all then differ by more than all the hairs of a route.
+  reference_tick = parts.shl(route_bits)
+  ticks = limits.map(limit => Tick {
+    shortest: tick_at(limit.fastest, reference_tick),
+    longest: tick_at(limit.slowest, reference_tick),
+  })
+
+  var longest = reference_tick
+  for tick in ticks {
+    if tick.longest.compare(longest) > 0 { longest = tick.longest }
+  }
+
+  Scale { ticks, horizon: longest.shl(route_bits) }
+}
+
+// Returns the least multiple of a number that the speed's numerator divides.
+fn common_multiple(take number: Integer, speed: Fraction) -> Integer {
+  require speed.is_positive()
+
+  number.mul(Fraction { numerator: number, denominator: speed.numerator }.reduced().denominator)
+}
+
+fn tick_at(speed: Fraction, reference_tick: Integer) -> Integer {
+  require speed.is_positive()
+
+  speed.reciprocal().times(Fraction { numerator: reference_tick, denominator: one() }).floor()
+}
+
+fn one() -> Integer { Integer.from_int(1) }
+
+fn Scale.tick(self, clock: Int) -> read Tick {
+  @ticks.get(clock) else panic("every clock has a limit")
+}
+
+// Returns the most by which an event can come after its own clock is at a position. That's negative
+// for a position that the clock has yet to reach.
+pub fn Scale.lag(self, event: Event, position: Position) -> Integer {
+  tick = @tick(event.clock)
+  count = Integer.from_i128(event.position - position)
+  if position < event.position { tick.longest.mul(count) } else { tick.shortest.mul(count) }
+}
