@@ -16,7 +16,12 @@ import ./hop { Event, Hop, Position }
 import ./scale { Scale }
 
 // Hop n goes from stop 2n to stop 2n + 1.
-pub type Graph { scale: Scale, timelines: Map<Int, Timeline>, hops: List<Hop>, stops: List<Stop> }
+pub type Graph {
+  pub readonly scale: Scale,
+  timelines: Map<Int, Timeline>,
+  hops: List<Hop>,
+  stops: List<Stop>,
+}
 
 // A clock's stops, by position and then by number. One position, the origin, has a given latest
 // time. On any clock but the reference that's past the horizon, so that it only counts until
@@ -152,7 +157,7 @@ fn Graph.tighten(edit self, start: Int, take gain: Integer) {
   var search = Search()
   search.offer(start, none, gain)
   for _ in 0..@stops.size {
-    if not search.advance(self) { break }
+    if not search.advance(self, Integer.from_int(0)) { break }
   }
 
   for number, visit in search.visits {

@@ -17,6 +17,9 @@ pub fn Event.end_of(clock: Int, reading: Int) -> Event {
   Event { clock, position: i128(reading) + 1 }
 }
 
+// The same event, with time and every clock running backward.
+pub fn Event.mirrored(self) -> Event { Event { ..self, position: -@position } }
+
 // One event came strictly before another, which the search takes to mean by at least a hair. All
 // hairs together are too short to change an answer. Each message has its own length of hair, so
 // that routes don't tie, and the one that's found doesn't depend on the order of the messages.
@@ -29,3 +32,5 @@ pub fn Hop.new(message: Message, sender: Int, receiver: Int) -> Hop {
     hair: siphash([0; 16], "{message}") | 1,
   }
 }
+
+pub fn Hop.mirrored(self) -> Hop { Hop { ..self, from: @to.mirrored(), to: @from.mirrored() } }
