@@ -2,6 +2,7 @@
 //
 // A relation is built from a limit on two clocks' drift, and the stamps of messages between them.
 // It turns a reading on one clock into a range that holds the other's reading at the same instant.
+// A network (network.stet) does the same among many clocks.
 
 pub module
 
@@ -20,6 +21,7 @@ import ./geometry/fraction { Fraction }
 import ./geometry/rational { Rational, whole, wholes_keep_order }
 import ./limit as limits
 import ./message as stamped
+import ./network
 import ./range as ranges
 import ./truth { World }
 
@@ -30,6 +32,7 @@ pub type Hertz = limits.Hertz
 pub type Message = stamped.Message
 pub type Range = ranges.Range
 pub type Order = ranges.Order
+pub type Network = network.Network
 
 pub type Contradiction = failures.Contradiction
 pub type DisjointLimits = failures.DisjointLimits
