@@ -3,9 +3,10 @@
 // A search in routing/ finds the route of messages that each answer rests on. It isn't proved, so
 // each route is checked before it's believed.
 
-import ./failures { Contradiction, WrongClock }
+import ./failures { Contradiction, NoRange, WrongClock }
 import ./limit { Limit }
 import ./message { Message }
+import ./range { Range }
 import ./route { Instant, Limits, orders }
 import ./routing/hop { Hop }
 import ./routing/router { Router }
@@ -35,9 +36,9 @@ pub fn Network.join(edit self, clock: Str, limit: Limit) fails WrongClock {
 // Tightens the network with a message between any two of its clocks. A message that's refused
 // changes nothing, and is the first in its contradiction.
 pub fn Network.add(edit self, message: Message) fails Contradiction | WrongClock {
-  @check_clocks(message)
+  hop = @hop_of(message)
   if @held.has(message) { return }
-  if @router.add(@hop_of(message)) is some(hops) {
+  if @router.add(hop) is some(hops) {
     arrival = Instant.end_of(message.receiver, message.received)
     departure = Instant.start_of(message.sender, message.sent)
     fail Contradiction { messages: [message] + @checked(hops, arrival, departure) }
@@ -46,10 +47,71 @@ pub fn Network.add(edit self, message: Message) fails Contradiction | WrongClock
   @held.add(message)
 }
 
+// Returns what the target could have read while the source showed this reading.
+pub fn Network.convert(self, source: Str, reading: Int, target: Str) -> Range
+    fails NoRange | WrongClock {
+  @convert_range(source, Range.exactly(reading), target)
+}
+
+// Returns what the target could have read while the source showed any of these readings.
+pub fn Network.convert_range(self, source: Str, readings: Range, target: Str) -> Range
+    fails NoRange | WrongClock {
+  earliest = @earliest(source, readings.earliest, target)
+  latest = @latest(source, readings.latest, target)
+  if latest < earliest { panic("held messages agree with each other") }
+  Range { earliest, latest }
+}
+
+// Returns the start of a reading's range. This only needs a route from the target to the source.
+pub fn Network.earliest(self, source: Str, reading: Int, target: Str) -> Int
+    fails NoRange | WrongClock {
+  @find_earliest(source, reading, target).reading
+}
+
+// Returns the end of a reading's range. This only needs a route from the source to the target.
+pub fn Network.latest(self, source: Str, reading: Int, target: Str) -> Int
+    fails NoRange | WrongClock {
+  @find_latest(source, reading, target).reading
+}
+
+// Returns the messages that the start of a reading's range rests on, from the target to the source.
+pub fn Network.reasons_for_earliest(self, source: Str, reading: Int, target: Str) -> List<Message>
+    fails NoRange | WrongClock {
+  @find_earliest(source, reading, target).reasons
+}
+
+// Returns the messages that the end of a reading's range rests on, from the source to the target.
+pub fn Network.reasons_for_latest(self, source: Str, reading: Int, target: Str) -> List<Message>
+    fails NoRange | WrongClock {
+  @find_latest(source, reading, target).reasons
+}
+
+// One end of a range.
+type End { reading: Int, reasons: List<Message> }
+
+fn Network.find_earliest(self, source: Str, reading: Int, target: Str) -> End
+    fails NoRange | WrongClock {
+  (from, to) = (@number_of(source), @number_of(target))
+  if source == target { return End { reading, reasons: [] } }
+  found = @router.earliest(from, reading, to)
+  (first, second) = (Instant.start_of(target, found.reading), Instant.start_of(source, reading))
+  End { reading: found.reading, reasons: @checked(found.route, first, second) }
+}
+
+fn Network.find_latest(self, source: Str, reading: Int, target: Str) -> End
+    fails NoRange | WrongClock {
+  (from, to) = (@number_of(source), @number_of(target))
+  if source == target { return End { reading, reasons: [] } }
+  found = @router.latest(from, reading, to)
+  (first, second) = (Instant.end_of(source, reading), Instant.end_of(target, found.reading))
+  End { reading: found.reading, reasons: @checked(found.route, first, second) }
+}
+
 fn Network.rebuilt_router(self) -> Router {
   var router = Router(@limits.values())
   for message in @held {
-    if router.add(@hop_of(message)) is not none { panic("held messages agree with each other") }
+    hop = @hop_of(message) catch _ { panic("held messages are between the network's clocks") }
+    if router.add(hop) is not none { panic("held messages agree with each other") }
   }
 
   router
@@ -65,8 +127,11 @@ fn Network.checked(self, hops: [Hop], first: Instant, second: Instant) -> List<M
   panic("a route is made of held messages, and shows what the router says")
 }
 
-fn Network.hop_of(self, message: Message) -> Hop {
-  Hop(message, @number_of(message.sender), @number_of(message.receiver))
+// Fails unless the message is between two different clocks of the network.
+fn Network.hop_of(self, message: Message) -> Hop fails WrongClock {
+  (sender, receiver) = (@number_of(message.sender), @number_of(message.receiver))
+  if message.sender == message.receiver { fail WrongClock.repeated(message.sender) }
+  Hop(message, sender, receiver)
 }
 
 fn Network.message_of(self, hop: Hop) -> Message {
@@ -75,22 +140,11 @@ fn Network.message_of(self, hop: Hop) -> Message {
   Message(@name_of(hop.from.clock), sent, @name_of(hop.to.clock), received)
 }
 
-fn Network.number_of(self, clock: Str) -> Int {
-  @limits.position(clock) else panic("names are checked first")
+fn Network.number_of(self, clock: Str) -> Int fails WrongClock {
+  @limits.position(clock) else fail WrongClock.unrelated(clock)
 }
 
 fn Network.name_of(self, number: Int) -> Str {
   if not 0 <= number < @limits.size { panic("the router only has the network's clocks") }
   @limits.key_at(number)
-}
-
-// Fails unless the message is between two different clocks of the network.
-fn Network.check_clocks(self, message: Message) fails WrongClock {
-  @check_clock(message.sender)
-  @check_clock(message.receiver)
-  if message.sender == message.receiver { fail WrongClock.repeated(message.sender) }
-}
-
-fn Network.check_clock(self, clock: Str) fails WrongClock {
-  if not @limits.has(clock) { fail WrongClock.unrelated(clock) }
 }

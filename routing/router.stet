@@ -1,8 +1,9 @@
 // Finds the routes of messages that show one event to have come before another.
 
 import big { Integer }
+import ../failures { NoRange }
 import ../limit { Limit }
-import ./graph { Graph }
+import ./graph { Graph, follow }
 import ./hop { Event, Hop }
 import ./scale { Scale }
 
@@ -25,7 +26,48 @@ pub fn Router.add(edit self, hop: Hop) -> List<Hop>? {
 
 // Returns a route which shows that the first event came before the second, on another clock.
 pub fn Router.route_that_orders(self, first: Event, second: Event) -> List<Hop>? {
-  find_route(@forward, @backward, first, second, Integer.from_int(0))
+  find_route(@forward, @backward, first, second, zero())
+}
+
+// One end of a range, and the route that it rests on.
+pub data End { reading: Int, route: List<Hop> }
+
+// Returns the last reading that the target can show while another clock shows this one.
+pub fn Router.latest(self, source: Int, reading: Int, target: Int) -> End fails NoRange {
+  find_latest(@forward, @backward, Event.end_of(source, reading), target)
+}
+
+// The same for the first. In the mirror, the tick from n to n + 1 is the one from -n - 1 to -n.
+pub fn Router.earliest(self, source: Int, reading: Int, target: Int) -> End fails NoRange {
+  end = find_latest(@backward, @forward, Event.start_of(source, reading).mirrored(), target)
+  End { reading: -1 - end.reading, route: mirrored(end.route) }
+}
+
+// Starts with any route, and asks for one that rules out another reading until there's none. Each is
+// the best for its own reading, so this takes very few rounds.
+fn find_latest(forward: Graph, backward: Graph, from: Event, target: Int) -> End fails NoRange {
+  var route = find_route(forward, backward, from, Event.start_of(target, 0), forward.scale.horizon)
+    else fail NoRange.unbounded
+  var ruled_out = Event.end_of(target, Int.max_value())
+  if latest_by(route, from, forward.scale) is none {
+    route = find_route(forward, backward, from, ruled_out, zero()) else fail NoRange.overflow
+  }
+
+  loop {
+    decreases ruled_out.position - Int.min_value()
+
+    reading = latest_by(route, from, forward.scale) else fail NoRange.overflow
+    if reading >= ruled_out.position { panic("each route rules out what it was found for") }
+    ruled_out = Event.start_of(target, reading)
+    route = find_route(forward, backward, from, ruled_out, zero())
+      else return End { reading, route }
+  }
+}
+
+// Returns the last reading that a route allows at its end, or none if that doesn't fit in an Int.
+fn latest_by(route: [Hop], from: Event, scale: Scale) -> Int? {
+  (lag, end) = follow(scale, from, route)
+  scale.ticks_to_make_up(lag, end.clock).add(Integer.from_i128(end.position - 1)).to_int()
 }
 
 // Returns a route whose lag is less than `most`. That's the best by way of the reference, if that
@@ -61,3 +103,5 @@ fn joined(first: [Hop], next: [Hop]) -> List<Hop> {
 }
 
 fn mirrored(route: [Hop]) -> List<Hop> { route.reversed().map(hop => hop.mirrored()) }
+
+fn zero() -> Integer { Integer.from_int(0) }

@@ -64,3 +64,9 @@ pub fn Scale.lag(self, event: Event, position: Position) -> Integer {
   count = Integer.from_i128(event.position - position)
   if position < event.position { tick.longest.mul(count) } else { tick.shortest.mul(count) }
 }
+
+// Returns the fewest ticks that a clock must advance to make up for a lag. Both may be negative.
+pub fn Scale.ticks_to_make_up(self, lag: Integer, clock: Int) -> Integer {
+  tick = if lag.sign() > 0 { @tick(clock).shortest } else { @tick(clock).longest }
+  lag.div_rounded(tick, :ceiling) else panic("a tick takes some time")
+}

@@ -7,3 +7,17 @@ pub fn hub_with(clocks: [(Str, Int)], messages: [Message] = []) -> Network {
   for message in messages { network.add(message) }
   network
 }
+
+// A good clock's slow exchange with the hub, and then a poor clock's quick one with each of them.
+pub const by_phone: List<Message> = [
+  Message("hub", 0, "base", 5_250),
+  Message("base", 5_250, "hub", 500),
+  Message("hub", 1_000, "phone", 9_002),
+  Message("phone", 9_002, "hub", 1_004),
+  Message("phone", 9_010, "base", 6_012),
+  Message("base", 6_012, "phone", 9_014),
+]
+
+pub fn base_and_phone(messages: [Message]) -> Network {
+  hub_with([("base", 1), ("phone", 100)], messages)
+}
