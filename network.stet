@@ -6,9 +6,9 @@
 import ./failures { Contradiction, NoRange, WrongClock }
 import ./limit { Limit }
 import ./message { Message }
-import ./range { Range }
+import ./range { Order, Range }
 import ./route { Instant, Limits, orders }
-import ./routing/hop { Hop }
+import ./routing/hop { Event, Hop }
 import ./routing/router { Router }
 
 // The router numbers the clocks in the order that they joined, and has a hop for each held message.
@@ -84,6 +84,30 @@ pub fn Network.reasons_for_earliest(self, source: Str, reading: Int, target: Str
 pub fn Network.reasons_for_latest(self, source: Str, reading: Int, target: Str) -> List<Message>
     fails NoRange | WrongClock {
   @find_latest(source, reading, target).reasons
+}
+
+// Says when an event that the source stamped happened, compared with one that the target stamped.
+pub fn Network.compare(
+  self,
+  source: Str,
+  source_reading: Int,
+  target: Str,
+  target_reading: Int,
+) -> Order fails WrongClock {
+  if @is_before(source, source_reading, target, target_reading) { return :before }
+  if @is_before(target, target_reading, source, source_reading) { return :after }
+  :too_close
+}
+
+// Returns true if one clock's tick is known to end by the time that the other's begins.
+fn Network.is_before(self, one: Str, reading: Int, other: Str, other_reading: Int) -> Bool
+    fails WrongClock {
+  first = Event.end_of(@number_of(one), reading)
+  second = Event.start_of(@number_of(other), other_reading)
+  if one == other { return reading < other_reading }
+  hops = @router.route_that_orders(first, second) else return false
+  _ = @checked(hops, Instant.end_of(one, reading), Instant.start_of(other, other_reading))
+  true
 }
 
 // One end of a range.
