@@ -1,0 +1,149 @@
+// Gives a network drawn messages, and checks each of its answers against the plain model.
+
+import drift { Contradiction, Message, Network, NoRange }
+import random
+import ./plain { Crystal, are_possible, reference_crystal }
+
+const names: List<Text> = ["hub", "a", "b", "c", "d"]
+
+// Further than any of these messages can push a range.
+const far = 1_000_000_000
+
+type Modeled { network: Network, crystals: Map<Text, Crystal>, held: List<Message> }
+
+fn Modeled.new() -> Modeled {
+  crystals = Map.of_pairs([(names[0], reference_crystal)])
+  Modeled { network: Network(names[0]), crystals, held: [] }
+}
+
+fn Modeled.join(edit self, crystal: Crystal) {
+  name = names[@crystals.size]
+  @network.join(name, crystal.limit())
+  @crystals[name] = crystal
+}
+
+// Returns a message that's stamped near the nominal time, and may seem to arrive early. Its stamps
+// are often the same as others', so that routes tie.
+fn Modeled.draw(self, edit rng: random.Rng) -> Message {
+  pair = rng.sample(@crystals.keys(), 2)
+  second = rng.between(-3, 3) * (rng.choice([1, 10]) else never)
+  (sent, received) = (second * @crystals[pair[0]].hertz, second * @crystals[pair[1]].hertz)
+  Message(pair[0], sent, pair[1], received + rng.between(-4, 6))
+}
+
+fn Modeled.offer(edit self, message: Message) {
+  if are_possible(@crystals, @held + [message]) {
+    @network.add(message)
+    @held.push_unique(message)
+    return
+  }
+
+  expect @network.add(message) fails Contradiction(found)
+    and found.messages[0] == message
+    and @is_route(found.messages[1..], message.receiver, message.sender)
+    and not are_possible(@crystals, found.messages)
+}
+
+fn Modeled.is_route(self, route: [Message], from: Str, to: Str) -> Bool {
+  route.all(message => @held.has(message) and route.count(other => other == message) == 1)
+    and route.map(message => message.sender) + [to]
+      == [from] + route.map(message => message.receiver)
+}
+
+// Whether one clock could have shown its reading no later than the other showed its own.
+fn Modeled.allows(self, one: Str, reading: Int, other: Str, other_reading: Int) -> Bool {
+  are_possible(@crystals, @held + [Message(one, reading, other, other_reading)])
+}
+
+// Returns the same clocks with only these messages, and the clocks joined in the opposite order.
+fn Modeled.with_only(self, messages: [Message]) -> Network {
+  var network = Network(names[0])
+  for name in reverse names[1..@crystals.size] { network.join(name, @crystals[name].limit()) }
+  for message in messages { network.add(message) }
+  network
+}
+
+fn Modeled.expect_latest(self, source: Str, reading: Int, target: Str) {
+  if @allows(target, far, source, reading) {
+    expect @network.latest(source, reading, target) fails NoRange.unbounded
+    expect @network.compare(source, reading, target, far) != :before
+    return
+  }
+
+  latest = @network.latest(source, reading, target)
+  expect @allows(target, latest, source, reading)
+  expect not @allows(target, latest + 1, source, reading)
+  expect @network.compare(source, reading, target, latest) == :too_close
+  expect @network.compare(source, reading, target, latest + 1) == :before
+
+  reasons = @network.reasons_for_latest(source, reading, target)
+  expect @is_route(reasons, source, target)
+  expect @with_only(reasons).latest(source, reading, target) == latest
+}
+
+fn Modeled.expect_earliest(self, source: Str, reading: Int, target: Str) {
+  if @allows(source, reading, target, -far) {
+    expect @network.earliest(source, reading, target) fails NoRange.unbounded
+    expect @network.compare(source, reading, target, -far) != :after
+    return
+  }
+
+  earliest = @network.earliest(source, reading, target)
+  expect @allows(source, reading, target, earliest)
+  expect not @allows(source, reading, target, earliest - 1)
+  expect @network.compare(source, reading, target, earliest) == :too_close
+  expect @network.compare(source, reading, target, earliest - 1) == :after
+
+  reasons = @network.reasons_for_earliest(source, reading, target)
+  expect @is_route(reasons, target, source)
+  expect @with_only(reasons).earliest(source, reading, target) == earliest
+}
+
+fn Modeled.expect_ends(self, edit rng: random.Rng) {
+  (pair, reading) = (rng.sample(@crystals.keys(), 2), rng.between(-99, 99))
+  @expect_latest(pair[0], reading, pair[1])
+  @expect_earliest(pair[0], reading, pair[1])
+}
+
+// Returns a network that has been offered some messages after each clock joined.
+fn grown(crystals: [Crystal; 4], edit rng: random.Rng) -> Modeled {
+  var modeled = Modeled()
+  for crystal in crystals {
+    modeled.join(crystal)
+    for _ in 0..rng.below(2 * modeled.crystals.size) { modeled.offer(modeled.draw(edit rng)) }
+  }
+
+  modeled
+}
+
+test "a network refuses, converts and orders just as possible clocks allow" (
+  crystals: [Crystal; 4],
+  seed: Int,
+) {
+  var rng = random.new(seed)
+  var modeled = grown(crystals, edit rng)
+  for _ in 0..8 {
+    modeled.offer(modeled.draw(edit rng))
+    modeled.expect_ends(edit rng)
+  }
+}
+
+fn refusal(take network: Network, message: Message) -> Contradiction? {
+  network.add(message) catch Contradiction(found) { return found }
+  none
+}
+
+test "a refusal names the same messages, whatever order they came in" (
+  crystals: [Crystal; 4],
+  seed: Int,
+) {
+  var rng = random.new(seed)
+  modeled = grown(crystals, edit rng)
+  var messages = copy modeled.held
+  rng.shuffle(edit messages)
+  shuffled = modeled.with_only(messages)
+  for _ in 0..20 {
+    message = modeled.draw(edit rng)
+    expect refusal(shuffled, message) == refusal(modeled.network, message)
+  }
+}
