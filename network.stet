@@ -11,6 +11,9 @@ import ./route { Instant, Limits, orders }
 import ./routing/hop { Event, Hop }
 import ./routing/router { Router }
 
+// A batch is tried on a copy, which doesn't pay if the network holds this many times as much.
+const batch_ratio = 64
+
 // The router numbers the clocks in the order that they joined, and has a hop for each held message.
 pub type Network {
   pub readonly reference: Text,
@@ -36,15 +39,50 @@ pub fn Network.join(edit self, clock: Str, limit: Limit) fails WrongClock {
 // Tightens the network with a message between any two of its clocks. A message that's refused
 // changes nothing, and is the first in its contradiction.
 pub fn Network.add(edit self, message: Message) fails Contradiction | WrongClock {
-  hop = @hop_of(message)
+  @check_clocks(message)
   if @held.has(message) { return }
-  if @router.add(hop) is some(hops) {
+  if @router.add(@hop_of(message)) is some(hops) {
     arrival = Instant.end_of(message.receiver, message.received)
     departure = Instant.start_of(message.sender, message.sent)
     fail Contradiction { messages: [message] + @checked(hops, arrival, departure) }
   }
 
   @held.add(message)
+}
+
+// Adds each message that agrees with those before it, and returns a contradiction for each that
+// doesn't. If any message is between the wrong clocks, none is added.
+pub fn Network.add_consistent(edit self, messages: [Message]) -> List<Contradiction>
+    fails WrongClock {
+  for message in messages { @check_clocks(message) }
+  @add_in_halves(messages)
+}
+
+// Order only matters among messages that disagree, so this adds any stretch that agrees at once.
+fn Network.add_in_halves(edit self, messages: [Message]) -> List<Contradiction> fails WrongClock {
+  decreases messages.size
+
+  if messages.size <= 1 + @held.size / batch_ratio { return @add_in_turn(messages) }
+
+  fresh = Set.of(messages).difference(@held)
+  if @router.with_all(@hops_of(fresh)) is some(router) {
+    @router = router
+    @held.add_all(fresh)
+    return []
+  }
+
+  middle = messages.size / 2
+  refused = @add_in_halves(messages[..middle])
+  refused + @add_in_halves(messages[middle..])
+}
+
+fn Network.add_in_turn(edit self, messages: [Message]) -> List<Contradiction> fails WrongClock {
+  var refused = List<Contradiction>()
+  for message in messages {
+    @add(message) catch Contradiction(found) { refused.push(found) }
+  }
+
+  refused
 }
 
 // Returns what the target could have read while the source showed this reading.
@@ -132,13 +170,8 @@ fn Network.find_latest(self, source: Str, reading: Int, target: Str) -> End
 }
 
 fn Network.rebuilt_router(self) -> Router {
-  var router = Router(@limits.values())
-  for message in @held {
-    hop = @hop_of(message) catch _ { panic("held messages are between the network's clocks") }
-    if router.add(hop) is not none { panic("held messages agree with each other") }
-  }
-
-  router
+  Router(@limits.values()).with_all(@hops_of(@held))
+    else panic("held messages agree with each other")
 }
 
 // Returns the messages of a route that the router says puts one instant before another.
@@ -151,11 +184,13 @@ fn Network.checked(self, hops: [Hop], first: Instant, second: Instant) -> List<M
   panic("a route is made of held messages, and shows what the router says")
 }
 
-// Fails unless the message is between two different clocks of the network.
-fn Network.hop_of(self, message: Message) -> Hop fails WrongClock {
-  (sender, receiver) = (@number_of(message.sender), @number_of(message.receiver))
-  if message.sender == message.receiver { fail WrongClock.repeated(message.sender) }
-  Hop(message, sender, receiver)
+fn Network.hops_of(self, messages: Set<Message>) -> List<Hop> {
+  messages.map(message => @hop_of(message))
+}
+
+fn Network.hop_of(self, message: Message) -> Hop {
+  Hop(message, @number_of(message.sender), @number_of(message.receiver))
+    catch _ { panic("a message's clocks are checked first") }
 }
 
 fn Network.message_of(self, hop: Hop) -> Message {
@@ -171,4 +206,11 @@ fn Network.number_of(self, clock: Str) -> Int fails WrongClock {
 fn Network.name_of(self, number: Int) -> Str {
   if not 0 <= number < @limits.size { panic("the router only has the network's clocks") }
   @limits.key_at(number)
+}
+
+// Fails unless the message is between two different clocks of the network.
+fn Network.check_clocks(self, message: Message) fails WrongClock {
+  if @number_of(message.sender) == @number_of(message.receiver) {
+    fail WrongClock.repeated(message.sender)
+  }
 }

@@ -1,6 +1,7 @@
 // Finds the routes of messages that show one event to have come before another.
 
 import big { Integer }
+import random
 import ../failures { NoRange }
 import ../limit { Limit }
 import ./graph { Graph, follow }
@@ -22,6 +23,18 @@ pub fn Router.add(edit self, hop: Hop) -> List<Hop>? {
   @forward.add(hop)
   @backward.add(hop.mirrored())
   none
+}
+
+// Returns the router with all of these hops, or none if they close an impossible loop.
+pub fn Router.with_all(take self, take hops: List<Hop>) -> Router? {
+  // In some orders, each hop moves most of the earlier ones. In a random order, few of them do.
+  var rng = random.new(hops.size)
+  rng.shuffle(edit hops)
+  for hop in hops {
+    if @add(hop) is not none { return none }
+  }
+
+  self
 }
 
 // Returns a route which shows that the first event came before the second, on another clock.

@@ -147,3 +147,22 @@ test "a refusal names the same messages, whatever order they came in" (
     expect refusal(shuffled, message) == refusal(modeled.network, message)
   }
 }
+
+test "a batch is accepted and refused just as its messages would be in turn" (
+  crystals: [Crystal; 4],
+  seed: Int,
+) {
+  var rng = random.new(seed)
+  var modeled = grown(crystals, edit rng)
+  var batched = copy modeled.network
+  batch = rng.sample(modeled.held + List.filled_by(12, _ => modeled.draw(edit rng)), 12)
+  var refused = List<Contradiction>()
+  for message in batch + batch[..3] {
+    if refusal(modeled.network, message) is some(found) { refused.push(found) }
+    modeled.offer(message)
+  }
+
+  expect batched.add_consistent(batch + batch[..3]) == refused
+  modeled.network = batched
+  for _ in 0..4 { modeled.expect_ends(edit rng) }
+}

@@ -1,4 +1,4 @@
-import drift { Contradiction, Limit, Message, WrongClock }
+import drift { Contradiction, Limit, Message, NoRange, WrongClock }
 import ./samples { hub_with }
 
 test "a loop that has never heard from the reference is refused" {
@@ -45,4 +45,11 @@ test "a name can't join twice, and a message needs two clocks that have joined" 
   expect network.add(Message("a", 1, "a", 2)) fails WrongClock.repeated("a")
   expect network.add(Message("a", 1, "z", 2)) fails WrongClock.unrelated("z")
   expect network.add(Message("z", 1, "a", 2)) fails WrongClock.unrelated("z")
+}
+
+test "a batch with a wrong clock adds nothing" {
+  var network = hub_with([("a", 100)])
+  batch = [Message("a", 1, "hub", 2), Message("z", 1, "hub", 2)]
+  expect network.add_consistent(batch) fails WrongClock.unrelated("z")
+  expect network.latest("a", 1, "hub") fails NoRange.unbounded
 }
