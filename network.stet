@@ -85,6 +85,14 @@ fn Network.add_in_turn(edit self, messages: [Message]) -> List<Contradiction> fa
   refused
 }
 
+// Takes a message away, and returns whether it was there. This costs as much as adding all the rest.
+pub fn Network.withdraw(edit self, message: Message) -> Bool fails WrongClock {
+  @check_clocks(message)
+  if not @held.swap_remove(message) { return false }
+  @router = @rebuilt_router()
+  true
+}
+
 // Returns what the target could have read while the source showed this reading.
 pub fn Network.convert(self, source: Str, reading: Int, target: Str) -> Range
     fails NoRange | WrongClock {

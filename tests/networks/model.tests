@@ -44,6 +44,11 @@ fn Modeled.offer(edit self, message: Message) {
     and not are_possible(@crystals, found.messages)
 }
 
+fn Modeled.withdraw(edit self, message: Message) {
+  expect @network.withdraw(message) == @held.has(message)
+  @held.retain(other => other != message)
+}
+
 fn Modeled.is_route(self, route: [Message], from: Str, to: Str) -> Bool {
   route.all(message => @held.has(message) and route.count(other => other == message) == 1)
     and route.map(message => message.sender) + [to]
@@ -124,6 +129,10 @@ test "a network refuses, converts and orders just as possible clocks allow" (
   var modeled = grown(crystals, edit rng)
   for _ in 0..8 {
     modeled.offer(modeled.draw(edit rng))
+    if rng.chance(0.3) {
+      modeled.withdraw(rng.choice(modeled.held + [modeled.draw(edit rng)]) else never)
+    }
+
     modeled.expect_ends(edit rng)
   }
 }
