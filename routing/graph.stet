@@ -13,6 +13,7 @@ part graph_search
 import big { Integer }
 import sorted { SortedSet }
 import ./hop { Event, Hop, Position }
+import ./marks { Marks }
 import ./scale { Scale }
 
 // Hop n goes from stop 2n to stop 2n + 1.
@@ -27,13 +28,13 @@ pub type Graph {
 // time. On any clock but the reference that's past the horizon, so that it only counts until
 // there's a real route. Clocks that have none still get times that agree with each other, and so
 // slacks.
-type Timeline { stops: SortedSet<(Position, Int)>, origin: Position, origin_time: Integer }
+type Timeline { stops: SortedSet<(Position, Size)>, origin: Position, origin_time: Integer }
 
 // The best route leaves the stop's clock by the hop `exit`, or else ends at the clock's origin.
-type Stop { exit: Int?, steps_in: [Step?; 3] = [none, none, none] }
+type Stop { exit: Size?, steps_in: [Step?; 3] = [none, none, none] }
 
 // A step between this stop and the one that's named.
-type Step { stop: Int, slack: Integer }
+type Step { stop: Size, slack: Integer }
 
 // Where a step comes from. Only the end of a hop has one from across it.
 type Side = earlier | later | across
@@ -47,9 +48,9 @@ fn Side.opposite(self) -> Side {
 }
 
 // Any event, with its latest time and the stops that are next to it.
-pub type Place { event: Event, pub readonly time: Integer, exit: Int?, neighbors: List<Neighbor> }
+pub type Place { event: Event, pub readonly time: Integer, exit: Size?, neighbors: List<Neighbor> }
 
-type Neighbor { side: Side, stop: Int, event: Event, time: Integer }
+type Neighbor { side: Side, stop: Size, event: Event, time: Integer }
 
 pub fn Graph.new(take scale: Scale) -> Graph {
   reference = Timeline { stops: SortedSet(), origin: 0, origin_time: Integer.from_int(0) }
@@ -58,7 +59,7 @@ pub fn Graph.new(take scale: Scale) -> Graph {
 
 // The hop mustn't close a loop whose lag is negative.
 pub fn Graph.add(edit self, hop: Hop) {
-  (number, departure) = (@hops.size, @stops.size)
+  departure = @stops.size
   (from, to) = (@place(hop.from), @place(hop.to))
   @hops.push(hop)
   @insert(from)
@@ -66,17 +67,14 @@ pub fn Graph.add(edit self, hop: Hop) {
 
   slack = less_a_hair(to.time, hop).sub(from.time)
   @stop(departure + 1).steps_in[Int(Side.across)] = Step { stop: departure, slack }
-  if slack.sign() < 0 {
-    @stop(departure).exit = number
-    @tighten(departure, slack.neg())
-  }
+  if slack.sign() < 0 { @tighten(departure, slack.neg()) }
 }
 
 pub fn Graph.place(self, event: Event) -> Place {
   var place = Place { event, time: @time_by(event, none), exit: none, neighbors: [] }
   timeline = @timelines.get(event.clock) else return place
 
-  key = (event.position, Int.max_value())
+  key = (event.position, @stops.size)
   var before = timeline.stops.iter().at_most(key).descending()
   var after = timeline.stops.iter().greater_than(key)
   for (side, entry) in [(Side.earlier, before.next()), (Side.later, after.next())] {
@@ -95,7 +93,7 @@ pub fn Graph.place(self, event: Event) -> Place {
 // Returns the hops of the best route from a place.
 pub fn Graph.route_from(self, place: Place) -> List<Hop> { @route_by(place.exit) }
 
-fn Graph.route_by(self, exit: Int?) -> List<Hop> {
+fn Graph.route_by(self, exit: Size?) -> List<Hop> {
   var route = List<Hop>(), next = exit
   for _ in 0..=@hops.size {
     number = next else return route
@@ -108,7 +106,7 @@ fn Graph.route_by(self, exit: Int?) -> List<Hop> {
 
 // Returns the latest time that an event has by one exit. Times aren't stored, so that a message can
 // move a long history earlier without any arithmetic on the stops that move together.
-fn Graph.time_by(self, event: Event, exit: Int?) -> Integer {
+fn Graph.time_by(self, event: Event, exit: Size?) -> Integer {
   (lag, end) = follow(@scale, event, @route_by(exit))
   timeline = @timelines.get(end.clock) else return @scale.horizon.mul_int(2)
   lag.add(@scale.lag(end, timeline.origin)).add(timeline.origin_time)
@@ -153,36 +151,41 @@ fn Graph.insert(edit self, place: Place) {
 }
 
 // Makes a stop's latest time earlier by `gain`, along with each stop that has a better route by it.
-fn Graph.tighten(edit self, start: Int, take gain: Integer) {
-  var search = Search()
-  search.offer(start, none, gain)
+fn Graph.tighten(edit self, start: Size, gain: Integer) {
+  zero = Integer.from_int(0)
+  var search = Search(self)
+  search.offer(Visit { stop: start, side: :across, toward: none }, gain, zero)
   for _ in 0..@stops.size {
-    if not search.advance(self, Integer.from_int(0)) { break }
+    if not search.advance(self, zero) { break }
   }
 
-  for number, visit in search.visits {
-    if visit.toward is some(next) {
-      exit = if visit.is_across { some(number / 2) } else { @stop(next).exit }
-      @stop(number).exit = exit
-    }
+  for Visit { stop, side, toward } in search.visits {
+    exit = if side != :across and toward is some(next) { @stop(next).exit } else { some(stop / 2) }
+    @stop(stop).exit = exit
+    @shift_slack(stop, search)
+  }
+}
 
-    for side in Side.all {
-      other = @beside(number, side) else continue
-      if search.visits.get(other)?.group == visit.group { continue }
-      if edit @stop(number).steps_in[Int(side)] is some(step) {
-        step.slack = step.slack.sub(search.gain(visit))
-      }
-
-      if edit @stop(other).steps_in[Int(side.opposite())] is some(step) {
-        step.slack = step.slack.add(search.gain(visit))
-      }
+// A stop's gain comes out of the slack of each step into it, and goes to each step out of it.
+// Within a group, those cancel.
+inline fn Graph.shift_slack(edit self, stop: Size, search: Search) {
+  group = search.groups.get(stop) else return
+  for side in Side.all {
+    other = @beside(stop, side) else continue
+    if search.groups.get(other) == group { continue }
+    if edit @step(stop, side) is some(step) { step.slack = step.slack.sub(search.gain(group)) }
+    if edit @step(other, side.opposite()) is some(step) {
+      step.slack = step.slack.add(search.gain(group))
     }
   }
 }
 
-fn Graph.beside(self, number: Int, side: Side) -> Int? {
-  if side == :across { number ^ 1 } else { @stop(number).steps_in[Int(side)]?.stop }
+inline fn Graph.beside(self, stop: Size, side: Side) -> Size? {
+  if side == :across { stop ^ 1 } else { @step(stop, side)?.stop }
 }
+
+// Returns the step into a stop from one side.
+inline fn Graph.step(self, stop: Size, side: Side) -> edit Step? { @stop(stop).steps_in[Int(side)] }
 
 fn Graph.stop(self, number: Int) -> edit Stop {
   @stops.get(number) else panic("stops are never removed")

@@ -56,8 +56,8 @@ pub fn Router.earliest(self, source: Int, reading: Int, target: Int) -> End fail
   End { reading: -1 - end.reading, route: mirrored(end.route) }
 }
 
-// Starts with any route, and asks for one that rules out another reading until there's none. Each is
-// the best for its own reading, so this takes very few rounds.
+// Starts with any route, and asks for one that rules out another reading until there's none. Each
+// is the best for its own reading, so this takes very few rounds.
 fn find_latest(forward: Graph, backward: Graph, from: Event, target: Int) -> End fails NoRange {
   var route = find_route(forward, backward, from, Event.start_of(target, 0), forward.scale.horizon)
     else fail NoRange.unbounded
