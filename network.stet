@@ -33,7 +33,7 @@ pub fn Network.new(reference: Str) -> Network {
 pub fn Network.join(edit self, clock: Str, limit: Limit) fails WrongClock {
   if @limits.has(clock) { fail WrongClock.repeated(clock) }
   @limits[clock] = limit
-  @router = @rebuilt_router()
+  @router.admit(@limits.values())
 }
 
 // Tightens the network with a message between any two of its clocks. A message that's refused
@@ -89,7 +89,8 @@ fn Network.add_in_turn(edit self, messages: [Message]) -> List<Contradiction> fa
 pub fn Network.withdraw(edit self, message: Message) -> Bool fails WrongClock {
   @check_clocks(message)
   if not @held.swap_remove(message) { return false }
-  @router = @rebuilt_router()
+  @router = Router(@limits.values()).with_all(@hops_of(@held))
+    else panic("held messages agree with each other")
   true
 }
 
@@ -175,11 +176,6 @@ fn Network.find_latest(self, source: Str, reading: Int, target: Str) -> End
   found = @router.latest(from, reading, to)
   (first, second) = (Instant.end_of(source, reading), Instant.end_of(target, found.reading))
   End { reading: found.reading, reasons: @checked(found.route, first, second) }
-}
-
-fn Network.rebuilt_router(self) -> Router {
-  Router(@limits.values()).with_all(@hops_of(@held))
-    else panic("held messages agree with each other")
 }
 
 // Returns the messages of a route that the router says puts one instant before another.

@@ -14,7 +14,7 @@ import big { Integer }
 import sorted { SortedSet }
 import ./hop { Event, Hop, Position }
 import ./marks { Marks }
-import ./scale { Scale }
+import ./scale { Scale, refined }
 
 // Hop n goes from stop 2n to stop 2n + 1.
 pub type Graph {
@@ -55,6 +55,23 @@ type Neighbor { side: Side, stop: Size, event: Event, time: Integer }
 pub fn Graph.new(take scale: Scale) -> Graph {
   reference = Timeline { stops: SortedSet(), origin: 0, origin_time: Integer.from_int(0) }
   Graph { scale, timelines: Map.of_pairs([(0, reference)]), hops: [], stops: [] }
+}
+
+// Moves to a scale that has more clocks. The best routes stay the same.
+pub fn Graph.rescale(edit self, take scale: Scale) {
+  fineness = scale.fineness(@scale)
+  @scale = scale
+  if fineness == Integer.from_int(1) { return }
+
+  for _, edit timeline in @timelines {
+    timeline.origin_time = refined(timeline.origin_time, fineness)
+  }
+
+  for edit stop in @stops {
+    for edit step in stop.steps_in {
+      if edit step is some(known) { known.slack = refined(known.slack, fineness) }
+    }
+  }
 }
 
 // The hop mustn't close a loop whose lag is negative.

@@ -33,12 +33,7 @@ fn best_time(scale: Scale, departures: [(Event, Integer)], event: Event) -> Inte
   best
 }
 
-test "latest times match a plain search, and no slack is negative" (
-  drifts: [Tenths; 3],
-  notes: [Note; 14],
-  readings: [Reading; 4],
-) {
-  scale = Scale([Limit.ppm(0)] + drifts.map(tenths => Limit.ppm(tenths * 100_000)))
+fn graph_of(scale: Scale, notes: [Note]) -> Graph {
   var graph = Graph(scale)
   for note in notes {
     if note.sender == note.receiver { continue }
@@ -49,6 +44,16 @@ test "latest times match a plain search, and no slack is negative" (
     }
   }
 
+  graph
+}
+
+test "latest times match a plain search, and no slack is negative" (
+  drifts: [Tenths; 3],
+  notes: [Note; 14],
+  readings: [Reading; 4],
+) {
+  scale = Scale([Limit.ppm(0)] + drifts.map(tenths => Limit.ppm(tenths * 100_000)))
+  graph = graph_of(scale, notes)
   for clock, reading in readings {
     event = Event.start_of(clock, reading)
     time = graph.place(event).time
@@ -58,4 +63,14 @@ test "latest times match a plain search, and no slack is negative" (
       expect time.compare(scale.horizon) > 0
     }
   }
+}
+
+test "a graph that's rescaled is the one that the finer scale would have made" (
+  drifts: [Tenths; 4],
+  notes: [Note; 14],
+) {
+  limits = [Limit.ppm(0)] + drifts.map(tenths => Limit.ppm(tenths * 100_000))
+  var rescaled = graph_of(Scale(limits[..4]), notes)
+  rescaled.rescale(Scale(limits))
+  expect rescaled.stops == graph_of(Scale(limits), notes).stops
 }

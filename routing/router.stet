@@ -17,6 +17,13 @@ pub fn Router.new(limits: [Limit]) -> Router {
   Router { forward: graph, backward: graph }
 }
 
+// Takes the limits again, once more clocks have joined.
+pub fn Router.admit(edit self, limits: [Limit]) {
+  scale = Scale(limits)
+  @forward.rescale(scale)
+  @backward.rescale(scale)
+}
+
 // Adds a hop, unless it closes an impossible loop. Then this returns the rest of the loop.
 pub fn Router.add(edit self, hop: Hop) -> List<Hop>? {
   if @route_that_orders(hop.to, hop.from) is some(route) { return route }

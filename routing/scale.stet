@@ -10,8 +10,13 @@ import ./hop { Event, Position }
 // many bits hold the total of either, with room to spare.
 const route_bits = 128
 
-// The horizon is a time that's far longer than the lag along any route.
-pub type Scale { ticks: List<Tick>, pub readonly horizon: Integer }
+// A limit is made from two Int rates and a drift, so a tick takes fewer than 2^94 of the
+// reference's.
+const tick_bits = 94
+
+// The reference's tick has this many `parts`. The horizon is far longer than the lag along any
+// route.
+pub type Scale { parts: Integer, ticks: List<Tick>, pub readonly horizon: Integer }
 
 // How long one of a clock's ticks can take.
 type Tick { shortest: Integer, longest: Integer }
@@ -23,19 +28,25 @@ pub fn Scale.new(limits: [Limit]) -> Scale {
     parts = common_multiple(common_multiple(parts, limit.slowest), limit.fastest)
   }
 
-  // Lengths that differ at all then differ by more than all the hairs of a route.
+  // Each part is then longer than all the hairs of a route.
   reference_tick = parts.shl(route_bits)
   ticks = limits.map(limit => Tick {
     shortest: tick_at(limit.fastest, reference_tick),
     longest: tick_at(limit.slowest, reference_tick),
   })
 
-  var longest = reference_tick
-  for tick in ticks {
-    if tick.longest.compare(longest) > 0 { longest = tick.longest }
-  }
+  Scale { parts, ticks, horizon: reference_tick.shl(tick_bits + route_bits) }
+}
 
-  Scale { ticks, horizon: longest.shl(route_bits) }
+// Returns how many of this scale's parts make one of a scale that has only some of its clocks.
+pub fn Scale.fineness(self, coarser: Scale) -> Integer {
+  @parts.div_rounded(coarser.parts, :floor) else panic("a tick has parts")
+}
+
+// Returns the same time on a scale with this fineness. Its whole parts grow, and its hairs don't.
+pub fn refined(time: Integer, fineness: Integer) -> Integer {
+  nearest_parts = time.add(one().shl(route_bits - 1)).shr(route_bits)
+  time.add(nearest_parts.mul(fineness.sub_int(1)).shl(route_bits))
 }
 
 // Returns the least multiple of a number that the speed's numerator divides.
