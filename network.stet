@@ -85,7 +85,8 @@ fn Network.add_in_turn(edit self, messages: [Message]) -> List<Contradiction> fa
   refused
 }
 
-// Takes a message away, and returns whether it was there. This costs as much as adding all the rest.
+// Takes a message away, and returns whether it was there. This costs as much as adding all the
+// rest.
 pub fn Network.withdraw(edit self, message: Message) -> Bool fails WrongClock {
   @check_clocks(message)
   if not @held.swap_remove(message) { return false }
@@ -193,8 +194,9 @@ fn Network.hops_of(self, messages: Set<Message>) -> List<Hop> {
 }
 
 fn Network.hop_of(self, message: Message) -> Hop {
-  Hop(message, @number_of(message.sender), @number_of(message.receiver))
-    catch _ { panic("a message's clocks are checked first") }
+  Hop(message, @number_of(message.sender), @number_of(message.receiver)) catch _ {
+    panic("a message's clocks are checked first")
+  }
 }
 
 fn Network.message_of(self, hop: Hop) -> Message {

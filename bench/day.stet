@@ -1,0 +1,121 @@
+// A day of honest exchanges among 20 clocks and their reference, with stamps in nanoseconds.
+
+import drift { Limit, Message, Network }
+import random
+
+const millisecond = 1_000_000
+const minute = 60_000 * millisecond
+const minutes = 1_440
+const clock_count = 20
+const pair_count = 30
+
+// How long messages take, and how the clocks run.
+pub type Weather =
+  | quick     // From 0.2 to 5 ms.
+  | slow      // From 20 to 200 ms.
+  | steady    // Always 100 ms, so that no message makes another redundant.
+  | at_limit  // Always 1 ms, with every clock at the very edge of its limit, so that routes tie.
+  | draining  // Falling all day from 864 ms to none, so that each message tightens the whole past.
+
+// `excess` is how fast the clock really runs, in parts per billion.
+type Crystal { name: Text, ppm: Int, excess: Int, start: Int }
+
+// The reference is the first crystal. The messages are in the order that they arrived.
+pub type Day { crystals: List<Crystal>, pub readonly messages: List<Message> }
+
+fn Crystal.reading(self, time: Int) -> Int {
+  @start + time + Int((i128(time) * @excess).floor_div(1_000_000_000))
+}
+
+pub fn Day.new(weather: Weather, edit rng: random.Rng) -> Day {
+  var crystals: List<Crystal> = [Crystal { name: "hub", ppm: 0, excess: 0, start: 0 }]
+  for number in 1..=clock_count {
+    ppm = if number % 5 == 1 { 2 } else { rng.between(2, 100) }
+    most = ppm * 1_000
+    excess = if weather == :at_limit {
+      most * (number % 2 * 2 - 1)
+    } else {
+      rng.between(-most, most)
+    }
+
+    crystals.push(Crystal { name: "c{number}", ppm, excess, start: rng.below(1 << 60) })
+  }
+
+  var arrivals = List<(Int, Message)>()
+  for (client, server) in pairs(edit rng) {
+    (a, b) = (crystals[client], crystals[server])
+    for sent in rng.below(minute)..minutes * minute by minute {
+      turned = sent + weather.delay(sent, edit rng)
+      back = turned + weather.delay(sent, edit rng)
+      arrivals.push((turned, Message(a.name, a.reading(sent), b.name, b.reading(turned))))
+      arrivals.push((back, Message(b.name, b.reading(turned), a.name, a.reading(back))))
+    }
+  }
+
+  arrivals.sort_by_int(arrival => arrival.0)
+  Day { crystals, messages: arrivals.map(arrival => arrival.1) }
+}
+
+// The clocks are in four rows of five, and each row is a hop further from the reference.
+fn pairs(edit rng: random.Rng) -> List<(Int, Int)> {
+  var found = List<(Int, Int)>()
+  while found.size < pair_count {
+    clock = if found.size < clock_count { found.size + 1 } else { rng.between(6, clock_count) }
+    row = (clock - 1) / 5
+    found.push_unique((clock, if row == 0 { 0 } else { 5 * row - rng.below(5) }))
+  }
+
+  found
+}
+
+fn Weather.delay(self, time: Int, edit rng: random.Rng) -> Int {
+  match self {
+    :quick => rng.between(millisecond / 5, 5 * millisecond)
+    :slow => rng.between(20 * millisecond, 200 * millisecond)
+    :steady => 100 * millisecond
+    :at_limit => millisecond
+    :draining => (minutes * minute - time) / 100_000
+  }
+}
+
+// The same messages, with all that went from one clock to another together.
+pub fn Day.link_by_link(self) -> List<Message> {
+  @messages.sorted_by(message => (message.sender[..], message.receiver[..]))
+}
+
+pub fn Day.empty_network(self) -> Network {
+  var network = Network("hub")
+  for crystal in @crystals[1..] { network.join(crystal.name, Limit.ppm(crystal.ppm)) }
+  network
+}
+
+// Converts readings onto the reference, and checks each range.
+pub fn Day.convert_onto_hub(self, network: Network, count: Int, edit rng: random.Rng) {
+  for _ in 0..count {
+    source = rng.choice(@crystals[1..]) else never
+    check_range(network, source, @crystals[0], rng.below(minutes * minute))
+  }
+}
+
+pub fn Day.convert_between_others(self, network: Network, count: Int, edit rng: random.Rng) {
+  for _ in 0..count {
+    pair = rng.sample(@crystals[1..], 2)
+    check_range(network, pair[0], pair[1], rng.below(minutes * minute))
+  }
+}
+
+fn check_range(network: Network, source: Crystal, target: Crystal, time: Int) {
+  range = network.convert(source.name, source.reading(time), target.name)
+  if not range.has(target.reading(time)) { panic("the true reading is inside its range") }
+}
+
+// Compares events on other clocks that are at most a second apart, since others need no search.
+pub fn Day.compare(self, network: Network, count: Int, edit rng: random.Rng) {
+  for _ in 0..count {
+    (pair, time) = (rng.sample(@crystals[1..], 2), rng.below(minutes * minute))
+    (first, second) = (pair[0].reading(time), pair[1].reading(time + rng.below(1 << rng.below(30))))
+    if network.compare(pair[0].name, first, pair[1].name, second) == :after {
+      panic("events are never put in the wrong order")
+    }
+  }
+}
