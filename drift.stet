@@ -20,7 +20,7 @@ import ./failures
 import ./geometry/fraction { Fraction }
 import ./geometry/rational { Rational, whole, wholes_keep_order }
 import ./limit as limits
-import ./message as stamped
+import ./message as stamped { are_honest_in }
 import ./network
 import ./range as ranges
 import ./truth { World }
@@ -285,10 +285,6 @@ spec fn are_led_by(contradictions: [Contradiction], messages: [Message]) -> Bool
 
 spec fn are_among(messages: [Message], given: [Message]) -> Bool {
   every message in messages { given.has(message) }
-}
-
-spec fn are_honest_in(messages: [Message], world: World) -> Bool {
-  every message in messages { message.is_honest_in(world) }
 }
 
 fn add_unless_refuted(message: Message, edit bound: Bound, opposite: Bound) fails Contradiction {

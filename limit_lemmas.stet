@@ -42,6 +42,43 @@ internal proof fn Limit.confines(
   }
 }
 
+// While the target goes from u to x, forward or back, the source gains no more than it would with
+// the target at its slowest going forward, or at its fastest going back.
+internal proof fn Limit.bounds_lag(
+  self,
+  source: TrueClock,
+  target: TrueClock,
+  x: Rational,
+  u: Rational,
+) {
+  spec speed = if u.is_below(x) { @slowest.value() } else { @fastest.value() }
+
+  require @holds(source, target)
+
+  claim source.position(target.time_of(x))
+    .is_at_most(source.position(target.time_of(u)).plus(x.minus(u).over(speed)))
+
+  (now, then) = (target.time_of(x), target.time_of(u))
+  (source_now, source_then) = (source.position(now), source.position(then))
+  if u.is_below(x) {
+    prove @allows(source.advance(then, now), target.advance(then, now))
+    algebra.equal_differences(target.position(now), target.position(then), x, u)
+    algebra.dividing_moves_a_factor(speed, source_now.minus(source_then), x.minus(u))
+  } else {
+    prove @allows(source.advance(now, then), target.advance(now, then))
+    algebra.equal_differences(target.position(then), target.position(now), u, x)
+    algebra.ordered_alike(
+      source_now.minus(source_then),
+      x.minus(u).over(speed),
+      u.minus(x),
+      speed.times(source_then.minus(source_now)),
+      1,
+    )
+  }
+
+  algebra.moving_a_term(source_now, source_then, x.minus(u).over(speed))
+}
+
 // The points that p carries to are those on or above the bent line from there.
 internal proof fn Limit.carries_above_bend(self, p: Point, q: Point) {
   claim @carries(p, q) == bent(p.x, p.y, @slowest.value(), @fastest.value(), q.x).is_at_most(q.y)

@@ -25,6 +25,10 @@ internal spec fn Message.is_honest_in(self, world: World) -> Bool {
   }
 }
 
+internal spec fn are_honest_in(messages: [Message], world: World) -> Bool {
+  every message in messages { message.is_honest_in(world) }
+}
+
 pub Message is Shown {
   fn text(self) -> Text { "{@sender} {@sent} -> {@receiver} {@received}" }
 }

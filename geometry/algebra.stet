@@ -82,7 +82,7 @@ pub proof fn parallel_lines_keep_order(
   sums_keep_order(low, high, climb, slope.times(u.minus(same_x)))
 }
 
-proof fn sums_keep_order(a: Rational, b: Rational, c: Rational, d: Rational) {
+pub proof fn sums_keep_order(a: Rational, b: Rational, c: Rational, d: Rational) {
   require a.is_below(b), c.is_at_most(d)
   claim a.plus(c).is_below(b.plus(d))
 
@@ -90,9 +90,32 @@ proof fn sums_keep_order(a: Rational, b: Rational, c: Rational, d: Rational) {
   ordered_alike(b.plus(c), b.plus(d), c, d, b.denominator * b.denominator)
 }
 
+pub proof fn adding_in_turn(a: Rational, b: Rational, first: Rational, next: Rational) {
+  require a.is_at_most(b.plus(next))
+  claim a.plus(first).is_at_most(b.plus(first.plus(next)))
+
+  factor = first.denominator * first.denominator
+  ordered_alike(a.plus(first), b.plus(first.plus(next)), a, b.plus(next), factor)
+}
+
+pub proof fn adding_a_loss(a: Rational, loss: Rational) {
+  require loss.numerator <= 0
+  claim a.plus(loss).is_at_most(a)
+}
+
 pub proof fn moving_a_term(a: Rational, b: Rational, c: Rational) {
   claim a.minus(b).is_at_most(c) == a.is_at_most(b.plus(c))
   claim c.is_at_most(a.minus(b)) == b.plus(c).is_at_most(a)
+}
+
+pub proof fn equal_differences(a: Rational, b: Rational, c: Rational, d: Rational) {
+  require a.equals(c), b.equals(d)
+  claim a.minus(b).equals(c.minus(d))
+
+  ordered_alike(a.minus(b), c.minus(b), a, c, b.denominator * b.denominator)
+  ordered_alike(c.minus(b), a.minus(b), c, a, b.denominator * b.denominator)
+  ordered_alike(c.minus(b), c.minus(d), d, b, c.denominator * c.denominator)
+  ordered_alike(c.minus(d), c.minus(b), b, d, c.denominator * c.denominator)
 }
 
 pub proof fn sign_of_difference(a: Rational, b: Rational) {
