@@ -168,6 +168,15 @@ spec fn actual_hertz(nominal: Int, drift: Int) -> Rational {
   Rational { numerator: nominal * (million + drift), denominator: million }
 }
 
+// Returns the limit that any clock keeps against itself.
+internal fn Limit.identity() -> Limit {
+  claim every clock: TrueClock { result.holds(clock, clock) }
+
+  limit = Limit { slowest: Fraction(1), fastest: Fraction(1) }
+  prove every ticks: Rational { limit.allows(ticks, ticks) }
+  limit
+}
+
 // Returns the same limit, with the source and the target swapped.
 internal fn Limit.reversed(self) -> Limit {
   claim result.is_reverse_of(self)

@@ -4,12 +4,14 @@
 // each route is checked before it's believed.
 
 import ./failures { Contradiction, NoRange, WrongClock }
+import ./geometry/rational { Rational, wholes_keep_order }
 import ./limit { Limit }
-import ./message { Message }
+import ./message { Message, are_honest_in }
 import ./range { Order, Range }
-import ./route { Instant, Limits, orders }
+import ./route { Instant, Limits, are_kept, honest_messages_go_forward, leads, orders }
 import ./routing/hop { Event, Hop }
 import ./routing/router { Router }
+import ./truth { World }
 
 // A batch is tried on a copy, which doesn't pay if the network holds this many times as much.
 const batch_ratio = 64
@@ -22,15 +24,86 @@ pub type Network {
   router: Router,
 }
 
+// Whether every clock keeps to its limit against the reference.
+spec fn Network.keeps_limits_in(self, world: World) -> Bool {
+  are_kept(@limits, world.clock(@reference), world)
+}
+
+// Whether they do, and every held message is honest too.
+spec fn Network.is_true_in(self, world: World) -> Bool {
+  @keeps_limits_in(world) and every message in @held { message.is_honest_in(world) }
+}
+
+spec fn Network.has_both(self, one: Text, another: Text) -> Bool {
+  @limits.has(one) and @limits.has(another)
+}
+
+spec fn Network.can_carry(self, message: Message) -> Bool {
+  @has_both(message.sender, message.receiver) and message.sender != message.receiver
+}
+
+spec fn Network.has_clocks_of(self, other: Network) -> Bool {
+  @reference == other.reference and identical(@limits, other.limits)
+}
+
+// Whether these are held messages, in order along a route between the two clocks.
+spec fn Network.has_route(self, route: [Message], from: Text, to: Text) -> Bool {
+  leads(route, from, to) and every message in route { @held.has(message) }
+}
+
+// Whether the contradiction's first message and a route back are a loop that no clocks within their
+// limits could have stamped.
+spec fn Network.is_refutation(self, found: Contradiction) -> Bool {
+  found.messages.first() is some(refused)
+    and @has_route(found.messages[1..], refused.receiver, refused.sender)
+    and every world: World {
+      if @keeps_limits_in(world) { found.is_real_in(world) }
+    }
+}
+
+// Whether this is the older network after a batch, of which each message is now held or refuted.
+spec fn Network.has_sifted(
+  self,
+  older: Network,
+  batch: [Message],
+  refused: [Contradiction],
+) -> Bool {
+  @has_clocks_of(older)
+    and (every message in older.held { @held.has(message) })
+    and (every message in @held { older.held.has(message) or batch.has(message) })
+    and (every message in batch {
+      @held.has(message) or any found in refused { found.messages.first() == message }
+    })
+    and every found in refused { @is_refutation(found) and batch.has(found.messages[0]) }
+}
+
 // Returns a network that has just its reference clock.
 pub fn Network.new(reference: Str) -> Network {
+  claim result.reference == reference and result.held.is_empty()
+  claim every clock: Text { result.limits.has(clock) == (clock == reference) }
+  claim every world: World { result.is_true_in(world) }
+
   var limits = Limits()
-  limits[reference] = Limit.ppm(0)
+  limits[reference] = Limit.identity()
   Network { reference, limits, held: Set(), router: Router(limits.values()) }
 }
 
 // Adds a clock. The limit's source is the reference, and its target is this clock.
 pub fn Network.join(edit self, clock: Str, limit: Limit) fails WrongClock {
+  claim fails == (old @limits).has(clock)
+  claim if fails { identical(self, old self) } else { @limits.get(clock) == limit }
+  claim every other: Text {
+    other == clock or @limits.get(other) == (old @limits).get(other)
+  }
+
+  claim @reference == old @reference and identical(@held, old @held)
+  claim every world: World {
+    if (old self).keeps_limits_in(world)
+        and limit.holds(world.clock(@reference), world.clock(clock)) {
+      @keeps_limits_in(world)
+    }
+  }
+
   if @limits.has(clock) { fail WrongClock.repeated(clock) }
   @limits[clock] = limit
   @router.admit(@limits.values())
@@ -39,12 +112,39 @@ pub fn Network.join(edit self, clock: Str, limit: Limit) fails WrongClock {
 // Tightens the network with a message between any two of its clocks. A message that's refused
 // changes nothing, and is the first in its contradiction.
 pub fn Network.add(edit self, message: Message) fails Contradiction | WrongClock {
+  claim (fails WrongClock) == not (old self).can_carry(message)
+  claim if fails or (old @held).has(message) { identical(self, old self) }
+  claim @has_clocks_of(old self)
+  claim every other: Message {
+    @held.has(other) == ((old @held).has(other) or (succeeds and other == message))
+  }
+
+  claim if fails Contradiction(found) {
+    not @held.has(message) and found.messages.first() == message and @is_refutation(found)
+  }
+
+  // Honest messages are never called a contradiction.
+  claim every world: World {
+    if (old self).is_true_in(world) and message.is_honest_in(world) {
+      @is_true_in(world) and not (fails Contradiction)
+    }
+  }
+
   @check_clocks(message)
   if @held.has(message) { return }
   if @router.add(@hop_of(message)) is some(hops) {
     arrival = Instant.end_of(message.receiver, message.received)
     departure = Instant.start_of(message.sender, message.sent)
-    fail Contradiction { messages: [message] + @checked(hops, arrival, departure) }
+    back = @checked(hops, arrival, departure)
+    spec rest = back
+    found = Contradiction { messages: [message] + back }
+    proof honest_messages_go_forward(message, departure, arrival)
+    prove found.messages[1..] == rest
+    prove every world: World {
+      if not found.is_real_in(world) { message.is_honest_in(world) and are_honest_in(rest, world) }
+    }
+
+    fail found
   }
 
   @held.add(message)
@@ -54,13 +154,34 @@ pub fn Network.add(edit self, message: Message) fails Contradiction | WrongClock
 // doesn't. If any message is between the wrong clocks, none is added.
 pub fn Network.add_consistent(edit self, messages: [Message]) -> List<Contradiction>
     fails WrongClock {
+  claim fails == any message in messages { not (old self).can_carry(message) }
+  claim if fails { identical(self, old self) } else { @has_sifted(old self, messages, result) }
+  claim every world: World {
+    if succeeds and (old self).is_true_in(world) and are_honest_in(messages, world) {
+      @is_true_in(world) and result.is_empty()
+    }
+  }
+
   for message in messages { @check_clocks(message) }
-  @add_in_halves(messages)
+  refused = @add_in_halves(messages)
+  prove every found in refused {
+    every message in found.messages { @held.has(message) or messages.has(message) }
+  }
+
+  prove every world: World {
+    if (old self).is_true_in(world) and are_honest_in(messages, world) and refused.size > 0 {
+      not refused[0].is_real_in(world)
+    }
+  }
+
+  refused
 }
 
 // Order only matters among messages that disagree, so this adds any stretch that agrees at once.
 fn Network.add_in_halves(edit self, messages: [Message]) -> List<Contradiction> fails WrongClock {
+  proved require every message in messages { @can_carry(message) }
   decreases messages.size
+  claim succeeds and @has_sifted(old self, messages, result)
 
   if messages.size <= 1 + @held.size / batch_ratio { return @add_in_turn(messages) }
 
@@ -77,8 +198,13 @@ fn Network.add_in_halves(edit self, messages: [Message]) -> List<Contradiction> 
 }
 
 fn Network.add_in_turn(edit self, messages: [Message]) -> List<Contradiction> fails WrongClock {
+  proved require every message in messages { @can_carry(message) }
+  claim succeeds and @has_sifted(old self, messages, result)
+
   var refused = List<Contradiction>()
-  for message in messages {
+  for index, message in messages {
+    invariant @has_sifted(old self, messages[..index], refused)
+
     @add(message) catch Contradiction(found) { refused.push(found) }
   }
 
@@ -88,6 +214,14 @@ fn Network.add_in_turn(edit self, messages: [Message]) -> List<Contradiction> fa
 // Takes a message away, and returns whether it was there. This costs as much as adding all the
 // rest.
 pub fn Network.withdraw(edit self, message: Message) -> Bool fails WrongClock {
+  claim fails == not (old self).can_carry(message)
+  claim if succeeds { result == (old @held).has(message) }
+  claim if fails or not (old @held).has(message) { identical(self, old self) }
+  claim @has_clocks_of(old self)
+  claim every other: Message {
+    @held.has(other) == ((old @held).has(other) and (fails or other != message))
+  }
+
   @check_clocks(message)
   if not @held.swap_remove(message) { return false }
   @router = Router(@limits.values()).with_all(@hops_of(@held))
@@ -98,12 +232,34 @@ pub fn Network.withdraw(edit self, message: Message) -> Bool fails WrongClock {
 // Returns what the target could have read while the source showed this reading.
 pub fn Network.convert(self, source: Str, reading: Int, target: Str) -> Range
     fails NoRange | WrongClock {
+  claim (fails WrongClock) == not @has_both(source, target)
+  claim if source == target and @limits.has(source) {
+    succeeds and result.earliest == reading and result.latest == reading
+  }
+
+  // The true reading is always inside the range.
+  claim every world: World, time: Rational {
+    if succeeds and @is_true_in(world) and world.clock(source).reads(time, reading) {
+      world.clock(target).reads_within(time, result.earliest, result.latest)
+    }
+  }
+
   @convert_range(source, Range.exactly(reading), target)
 }
 
 // Returns what the target could have read while the source showed any of these readings.
 pub fn Network.convert_range(self, source: Str, readings: Range, target: Str) -> Range
     fails NoRange | WrongClock {
+  claim (fails WrongClock) == not @has_both(source, target)
+  claim if source == target and @limits.has(source) { succeeds and result == readings }
+  claim every world: World, time: Rational {
+    if succeeds
+        and @is_true_in(world)
+        and world.clock(source).reads_within(time, readings.earliest, readings.latest) {
+      world.clock(target).reads_within(time, result.earliest, result.latest)
+    }
+  }
+
   earliest = @earliest(source, readings.earliest, target)
   latest = @latest(source, readings.latest, target)
   if latest < earliest { panic("held messages agree with each other") }
@@ -113,24 +269,48 @@ pub fn Network.convert_range(self, source: Str, readings: Range, target: Str) ->
 // Returns the start of a reading's range. This only needs a route from the target to the source.
 pub fn Network.earliest(self, source: Str, reading: Int, target: Str) -> Int
     fails NoRange | WrongClock {
+  claim (fails WrongClock) == not @has_both(source, target)
+  claim every world: World, time: Rational {
+    if succeeds and @is_true_in(world) and world.clock(source).has_reached(time, reading) {
+      world.clock(target).has_reached(time, result)
+    }
+  }
+
   @find_earliest(source, reading, target).reading
 }
 
 // Returns the end of a reading's range. This only needs a route from the source to the target.
 pub fn Network.latest(self, source: Str, reading: Int, target: Str) -> Int
     fails NoRange | WrongClock {
+  claim (fails WrongClock) == not @has_both(source, target)
+  claim every world: World, time: Rational {
+    if succeeds and @is_true_in(world) and not world.clock(source).has_reached(time, reading + 1) {
+      not world.clock(target).has_reached(time, result + 1)
+    }
+  }
+
   @find_latest(source, reading, target).reading
 }
 
 // Returns the messages that the start of a reading's range rests on, from the target to the source.
 pub fn Network.reasons_for_earliest(self, source: Str, reading: Int, target: Str) -> List<Message>
     fails NoRange | WrongClock {
+  claim (fails WrongClock) == not @has_both(source, target)
+  claim if succeeds {
+    @has_route(result, target, source) and result.is_empty() == (source == target)
+  }
+
   @find_earliest(source, reading, target).reasons
 }
 
 // Returns the messages that the end of a reading's range rests on, from the source to the target.
 pub fn Network.reasons_for_latest(self, source: Str, reading: Int, target: Str) -> List<Message>
     fails NoRange | WrongClock {
+  claim (fails WrongClock) == not @has_both(source, target)
+  claim if succeeds {
+    @has_route(result, source, target) and result.is_empty() == (source == target)
+  }
+
   @find_latest(source, reading, target).reasons
 }
 
@@ -142,6 +322,26 @@ pub fn Network.compare(
   target: Str,
   target_reading: Int,
 ) -> Order fails WrongClock {
+  claim fails == not @has_both(source, target)
+  claim if succeeds and source == target {
+    (result == :before) == (source_reading < target_reading)
+      and (result == :after) == (target_reading < source_reading)
+  }
+
+  // Events are never put in the wrong order.
+  claim every world: World, ours: Rational, theirs: Rational {
+    if succeeds
+        and @is_true_in(world)
+        and world.clock(source).reads(ours, source_reading)
+        and world.clock(target).reads(theirs, target_reading) {
+      match result {
+        :before => ours.is_below(theirs)
+        :after => theirs.is_below(ours)
+        :too_close => true
+      }
+    }
+  }
+
   if @is_before(source, source_reading, target, target_reading) { return :before }
   if @is_before(target, target_reading, source, source_reading) { return :after }
   :too_close
@@ -150,6 +350,20 @@ pub fn Network.compare(
 // Returns true if one clock's tick is known to end by the time that the other's begins.
 fn Network.is_before(self, one: Str, reading: Int, other: Str, other_reading: Int) -> Bool
     fails WrongClock {
+  claim fails == not @has_both(one, other)
+  claim if succeeds and one == other { result == (reading < other_reading) }
+  claim every world: World, ours: Rational, theirs: Rational {
+    if succeeds
+        and result
+        and @is_true_in(world)
+        and world.clock(one).reads(ours, reading)
+        and world.clock(other).reads(theirs, other_reading) {
+      ours.is_below(theirs)
+    }
+  } by {
+    wholes_keep_order(reading + 1, other_reading)
+  }
+
   first = Event.end_of(@number_of(one), reading)
   second = Event.start_of(@number_of(other), other_reading)
   if one == other { return reading < other_reading }
@@ -181,6 +395,13 @@ fn Network.find_latest(self, source: Str, reading: Int, target: Str) -> End
 
 // Returns the messages of a route that the router says puts one instant before another.
 fn Network.checked(self, hops: [Hop], first: Instant, second: Instant) -> List<Message> {
+  claim @has_route(result, first.clock, second.clock)
+  claim every world: World {
+    if @keeps_limits_in(world) and are_honest_in(result, world) {
+      first.time(world).is_below(second.time(world))
+    }
+  }
+
   messages = hops.map(hop => @message_of(hop))
   if messages.all(message => @held.has(message)) and orders(messages, first, second, @limits) {
     return messages

@@ -145,7 +145,15 @@ proof fn honesty_adds_no_lag(
       departure.on(reference, world).plus(lag).is_below(arrival.on(reference, world).plus(lag))
     }
   } by {
-    prove departure.time(world).is_below(arrival.time(world))
+    honest_messages_go_forward(message, departure, arrival)
     algebra.sums_keep_order(departure.on(reference, world), arrival.on(reference, world), lag, lag)
+  }
+}
+
+pub proof fn honest_messages_go_forward(message: Message, departure: Instant, arrival: Instant) {
+  require departure.clock == message.sender, departure.position == message.sent
+  require arrival.clock == message.receiver, arrival.position == message.received + 1
+  claim every world: World {
+    if message.is_honest_in(world) { departure.time(world).is_below(arrival.time(world)) }
   }
 }

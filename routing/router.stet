@@ -26,6 +26,8 @@ pub fn Router.admit(edit self, limits: [Limit]) {
 
 // Adds a hop, unless it closes an impossible loop. Then this returns the rest of the loop.
 pub fn Router.add(edit self, hop: Hop) -> List<Hop>? {
+  claim if result is not none { identical(self, old self) }
+
   if @route_that_orders(hop.to, hop.from) is some(route) { return route }
   @forward.add(hop)
   @backward.add(hop.mirrored())
