@@ -172,9 +172,7 @@ spec fn actual_hertz(nominal: Int, drift: Int) -> Rational {
 internal fn Limit.identity() -> Limit {
   claim every clock: TrueClock { result.holds(clock, clock) }
 
-  limit = Limit { slowest: Fraction(1), fastest: Fraction(1) }
-  prove every ticks: Rational { limit.allows(ticks, ticks) }
-  limit
+  Limit { slowest: Fraction(1), fastest: Fraction(1) }
 }
 
 // Returns the same limit, with the source and the target swapped.

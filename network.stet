@@ -135,16 +135,8 @@ pub fn Network.add(edit self, message: Message) fails Contradiction | WrongClock
   if @router.add(@hop_of(message)) is some(hops) {
     arrival = Instant.end_of(message.receiver, message.received)
     departure = Instant.start_of(message.sender, message.sent)
-    back = @checked(hops, arrival, departure)
-    spec rest = back
-    found = Contradiction { messages: [message] + back }
     proof honest_messages_go_forward(message, departure, arrival)
-    prove found.messages[1..] == rest
-    prove every world: World {
-      if not found.is_real_in(world) { message.is_honest_in(world) and are_honest_in(rest, world) }
-    }
-
-    fail found
+    fail Contradiction { messages: [message] + @checked(hops, arrival, departure) }
   }
 
   @held.add(message)

@@ -111,11 +111,6 @@ pub proof fn moving_a_term(a: Rational, b: Rational, c: Rational) {
 pub proof fn equal_differences(a: Rational, b: Rational, c: Rational, d: Rational) {
   require a.equals(c), b.equals(d)
   claim a.minus(b).equals(c.minus(d))
-
-  ordered_alike(a.minus(b), c.minus(b), a, c, b.denominator * b.denominator)
-  ordered_alike(c.minus(b), a.minus(b), c, a, b.denominator * b.denominator)
-  ordered_alike(c.minus(b), c.minus(d), d, b, c.denominator * c.denominator)
-  ordered_alike(c.minus(d), c.minus(b), b, d, c.denominator * c.denominator)
 }
 
 pub proof fn sign_of_difference(a: Rational, b: Rational) {
