@@ -186,7 +186,7 @@ fn Graph.tighten(edit self, start: Size, gain: Integer) {
 // A stop's gain comes out of the slack of each step into it, and goes to each step out of it.
 // Within a group, those cancel.
 inline fn Graph.shift_slack(edit self, stop: Size, search: Search) {
-  group = search.groups.get(stop) else return
+  group = search.groups.get(stop) else panic("a stop that gains was visited")
   for side in Side.all {
     other = @beside(stop, side) else continue
     if search.groups.get(other) == group { continue }
