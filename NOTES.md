@@ -1,7 +1,11 @@
 # Notes
 
 ## Open questions about the spec
-There are none.
+- **Does a network's minute cover delays that fall all day?** We assume not, if the messages are
+  added singly. Each then tightens the whole past, and the day takes 100 to 200 s, though as one
+  batch it takes 4. The alternative is to put that work off until an answer needs it, but then
+  converting and comparing would edit the network, and callers could no longer share one just for
+  reading.
 
 ## Rules that must always hold
 1. If my drift limit holds and my stamps are honest, the true reading is inside the range that I

@@ -2,6 +2,7 @@
 Turns a reading on one device's clock into a guaranteed range on another's. You give it a limit on
 the clocks' drift, and the stamps of messages that they exchanged. It gives you a relation that you
 can reverse, chain through a third clock, intersect with another, and tighten with more messages.
+For more than two devices, a [network](#networks) does all of that for you.
 
 Add it to your project with `stet add DIR clocks/drift`, where DIR is this folder. That takes a
 minute or two, since it repeats the proof that no check in the package can fail.
@@ -54,6 +55,56 @@ Names that don't match fail with `WrongClock`.
 A drift below zero or of 100% or more, a rate below 1, or a `Range` that ends before it starts is a
 panic in your code. Check figures from outside with `Ppm.of`, `Ppb.of` or `Hertz.of`.
 
+## Networks
+A network has a *reference* clock, others that each have a limit against it, and messages between
+any two of them. Every answer uses every message that it holds, whichever clocks that went between.
+
+```stet
+import clocks/drift { Limit, Message, Network }
+
+fn main() {
+  // Every clock counts milliseconds, and each limit is against the hub.
+  var network = Network("hub")
+  network.join("base", Limit.ppm(1))
+  network.add(Message("hub", 0, "base", 5_250))
+  network.add(Message("base", 5_250, "hub", 500))
+  Console.print("{network.convert("base", 3_606_000, "hub")}")  // 3600745..=3601255
+
+  // A phone has a poor clock, but a quick exchange with each of them.
+  network.join("phone", Limit.ppm(100))
+  network.add(Message("hub", 1_000, "phone", 9_002))
+  network.add(Message("phone", 9_002, "hub", 1_004))
+  network.add(Message("phone", 9_010, "base", 6_012))
+  network.add(Message("base", 6_012, "phone", 9_014))
+  Console.print("{network.convert("base", 3_606_000, "hub")}")       // 3600990..=3601010
+  Console.print("{network.compare("phone", 9_009, "base", 6_013)}")  // before
+
+  // [base 6012 -> phone 9014, phone 9002 -> hub 1004]
+  Console.print("{network.reasons_for_latest("base", 3_606_000, "hub")}")
+
+  _ = network.withdraw(Message("phone", 9_002, "hub", 1_004))
+  Console.print("{network.convert("base", 3_606_000, "hub")}")  // 3600990..=3601255
+}
+```
+`stet run demo/network.stet` runs this.
+
+| Call | What it does |
+|-|-|
+| `Network(reference)` | Starts a network that has one named clock. |
+| `join(clock, limit)` | Adds a clock, at any time. The limit's source is the reference, and no other limit is assumed. |
+| `add(message)` | Tightens it, or fails with a `Contradiction`: the refused message, and then held ones in order around their loop. Adding a held message again changes nothing. |
+| `add_consistent(messages)` | Adds those that it can, in turn, and returns a `Contradiction` for each of the rest. |
+| `withdraw(message)` | Takes a message away, and returns whether it was there. Those that were refused aren't remembered, so add them again yourself. |
+| `convert(source, reading, target)`, `convert_range(source, range, target)` | Returns the narrowest safe `Range` on the target. |
+| `earliest(source, reading, target)`, `latest(…)` | Returns one end of that range. |
+| `reasons_for_earliest(source, reading, target)`, `reasons_for_latest(…)` | Returns the messages that the end rests on, along a route from the target for the earliest, and from the source for the latest. |
+| `compare(source, source_reading, target, target_reading)` | Returns `:before`, `:after` or `:too_close`. This can order events whose ranges on the reference overlap. |
+
+The source and the target may be the same clock. An end fails with `NoRange.unbounded` until there's
+a route of messages for it, and overflows as a relation's does. `WrongClock` is `:repeated` for a
+name that joins twice or a message from a clock to itself, and `:unrelated` for one that hasn't
+joined.
+
 ## What it assumes
 - Each clock runs forward smoothly, and its reading is the number of whole ticks. Unwrap a counter
   that wraps, and give a clock a new name when it's reset or stepped.
@@ -64,12 +115,12 @@ panic in your code. Check figures from outside with `Ppm.of`, `Ppb.of` or `Hertz
 
 A fault that looks like a slow message can't be noticed, so a relation that has accepted every
 message is no proof that its limit holds. And a bad stamp that's accepted is believed: ranges can be
-wrong, and good messages are refused. If many contradictions name one accepted message, build the
-relation again without it.
+wrong, and good messages are refused. If many contradictions name one accepted message, withdraw it
+from a network, or build a relation again without it.
 
 ## What's proved
 truth.stet describes the clocks that the proofs are about, and the claims are in drift.stet,
-laws.stet, limit.stet and range.stet.
+laws.stet, limit.stet and range.stet. This section is about relations, and networks have their own.
 
 **Answers are true.** Under those assumptions, the true reading is inside the range, however the
 relation was built, reversed, chained or intersected. Events are never put in the wrong order, and
@@ -106,7 +157,7 @@ the order of two events.
 - `add_consistent` accepts and refuses just what `add` would, one message at a time. With a message
   between the wrong clocks, it fails and changes nothing.
 
-**Calls end,** and no index, sum or other check in this package can fail, apart from two below.
+**Calls end,** and no index, sum or other check in a relation can fail, apart from two below.
 An overflow is reported only when an end of the range doesn't fit in an Int.
 
 ## Where the proofs stop
@@ -119,7 +170,7 @@ An overflow is reported only when an end of the range doesn't fit in an Int.
   down a tree that's proved to stay balanced, which is a few dozen levels at most.
 - A chain keeps its limit and its ranges, and not its middle clock. So messages that are added to
   it, or intersected with it, may be accepted although the links' messages together would refute
-  them, and its ranges may then be wider than all of those allow. NOTES.md has an example.
+  them, and its ranges may then be wider than all of those allow. A network has neither gap.
 
 ## What's only tested
 - That no narrower range would be safe, for one link or a chain of them. The test makes up clocks
@@ -132,7 +183,41 @@ An overflow is reported only when an end of the range doesn't fit in an Int.
   growing when they're tightened through each other again and again.
 - The clock that a `WrongClock` names, and the text of each failure.
 
+## What's proved of a network, and what's tested
+A search that isn't proved finds the route of messages for each end, order and contradiction. Each
+route is **checked on every call** by code that is proved (route.stet), and a wrong one would panic.
+With that check, network.stet proves that:
+- Under the assumptions above, the true reading is inside the range, events are never put in the
+  wrong order, and no contradiction is ever reported.
+- A contradiction is the refused message and then held ones, in order around a loop. If the limits
+  hold, they can't all be honest.
+- Reasons are held messages, in order along a route between the two clocks.
+
+These are proved outright:
+- A call fails with `WrongClock` exactly when its names are wrong. An edit that fails changes
+  nothing, and nor does adding a held message or withdrawing one that isn't held.
+- Adding or withdrawing a message changes no other that's held. A batch loses none, adds only its
+  own, and returns a contradiction for each of those that isn't held afterward.
+- On a single clock, readings convert to themselves, and are ordered as numbers.
+- Calls end, and no index or sum can fail, apart from the explicit calls of `panic`.
+
+That the search misses nothing is **only tested**, and so is all that follows from it:
+- Each range is the narrowest that's safe, every contradiction is found, and events are ordered
+  exactly when one is outside the other's range. These are checked against a plain model of possible
+  clocks.
+- Ranges, orders and refusals don't depend on the order of messages, or on any that were refused or
+  withdrawn. More messages never widen a range. A batch does what `add` would, one message at a
+  time.
+- The reasons alone give the same end, and fail when it does. Ends are unbounded or overflow as
+  those of relations do.
+- No call panics. A network's calls of `panic`, which `stet add` counts, are each for a fault in the
+  search.
+
+If two routes tie, a hash of their messages chooses which is named, and not the order that they came
+in.
+
 ## Speed
+### Relations
 The arithmetic is exact, and only the final range is rounded. A relation keeps just the messages
 that tighten it somewhere, at about 1 KB each. bench/main.stet times a day of exchanges, one a
 second, in which all 172,800 messages are kept. Adding one takes about 6 µs in order, oldest or
@@ -142,3 +227,29 @@ messages, and copying or reversing a relation shares its evidence, so it's as qu
 Chaining two such days takes a second, and intersecting that with a third takes five. A chain or an
 intersection is a snapshot, so make it once and convert many readings, and make it again to take in
 its parts' later messages.
+
+### Networks
+bench/network.stet times a day among 20 clocks of 2 to 100 ppm, up to four hops from the reference,
+in which 30 pairs exchange once a minute. Those 86,400 messages take about 170 MB. The times are the
+least and the most over delays of 0.2 to 200 ms, varied or steady, and clocks at the edge of their
+limits.
+
+| Job | Time |
+|-|-|
+| Adding them singly, as they happen | 1 to 2 s |
+| Adding them as one batch, in any order | 2 to 4 s |
+| Converting 100,000 readings onto the reference | 2 to 3 s |
+| Comparing 1,000 pairs of events on other clocks, at most a second apart | 0.04 to 1.5 s |
+| Withdrawing a message, which adds all the others again | 2 to 3.5 s |
+| Joining a clock afterward | up to 0.5 s |
+
+These are slower:
+- **Adding singly while delays fall all day.** A message costs more the more of the past it
+  tightens. With every delay falling steadily from 864 ms to none, each tightens all of it, and the
+  day takes 100 s. Other such days took up to 200 s. As one batch, it still takes 4 s.
+- **Converting between two clocks that aren't the reference** searches the messages around that
+  time, and further when delays are long. That takes 2 to 60 ms. Comparisons that have to search
+  most of the day take 20 ms each.
+- **A batch that has contradictions** is split until it finds them, and takes 8 to 15 s.
+- **Many clocks.** Exact numbers grow with each different limit, and work grows with a route's
+  length. Adding 20,000 messages along a line of 500 clocks takes 13 s.

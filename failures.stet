@@ -1,4 +1,4 @@
-// The ways in which a relation can refuse a call.
+// The ways in which a relation or a network can refuse a call.
 
 import ./message { Message }
 import ./truth { World }
