@@ -1,11 +1,11 @@
 # Notes
 
 ## Open questions about the spec
-- **Does a network's minute cover delays that fall all day?** We assume not, if the messages are
-  added singly. Each then tightens the whole past, and the day takes 100 to 200 s, though as one
-  batch it takes 4. The alternative is to put that work off until an answer needs it, but then
-  converting and comparing would edit the network, and callers could no longer share one just for
-  reading.
+- **What if the messages that a network holds contradict a clock's new limit?** The ticket doesn't
+  say. We refuse the change, with a `Contradiction` that names one loop of them, and keep the old
+  limit. The caller can withdraw one and try again. The alternatives are to drop messages, which
+  breaks rule 14, or to keep them under a limit that no clocks could meet, which leaves ranges that
+  end before they start.
 
 ## Rules that must always hold
 1. If my drift limit holds and my stamps are honest, the true reading is inside the range that I
@@ -20,7 +20,8 @@
 8. A long log doesn't make adding, converting or reversing much slower, in whatever order it comes.
    Of a network, this only asks that a day's 86,400 honest messages among 20 clocks are added, as
    they happen or as one batch in any order, with 100,000 conversions onto the reference and 1,000
-   comparisons, in under a minute. A withdrawal may cost as much as that batch.
+   comparisons, in under a minute. That doesn't cover adding them singly while delays fall all day,
+   which a batch serves. A withdrawal or a change of limit may cost as much as that batch.
 9. Combining relations again and again, with no new messages, doesn't keep making them larger.
 10. A network's ranges, orders and refusals depend only on its clocks and the messages that it now
     holds, never on their order or on anything refused or withdrawn.
@@ -28,6 +29,10 @@
     both it and the accepted ones, however many devices that involves.
 12. The reasons for an end of a range are accepted messages along one route, and the same clocks
     with only those messages give the same end.
+13. A network's answers depend on each clock's present limit, never on one that it had before.
+    Ranges, orders, reasons and refusals are as if the clock had joined with it.
+14. Changing a limit loses no message, and changes no other clock's limit.
+15. Converting and comparing only read a network.
 
 Rules 2 to 5 and 7 hold for relations and networks alike.
 
@@ -47,7 +52,11 @@ Rules 2 to 5 and 7 hold for relations and networks alike.
   it has several contradictions, it reports one.
 - `add_consistent` adds nothing if any of its messages is between the wrong clocks.
 - In a network, each limit is against the reference, and no other is assumed.
-- A network doesn't remember a message that it refused or that was withdrawn.
+- A network doesn't remember a message that it refused or that was withdrawn, even when a limit is
+  loosened.
+- A refused change of limit names held messages only, and blames none of them. If several loops
+  contradict the limit, it reports one, whatever order the messages came in.
 - Withdrawing a message that names an unknown clock, or one clock twice, fails as a wrong clock.
 - A network fails with `WrongClock.repeated` for a name that has already joined, and with
-  `WrongClock.unrelated` for one that hasn't.
+  `WrongClock.unrelated` for one that hasn't. Changing the reference's limit fails with
+  `WrongClock.repeated`, since that limit would be from a clock to itself.
