@@ -132,13 +132,7 @@ pub fn Network.add(edit self, message: Message) fails Contradiction | WrongClock
 
   @check_clocks(message)
   if @held.has(message) { return }
-  if @router.add(@hop_of(message)) is some(hops) {
-    arrival = Instant.end_of(message.receiver, message.received)
-    departure = Instant.start_of(message.sender, message.sent)
-    proof honest_messages_go_forward(message, departure, arrival)
-    fail Contradiction { messages: [message] + @checked(hops, arrival, departure) }
-  }
-
+  if @router.add(@hop_of(message)) is some(back) { fail @refutation(message, back) }
   @held.add(message)
 }
 
@@ -178,7 +172,7 @@ fn Network.add_in_halves(edit self, messages: [Message]) -> List<Contradiction> 
   if messages.size <= 1 + @held.size / batch_ratio { return @add_in_turn(messages) }
 
   fresh = Set.of(messages).difference(@held)
-  if @router.with_all(@hops_of(fresh)) is some(router) {
+  if (@router.with_all(@hops_of(fresh)) catch _ { none }) is some(router) {
     @router = router
     @held.add_all(fresh)
     return []
@@ -216,8 +210,10 @@ pub fn Network.withdraw(edit self, message: Message) -> Bool fails WrongClock {
 
   @check_clocks(message)
   if not @held.swap_remove(message) { return false }
-  @router = Router(@limits.values()).with_all(@hops_of(@held))
-    else panic("held messages agree with each other")
+  @router = Router(@limits.values()).with_all(@hops_of(@held)) catch _ {
+    panic("held messages agree with each other")
+  }
+
   true
 }
 
@@ -383,6 +379,16 @@ fn Network.find_latest(self, source: Str, reading: Int, target: Str) -> End
   found = @router.latest(from, reading, to)
   (first, second) = (Instant.end_of(source, reading), Instant.end_of(target, found.reading))
   End { reading: found.reading, reasons: @checked(found.route, first, second) }
+}
+
+// Returns the loop of a message and a route back, which the router says is impossible.
+fn Network.refutation(self, message: Message, back: [Hop]) -> Contradiction {
+  claim result.messages.first() == message and @is_refutation(result)
+
+  arrival = Instant.end_of(message.receiver, message.received)
+  departure = Instant.start_of(message.sender, message.sent)
+  proof honest_messages_go_forward(message, departure, arrival)
+  Contradiction { messages: [message] + @checked(back, arrival, departure) }
 }
 
 // Returns the messages of a route that the router says puts one instant before another.

@@ -34,13 +34,16 @@ pub fn Router.add(edit self, hop: Hop) -> List<Hop>? {
   none
 }
 
-// Returns the router with all of these hops, or none if they close an impossible loop.
-pub fn Router.with_all(take self, take hops: List<Hop>) -> Router? {
+// A hop, and a route back from its end that would arrive before it starts.
+pub data ImpossibleLoop { hop: Hop, back: List<Hop> }
+
+// Returns the router with all of these hops, or fails with the first loop that it finds.
+pub fn Router.with_all(take self, take hops: List<Hop>) -> Router fails ImpossibleLoop {
   // In some orders, each hop moves most of the earlier ones. In a random order, few of them do.
   var rng = random.new(hops.size)
   rng.shuffle(edit hops)
   for hop in hops {
-    if @add(hop) is not none { return none }
+    if @add(hop) is some(back) { fail ImpossibleLoop { hop, back } }
   }
 
   self

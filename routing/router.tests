@@ -30,3 +30,10 @@ test "a route doesn't go all the way around a ring" {
   var router = locked_clocks([hop(0, 0, 1, 1), hop(1, 0, 2, 1), hop(2, 0, 0, 1)])
   expect router.add(hop(2, 500, 1, 0)) == [hop(1, 0, 2, 1)]
 }
+
+test "hops that disagree are named in order around their loop" {
+  ring: List<Hop> = [hop(1, 100, 2, 200), hop(2, 200, 3, 300), hop(3, 300, 1, 97)]
+  expect locked_clocks([]).with_all(ring + [hop(0, 5, 1, 5)]) fails ImpossibleLoop(found)
+    and ring.find(found.hop) is some(at)
+    and found.back == ring[at + 1..] + ring[..at]
+}
