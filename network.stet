@@ -109,6 +109,29 @@ pub fn Network.join(edit self, clock: Str, limit: Limit) fails WrongClock {
   @router.admit(@limits.values())
 }
 
+// Gives a clock a new limit, as if it had joined with that. If held messages contradict it, this
+// fails with a loop of them and changes nothing. It costs as much as adding them all again.
+pub fn Network.change_limit(edit self, clock: Str, limit: Limit) fails Contradiction | WrongClock {
+  if clock == @reference { fail WrongClock.repeated(clock) }
+  present = @limits.get(clock) else fail WrongClock.unrelated(clock)
+  if limit == present { return }
+
+  var limits = copy @limits
+  limits[clock] = limit
+  router = Router(limits.values())
+  var changed = Network { reference: @reference, limits, held: @held, router }
+
+  // Sorting keeps the loop that's found from depending on the order that the messages came in.
+  hops = @hops_of(@held).sorted_by(hop => hop.hair)
+  changed.router = changed.router.with_all(hops) catch found {
+    message = @message_of(found.hop)
+    if not @held.has(message) { panic("a loop is made of held messages") }
+    fail changed.refutation(message, found.back)
+  }
+
+  self = changed
+}
+
 // Tightens the network with a message between any two of its clocks. A message that's refused
 // changes nothing, and is the first in its contradiction.
 pub fn Network.add(edit self, message: Message) fails Contradiction | WrongClock {
