@@ -83,3 +83,39 @@ test "whatever the stamps, more messages only narrow a range" (seed: Int) {
     expect outer.has(inner.earliest) and outer.has(inner.latest)
   }
 }
+
+fn joined(limits: Map<Text, Limit>) -> Network {
+  var network = Network("hub")
+  for name, limit in limits { network.join(name, limit) }
+  network
+}
+
+test "whatever the stamps, a new limit is refused or answers as if the clock had joined with it" (
+  seed: Int,
+) {
+  var rng = random.new(seed)
+  var limits = Map.of(names[1..], name => (name, any_limit(edit rng)))
+  var network = joined(limits), held = List<Message>()
+  for _ in 0..12 {
+    message = any_message(names, edit rng)
+    if network.add_consistent([message]).is_empty() { held.push(message) }
+
+    var wanted = copy limits
+    (name, limit) = (names[rng.between(1, 3)], any_limit(edit rng))
+    wanted[name] = limit
+    if joined(wanted).add_consistent(held).is_empty() {
+      network.change_limit(name, limit)
+      limits = wanted
+    } else {
+      expect network.change_limit(name, limit) fails Contradiction(_)
+    }
+
+    var fresh = joined(limits)
+    expect fresh.add_consistent(held).is_empty()
+    Message { sender, sent, receiver, .. } = any_message(names, edit rng)
+    expect outcome(() => network.earliest(sender, sent, receiver))
+      == outcome(() => fresh.earliest(sender, sent, receiver))
+    expect outcome(() => network.latest(sender, sent, receiver))
+      == outcome(() => fresh.latest(sender, sent, receiver))
+  }
+}

@@ -49,6 +49,27 @@ fn Modeled.withdraw(edit self, message: Message) {
   @held.retain(other => other != message)
 }
 
+fn Modeled.change_limit(edit self, name: Str, crystal: Crystal) {
+  var crystals = copy @crystals
+  crystals[name] = crystal
+  if are_possible(crystals, @held) {
+    @network.change_limit(name, crystal.limit())
+    @crystals = crystals
+    return
+  }
+
+  expect @network.change_limit(name, crystal.limit()) fails Contradiction(found)
+    and @is_route(found.messages, found.messages[0].sender, found.messages[0].sender)
+    and not are_possible(crystals, found.messages)
+}
+
+// Returns one of the joined clocks, and a crystal for it that usually ticks at the same rate.
+fn Modeled.draw_change(self, edit rng: random.Rng) -> (Text, Crystal) {
+  name = names[rng.between(1, @crystals.size - 1)]
+  hertz = if rng.chance(0.7) { @crystals[name].hertz } else { rng.between(1, 3) }
+  (name, Crystal { drift: rng.between(0, 9), hertz })
+}
+
 fn Modeled.is_route(self, route: [Message], from: Str, to: Str) -> Bool {
   route.all(message => @held.has(message) and route.count(other => other == message) == 1)
     and route.map(message => message.sender) + [to]
@@ -174,4 +195,57 @@ test "a batch is accepted and refused just as its messages would be in turn" (
   expect batched.add_consistent(batch + batch[..3]) == refused
   modeled.network = batched
   for _ in 0..4 { modeled.expect_ends(edit rng) }
+}
+
+test "limits change just as possible clocks allow, between joins, messages and withdrawals" (
+  crystals: [Crystal; 4],
+  seed: Int,
+) {
+  var rng = random.new(seed)
+  var modeled = Modeled()
+  for crystal in crystals {
+    modeled.join(crystal)
+    for _ in 0..2 {
+      for _ in 0..rng.below(modeled.crystals.size + 2) { modeled.offer(modeled.draw(edit rng)) }
+      (name, changed) = modeled.draw_change(edit rng)
+      modeled.change_limit(name, changed)
+      if rng.chance(0.2) and rng.choice(modeled.held) is some(message) { modeled.withdraw(message) }
+      modeled.expect_ends(edit rng)
+    }
+  }
+}
+
+fn refusal_of_limit(take network: Network, name: Str, crystal: Crystal) -> Contradiction? {
+  network.change_limit(name, crystal.limit()) catch Contradiction(found) { return found }
+  none
+}
+
+// Returns the reasons for each end of the range from a message's departure to its receiver.
+fn reasons(network: Network, message: Message) -> (List<Message>?, List<Message>?) {
+  Message { sender, sent, receiver, .. } = message
+  (
+    network.reasons_for_earliest(sender, sent, receiver) catch NoRange(_) { none },
+    network.reasons_for_latest(sender, sent, receiver) catch NoRange(_) { none },
+  )
+}
+
+test "reasons and refusals don't depend on earlier limits, or on the order of the messages" (
+  crystals: [Crystal; 4],
+  seed: Int,
+) {
+  var rng = random.new(seed)
+  var modeled = grown(crystals, edit rng)
+  for _ in 0..4 {
+    (name, crystal) = modeled.draw_change(edit rng)
+    expect refusal_of_limit(modeled.with_only(modeled.held.reversed()), name, crystal)
+      == refusal_of_limit(modeled.network, name, crystal)
+
+    modeled.change_limit(name, crystal)
+    fresh = modeled.with_only(modeled.held)
+    for _ in 0..5 {
+      message = modeled.draw(edit rng)
+      expect reasons(modeled.network, message) == reasons(fresh, message)
+      expect refusal(modeled.network, message) == refusal(fresh, message)
+    }
+  }
 }
