@@ -123,7 +123,7 @@ pub fn Network.change_limit(edit self, clock: Str, limit: Limit) fails Contradic
 
   // Sorting keeps the loop that's found from depending on the order that the messages came in.
   hops = @hops_of(@held).sorted_by(hop => hop.hair)
-  changed.router = changed.router.with_all(hops) catch found {
+  changed.router = router.with_all(hops) catch found {
     message = @message_of(found.hop)
     if not @held.has(message) { panic("a loop is made of held messages") }
     fail changed.refutation(message, found.back)
