@@ -1,6 +1,6 @@
 // A day of honest exchanges among 20 clocks and their reference, with stamps in nanoseconds.
 
-import drift { Limit, Message, Network }
+import drift { Contradiction, Limit, Message, Network }
 import random
 
 const millisecond = 1_000_000
@@ -87,6 +87,21 @@ pub fn Day.empty_network(self) -> Network {
   var network = Network("hub")
   for crystal in @crystals[1..] { network.join(crystal.name, Limit.ppm(crystal.ppm)) }
   network
+}
+
+// Gives the first clock a limit that it keeps. It joined at 2 ppm, and relates others to the hub.
+pub fn Day.change_limit(self, edit network: Network, ppm: Int) {
+  network.change_limit(@crystals[1].name, Limit.ppm(ppm))
+}
+
+// Offers a clock the limit that it joined with, but at a tick rate that's 1,000 ppm too fast.
+pub fn Day.offer_wrong_limit(self, edit network: Network) {
+  crystal = @crystals[1]
+  network.change_limit(crystal.name, Limit.ppm(crystal.ppm, 1_000, 1_001)) catch Contradiction(_) {
+    return
+  }
+
+  panic("a day's messages refute a wrong tick rate")
 }
 
 // Converts readings onto the reference, and checks each range.

@@ -29,6 +29,11 @@ fn time_a_day(weather: Weather) {
   timed("convert 100 between others", () => log.convert_between_others(batched, 100, edit rng))
   timed("compare 1,000", () => log.compare(batched, 1_000, edit rng))
   timed("withdraw one", () => { _ = batched.withdraw(log.messages[0]) })
+  for ppm in [990_000, 1_000, 2] {
+    timed("change a limit to {ppm} ppm", () => log.change_limit(edit batched, ppm))
+  }
+
+  timed("refuse a limit", () => log.offer_wrong_limit(edit batched))
   timed("join a clock", () => batched.join("late", Limit.ppb(12_345)))
 }
 

@@ -1,4 +1,5 @@
-// Checks that a network takes in a day's messages, and answers from them, in under a minute.
+// Checks that a network takes in a day's messages, and answers from them, in under a minute,
+// even if a limit is changed afterward.
 
 import drift { Network }
 import random
@@ -13,6 +14,9 @@ fn main() -> u8 {
     if not network.add_consistent(log.link_by_link()).is_empty() {
       panic("honest messages are never refused")
     }
+
+    log.change_limit(edit network, 1_000)
+    log.offer_wrong_limit(edit network)
   })
 
   if singly and batched { 0 } else { 1 }
