@@ -34,6 +34,14 @@ spec fn Network.is_true_in(self, world: World) -> Bool {
   @keeps_limits_in(world) and every message in @held { message.is_honest_in(world) }
 }
 
+// Whether every other clock keeps to its limit, and this one keeps to a limit given in place of its
+// own.
+spec fn Network.would_keep_limits_in(self, clock: Text, limit: Limit, world: World) -> Bool {
+  every name, present in @limits {
+    (if name == clock { limit } else { present }).holds(world.clock(@reference), world.clock(name))
+  }
+}
+
 spec fn Network.has_both(self, one: Text, another: Text) -> Bool {
   @limits.has(one) and @limits.has(another)
 }
@@ -112,6 +120,37 @@ pub fn Network.join(edit self, clock: Str, limit: Limit) fails WrongClock {
 // Gives a clock a new limit, as if it had joined with that. If held messages contradict it, this
 // fails with a loop of them and changes nothing. It costs as much as adding them all again.
 pub fn Network.change_limit(edit self, clock: Str, limit: Limit) fails Contradiction | WrongClock {
+  claim (fails WrongClock) == (clock == @reference or not (old @limits).has(clock))
+  claim if fails { identical(self, old self) } else { @limits.get(clock) == limit }
+  claim if clock != @reference and (old @limits).get(clock) == limit {
+    succeeds and identical(self, old self)
+  }
+
+  // No message is lost, and no other clock's limit changes.
+  claim @reference == old @reference and identical(@held, old @held)
+  claim every other: Text {
+    other == clock or @limits.get(other) == (old @limits).get(other)
+  }
+
+  claim if fails Contradiction(found) {
+    found.messages.first() is some(first)
+      and @held.has(first)
+      and @has_route(found.messages[1..], first.receiver, first.sender)
+      and every world: World {
+        if @would_keep_limits_in(clock, limit, world) { found.is_real_in(world) }
+      }
+  }
+
+  // A true limit is never refused by honest messages, and makes the answers true, even if the old
+  // limit was wrong.
+  claim every world: World {
+    if not (fails WrongClock)
+        and (old self).would_keep_limits_in(clock, limit, world)
+        and (every message in old @held { message.is_honest_in(world) }) {
+      succeeds and @is_true_in(world)
+    }
+  }
+
   if clock == @reference { fail WrongClock.repeated(clock) }
   present = @limits.get(clock) else fail WrongClock.unrelated(clock)
   if limit == present { return }
