@@ -92,6 +92,7 @@ fn main() {
 |-|-|
 | `Network(reference)` | Starts a network that has one named clock. |
 | `join(clock, limit)` | Adds a clock, at any time. The limit's source is the reference, and no other limit is assumed. |
+| `change_limit(clock, limit)` | Replaces a joined clock's limit with any other, for past and future readings, and keeps every message. Fails with a `Contradiction` if they rule it out. |
 | `add(message)` | Tightens it, or fails with a `Contradiction`: the refused message, and then held ones in order around their loop. Adding a held message again changes nothing. |
 | `add_consistent(messages)` | Adds those that it can, in turn, and returns a `Contradiction` for each of the rest. |
 | `withdraw(message)` | Takes a message away, and returns whether it was there. Those that were refused aren't remembered, so add them again yourself. |
@@ -102,8 +103,14 @@ fn main() {
 
 The source and the target may be the same clock. An end fails with `NoRange.unbounded` until there's
 a route of messages for it, and overflows as a relation's does. `WrongClock` is `:repeated` for a
-name that joins twice or a message from a clock to itself, and `:unrelated` for one that hasn't
-joined.
+name that joins twice, a message from a clock to itself or a change to the reference's limit, and
+`:unrelated` for a name that hasn't joined.
+
+After `change_limit`, every answer is as if the clock had joined with its new limit, so a looser one
+may widen ranges. Messages that the old limit refused aren't remembered, so add them again yourself.
+If held messages contradict the new limit, the old one stays, and the `Contradiction` names one loop
+of them, in order. They're all still held. Choose another limit, or withdraw a message that you
+doubt and try again, though there may be more loops.
 
 ## What it assumes
 - Each clock runs forward smoothly, and its reading is the number of whole ticks. Unwrap a counter
@@ -189,13 +196,18 @@ route is **checked on every call** by code that is proved (route.stet), and a wr
 With that check, network.stet proves that:
 - Under the assumptions above, the true reading is inside the range, events are never put in the
   wrong order, and no contradiction is ever reported.
-- A contradiction is the refused message and then held ones, in order around a loop. If the limits
-  hold, they can't all be honest.
+- A refused message's contradiction is that message and then held ones, in order around a loop. If
+  the limits hold, they can't all be honest.
+- A refused limit's contradiction is a loop of held messages. If that limit and the other clocks'
+  hold, they can't all be honest. So with honest messages, and the other limits true, a true limit
+  is accepted and the answers are then true, even if the old limit was wrong.
 - Reasons are held messages, in order along a route between the two clocks.
 
 These are proved outright:
 - A call fails with `WrongClock` exactly when its names are wrong. An edit that fails changes
-  nothing, and nor does adding a held message or withdrawing one that isn't held.
+  nothing, and nor does adding a held message, withdrawing one that isn't held, or giving a clock
+  the limit that it has.
+- Changing a limit stores the new one, loses no message, and changes no other clock's limit.
 - Adding or withdrawing a message changes no other that's held. A batch loses none, adds only its
   own, and returns a contradiction for each of those that isn't held afterward.
 - On a single clock, readings convert to themselves, and are ordered as numbers.
@@ -208,6 +220,8 @@ That the search misses nothing is **only tested**, and so is all that follows fr
 - Ranges, orders and refusals don't depend on the order of messages, or on any that were refused or
   withdrawn. More messages never widen a range. A batch does what `add` would, one message at a
   time.
+- After a change of limit, ranges, orders, reasons and refusals are as if the clock had joined with
+  it. A limit is refused exactly when no clocks could keep it and have stamped the held messages.
 - The reasons alone give the same end, and fail when it does. Ends are unbounded or overflow as
   those of relations do.
 - No call panics. A network's calls of `panic`, which `stet add` counts, are each for a fault in the
@@ -241,6 +255,7 @@ limits.
 | Converting 100,000 readings onto the reference | 2 to 3 s |
 | Comparing 1,000 pairs of events on other clocks, at most a second apart | 0.04 to 1.5 s |
 | Withdrawing a message, which adds all the others again | 2 to 3.5 s |
+| Changing a clock's limit, which adds them all again | 2 to 4 s, or less if it's refused |
 | Joining a clock afterward | up to 0.5 s |
 
 These are slower:
