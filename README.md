@@ -129,9 +129,9 @@ from a network, or build a relation again without it.
 truth.stet describes the clocks that the proofs are about, and the claims are in drift.stet,
 laws.stet, limit.stet and range.stet. This section is about relations, and networks have their own.
 
-**Answers are true.** Under those assumptions, the true reading is inside the range, however the
-relation was built, reversed, chained or intersected. Events are never put in the wrong order, and
-no contradiction is ever reported.
+**Answers are true.** If the [assumptions](#what-it-assumes) hold, the true reading is inside the
+range, however the relation was built, reversed, chained or intersected. Events are never put in the
+wrong order, and no contradiction is ever reported.
 
 The rest holds even if the stamps are wrong.
 
@@ -164,15 +164,17 @@ the order of two events.
 - `add_consistent` accepts and refuses just what `add` would, one message at a time. With a message
   between the wrong clocks, it fails and changes nothing.
 
-**Calls end,** and no index, sum or other check in a relation can fail, apart from two below.
-An overflow is reported only when an end of the range doesn't fit in an Int.
+**Calls end,** and no index, sum or other check in a relation's own code can fail, apart from the
+two in the next section. An overflow is reported only when an end of the range doesn't fit in an Int.
 
 ## Where the proofs stop
+The first two points apply to networks too.
 - The proofs' clocks change speed at any number of moments. That this covers speeds that vary
   smoothly is argued in truth.stet.
-- They rely on the claims of Stet's big integers. Its greatest common divisor isn't proved, so each
-  is checked on every call, and a wrong one would panic. Running out of memory isn't covered, and
-  nor is the check that a relation has no more parts than any memory could hold.
+- They rely on the claims of Stet's big integers, and don't cover a panic inside Stet's libraries.
+  A greatest common divisor isn't proved, so each is checked on every call, and a wrong one would
+  panic. Running out of memory isn't covered, and nor is the check that a relation has no more parts
+  than any memory could hold.
 - Nor is running out of stack, so `stet add` lists three recursions as unproved guards. Each walks
   down a tree that's proved to stay balanced, which is a few dozen levels at most.
 - A chain keeps its limit and its ranges, and not its middle clock. So messages that are added to
@@ -194,8 +196,8 @@ An overflow is reported only when an end of the range doesn't fit in an Int.
 A search that isn't proved finds the route of messages for each end, order and contradiction. Each
 route is **checked on every call** by code that is proved (route.stet), and a wrong one would panic.
 With that check, network.stet proves that:
-- Under the assumptions above, the true reading is inside the range, events are never put in the
-  wrong order, and no contradiction is ever reported.
+- If the [assumptions](#what-it-assumes) hold, the true reading is inside the range, events are
+  never put in the wrong order, and no contradiction is ever reported.
 - A refused message's contradiction is that message and then held ones, in order around a loop. If
   the limits hold, they can't all be honest.
 - A refused limit's contradiction is a loop of held messages. If that limit and the other clocks'
@@ -207,13 +209,18 @@ These are proved outright:
 - A call fails with `WrongClock` exactly when its names are wrong. An edit that fails changes
   nothing, and nor does adding a held message, withdrawing one that isn't held, or giving a clock
   the limit that it has.
-- Changing a limit stores the new one, loses no message, and changes no other clock's limit.
-- Adding or withdrawing a message changes no other that's held. A batch loses none, adds only its
-  own, and returns a contradiction for each of those that isn't held afterward.
+- Changing a limit records the new one. Every message is still held, and every other clock keeps its
+  limit.
+- Adding or withdrawing a message leaves the others held. So does a batch, which adds only its own
+  messages, and returns a contradiction for each that it doesn't add.
 - On a single clock, readings convert to themselves, and are ordered as numbers.
-- Calls end, and no index or sum can fail, apart from the explicit calls of `panic`.
+- Calls end, and no index or sum in a network's own code can fail. It can still call `panic`.
 
-That the search misses nothing is **only tested**, and so is all that follows from it:
+"Held" means that a message is on the network's record. The search works from its own copy of the
+messages and limits, which the proofs don't cover. If it lost a message or kept an old limit, a
+range could be too wide, a contradiction could be missed, or a call could panic. That the search
+uses every held message and each present limit, and misses no route, is **only tested**. So are
+these:
 - Each range is the narrowest that's safe, every contradiction is found, and events are ordered
   exactly when one is outside the other's range. These are checked against a plain model of possible
   clocks.
@@ -226,6 +233,7 @@ That the search misses nothing is **only tested**, and so is all that follows fr
   those of relations do.
 - No call panics. A network's calls of `panic`, which `stet add` counts, are each for a fault in the
   search.
+- How long calls take. [REVIEWS.md](REVIEWS.md) has cases that are far slower than the times below.
 
 If two routes tie, a hash of their messages chooses which is named, and not the order that they came
 in.
