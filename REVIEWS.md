@@ -60,3 +60,57 @@ a test of its own. Clock a has joined hub at 100 ppm.
 
 Also noticed: joining a twice says "expected two different clocks, but both are a", and an unknown
 clock in a network says "the relation isn't about the clock z". Neither says what went wrong.
+
+## 2027-01-08, second review, at e965744
+I found no wrong range, order or refusal. There are two new bugs, both of time or memory. The code
+hasn't changed since the review above, and I didn't repeat its cases.
+
+**Tried.** For relations, about 11,000 random meshes of 3 to 6 clocks, tightened through each other
+for 14 rounds or more, with honest stamps, bad stamps or a clock outside its limit. Every honest one
+settled. I also timed logs of 200,000 messages in three orders (tied, falling, at no drift and given
+twice), and a chain of 300 links. For networks, 400 larger random ones, of up to 25 clocks and 400
+messages with odd names, matched a separate exact model in their ends, and in orders and refusals at
+the very edge of a range. I timed one-way links, coarse ticks, islands, a stepped clock, logs that
+come late, a week of messages, and thousands of clocks. Times are from `stet build`.
+
+### Bugs
+**1. With one bad stamp, relations that are combined again and again double in size each round.**
+- Input: clocks a to e have a relation at `Limit.ppm(100)` for each of their ten pairs. Add these
+  six messages, each to its own pair's relation. All are accepted, though the third arrives 1,000
+  ticks early.
+  - a 400,000 → b 400,000
+  - c 900,000 → a 900,000
+  - b 100,000 → c 99,000
+  - d 400,000 → c 400,000
+  - c 300,000 → e 300,000
+  - e 700,000 → d 700,000
+
+  Then repeat the round that `Mesh.tighten` makes in drift.tests. For each pair x, y and each other
+  clock m, in alphabetical order, replace xy with `xy.intersect(xm.chain(my))`. If that fails with a
+  `Contradiction`, keep xy as it was and go on.
+- Right: the relations stop growing, by rule 9 in NOTES.md, which doesn't ask for honest stamps. A
+  contradiction names a few of the six messages. With c 100,000 in place of c 99,000, 30 rounds take
+  0.03 s and under 1 MB.
+- Seen: the longest contradiction lists 6 messages in round 1, 2,304 in round 10 and 4,718,592 in
+  round 21. That round took 11 s, twice as long as the one before. I stopped it in round 22, at
+  2.5 GB.
+- It's rare, and I only saw it where the caller goes on after a `Contradiction`. Of 4,000 meshes
+  with data sheet limits and one bad stamp or fast clock, 54 were still changing after 20 rounds. In
+  the worst, of six clocks and 42 messages, round 10 took 28 ms and round 30 took 2.7 s.
+
+**2. Joining 30,000 clocks takes over three minutes, with no messages at all.**
+- Input: on a new `Network("hub")`, join c1 to c30000, each at `Limit.ppm(50)`.
+- Right: seconds. No limit on the number of clocks is given. The README warns that many clocks are
+  slower for their different limits and long routes, and this fleet has neither.
+- Seen: 0.2 s for the first 1,000, 18 s for 10,000, 80 s for 20,000 and 207 s for all. Adding an
+  exchange with hub for every one of them then takes 0.3 s.
+
+### Known gaps, for the owner to decide
+The README names each cause, and rule 8 doesn't cover either case.
+- **The reference's log is slow to add if it comes late,** even though no delay falls. Take
+  `Day(:steady, edit rng)` from bench/day.stet, with seed 1, and first add the messages that aren't
+  to or from hub. Hub's 14,400, in order of time, then take 55 s singly, 51 s in batches of 600, and
+  2 s as one batch.
+- **Calibrated clocks are slow to join as they turn up.** Give 1,000 clocks each a random limit of
+  1,000 to 100,000 ppb, and ten exchanges with hub. Joining each just before its messages takes 70
+  to 86 s in all. Joining them all first takes 9 s, but those 20,000 messages then need 1 GB.
