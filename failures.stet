@@ -21,8 +21,13 @@ internal spec fn Contradiction.is_drawn_from(self, given: [Message], most: Int) 
 // Two limits on the same clocks have no speed in common.
 pub data DisjointLimits {}
 
-// A call named one clock twice, or one that the relation isn't about.
-pub type WrongClock = repeated(Text) | unrelated(Text)
+// A call named a clock that it can't use.
+pub type WrongClock =
+  | repeated(Text)        // It's given for both ends of a message or a relation.
+  | unrelated(Text)       // It's neither of a relation's clocks.
+  | already_joined(Text)  // It can't join a network twice.
+  | not_joined(Text)      // It isn't in the network.
+  | reference(Text)       // It's the network's reference, which has no limit to change.
 
 // Why a reading can't be converted.
 pub type NoRange = unbounded | overflow
@@ -43,6 +48,9 @@ pub WrongClock is Shown {
     match self {
       :repeated(name) => "expected two different clocks, but both are {name}"
       :unrelated(name) => "the relation isn't about the clock {name}"
+      :already_joined(name) => "the clock {name} is already in the network"
+      :not_joined(name) => "the clock {name} hasn't joined the network"
+      :reference(name) => "the clock {name} is the reference, which has no limit to change"
     }
   }
 }

@@ -23,6 +23,19 @@ pub type Network {
   held: Set<Message>,
   router: Router,
 }
+  claim every pub method {
+    if fails WrongClock(wrong) { @bears_out(wrong) }
+  }
+
+// Whether what the failure says of its clock is true of this network.
+spec fn Network.bears_out(self, wrong: WrongClock) -> Bool {
+  match wrong {
+    :repeated(clock) | :already_joined(clock) => @limits.has(clock)
+    :not_joined(clock) => not @limits.has(clock)
+    :reference(clock) => clock == @reference
+    :unrelated(_) => false  // That's for relations.
+  }
+}
 
 // Whether every clock keeps to its limit against the reference.
 spec fn Network.keeps_limits_in(self, world: World) -> Bool {
@@ -99,6 +112,7 @@ pub fn Network.new(reference: Str) -> Network {
 // Adds a clock. The limit's source is the reference, and its target is this clock.
 pub fn Network.join(edit self, clock: Str, limit: Limit) fails WrongClock {
   claim fails == (old @limits).has(clock)
+  claim if fails WrongClock(wrong) { wrong == :already_joined(clock) }
   claim if fails { identical(self, old self) } else { @limits.get(clock) == limit }
   claim every other: Text {
     other == clock or @limits.get(other) == (old @limits).get(other)
@@ -121,6 +135,10 @@ pub fn Network.join(edit self, clock: Str, limit: Limit) fails WrongClock {
 // fails with a loop of them and changes nothing. It costs as much as adding them all again.
 pub fn Network.change_limit(edit self, clock: Str, limit: Limit) fails Contradiction | WrongClock {
   claim (fails WrongClock) == (clock == @reference or not (old @limits).has(clock))
+  claim if fails WrongClock(wrong) {
+    wrong == if clock == @reference { :reference(clock) } else { :not_joined(clock) }
+  }
+
   claim if fails { identical(self, old self) } else { @limits.get(clock) == limit }
   claim if clock != @reference and (old @limits).get(clock) == limit {
     succeeds and identical(self, old self)
