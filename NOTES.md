@@ -57,6 +57,3 @@ Rules 2 to 5 and 7 hold for relations and networks alike.
 - A refused change of limit names held messages only, and blames none of them. If several loops
   contradict the limit, it reports one, whatever order the messages came in.
 - Withdrawing a message that names an unknown clock, or one clock twice, fails as a wrong clock.
-- A network fails with `WrongClock.repeated` for a name that has already joined, and with
-  `WrongClock.unrelated` for one that hasn't. Changing the reference's limit fails with
-  `WrongClock.repeated`, since that limit would be from a clock to itself.

@@ -102,9 +102,9 @@ fn main() {
 | `compare(source, source_reading, target, target_reading)` | Returns `:before`, `:after` or `:too_close`. This can order events whose ranges on the reference overlap. |
 
 The source and the target may be the same clock. An end fails with `NoRange.unbounded` until there's
-a route of messages for it, and overflows as a relation's does. `WrongClock` is `:repeated` for a
-name that joins twice, a message from a clock to itself or a change to the reference's limit, and
-`:unrelated` for a name that hasn't joined.
+a route of messages for it, and overflows as a relation's does. `WrongClock` is `:already_joined`
+for a name that joins twice, `:not_joined` for one that hasn't joined, `:reference` for a change to
+the reference's limit, and `:repeated` for a message from a clock to itself.
 
 After `change_limit`, every answer is as if the clock had joined with its new limit, so a looser one
 may widen ranges. Messages that the old limit refused aren't remembered, so add them again yourself.

@@ -126,7 +126,7 @@ pub fn Network.join(edit self, clock: Str, limit: Limit) fails WrongClock {
     }
   }
 
-  if @limits.has(clock) { fail WrongClock.repeated(clock) }
+  if @limits.has(clock) { fail WrongClock.already_joined(clock) }
   @limits[clock] = limit
   @router.admit(@limits.values())
 }
@@ -169,8 +169,8 @@ pub fn Network.change_limit(edit self, clock: Str, limit: Limit) fails Contradic
     }
   }
 
-  if clock == @reference { fail WrongClock.repeated(clock) }
-  present = @limits.get(clock) else fail WrongClock.unrelated(clock)
+  if clock == @reference { fail WrongClock.reference(clock) }
+  present = @limits.get(clock) else fail WrongClock.not_joined(clock)
   if limit == present { return }
 
   var limits = copy @limits
@@ -505,7 +505,7 @@ fn Network.message_of(self, hop: Hop) -> Message {
 }
 
 fn Network.number_of(self, clock: Str) -> Int fails WrongClock {
-  @limits.position(clock) else fail WrongClock.unrelated(clock)
+  @limits.position(clock) else fail WrongClock.not_joined(clock)
 }
 
 fn Network.name_of(self, number: Int) -> Str {

@@ -70,8 +70,8 @@ test "a wrong tick rate can be put right" {
 test "the reference has no limit to change, and nor has a clock that hasn't joined" {
   var network = two_clocks()
   limit = Limit.ppm(each(10, 0))
-  expect network.change_limit("hub", limit) fails WrongClock.repeated("hub")
-  expect network.change_limit("z", limit) fails WrongClock.unrelated("z")
+  expect network.change_limit("hub", limit) fails WrongClock.reference("hub")
+  expect network.change_limit("z", limit) fails WrongClock.not_joined("z")
   expect network.convert("hub", 61_000, "a") == range(109_986, 110_020)
   network.join("z", limit)
 }

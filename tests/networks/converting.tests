@@ -72,6 +72,6 @@ test "on a single clock, a reading converts to itself for no reason" (reading: I
 
 test "a conversion needs clocks that have joined" {
   (source, target) = each(("z", "hub"), ("hub", "z"), ("z", "z"))
-  expect two_clocks().convert(source, 1, target) fails WrongClock.unrelated("z")
-  expect two_clocks().reasons_for_latest(source, 1, target) fails WrongClock.unrelated("z")
+  expect two_clocks().convert(source, 1, target) fails WrongClock.not_joined("z")
+  expect two_clocks().reasons_for_latest(source, 1, target) fails WrongClock.not_joined("z")
 }

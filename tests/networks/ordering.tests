@@ -26,5 +26,5 @@ test "on a single clock, the smaller reading is before" {
 
 test "a comparison needs clocks that have joined" {
   (source, target) = each(("z", "hub"), ("hub", "z"), ("z", "z"))
-  expect hub_with([]).compare(source, 1, target, 2) fails WrongClock.unrelated("z")
+  expect hub_with([]).compare(source, 1, target, 2) fails WrongClock.not_joined("z")
 }

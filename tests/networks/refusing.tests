@@ -40,16 +40,16 @@ test "messages still count after another clock joins" {
 
 test "a name can't join twice, and a message needs two clocks that have joined" {
   var network = hub_with([("a", 100)])
-  expect network.join("a", Limit.ppm(1)) fails :repeated("a")
-  expect network.join("hub", Limit.ppm(1)) fails :repeated("hub")
+  expect network.join("a", Limit.ppm(1)) fails :already_joined("a")
+  expect network.join("hub", Limit.ppm(1)) fails :already_joined("hub")
   expect network.add(Message("a", 1, "a", 2)) fails WrongClock.repeated("a")
-  expect network.add(Message("a", 1, "z", 2)) fails WrongClock.unrelated("z")
-  expect network.add(Message("z", 1, "a", 2)) fails WrongClock.unrelated("z")
+  expect network.add(Message("a", 1, "z", 2)) fails WrongClock.not_joined("z")
+  expect network.add(Message("z", 1, "a", 2)) fails WrongClock.not_joined("z")
 }
 
 test "a batch with a wrong clock adds nothing" {
   var network = hub_with([("a", 100)])
   batch = [Message("a", 1, "hub", 2), Message("z", 1, "hub", 2)]
-  expect network.add_consistent(batch) fails WrongClock.unrelated("z")
+  expect network.add_consistent(batch) fails WrongClock.not_joined("z")
   expect network.latest("a", 1, "hub") fails NoRange.unbounded
 }

@@ -26,6 +26,6 @@ test "a bad stamp that got in first can be withdrawn" {
 
 test "a withdrawal needs two clocks that have joined" {
   var network = hub_with([("a", 100)])
-  expect network.withdraw(Message("z", 1, "a", 2)) fails WrongClock.unrelated("z")
+  expect network.withdraw(Message("z", 1, "a", 2)) fails WrongClock.not_joined("z")
   expect network.withdraw(Message("a", 1, "a", 2)) fails WrongClock.repeated("a")
 }
