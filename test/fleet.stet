@@ -1,13 +1,28 @@
-// Checks that a large fleet joins a network in seconds.
+// Checks that a large fleet joins a network in seconds, and that a clock costs about as much to
+// join, hear from and ask about, however many came before it.
 
 import drift { Limit, Message, Network, Range }
+import random
 
 const large = 30_000
+const batches = 10
+const batch_size = 20
+
+// A larger fleet misses the processor's cache more often.
+const most_slowdown = 4
 
 type Joining = all_first | as_they_come
 
 fn main() -> u8 {
   var passed = List<Bool>()
+  for seed in 1..=3 {
+    (quick, slow) = (micros_to_grow(500, seed), micros_to_grow(5_000, seed))
+    Console.print(
+      "fleet {seed}: {quick} µs for a batch of clocks when small, and {slow} when large"
+    )
+    passed.push(slow <= most_slowdown * quick)
+  }
+
   for joining in Joining.all {
     taken = time_to_gather(large, joining)
     Console.print("{joining}: {taken.ms()} ms")
@@ -39,4 +54,32 @@ fn time_to_gather(count: Int, joining: Joining) -> Duration {
   }
 
   Clock.monotonic() - began
+}
+
+// Draws a fleet from a few models of clock, and times some more of them. A batch is so brief that
+// one pause would swamp it, so this takes the quickest of several.
+fn micros_to_grow(count: Int, seed: Int) -> Int {
+  var rng = random.new(seed)
+  models = List.filled_by(seed, _ => Limit.ppb(rng.between(1_000, 100_000)))
+  var network = Network("hub"), names: List<Text> = ["hub"]
+  for _ in 0..count { enroll(edit network, edit names, models, edit rng) }
+
+  var quickest = Int.max_value()
+  for _ in 0..batches {
+    began = Clock.monotonic()
+    for _ in 0..batch_size { enroll(edit network, edit names, models, edit rng) }
+    quickest = min(quickest, (Clock.monotonic() - began).micros())
+  }
+
+  quickest
+}
+
+// Joins one more clock, which has an exchange with the hub or with one of the first few.
+fn enroll(edit network: Network, edit names: List<Text>, models: [Limit], edit rng: random.Rng) {
+  (clock, server) = ("c{names.size}", rng.choice(names.first_items(3)) else never)
+  network.join(clock, rng.choice(models) else never)
+  network.add(Message(server, 1_000, clock, 1_010))
+  network.add(Message(clock, 1_010, server, 1_020))
+  if not network.convert(clock, 61_000, "hub").has(61_000) { panic("the clocks all agree") }
+  names.push(clock)
 }
