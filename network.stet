@@ -128,7 +128,7 @@ pub fn Network.join(edit self, clock: Str, limit: Limit) fails WrongClock {
 
   if @limits.has(clock) { fail WrongClock.already_joined(clock) }
   @limits[clock] = limit
-  @router.admit(@limits.values())
+  @router.admit(limit)
 }
 
 // Gives a clock a new limit, as if it had joined with that. If held messages contradict it, this

@@ -12,6 +12,7 @@ part graph_search
 
 import big { Integer }
 import sorted { SortedSet }
+import ../limit { Limit }
 import ./hop { Event, Hop, Position }
 import ./marks { Marks }
 import ./scale { Scale, refined }
@@ -57,10 +58,9 @@ pub fn Graph.new(take scale: Scale) -> Graph {
   Graph { scale, timelines: Map.of_pairs([(0, reference)]), hops: [], stops: [] }
 }
 
-// Moves to a scale that has more clocks. The best routes stay the same.
-pub fn Graph.rescale(edit self, take scale: Scale) {
-  fineness = scale.fineness(@scale)
-  @scale = scale
+// Takes the next clock's limit, which may need a finer scale. The best routes stay the same.
+pub fn Graph.admit(edit self, limit: Limit) {
+  fineness = @scale.admit(limit)
   if fineness == Integer.from_int(1) { return }
 
   for _, edit timeline in @timelines {

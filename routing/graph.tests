@@ -1,4 +1,3 @@
-import ../limit { Limit }
 import ../message { Message }
 
 type Clock = Int where 0 <= it < 4
@@ -71,6 +70,7 @@ test "a graph that's rescaled is the one that the finer scale would have made" (
 ) {
   limits = [Limit.ppm(0)] + drifts.map(tenths => Limit.ppm(tenths * 100_000))
   var rescaled = graph_of(Scale(limits[..4]), notes)
-  rescaled.rescale(Scale(limits))
+  rescaled.admit(limits[4])
+  expect rescaled.scale == Scale(limits)
   expect rescaled.stops == graph_of(Scale(limits), notes).stops
 }

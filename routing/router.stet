@@ -17,11 +17,10 @@ pub fn Router.new(limits: [Limit]) -> Router {
   Router { forward: graph, backward: graph }
 }
 
-// Takes the limits again, once more clocks have joined.
-pub fn Router.admit(edit self, limits: [Limit]) {
-  scale = Scale(limits)
-  @forward.rescale(scale)
-  @backward.rescale(scale)
+// Takes the next clock's limit.
+pub fn Router.admit(edit self, limit: Limit) {
+  @forward.admit(limit)
+  @backward.admit(limit)
 }
 
 // Adds a hop, unless it closes an impossible loop. Then this returns the rest of the loop.

@@ -24,23 +24,24 @@ type Tick { shortest: Integer, longest: Integer }
 // Takes each clock's limit against the reference, in the order of their numbers.
 pub fn Scale.new(limits: [Limit]) -> Scale {
   var parts = one()
-  for limit in limits {
-    parts = common_multiple(common_multiple(parts, limit.slowest), limit.fastest)
-  }
-
-  // Each part is then longer than all the hairs of a route.
-  reference_tick = parts.shl(route_bits)
-  ticks = limits.map(limit => Tick {
-    shortest: tick_at(limit.fastest, reference_tick),
-    longest: tick_at(limit.slowest, reference_tick),
-  })
-
-  Scale { parts, ticks, horizon: reference_tick.shl(tick_bits + route_bits) }
+  for limit in limits { parts = parts.mul(fineness_for(limit, parts)) }
+  ticks = limits.map(limit => Tick(limit, parts))
+  Scale { parts, ticks, horizon: parts.shl(tick_bits + 2 * route_bits) }
 }
 
-// Returns how many of this scale's parts make one of a scale that has only some of its clocks.
-pub fn Scale.fineness(self, coarser: Scale) -> Integer {
-  @parts.div_rounded(coarser.parts, :floor) else panic("a tick has parts")
+// Takes the next clock's limit, and returns how many new parts it split each old one into.
+pub fn Scale.admit(edit self, limit: Limit) -> Integer {
+  fineness = fineness_for(limit, @parts)
+  if fineness != one() {
+    @parts = @parts.mul(fineness)
+    @horizon = @horizon.mul(fineness)
+    for edit tick in @ticks {
+      tick = Tick { shortest: tick.shortest.mul(fineness), longest: tick.longest.mul(fineness) }
+    }
+  }
+
+  @ticks.push(Tick(limit, @parts))
+  fineness
 }
 
 // Returns the same time on a scale with this fineness. Its whole parts grow, and its hairs don't.
@@ -49,11 +50,25 @@ pub fn refined(time: Integer, fineness: Integer) -> Integer {
   time.add(nearest_parts.mul(fineness.sub_int(1)).shl(route_bits))
 }
 
-// Returns the least multiple of a number that the speed's numerator divides.
-fn common_multiple(take number: Integer, speed: Fraction) -> Integer {
+// Returns the least factor that makes `parts` a multiple of the numerators of the limit's speeds.
+fn fineness_for(limit: Limit, parts: Integer) -> Integer {
+  factor = missing_factor(parts, limit.slowest)
+  factor.mul(missing_factor(parts.mul(factor), limit.fastest))
+}
+
+fn missing_factor(number: Integer, speed: Fraction) -> Integer {
   require speed.is_positive()
 
-  number.mul(Fraction { numerator: number, denominator: speed.numerator }.reduced().denominator)
+  Fraction { numerator: number, denominator: speed.numerator }.reduced().denominator
+}
+
+fn Tick.new(limit: Limit, parts: Integer) -> Tick {
+  // Each part is then longer than all the hairs of a route.
+  reference_tick = parts.shl(route_bits)
+  Tick {
+    shortest: tick_at(limit.fastest, reference_tick),
+    longest: tick_at(limit.slowest, reference_tick),
+  }
 }
 
 fn tick_at(speed: Fraction, reference_tick: Integer) -> Integer {
