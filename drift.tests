@@ -7,46 +7,78 @@ type Delay = Int where 0 <= it <= 3
 
 // Half of the links don't drift, so that routes often tie.
 const drifts: [Ppm; 4] = [0, 0, 100, 200_000]
+const names: List<Text> = ["a", "b", "c", "d", "e", "f"]
 const pairs: [(Int, Int); 6] = [(0, 1), (0, 2), (0, 3), (1, 2), (1, 3), (2, 3)]
 
 type Note { is_reply: Bool, sent: Second, delay: Delay }
 type Link { drift: Drift, notes: [Note; 3] }
-type Mesh { relations: Map<(Int, Int), Relation> }
 
-// Every clock runs at its nominal rate, so all of the messages are honest.
-fn Mesh.new(rates: [Rate; 4], links: [Link; 6]) -> Mesh {
-  var relations = Map<(Int, Int), Relation>()
-  for i, (a, b) in pairs {
-    var relation = Relation("{a}", "{b}", Limit.ppm(drifts[links[i].drift], rates[a], rates[b]))
-    for note in links[i].notes {
-      (from, to) = if note.is_reply { (b, a) } else { (a, b) }
-      arrived = note.sent + note.delay
-      relation.add(Message("{from}", note.sent * rates[from], "{to}", arrived * rates[to]))
-    }
+// Each relation goes from the earlier name to the later.
+type Mesh { clocks: List<Text>, relations: Map<(Text, Text), Relation> }
 
-    relations[(a, b)] = relation
-  }
-
-  Mesh { relations }
-}
-
-fn Mesh.between(self, a: Int, b: Int) -> Relation {
-  relation = @relations.get((min(a, b), max(a, b))) else never
-  if a < b { relation } else { relation.reversed() }
-}
-
-fn Mesh.tighten(edit self, is_chain_first: Bool) {
-  for (a, b) in pairs {
-    for middle in 0..4 {
-      if middle == a or middle == b { continue }
-      (direct, chained) = (@between(a, b), @between(a, middle).chain(@between(middle, b)))
-      @relations[(a, b)] = if is_chain_first {
-        chained.intersect(direct)
-      } else {
-        direct.intersect(chained)
+fn Mesh.new<E>(count: Int, limit_between: fn(Int, Int) -> Limit fails E) -> Mesh {
+  clocks = copy names[..count]
+  var relations = Map<(Text, Text), Relation>()
+  for x, source in clocks {
+    for y, target in clocks {
+      if x < y {
+        relations[(source, target)] = Relation(source, target, limit_between(x, y))
       }
     }
   }
+
+  Mesh { clocks, relations }
+}
+
+// Every clock runs at its nominal rate, so all of the messages are honest.
+fn Mesh.honest(rates: [Rate; 4], links: [Link; 6]) -> Mesh {
+  var mesh = Mesh(4, (a, b) => {
+    Limit.ppm(drifts[links[pairs.find((a, b)) else never].drift], rates[a], rates[b])
+  })
+
+  for i, (a, b) in pairs {
+    for note in links[i].notes {
+      (from, to) = if note.is_reply { (b, a) } else { (a, b) }
+      arrived = note.sent + note.delay
+      mesh.add(Message(names[from], note.sent * rates[from], names[to], arrived * rates[to]))
+    }
+  }
+
+  mesh
+}
+
+fn Mesh.add(edit self, message: Message) {
+  Message { sender, receiver, .. } = message
+  pair = if sender < receiver { (sender, receiver) } else { (receiver, sender) }
+  edit relation = @relations.get(pair) else never
+  relation.add(message)
+}
+
+fn Mesh.between(self, source: Text, target: Text) -> Relation {
+  if source < target {
+    @relations[(source, target)]
+  } else {
+    @relations[(target, source)].reversed()
+  }
+}
+
+// Makes one round. A relation stays as it was on a contradiction, and this returns those.
+fn Mesh.tighten(edit self, is_chain_first: Bool = false) -> List<Contradiction> {
+  var refused = List<Contradiction>()
+  for (a, b) in @relations.keys() {
+    for middle in @clocks {
+      if middle == a or middle == b { continue }
+      (direct, chained) = (@between(a, b), @between(a, middle).chain(@between(middle, b)))
+      (first, second) = if is_chain_first { (chained, direct) } else { (direct, chained) }
+      @relations[(a, b)] = first.intersect(second) catch Contradiction(found) {
+        expect Set.of(found.messages).size == found.messages.size
+        refused.push(found)
+        continue
+      }
+    }
+  }
+
+  refused
 }
 
 // Comparing all that the relations hold shows any growth in their numbers, pieces or evidence.
@@ -55,9 +87,45 @@ test "a mesh with no new messages settles, and then holds no more than it did" (
   links: [Link; 6],
   is_chain_first: Bool,
 ) {
-  var mesh = Mesh(rates, links)
-  for _ in 0..6 { mesh.tighten(is_chain_first) }
+  var mesh = Mesh.honest(rates, links)
+  for _ in 0..6 { expect mesh.tighten(is_chain_first).is_empty() }
   settled = mesh
-  mesh.tighten(is_chain_first)
+  expect mesh.tighten(is_chain_first).is_empty()
   expect mesh == settled
+}
+
+// The first three go around a loop, and an honest third one arrives at 100,000.
+fn six_messages(third_arrival: Int) -> List<Message> {
+  [
+    Message("a", 400_000, "b", 400_000),
+    Message("c", 900_000, "a", 900_000),
+    Message("b", 100_000, "c", third_arrival),
+    Message("d", 400_000, "c", 400_000),
+    Message("c", 300_000, "e", 300_000),
+    Message("e", 700_000, "d", 700_000),
+  ]
+}
+
+fn five_clocks(messages: [Message]) -> Mesh {
+  var mesh = Mesh(5, (_, _) => Limit.ppm(100))
+  for message in messages { mesh.add(message) }
+  mesh
+}
+
+test "five clocks settle although one stamp is bad" {
+  messages = six_messages(99_000)
+  var mesh = five_clocks(messages)
+  expect Set.of(mesh.tighten()[0].messages) == Set.of(messages[..3])
+  for _ in 2..200 { _ = mesh.tighten() }
+  settled = mesh
+  _ = mesh.tighten()
+  expect mesh == settled
+}
+
+test "the same five clocks meet no contradiction if that stamp is honest" {
+  var mesh = five_clocks(six_messages(100_000))
+  for _ in 0..200 { expect mesh.tighten().is_empty() }
+  expect mesh.between("a", "b").convert(500_000) == Range { earliest: 499_918, latest: 500_012 }
+  expect mesh.between("a", "d").convert(500_000) == Range { earliest: 499_948, latest: 500_064 }
+  expect mesh.between("d", "e").convert(500_000) == Range { earliest: 499_978, latest: 500_023 }
 }
