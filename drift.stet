@@ -182,7 +182,10 @@ pub fn Relation.add(edit self, message: Message) fails Contradiction | WrongCloc
   }
 
   // A contradiction names this message and one for each link, and they can't all be honest.
-  claim if fails Contradiction(found) { found.messages.first() == message }
+  claim if fails Contradiction(found) {
+    found.messages.first() == message and found.names_each_once()
+  }
+
   claim every world: World {
     if (old self).is_justified_in(world) {
       @is_justified_in(world) and if fails Contradiction(found) { found.is_real_in(world) }
@@ -215,6 +218,10 @@ pub fn Relation.add_consistent(edit self, messages: [Message]) -> List<Contradic
   claim if fails { identical(self, old self) }
   claim if succeeds {
     @extends(old self, sifted.accepted) and are_led_by(result, sifted.refused)
+  }
+
+  claim if succeeds {
+    every found in result { found.names_each_once() }
   }
 
   claim every world: World {
@@ -525,6 +532,7 @@ pub fn Relation.intersect(self, other: Relation) -> Relation
   }
 
   // A contradiction names a message for each link there and back, and they can't all be honest.
+  claim if fails Contradiction(found) { found.names_each_once() }
   claim every world: World {
     if @is_justified_in(world) and other.is_justified_in(world) {
       not (fails DisjointLimits)

@@ -1,5 +1,7 @@
 // A mesh has a relation for each pair of its clocks, and tightens each through the others.
 
+import random
+
 type Drift = Int where 0 <= it < 4
 type Rate = Int where 1 <= it <= 7
 type Second = Int where 0 <= it <= 60
@@ -7,6 +9,7 @@ type Delay = Int where 0 <= it <= 3
 
 // Half of the links don't drift, so that routes often tie.
 const drifts: [Ppm; 4] = [0, 0, 100, 200_000]
+const drift_choices: [[Ppm; 4]; 3] = [[100; 4], drifts, [2, 20, 50, 300]]
 const names: List<Text> = ["a", "b", "c", "d", "e", "f"]
 const pairs: [(Int, Int); 6] = [(0, 1), (0, 2), (0, 3), (1, 2), (1, 3), (2, 3)]
 
@@ -128,4 +131,34 @@ test "the same five clocks meet no contradiction if that stamp is honest" {
   expect mesh.between("a", "b").convert(500_000) == Range { earliest: 499_918, latest: 500_012 }
   expect mesh.between("a", "d").convert(500_000) == Range { earliest: 499_948, latest: 500_064 }
   expect mesh.between("d", "e").convert(500_000) == Range { earliest: 499_978, latest: 500_023 }
+}
+
+// A few messages arrive early, some by no more than the drift could nearly explain. With few
+// messages, many relations are only bounded one way, so nothing contradicts a route that runs away.
+fn lying_mesh(edit rng: random.Rng) -> Mesh {
+  choices = rng.choice(drift_choices) else never
+  var mesh = Mesh(rng.between(4, 6), (_, _) => Limit.ppm(rng.choice(choices) else never))
+  bad_count = rng.between(1, 3)
+  for index in 0..rng.between(5, 18) {
+    (pair, sent) = (rng.sample(mesh.clocks, 2), rng.below(1_000_000))
+    early = if index < bad_count { rng.choice([50, 200, 1_000, 100_000]) else never } else { 0 }
+    arrived = sent + rng.below(10) - rng.between(0, early)
+    mesh.add(Message(pair[0], sent, pair[1], arrived)) catch Contradiction(_) {}
+  }
+
+  mesh
+}
+
+test "a mesh settles whichever of its stamps are bad" {
+  set_time_limit(120s)
+  var rng = random.new(each(0..300))
+  var mesh = lying_mesh(edit rng)
+  is_chain_first = rng.chance(0.3)
+  for _ in 0..12 {
+    before = mesh
+    _ = mesh.tighten(is_chain_first)
+    if mesh == before { return }
+  }
+
+  panic("the mesh is still changing")
 }

@@ -18,6 +18,13 @@ internal spec fn Contradiction.is_drawn_from(self, given: [Message], most: Int) 
   @messages.size <= most and every message in @messages { given.has(message) }
 }
 
+internal spec fn Contradiction.names_each_once(self) -> Bool {
+  opaque
+  every i in 0..@messages.size {
+    every j in 0..i { @messages[j] != @messages[i] }
+  }
+}
+
 // Two limits on the same clocks have no speed in common.
 pub data DisjointLimits {}
 
