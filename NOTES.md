@@ -1,18 +1,19 @@
 # Notes
 
 ## Open questions about the spec
-- **What if the messages that a network holds contradict a clock's new limit?** The ticket doesn't
-  say. We refuse the change, with a `Contradiction` that names one loop of them, and keep the old
-  limit. The caller can withdraw one and try again. The alternatives are to drop messages, which
-  breaks rule 14, or to keep them under a limit that no clocks could meet, which leaves ranges that
-  end before they start.
+- **Should relations stop tightening where the exact answer never settles?** Rule 9 says so, but
+  ranges must stay as they are wherever all of the messages and limits can be true. The two clash if
+  two separate loops of messages can only both be right because a third message was very slow. Each
+  round then shows a little more of that delay, and makes the relations a little larger. README.md
+  has an example. We keep the exact ranges. The alternative is for `intersect` to ignore a route that
+  takes a message twice, which would widen some ranges from honest messages.
 
 ## Rules that must always hold
 1. If my drift limit holds and my stamps are honest, the true reading is inside the range that I
    get, however the relation was reversed, chained or intersected, and in a network too.
 2. More evidence never widens a range.
 3. Two events are ordered only when their ranges don't overlap, and never in the wrong order.
-4. Messages that contradict the limit are refused and named, and change nothing.
+4. Messages that contradict the limit are refused and named, each once, and change nothing.
 5. Honest messages are never called a contradiction while the limit holds.
 6. A range between two clocks is no wider than their messages and their limit make necessary. In a
    network, that counts every accepted message and every clock's limit.
@@ -22,7 +23,8 @@
    they happen or as one batch in any order, with 100,000 conversions onto the reference and 1,000
    comparisons, in under a minute. That doesn't cover adding them singly while delays fall all day,
    which a batch serves. A withdrawal or a change of limit may cost as much as that batch.
-9. Combining relations again and again, with no new messages, doesn't keep making them larger.
+9. Combining relations again and again, with no new messages, doesn't keep making them larger, even
+   if some stamps are bad.
 10. A network's ranges, orders and refusals depend only on its clocks and the messages that it now
     holds, never on their order or on anything refused or withdrawn.
 11. A network refuses a message exactly when no clocks that keep their limits could have produced
@@ -33,6 +35,7 @@
     Ranges, orders, reasons and refusals are as if the clock had joined with it.
 14. Changing a limit loses no message, and changes no other clock's limit.
 15. Converting and comparing only read a network.
+16. A limit that held messages contradict is refused, and the old one stays.
 
 Rules 2 to 5 and 7 hold for relations and networks alike.
 
@@ -50,6 +53,7 @@ Rules 2 to 5 and 7 hold for relations and networks alike.
 - A chain's limit is the product of its links' limits, and applies to messages that are added to it.
 - An intersection takes both limits to hold, and applies the tighter one to all of its evidence. If
   it has several contradictions, it reports one.
+- If a contradiction's loop takes a message more than once, it's listed only where it first comes.
 - `add_consistent` adds nothing if any of its messages is between the wrong clocks.
 - In a network, each limit is against the reference, and no other is assumed.
 - A network doesn't remember a message that it refused or that was withdrawn, even when a limit is

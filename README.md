@@ -55,6 +55,20 @@ Names that don't match fail with `WrongClock`.
 A drift below zero or of 100% or more, a rate below 1, or a `Range` that ends before it starts is a
 panic in your code. Check figures from outside with `Ppm.of`, `Ppb.of` or `Hertz.of`.
 
+### Tightening relations through each other
+You can chain and intersect many clocks' relations in rounds, and carry on after a contradiction.
+With a bad stamp, a loop of messages can arrive before it left, so that a route looks tighter each
+time that it goes around. The rule is: **`intersect` fails if its result would rest on a route that
+goes twice around messages that it can show aren't all right.** The `Contradiction` names those
+messages, and they're judged by the limits of all of the relations that went into the two. No range
+is right until you leave the bad message out.
+
+Relations then stop growing within a few rounds, with one rare exception that needs no bad stamp.
+Say that a never drifts from c, nor b from d, and the other pairs are at 100 ppm. By a 0 → b 0 and
+b 1,000,050 → a 1,000,000, b gained on a. By d 0 → c 0 and c 1,000,000 → d 999,950, d lost on c.
+Both can only be so at different times, so a 0 → c 0 must have been very slow. Each round shows 48
+more ticks of that delay, and adds two messages to a route. So set a limit on your rounds.
+
 ## Networks
 A network has a *reference* clock, others that each have a limit against it, and messages between
 any two of them. Every answer uses every message that it holds, whichever clocks that went between.
@@ -143,8 +157,9 @@ The rest holds even if the stamps are wrong.
   range between two clocks leaves out a reading exactly when one of their messages rules it out.
 - A chain rules out just what its second link does, with the middle clock at the unrounded ends of
   the first link's range.
-- An intersection is the widest relation that's no wider than either part, and has both limits. It
-  fails only if there's no such relation.
+- An intersection is the widest relation that's no wider than either part, and has both limits.
+  While no chain has more than three links, it fails only if there's no such relation. With longer
+  ones, it can also fail by [the rule on loops](#tightening-relations-through-each-other).
 - A relation and its reverse pair up the same readings, and agree on the order of events.
 - Where a reading has a range, its event is ordered against exactly the readings outside that range.
   Two ranges are ordered exactly when they don't overlap.
@@ -159,8 +174,9 @@ the order of two events.
   limit. A refused message changes nothing.
 - No relation contradicts itself, so no range ends before it starts.
 - If the limits hold, the messages that a `Contradiction` names can't all be honest. They're all
-  messages that you gave. From `add`, they're the refused one and then at most one for each link of
-  the relation's longest chain, and from `intersect`, at most two for each link.
+  messages that you gave, and none is named twice. From `add`, they're the refused one and then at
+  most one for each link of the relation's longest chain, and from `intersect`, at most two for each
+  link.
 - `add_consistent` accepts and refuses just what `add` would, one message at a time. With a message
   between the wrong clocks, it fails and changes nothing.
 
@@ -187,9 +203,10 @@ The first two points apply to networks too.
 - That ranges and refusals match two plain models. One is of two clocks. The other is of chains that
   take direct messages, are intersected under tighter limits, and are chained again.
 - That a contradiction lists its messages in order around a loop, and that they're refused again by
-  themselves.
-- How long calls take: that a long log doesn't slow them, in any order, and that relations stop
-  growing when they're tightened through each other again and again.
+  themselves. That's for loops which take each message once.
+- How long calls take: that a long log doesn't slow them, in any order.
+- That relations stop growing when they're tightened through each other again and again, with honest
+  stamps or bad ones. The check of a loop gives up after four rounds of its own, so it could miss one.
 - The clock that a `WrongClock` names, and the text of each failure.
 
 ## What's proved of a network, and what's tested

@@ -155,6 +155,12 @@ pub fn Bound.add(edit self, corner: Corner) {
     }
   }
 
+  claim every world: World {
+    if rests_on_honest(old @curve, world) and is_honest(corner.evidence, world) {
+      rests_on_honest(@curve, world)
+    }
+  }
+
   claim every given: List<Message>, links: Int {
     if draws_on(old @curve, given, links) and is_drawn_from(corner.evidence, given, links) {
       draws_on(@curve, given, links)
@@ -211,6 +217,10 @@ fn furthest_from(corner: Corner, limit: Limit) -> Curve {
     }
   }
 
+  claim every world: World {
+    if is_honest(corner.evidence, world) { rests_on_honest(some(result), world) }
+  }
+
   claim every given: List<Message>, links: Int {
     if is_drawn_from(corner.evidence, given, links) { draws_on(some(result), given, links) }
   }
@@ -252,6 +262,12 @@ pub fn Bound.chain(self, next: Bound) -> Bound {
   claim every a: TrueClock, b: TrueClock, c: TrueClock, world: World {
     if @is_justified(a, b, world) and next.is_justified(b, c, world) {
       result.is_justified(a, c, world)
+    }
+  }
+
+  claim every world: World {
+    if rests_on_honest(@curve, world) and rests_on_honest(next.curve, world) {
+      rests_on_honest(result.curve, world)
     }
   }
 
@@ -302,6 +318,12 @@ pub fn Bound.intersect(self, other: Bound, limit: Limit) -> Bound {
   claim every a: TrueClock, b: TrueClock, world: World {
     if @is_justified(a, b, world) and other.is_justified(a, b, world) and limit.holds(a, b) {
       result.is_justified(a, b, world)
+    }
+  }
+
+  claim every world: World {
+    if rests_on_honest(@curve, world) and rests_on_honest(other.curve, world) {
+      rests_on_honest(result.curve, world)
     }
   }
 

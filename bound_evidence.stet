@@ -33,6 +33,13 @@ pub spec fn draws_on(curve: Curve?, given: [Message], links: Int) -> Bool {
   }
 }
 
+pub spec fn rests_on_honest(curve: Curve?, world: World) -> Bool {
+  opaque
+  curve is not some(known) or every x: Rational, evidence: Evidence {
+    if known.rests_on(x, evidence) { is_honest(evidence, world) }
+  }
+}
+
 // Whether `made` has every good property of evidence that both of these curves have.
 spec fn inherits(made: Curve?, one: Curve?, another: Curve?) -> Bool {
   (every a: TrueClock, b: TrueClock, world: World {
@@ -40,6 +47,11 @@ spec fn inherits(made: Curve?, one: Curve?, another: Curve?) -> Bool {
       is_justified(made, a, b, world)
     }
   })
+    and (every world: World {
+      if rests_on_honest(one, world) and rests_on_honest(another, world) {
+        rests_on_honest(made, world)
+      }
+    })
     and every given: List<Message>, links: Int {
       if draws_on(one, given, links) and draws_on(another, given, links) {
         draws_on(made, given, links)
@@ -52,6 +64,9 @@ spec fn Bound.lends_evidence(self, made: Curve?, limit: Limit) -> Bool {
   (every a: TrueClock, b: TrueClock, world: World {
     if @is_justified(a, b, world) and limit.holds(a, b) { is_justified(made, a, b, world) }
   })
+    and (every world: World {
+      if rests_on_honest(@curve, world) { rests_on_honest(made, world) }
+    })
     and every given: List<Message>, links: Int {
       if draws_on(@curve, given, links) { draws_on(made, given, links) }
     }
@@ -72,6 +87,10 @@ proof fn corner_inherits(curve: Curve, corner: Corner) {
   require curve.shows(corner.x.value(), corner.y.value(), corner.evidence)
   claim every a: TrueClock, b: TrueClock, world: World {
     if is_justified(some(curve), a, b, world) { is_justified_corner(corner, a, b, world) }
+  }
+
+  claim every world: World {
+    if rests_on_honest(some(curve), world) { is_honest(corner.evidence, world) }
   }
 
   claim every given: List<Message>, links: Int {
@@ -101,6 +120,12 @@ proof fn composition_inherits(first: Curve, next: Curve, composed: Curve) {
       prove b.position(a.time_of(x)).is_below(first.height(x))
       prove a.time_of(x).is_below(b.time_of(first.height(x)))
       prove c.position(b.time_of(first.height(x))).is_below(next.height(first.height(x)))
+    }
+  }
+
+  claim every world: World {
+    if rests_on_honest(some(first), world) and rests_on_honest(some(next), world) {
+      rests_on_honest(some(composed), world)
     }
   }
 

@@ -14,12 +14,13 @@ part laws
 import ./bound {
   Bound, agreement_spreads_from_corners, chaining_keeps_agreement, extending_keeps_within,
   wider_bounds_agree, learning_keeps_agreement, chaining_keeps_within, corner_of, draws_on,
-  end_of_tick,
+  end_of_tick, rests_on_honest,
 }
 import ./failures
 import ./geometry/fraction { Fraction }
 import ./geometry/rational { Rational, whole, wholes_keep_order }
 import ./limit as limits
+import ./loops { PairLimits, are_kept, find_impossible_loop, merged }
 import ./message as stamped { are_honest_in }
 import ./network
 import ./range as ranges
@@ -45,6 +46,9 @@ pub type Relation {
   pub readonly target: Text,
   forward: Bound,   // How far the target can have got, at each position of the source.
   backward: Bound,  // How far the source can have got, at each position of the target.
+
+  // The limit of each relation that went into this one, for checking loops through other clocks.
+  pair_limits: Frozen<PairLimits>,
 }
   claim @source != @target
   claim @backward.limit.is_reverse_of(@forward.limit)
@@ -52,20 +56,27 @@ pub type Relation {
   // No instant is ruled out from both sides, so no range ends before it starts.
   claim @forward.agrees_with(@backward)
 
-// Whether the clocks keep to the relation's limit, and to all that it says of them. The claims
-// below show that this is so of every relation that's built from true limits and honest messages.
+// Whether the clocks keep to the relation's limits and to all that it says of them, and its
+// evidence is honest. The claims below show that this is so of every relation that's built from
+// true limits and honest messages.
 internal spec fn Relation.is_true_in(self, world: World) -> Bool {
   (source, target) = (world.clock(@source), world.clock(@target))
-  @forward.holds(source, target) and @backward.holds(target, source)
+  @forward.holds(source, target)
+    and @backward.holds(target, source)
+    and are_kept(@pair_limits.value, world)
+    and rests_on_honest(@forward.curve, world)
+    and rests_on_honest(@backward.curve, world)
 }
 
-// Whether the clocks keep to the relation's limit, and to each part of it whose messages are
+// Whether the clocks keep to the relation's limits, and to each part of it whose messages are
 // honest. That's so of every relation that's built from true limits, whatever messages it was
 // given.
 internal spec fn Relation.is_justified_in(self, world: World) -> Bool {
   opaque
   (source, target) = (world.clock(@source), world.clock(@target))
-  @forward.is_justified(source, target, world) and @backward.is_justified(target, source, world)
+  @forward.is_justified(source, target, world)
+    and @backward.is_justified(target, source, world)
+    and are_kept(@pair_limits.value, world)
 }
 
 // Whether all of the relation's evidence is among these messages, and reaches from one of its
@@ -164,7 +175,10 @@ pub fn Relation.new(source: Str, target: Str, limit: Limit) -> Relation fails Wr
   }
 
   if source == target { fail WrongClock.repeated(source) }
-  Relation { source, target, forward: Bound(limit), backward: Bound(limit.reversed()) }
+  var given = PairLimits()
+  given[(source, target)] = limit
+  (forward, backward) = (Bound(limit), Bound(limit.reversed()))
+  Relation { source, target, forward, backward, pair_limits: Frozen.of(given) }
 }
 
 // Tightens the relation with a message that went either way between its clocks. A message that's
@@ -300,6 +314,10 @@ fn add_unless_refuted(message: Message, edit bound: Bound, opposite: Bound) fail
   claim if succeeds { bound.excludes(message.point().x, message.point().y) }
 
   corner = corner_of(message)
+  prove every given: List<Message> {
+    if given.has(message) { stamped.is_drawn_from(corner.evidence, given, 1) }
+  }
+
   if opposite.conflict_with(corner) is some(evidence) { fail contradiction_of(evidence) }
   bound.add(corner)
   proof learning_keeps_agreement(bound, old bound, opposite, corner.point())
@@ -448,7 +466,7 @@ pub fn Relation.reversed(self) -> Relation {
     result.draws_on(given, links) == @draws_on(given, links)
   }
 
-  Relation { source: @target, target: @source, forward: @backward, backward: @forward }
+  Relation { ..self, source: @target, target: @source, forward: @backward, backward: @forward }
 }
 
 // Extends this relation to a third clock. `next` relates that clock and this relation's target, in
@@ -494,7 +512,8 @@ pub fn Relation.chain(self, next: Relation) -> Relation fails WrongClock {
   proof chaining_keeps_agreement(
     @forward, onward.forward, forward, @backward, onward.backward, backward,
   )
-  Relation { source: @source, target: onward.target, forward, backward }
+  pair_limits = merged(@pair_limits, next.pair_limits.value)
+  Relation { source: @source, target: onward.target, forward, backward, pair_limits }
 }
 
 // Combines two relations between the same clocks, in either direction. Both limits are taken to
@@ -514,14 +533,24 @@ pub fn Relation.intersect(self, other: Relation) -> Relation
     }
   }
 
-  // It's the widest relation that's within both, and fails only if there's none.
+  // It's the widest relation that's within both.
   claim if succeeds {
     result.is_within(self) and result.is_within(other.facing_like(self))
   }
 
   claim every common: Relation {
-    if common.is_within(self) and common.is_within(other.facing_like(self)) {
-      succeeds and common.is_within(result)
+    if succeeds and common.is_within(self) and common.is_within(other.facing_like(self)) {
+      common.is_within(result)
+    }
+  }
+
+  // Unless a route is long enough to go twice around a loop, it fails only if there's none.
+  claim every common: Relation, given: List<Message> {
+    if common.is_within(self)
+        and common.is_within(other.facing_like(self))
+        and @draws_on(given, 3)
+        and other.draws_on(given, 3) {
+      succeeds
     }
   }
 
@@ -570,7 +599,11 @@ pub fn Relation.intersect(self, other: Relation) -> Relation
   conflict = forward.find_conflict(backward) else backward.find_conflict(forward)
   if conflict is some(evidence) { fail contradiction_of(evidence) }
   proof agreement_spreads_from_corners(forward, backward)
-  Relation { source: @source, target: @target, forward, backward }
+
+  pair_limits = merged(@pair_limits, other.pair_limits.value)
+  if find_impossible_loop(forward, pair_limits.value) is some(found) { fail found }
+  if find_impossible_loop(backward, pair_limits.value) is some(found) { fail found }
+  Relation { source: @source, target: @target, forward, backward, pair_limits }
 }
 
 fn Relation.starting_from(self, clock: Str) -> Relation fails WrongClock {
@@ -586,16 +619,19 @@ fn Relation.check_clocks(self, one: Str, another: Str) fails WrongClock {
   if one == another { fail WrongClock.repeated(one) }
 }
 
+// A route may take a message more than once, but it's only named the first time.
 fn contradiction_of(evidence: stamped.Evidence) -> Contradiction {
-  claim result.messages.size == evidence.size
-  claim every i, message in evidence { result.messages[i] == message.value }
+  claim result.names_each_once()
+  claim if evidence.first() is some(first) { result.messages.first() == first.value }
   claim every world: World {
     result.is_real_in(world) == not stamped.is_honest(evidence, world)
   }
 
   claim every given: List<Message>, most: Int {
-    result.is_drawn_from(given, most) == stamped.is_drawn_from(evidence, given, most)
+    if stamped.is_drawn_from(evidence, given, most) { result.is_drawn_from(given, most) }
   }
 
-  Contradiction { messages: evidence.map(message => message.value) }
+  var messages = List<Message>()
+  for message in evidence { messages.push_unique(message.value) }
+  Contradiction { messages }
 }

@@ -103,6 +103,16 @@ pub fn Curve.evidence_at(self, x: Fraction) -> Evidence {
   @pieces.at(@index_at(x)).evidence
 }
 
+pub fn Curve.piece_count(self) -> Size { @pieces.size }
+
+pub fn Curve.evidence_of(self, index: Int) -> read Evidence {
+  require 0 <= index < @piece_count()
+  claim any x: Rational { @rests_on(x, result) }
+
+  prove @rests_on(@pieces.items()[index].mark(), @pieces.items()[index].evidence)
+  @pieces.at(index).evidence
+}
+
 // Returns the x at which the curve reaches y.
 pub fn Curve.solve(self, y: Fraction) -> Fraction {
   claim @height(result.value()).equals(y.value())

@@ -59,3 +59,35 @@ test "clocks that share an oscillator can be tightened through each other again 
 
   expect audio_host.convert(48_000) == range(998, 1_003)
 }
+
+// Returns a chain from s to t that goes twice around a, b and c. The message from c to a was added
+// to a chain through m, and the loop can only be honest if it arrives at 998 or later.
+fn twice_around(arrival: Int) -> Relation {
+  var closing = Relation("c", "m", Limit.ppm(0)).chain(Relation("m", "a", Limit.ppm(0)))
+  closing.add(Message("c", 1_000, "a", arrival))
+  lap: List<Relation> = [one_way("a", "b"), one_way("b", "c"), closing]
+  var chained = one_way("s", "a")
+  for link in lap + lap + [one_way("a", "t")] { chained = chained.chain(link) }
+  chained
+}
+
+fn one_way(sender: Str, receiver: Str) -> Relation {
+  var relation = Relation(sender, receiver, Limit.ppm(0))
+  relation.add(Message(sender, 0, receiver, 0))
+  relation
+}
+
+test "a route that goes twice around a loop is refused just when the loop is impossible" {
+  blank = Relation("s", "t", Limit.ppm(0))
+  expect twice_around(998).intersect(blank).latest(0) == twice_around(998).latest(0)
+  expect twice_around(997).intersect(blank) fails Contradiction(found)
+    and found.messages
+      == [Message("a", 0, "b", 0), Message("b", 0, "c", 0), Message("c", 1_000, "a", 997)]
+}
+
+test "a message that a route takes twice is named once" {
+  var chained = twice_around(998)
+  expect chained.add(Message("t", 500, "s", 0)) fails Contradiction(found)
+    and found.messages.map(message => message.sender + message.receiver)
+      == ["ts", "sa", "ab", "bc", "ca", "at"]
+}
