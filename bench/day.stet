@@ -3,9 +3,12 @@
 import drift { Contradiction, Limit, Message, Network }
 import random
 
+const microsecond = 1_000
 const millisecond = 1_000_000
-const minute = 60_000 * millisecond
+const second = 1_000 * millisecond
+const minute = 60 * second
 const minutes = 1_440
+const day = minutes * minute
 const clock_count = 20
 const pair_count = 30
 
@@ -17,18 +20,32 @@ pub type Weather =
   | at_limit  // Always 1 ms, with every clock at the very edge of its limit, so that routes tie.
   | draining  // Falling all day from 864 ms to none, so that each message tightens the whole past.
 
+// A clock keeps each of its paces for one period, and the last from then on.
+type Crystal { name: Text, ppm: Int, period: Int, paces: List<Pace> }
+
 // `excess` is how fast the clock really runs, in parts per billion.
-type Crystal { name: Text, ppm: Int, excess: Int, start: Int }
+type Pace { start: Int, excess: Int }
 
 // The reference is the first crystal. The messages are in the order that they arrived.
 pub type Day { crystals: List<Crystal>, pub readonly messages: List<Message> }
 
+fn Crystal.steady(name: Str, ppm: Int, pace: Pace) -> Crystal {
+  Crystal { name, ppm, period: day, paces: [pace] }
+}
+
+fn hub() -> Crystal { Crystal.steady("hub", 0, Pace { start: 0, excess: 0 }) }
+
 fn Crystal.reading(self, time: Int) -> Int {
+  index = min(time / @period, @paces.size - 1)
+  @paces[index].reading(time - index * @period)
+}
+
+fn Pace.reading(self, time: Int) -> Int {
   @start + time + Int((i128(time) * @excess).floor_div(1_000_000_000))
 }
 
 pub fn Day.new(weather: Weather, edit rng: random.Rng) -> Day {
-  var crystals: List<Crystal> = [Crystal { name: "hub", ppm: 0, excess: 0, start: 0 }]
+  var crystals: List<Crystal> = [hub()]
   for number in 1..=clock_count {
     ppm = if number % 5 == 1 { 2 } else { rng.between(2, 100) }
     most = ppm * 1_000
@@ -38,22 +55,70 @@ pub fn Day.new(weather: Weather, edit rng: random.Rng) -> Day {
       rng.between(-most, most)
     }
 
-    crystals.push(Crystal { name: "c{number}", ppm, excess, start: rng.below(1 << 60) })
+    crystals.push(Crystal.steady("c{number}", ppm, Pace { start: rng.below(1 << 60), excess }))
   }
 
   var arrivals = List<(Int, Message)>()
   for (client, server) in pairs(edit rng) {
     (a, b) = (crystals[client], crystals[server])
-    for sent in rng.below(minute)..minutes * minute by minute {
-      turned = sent + weather.delay(sent, edit rng)
-      back = turned + weather.delay(sent, edit rng)
-      arrivals.push((turned, Message(a.name, a.reading(sent), b.name, b.reading(turned))))
-      arrivals.push((back, Message(b.name, b.reading(turned), a.name, a.reading(back))))
+    for sent in rng.below(minute)..day by minute {
+      arrivals.extend(exchange(a, b, sent, () => weather.delay(sent, edit rng)))
     }
   }
 
+  Day.of(crystals, arrivals)
+}
+
+fn Day.of(take crystals: List<Crystal>, take arrivals: List<(Int, Message)>) -> Day {
   arrivals.sort_by_int(arrival => arrival.0)
   Day { crystals, messages: arrivals.map(arrival => arrival.1) }
+}
+
+// Returns a request and its reply, each with the time that it arrived.
+fn exchange(a: Crystal, b: Crystal, sent: Int, delay: fn() -> Int) -> [(Int, Message); 2] {
+  turned = sent + delay()
+  back = turned + delay()
+  [
+    (turned, Message(a.name, a.reading(sent), b.name, b.reading(turned))),
+    (back, Message(b.name, b.reading(turned), a.name, a.reading(back))),
+  ]
+}
+
+// Returns a day on which every clock takes a new speed each minute, and the hub is only heard at
+// the start.
+pub fn Day.wandering(edit rng: random.Rng) -> Day {
+  var crystals: List<Crystal> = [hub()]
+  for number in 1..=clock_count {
+    var paces = List<Pace>(), start = rng.below(1 << 60)
+    for _ in 0..minutes {
+      pace = Pace { start, excess: rng.between(-45_000, 45_000) }
+      paces.push(pace)
+      start = pace.reading(minute)
+    }
+
+    crystals.push(Crystal { name: "c{number}", ppm: 50, period: minute, paces })
+  }
+
+  var arrivals = List<(Int, Message)>()
+  arrivals.extend(exchange(crystals[0], crystals[1], 0, () => brief_delay(edit rng)))
+  for (client, server) in ring() {
+    for sent in rng.below(minute)..day by minute {
+      arrivals.extend(
+        exchange(crystals[client], crystals[server], sent, () => brief_delay(edit rng))
+      )
+    }
+  }
+
+  Day.of(crystals, arrivals)
+}
+
+fn brief_delay(edit rng: random.Rng) -> Int { rng.between(50 * microsecond, 200 * microsecond) }
+
+// Each clock is paired with the next, and with the one opposite.
+fn ring() -> List<(Int, Int)> {
+  half = clock_count / 2
+  List.filled_by(clock_count, i => (i + 1, (i + 1) % clock_count + 1))
+    + List.filled_by(half, i => (i + 1, i + 1 + half))
 }
 
 // The clocks are in four rows of five, and each row is a hop further from the reference.
@@ -74,7 +139,7 @@ fn Weather.delay(self, time: Int, edit rng: random.Rng) -> Int {
     :slow => rng.between(20 * millisecond, 200 * millisecond)
     :steady => 100 * millisecond
     :at_limit => millisecond
-    :draining => (minutes * minute - time) / 100_000
+    :draining => (day - time) / 100_000
   }
 }
 
@@ -104,18 +169,40 @@ pub fn Day.offer_wrong_limit(self, edit network: Network) {
   panic("a day's messages refute a wrong tick rate")
 }
 
+// Times the job that's promised to take under a minute, adding the messages as they happen.
+pub fn Day.time_singly(self, edit rng: random.Rng) -> Duration {
+  began = Clock.monotonic()
+  var network = @empty_network()
+  for message in @messages { network.add(message) }
+  @answer_from(network, edit rng)
+  Clock.monotonic() - began
+}
+
+pub fn Day.time_as_a_batch(self, edit rng: random.Rng) -> Duration {
+  began = Clock.monotonic()
+  var network = @empty_network()
+  if not network.add_consistent(@messages).is_empty() { panic("honest messages are never refused") }
+  @answer_from(network, edit rng)
+  Clock.monotonic() - began
+}
+
+pub fn Day.answer_from(self, network: Network, edit rng: random.Rng) {
+  @convert_onto_hub(network, 100_000, edit rng)
+  @compare(network, 1_000, edit rng)
+}
+
 // Converts readings onto the reference, and checks each range.
 pub fn Day.convert_onto_hub(self, network: Network, count: Int, edit rng: random.Rng) {
   for _ in 0..count {
     source = rng.choice(@crystals[1..]) else never
-    check_range(network, source, @crystals[0], rng.below(minutes * minute))
+    check_range(network, source, @crystals[0], rng.below(day))
   }
 }
 
 pub fn Day.convert_between_others(self, network: Network, count: Int, edit rng: random.Rng) {
   for _ in 0..count {
     pair = rng.sample(@crystals[1..], 2)
-    check_range(network, pair[0], pair[1], rng.below(minutes * minute))
+    check_range(network, pair[0], pair[1], rng.below(day))
   }
 }
 
@@ -127,9 +214,9 @@ fn check_range(network: Network, source: Crystal, target: Crystal, time: Int) {
 // Compares events on other clocks that are at most a second apart, since others need no search.
 pub fn Day.compare(self, network: Network, count: Int, edit rng: random.Rng) {
   for _ in 0..count {
-    (pair, time) = (rng.sample(@crystals[1..], 2), rng.below(minutes * minute))
-    (first, second) = (pair[0].reading(time), pair[1].reading(time + rng.below(1 << rng.below(30))))
-    if network.compare(pair[0].name, first, pair[1].name, second) == :after {
+    (pair, time) = (rng.sample(@crystals[1..], 2), rng.below(day))
+    (ours, theirs) = (pair[0].reading(time), pair[1].reading(time + rng.below(1 << rng.below(30))))
+    if network.compare(pair[0].name, ours, pair[1].name, theirs) == :after {
       panic("events are never put in the wrong order")
     }
   }

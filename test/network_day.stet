@@ -28,8 +28,7 @@ fn is_in_time<E>(way: Str, weather: Weather, add: fn(Day, edit Network) fails E)
   began = Clock.monotonic()
   var network = log.empty_network()
   add(log, edit network)
-  log.convert_onto_hub(network, 100_000, edit rng)
-  log.compare(network, 1_000, edit rng)
+  log.answer_from(network, edit rng)
   taken = Clock.monotonic() - began
   Console.print("{way}: {taken.ms()} ms")
   taken < 1m
