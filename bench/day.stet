@@ -1,9 +1,10 @@
 // A day of honest exchanges among 20 clocks and their reference, with stamps in nanoseconds.
 
+part day_wandering
+
 import drift { Contradiction, Limit, Message, Network }
 import random
 
-const microsecond = 1_000
 const millisecond = 1_000_000
 const second = 1_000 * millisecond
 const minute = 60 * second
@@ -84,43 +85,6 @@ fn exchange(a: Crystal, b: Crystal, sent: Int, delay: fn() -> Int) -> [(Int, Mes
   ]
 }
 
-// Returns a day on which every clock takes a new speed each minute, and the hub is only heard at
-// the start.
-pub fn Day.wandering(edit rng: random.Rng) -> Day {
-  var crystals: List<Crystal> = [hub()]
-  for number in 1..=clock_count {
-    var paces = List<Pace>(), start = rng.below(1 << 60)
-    for _ in 0..minutes {
-      pace = Pace { start, excess: rng.between(-45_000, 45_000) }
-      paces.push(pace)
-      start = pace.reading(minute)
-    }
-
-    crystals.push(Crystal { name: "c{number}", ppm: 50, period: minute, paces })
-  }
-
-  var arrivals = List<(Int, Message)>()
-  arrivals.extend(exchange(crystals[0], crystals[1], 0, () => brief_delay(edit rng)))
-  for (client, server) in ring() {
-    for sent in rng.below(minute)..day by minute {
-      arrivals.extend(
-        exchange(crystals[client], crystals[server], sent, () => brief_delay(edit rng))
-      )
-    }
-  }
-
-  Day.of(crystals, arrivals)
-}
-
-fn brief_delay(edit rng: random.Rng) -> Int { rng.between(50 * microsecond, 200 * microsecond) }
-
-// Each clock is paired with the next, and with the one opposite.
-fn ring() -> List<(Int, Int)> {
-  half = clock_count / 2
-  List.filled_by(clock_count, i => (i + 1, (i + 1) % clock_count + 1))
-    + List.filled_by(half, i => (i + 1, i + 1 + half))
-}
-
 // The clocks are in four rows of five, and each row is a hop further from the reference.
 fn pairs(edit rng: random.Rng) -> List<(Int, Int)> {
   var found = List<(Int, Int)>()
@@ -169,21 +133,24 @@ pub fn Day.offer_wrong_limit(self, edit network: Network) {
   panic("a day's messages refute a wrong tick rate")
 }
 
-// Times the job that's promised to take under a minute, adding the messages as they happen.
-pub fn Day.time_singly(self, edit rng: random.Rng) -> Duration {
-  began = Clock.monotonic()
-  var network = @empty_network()
-  for message in @messages { network.add(message) }
-  @answer_from(network, edit rng)
-  Clock.monotonic() - began
-}
+// Does the promised job twice, with the messages added as they happen and as one batch, and prints
+// how long each took.
+pub fn Day.fits_in_a_minute(self, label: Str, edit rng: random.Rng) -> Bool {
+  times = [false, true].map(is_batch => {
+    began = Clock.monotonic()
+    var network = @empty_network()
+    if not is_batch {
+      for message in @messages { network.add(message) }
+    } else if not network.add_consistent(@messages).is_empty() {
+      panic("honest messages are never refused")
+    }
 
-pub fn Day.time_as_a_batch(self, edit rng: random.Rng) -> Duration {
-  began = Clock.monotonic()
-  var network = @empty_network()
-  if not network.add_consistent(@messages).is_empty() { panic("honest messages are never refused") }
-  @answer_from(network, edit rng)
-  Clock.monotonic() - began
+    @answer_from(network, edit rng)
+    Clock.monotonic() - began
+  })
+
+  Console.print("{label}: {times[0].ms()} ms singly, and {times[1].ms()} ms as a batch")
+  times.all(taken => taken < 1m)
 }
 
 pub fn Day.answer_from(self, network: Network, edit rng: random.Rng) {

@@ -1,12 +1,15 @@
 // Checks that a day of wandering clocks fits in a minute too, though the reference is heard once.
 
 import random
-import ../bench/day { Day }
+import ../bench/day { Day, Wander }
 
 fn main() -> u8 {
-  var rng = random.new(1)
-  log = Day.wandering(edit rng)
-  (singly, batched) = (log.time_singly(edit rng), log.time_as_a_batch(edit rng))
-  Console.print("singly: {singly.ms()} ms, as a batch: {batched.ms()} ms")
-  if singly < 1m and batched < 1m { 0 } else { 1 }
+  // On the second of these, a best route takes a message from nearly every exchange.
+  longest_routes = Wander { course: :seesaw, seconds: 2, links: :one_pair }
+  var passed = List<Bool>(), rng = random.new(1)
+  for wander in [Wander {}, longest_routes] {
+    passed.push(Day.wandering(wander, edit rng).fits_in_a_minute("{wander}", edit rng))
+  }
+
+  if passed.has(false) { 1 } else { 0 }
 }
