@@ -8,12 +8,12 @@
 // A walk forward has a negative lag, but a step's *slack* is never negative. That's how much worse
 // the step is than the best route from where it starts, so Dijkstra's search works on slacks.
 
-part graph_search
+part graph_search, graph_shortcuts
 
 import big { Integer }
 import sorted { SortedSet }
 import ../limit { Limit }
-import ./hop { Event, Hop, Position }
+import ./hop { Event, Hop, Position, Shortcut, ShortcutName, Stage }
 import ./marks { Marks }
 import ./scale { Scale, refined }
 
@@ -23,6 +23,7 @@ pub type Graph {
   timelines: Map<Int, Timeline>,
   hops: List<Hop>,
   stops: List<Stop>,
+  spans: Map<Size, Span> = Map(),
 }
 
 // A clock's stops, by position and then by number. One position, the origin, has a given latest
@@ -67,6 +68,7 @@ pub fn Graph.admit(edit self, limit: Limit) {
     timeline.origin_time = refined(timeline.origin_time, fineness)
   }
 
+  for _, edit span in @spans { span.lag = refined(span.lag, fineness) }
   for edit stop in @stops {
     for edit step in stop.steps_in {
       if edit step is some(known) { known.slack = refined(known.slack, fineness) }
@@ -81,6 +83,7 @@ pub fn Graph.add(edit self, hop: Hop) {
   @hops.push(hop)
   @insert(from)
   @insert(to)
+  @renew_shortcut(departure / 2)
 
   slack = less_a_hair(to.time, hop).sub(from.time)
   @stop(departure + 1).steps_in[Int(Side.across)] = Step { stop: departure, slack }
@@ -108,33 +111,35 @@ pub fn Graph.place(self, event: Event) -> Place {
 }
 
 // Returns the hops of the best route from a place.
-pub fn Graph.route_from(self, place: Place) -> List<Hop> { @route_by(place.exit) }
-
-fn Graph.route_by(self, exit: Size?) -> List<Hop> {
-  var route = List<Hop>(), next = exit
+pub fn Graph.route_from(self, place: Place) -> List<Hop> {
+  var route = List<Hop>(), next = place.exit
   for _ in 0..=@hops.size {
     number = next else return route
     route.push(@hop(number))
-    next = @stop(2 * number + 1).exit
+    next = @exit_after(number)
   }
 
   panic("a best route takes no hop twice")
 }
 
+fn Graph.exit_after(self, hop: Size) -> Size? { @stop(2 * hop + 1).exit }
+
 // Returns the latest time that an event has by one exit. Times aren't stored, so that a message can
 // move a long history earlier without any arithmetic on the stops that move together.
 fn Graph.time_by(self, event: Event, exit: Size?) -> Integer {
-  (lag, end) = follow(@scale, event, @route_by(exit))
+  (lag, end) = follow(@scale, event, @stages_by(exit).0)
   timeline = @timelines.get(end.clock) else return @scale.horizon.mul_int(2)
   lag.add(@scale.lag(end, timeline.origin)).add(timeline.origin_time)
 }
 
-// Returns the lag from an event to the end of a route's last hop, and the event there.
-pub fn follow(scale: Scale, start: Event, route: [Hop]) -> (Integer, Event) {
+// Returns the lag from an event to the end of a route's last stage, and the event there.
+pub fn follow(scale: Scale, start: Event, route: [Stage]) -> (Integer, Event) {
   var lag = Integer.from_int(0), reached = start
-  for hop in route {
-    lag = less_a_hair(lag.add(scale.lag(reached, hop.from.position)), hop)
-    reached = hop.to
+  for stage in route {
+    (lag, reached) = match stage {
+      :hop(hop) => (less_a_hair(lag.add(scale.lag(reached, hop.from.position)), hop), hop.to)
+      :shortcut(by) => (lag.add(scale.lag(reached, by.from.position)).add(by.lag), by.to)
+    }
   }
 
   (lag, reached)
@@ -171,25 +176,35 @@ fn Graph.insert(edit self, place: Place) {
 fn Graph.tighten(edit self, start: Size, gain: Integer) {
   zero = Integer.from_int(0)
   var search = Search(self)
-  search.offer(Visit { stop: start, side: :across, toward: none }, gain, zero)
+  search.offer(Approach { stop: start, side: :across, toward: none }, gain, zero)
   for _ in 0..@stops.size {
     if not search.advance(self, zero) { break }
   }
 
-  for Visit { stop, side, toward } in search.visits {
-    exit = if side != :across and toward is some(next) { @stop(next).exit } else { some(stop / 2) }
-    @stop(stop).exit = exit
-    @shift_slack(stop, search)
+  // For each visit, this is the highest rank on its route up to the first exit that changed. A
+  // shortcut from a lower rank ends before that, and so is still right.
+  var highest_ranks = List<Rank>()
+  for Visit { approach: Approach { stop, side, toward }, group } in search.visits {
+    var exit: Size? = stop / 2, highest: Rank = 0
+    if toward is some(next) {
+      highest = highest_ranks.get(next) else panic("a visit is toward an earlier one")
+      if side != :across { exit = @stop(search.visit(next).approach.stop).exit }
+    }
+
+    if side == :across { highest = max(highest, rank(stop / 2)) }
+    if replace(edit @stop(stop).exit, exit) != exit { highest = 0 }
+    highest_ranks.push(highest)
+    if stop % 2 == 1 and highest < rank(stop / 2) { @renew_shortcut(stop / 2) }
+    @shift_slack(stop, group, search)
   }
 }
 
 // A stop's gain comes out of the slack of each step into it, and goes to each step out of it.
 // Within a group, those cancel.
-inline fn Graph.shift_slack(edit self, stop: Size, search: Search) {
-  group = search.groups.get(stop) else panic("a stop that gains was visited")
+inline fn Graph.shift_slack(edit self, stop: Size, group: Size, search: Search) {
   for side in Side.all {
     other = @beside(stop, side) else continue
-    if search.groups.get(other) == group { continue }
+    if search.marks.get(other) is some(number) and search.visit(number).group == group { continue }
     if edit @step(stop, side) is some(step) { step.slack = step.slack.sub(search.gain(group)) }
     if edit @step(other, side.opposite()) is some(step) {
       step.slack = step.slack.add(search.gain(group))

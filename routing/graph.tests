@@ -1,3 +1,4 @@
+import random
 import ../message { Message }
 
 type Clock = Int where 0 <= it < 4
@@ -73,4 +74,53 @@ test "a graph that's rescaled is the one that the finer scale would have made" (
   rescaled.admit(limits[4])
   expect rescaled.scale == Scale(limits)
   expect rescaled.stops == graph_of(Scale(limits), notes).stops
+}
+
+// Clocks 1 to 3 take turns to run slowest, so that best routes take a hop from most rounds. The
+// reference is heard twice, and the hops are shuffled, so that routes keep changing as they're
+// added.
+fn relay(edit rng: random.Rng) -> List<Hop> {
+  var hops = List<Hop>(), positions = [0; 4]
+  contacts = [rng.below(20), rng.below(200)]
+  for round in 0..200 {
+    slowest = 1 + round % 3
+    var pairs: List<(Int, Int)> = [(slowest, 1 + (round + 2) % 3), (slowest, 1 + (round + 1) % 3)]
+    if contacts.has(round) { pairs.push((slowest, 0)) }
+    for (sender, receiver) in pairs {
+      received = positions[receiver] + rng.below(30)
+      hops.push(
+        Hop(Message("{sender}", positions[sender], "{receiver}", received), sender, receiver)
+      )
+    }
+
+    for clock in 0..4 {
+      positions[clock] += if clock == slowest { 900 } else { 1_000 }
+    }
+  }
+
+  rng.shuffle(edit hops)
+  hops
+}
+
+fn relay_scale() -> Scale { Scale([Limit.ppm(0)] + List.filled(3, Limit.ppm(100_000))) }
+
+fn Graph.expect_true_shortcuts(self) {
+  for hop, _ in @spans {
+    start = @hop(hop).from
+    place = Place { event: start, time: Integer.from_int(0), exit: hop, neighbors: [] }
+    hop_by_hop = @route_from(place).map(taken => Stage.hop(taken))
+    expect follow(@scale, start, @stages_by(hop).0) == follow(@scale, start, hop_by_hop)
+  }
+}
+
+test "shortcuts keep up with their routes, and with a finer scale" {
+  var rng = random.new(each(0..10))
+  var graph = Graph(relay_scale())
+  for index, hop in relay(edit rng) {
+    graph.add(hop)
+    if index == 300 { graph.admit(Limit.ppb(12_345)) }
+    if index % 8 == 0 { graph.expect_true_shortcuts() }
+  }
+
+  expect graph.spans.size > 5
 }

@@ -3,13 +3,16 @@
 
 part of graph
 
-// Stops that are joined by steps with no slack are visited as one group, and share its gain.
-type Search { gains: List<Integer>, visits: List<Visit>, groups: Marks, queue: Heap<Offer> }
+// Stops that are joined by steps with no slack are visited as one group, and share its gain. A
+// stop's mark is the number of its visit.
+type Search { gains: List<Integer>, visits: List<Visit>, marks: Marks, queue: Heap<Offer> }
 
-// The stop is on this side of `toward`, which is next on the way to where the search started.
-type Visit { stop: Size, side: Side, toward: Size? }
+// The stop is on this side of the one in visit number `toward`, which is next on the way to where
+// the search started.
+type Approach { stop: Size, side: Side, toward: Size? }
 
-type Offer { visit: Visit, gain: Integer }
+type Visit { approach: Approach, group: Size }
+type Offer { approach: Approach, gain: Integer }
 
 // Returns the route with the least lag between places on two clocks, if the total of its slack is
 // less than `gain`.
@@ -18,8 +21,8 @@ pub fn Graph.route_between(self, from: Place, to: Place, gain: Integer) -> List<
 
   var search = Search(self)
   for next in to.neighbors {
-    visit = Visit { stop: next.stop, side: next.side, toward: none }
-    search.offer(visit, gain, @slack_from(next, to))
+    approach = Approach { stop: next.stop, side: next.side, toward: none }
+    search.offer(approach, gain, @slack_from(next, to))
   }
 
   first_steps = from.neighbors.map(next => Step { stop: next.stop, slack: @slack_to(from, next) })
@@ -27,35 +30,39 @@ pub fn Graph.route_between(self, from: Place, to: Place, gain: Integer) -> List<
   for _ in 0..@stops.size {
     if not search.advance(self, most_left) { break }
     for step in first_steps {
-      group = search.groups.get(step.stop) else continue
-      left = search.gain(group).sub(step.slack)
-      if left.compare(most_left) > 0 { (best, most_left) = (step.stop, left) }
+      number = search.marks.get(step.stop) else continue
+      left = search.gain(search.visit(number).group).sub(step.slack)
+      if left.compare(most_left) > 0 { (best, most_left) = (number, left) }
     }
   }
 
   var route = List<Hop>(), next: Size? = try best
-  for visit in reverse search.visits {
-    if visit.stop != next { continue }
-    if visit.side == :across { route.push(@hop(visit.stop / 2)) }
-    next = visit.toward
+  for _ in 0..search.visits.size {
+    Approach { stop, side, toward } = search.visit(next else break).approach
+    if side == :across { route.push(@hop(stop / 2)) }
+    next = toward
   }
 
   route
 }
 
 fn Search.new(graph: Graph) -> Search {
-  Search { gains: [], visits: [], groups: Marks(graph.stops.size), queue: Heap() }
+  Search { gains: [], visits: [], marks: Marks(graph.stops.size), queue: Heap() }
 }
 
 fn Search.gain(self, group: Int) -> read Integer {
   @gains.get(group) else panic("every group has a gain")
 }
 
-fn Search.has_visited(self, stop: Size) -> Bool { @groups.get(stop) is not none }
+fn Search.visit(self, number: Int) -> read Visit {
+  @visits.get(number) else panic("visits are never removed")
+}
 
-fn Search.offer(edit self, visit: Visit, gain: Integer, slack: Integer) {
+fn Search.has_visited(self, stop: Size) -> Bool { @marks.get(stop) is not none }
+
+fn Search.offer(edit self, approach: Approach, gain: Integer, slack: Integer) {
   if slack.compare(gain) < 0 {
-    @queue.push(Offer { visit, gain: gain.sub(slack) }, has_more_gain)
+    @queue.push(Offer { approach, gain: gain.sub(slack) }, has_more_gain)
   }
 }
 
@@ -63,28 +70,28 @@ fn has_more_gain(a: Offer, b: Offer) -> Bool { a.gain.compare(b.gain) > 0 }
 
 // Visits the next group, or returns false if there's none whose gain is more than `least`.
 fn Search.advance(edit self, graph: Graph, least: Integer) -> Bool {
-  Offer { visit: first, gain } = @best_offer() else return false
+  Offer { approach: first, gain } = @best_offer() else return false
   if gain.compare(least) <= 0 { return false }
 
   // A step that has slack waits until the group is whole, since most turn out to be inside it.
-  var waiting = List<Visit>()
+  var waiting = List<Approach>()
   start = @visits.size
   @record(first)
   for at in start..graph.stops.size {
-    stop = @visits.get(at)?.stop else break
+    stop = @visits.get(at)?.approach.stop else break
     for side in Side.all {
       step = graph.step(stop, side) else continue
       if @has_visited(step.stop) { continue }
-      visit = Visit { stop: step.stop, side, toward: stop }
-      if step.slack.is_zero() { @record(visit) } else { waiting.push(visit) }
+      approach = Approach { stop: step.stop, side, toward: at }
+      if step.slack.is_zero() { @record(approach) } else { waiting.push(approach) }
     }
   }
 
-  for visit in waiting {
-    if not @has_visited(visit.stop)
-        and visit.toward is some(stop)
-        and graph.step(stop, visit.side) is some(step) {
-      @offer(visit, gain, step.slack)
+  for approach in waiting {
+    if not @has_visited(approach.stop)
+        and approach.toward is some(at)
+        and graph.step(@visit(at).approach.stop, approach.side) is some(step) {
+      @offer(approach, gain, step.slack)
     }
   }
 
@@ -92,14 +99,14 @@ fn Search.advance(edit self, graph: Graph, least: Integer) -> Bool {
   true
 }
 
-inline fn Search.record(edit self, visit: Visit) {
-  @groups.set(visit.stop, @gains.size)
-  @visits.push(visit)
+inline fn Search.record(edit self, approach: Approach) {
+  @marks.set(approach.stop, @visits.size)
+  @visits.push(Visit { approach, group: @gains.size })
 }
 
 fn Search.best_offer(edit self) -> Offer? {
   while @queue.pop(has_more_gain) is some(offer) {
-    if not @has_visited(offer.visit.stop) { return offer }
+    if not @has_visited(offer.approach.stop) { return offer }
   }
 
   none

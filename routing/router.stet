@@ -5,7 +5,7 @@ import random
 import ../failures { NoRange }
 import ../limit { Limit }
 import ./graph { Graph, follow }
-import ./hop { Event, Hop }
+import ./hop { Event, Hop, Stage }
 import ./scale { Scale }
 
 // The backward graph has every hop mirrored, so its latest times are the earliest ones, negated.
@@ -90,7 +90,7 @@ fn find_latest(forward: Graph, backward: Graph, from: Event, target: Int) -> End
 
 // Returns the last reading that a route allows at its end, or none if that doesn't fit in an Int.
 fn latest_by(route: [Hop], from: Event, scale: Scale) -> Int? {
-  (lag, end) = follow(scale, from, route)
+  (lag, end) = follow(scale, from, route.map(hop => Stage.hop(hop)))
   scale.ticks_to_make_up(lag, end.clock).add(Integer.from_i128(end.position - 1)).to_int()
 }
 

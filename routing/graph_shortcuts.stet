@@ -1,0 +1,68 @@
+// Shortcuts along best routes, so that even the longest takes only a few dozen stages.
+//
+// When clocks wander, a best route keeps hopping to whichever went furthest, and can take thousands
+// of hops. So a few hops have a *rank*, and each of those has a shortcut to the next on its route
+// that ranks as high. As in a skip list, a changed exit spoils few of the shortcuts behind it.
+
+part of graph
+
+// Most hops have none, which is 0.
+type Rank = u32
+
+// One hop in this many has a rank.
+const rank_spacing = 8
+
+// Keeping a shortcut up to date doesn't pay unless it stands for this many stages.
+const fewest_stages = 6
+
+// The last hop that a shortcut takes, and its lag. The graph keeps it under its first hop.
+type Span { last: Size, lag: Integer }
+
+// Ranks only have to look random, since no answer depends on them.
+fn rank(hop: Size) -> Rank {
+  spread = u32.wrap(hop) *% 0x9E37_79B1
+  mixed = (spread ^ (spread >> 15)) *% 0x85EB_CA6B
+  if mixed <= u32.max_value() / rank_spacing { mixed } else { 0 }
+}
+
+// Returns the best route by an exit, up to any hop that ranks as high as `top`, and its last hop.
+fn Graph.stages_by(self, exit: Size?, top: Rank? = none) -> (List<Stage>, Size?) {
+  var route = List<Stage>(), next = exit, last: Size? = none
+  for _ in 0..=@hops.size {
+    number = next else return (route, last)
+    if top is some(too_high) and rank(number) >= too_high { return (route, last) }
+
+    var end = number
+    if rank(number) > 0 and @spans.get(number) is some(span) {
+      end = span.last
+      name = ShortcutName { hop: number, is_mirrored: false }
+      (from, to) = (@hop(number).from, @hop(end).to)
+      route.push(:shortcut(Shortcut { name, from, to, lag: span.lag }))
+    } else {
+      route.push(:hop(@hop(number)))
+    }
+
+    (next, last) = (@exit_after(end), end)
+  }
+
+  panic("a best route takes no hop twice")
+}
+
+// Returns the stages that a hop's shortcut would stand for, and the last hop of them.
+fn Graph.stages_within(self, hop: Size) -> (List<Stage>, Size) {
+  (rest, last) = @stages_by(@exit_after(hop), rank(hop))
+  ([Stage.hop(@hop(hop))] + rest, last else hop)
+}
+
+// The shortcuts further along the hop's route have to be right already.
+fn Graph.renew_shortcut(edit self, hop: Size) {
+  if rank(hop) == 0 { return }
+
+  (route, last) = @stages_within(hop)
+  if route.size < fewest_stages {
+    _ = @spans.swap_remove(hop)
+    return
+  }
+
+  @spans[hop] = Span { last, lag: follow(@scale, @hop(hop).from, route).0 }
+}
