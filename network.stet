@@ -1,15 +1,16 @@
 // Many clocks, each with a limit against one reference, and the messages among them.
 //
 // A search in routing/ finds the route of messages that each answer rests on. It isn't proved, so
-// each route is checked before it's believed.
+// each route is checked before it's believed. A long route has shortcuts, which are checked once,
+// when they're made.
 
 import ./failures { Contradiction, NoRange, WrongClock }
 import ./geometry/rational { Rational, wholes_keep_order }
 import ./limit { Limit }
 import ./message { Message, are_honest_in }
 import ./range { Order, Range }
-import ./route { Instant, Limits, are_kept, honest_messages_go_forward, leads, orders }
-import ./routing/hop { Event, Hop }
+import ./route { Instant, Leg, Limits, are_kept, honest_messages_go_forward, joined, leads, orders }
+import ./routing/hop { Event, Hop, ShortcutName, Stage }
 import ./routing/router { Router }
 import ./truth { World }
 
@@ -22,7 +23,14 @@ pub type Network {
   limits: Limits,
   held: Set<Message>,
   router: Router,
+  shortcuts: Map<ShortcutName, Leg> = Map(),
 }
+  claim every world: World {
+    if @is_true_in(world) {
+      every _, leg in @shortcuts { leg.holds(world.clock(@reference), world) }
+    }
+  }
+
   claim every pub method {
     if fails WrongClock(wrong) { @bears_out(wrong) }
   }
@@ -186,6 +194,7 @@ pub fn Network.change_limit(edit self, clock: Str, limit: Limit) fails Contradic
     fail changed.refutation(message, found.back)
   }
 
+  changed.check_shortcuts()
   self = changed
 }
 
@@ -214,6 +223,7 @@ pub fn Network.add(edit self, message: Message) fails Contradiction | WrongClock
   if @held.has(message) { return }
   if @router.add(@hop_of(message)) is some(back) { fail @refutation(message, back) }
   @held.add(message)
+  @check_shortcuts()
 }
 
 // Adds each message that agrees with those before it, and returns a contradiction for each that
@@ -230,6 +240,7 @@ pub fn Network.add_consistent(edit self, messages: [Message]) -> List<Contradict
 
   for message in messages { @check_clocks(message) }
   refused = @add_in_halves(messages)
+  @check_shortcuts()
   prove every found in refused {
     every message in found.messages { @held.has(message) or messages.has(message) }
   }
@@ -289,11 +300,14 @@ pub fn Network.withdraw(edit self, message: Message) -> Bool fails WrongClock {
   }
 
   @check_clocks(message)
-  if not @held.swap_remove(message) { return false }
+  if not @held.has(message) { return false }
+  @shortcuts.clear()
+  @held.swap_remove(message)
   @router = Router(@limits.values()).with_all(@hops_of(@held)) catch _ {
     panic("held messages agree with each other")
   }
 
+  @check_shortcuts()
   true
 }
 
@@ -368,7 +382,7 @@ pub fn Network.reasons_for_earliest(self, source: Str, reading: Int, target: Str
     @has_route(result, target, source) and result.is_empty() == (source == target)
   }
 
-  @find_earliest(source, reading, target).reasons
+  @reasons(@find_earliest(source, reading, target))
 }
 
 // Returns the messages that the end of a reading's range rests on, from the source to the target.
@@ -379,7 +393,7 @@ pub fn Network.reasons_for_latest(self, source: Str, reading: Int, target: Str) 
     @has_route(result, source, target) and result.is_empty() == (source == target)
   }
 
-  @find_latest(source, reading, target).reasons
+  @reasons(@find_latest(source, reading, target))
 }
 
 // Says when an event that the source stamped happened, compared with one that the target stamped.
@@ -435,30 +449,39 @@ fn Network.is_before(self, one: Str, reading: Int, other: Str, other_reading: In
   first = Event.end_of(@number_of(one), reading)
   second = Event.start_of(@number_of(other), other_reading)
   if one == other { return reading < other_reading }
-  hops = @router.route_that_orders(first, second) else return false
-  _ = @checked(hops, Instant.end_of(one, reading), Instant.start_of(other, other_reading))
+  route = @router.route_that_orders(first, second) else return false
+  @check(route, Instant.end_of(one, reading), Instant.start_of(other, other_reading))
   true
 }
 
-// One end of a range.
-type End { reading: Int, reasons: List<Message> }
+// One end of a range, and the route that puts the first instant before the second.
+type End { reading: Int, route: List<Stage>, first: Instant, second: Instant }
 
 fn Network.find_earliest(self, source: Str, reading: Int, target: Str) -> End
     fails NoRange | WrongClock {
   (from, to) = (@number_of(source), @number_of(target))
-  if source == target { return End { reading, reasons: [] } }
+  second = Instant.start_of(source, reading)
+  if source == target { return End { reading, route: [], first: second, second } }
   found = @router.earliest(from, reading, to)
-  (first, second) = (Instant.start_of(target, found.reading), Instant.start_of(source, reading))
-  End { reading: found.reading, reasons: @checked(found.route, first, second) }
+  first = Instant.start_of(target, found.reading)
+  @check(found.route, first, second)
+  End { reading: found.reading, route: found.route, first, second }
 }
 
 fn Network.find_latest(self, source: Str, reading: Int, target: Str) -> End
     fails NoRange | WrongClock {
   (from, to) = (@number_of(source), @number_of(target))
-  if source == target { return End { reading, reasons: [] } }
+  first = Instant.end_of(source, reading)
+  if source == target { return End { reading, route: [], first, second: first } }
   found = @router.latest(from, reading, to)
-  (first, second) = (Instant.end_of(source, reading), Instant.end_of(target, found.reading))
-  End { reading: found.reading, reasons: @checked(found.route, first, second) }
+  second = Instant.end_of(target, found.reading)
+  @check(found.route, first, second)
+  End { reading: found.reading, route: found.route, first, second }
+}
+
+fn Network.reasons(self, end: End) -> List<Message> {
+  if end.first.clock == end.second.clock { return [] }
+  @checked(@router.hops_along(end.route), end.first, end.second)
 }
 
 // Returns the loop of a message and a route back, which the router says is impossible.
@@ -486,6 +509,47 @@ fn Network.checked(self, hops: [Hop], first: Instant, second: Instant) -> List<M
   }
 
   panic("a route is made of held messages, and shows what the router says")
+}
+
+// The same check for a route that may have shortcuts, which is quick however long it is.
+fn Network.check(self, route: [Stage], first: Instant, second: Instant) {
+  claim every world: World {
+    if @is_true_in(world) { first.time(world).is_below(second.time(world)) }
+  }
+
+  if not @leg_along(route).orders(first, second, @limits) {
+    panic("a route shows what the router says")
+  }
+}
+
+// Works out what each of the router's new shortcuts really shows.
+fn Network.check_shortcuts(edit self) {
+  for (name, route) in @router.take_new_shortcuts() {
+    @shortcuts[name] = @leg_along(route).reduced()
+  }
+}
+
+fn Network.leg_along(self, route: [Stage]) -> Leg {
+  claim every world: World {
+    if @is_true_in(world) { result.holds(world.clock(@reference), world) }
+  }
+
+  joined(route.map(stage => @leg_of(stage)), @limits) else panic("a route is unbroken")
+}
+
+fn Network.leg_of(self, stage: Stage) -> Leg {
+  claim every world: World {
+    if @is_true_in(world) { result.holds(world.clock(@reference), world) }
+  }
+
+  match stage {
+    :hop(hop) => {
+      message = @message_of(hop)
+      if not @held.has(message) { panic("a route is made of held messages") }
+      Leg.of(message)
+    }
+    :shortcut(by) => @shortcuts.get(by.name) else panic("a shortcut is checked before it's taken")
+  }
 }
 
 fn Network.hops_of(self, messages: Set<Message>) -> List<Hop> {

@@ -39,8 +39,125 @@ pub spec fn leads(route: [Message], from: Text, to: Text) -> Bool {
     and every i in 1..route.size { route[i - 1].receiver == route[i].sender }
 }
 
-// Returns true if the messages lead from one instant's clock to the other's, and show that the
-// first came strictly before the second.
+// What some messages show: that one instant is less than `lag` of the reference's ticks after
+// another.
+pub data Leg { from: Instant, to: Instant, lag: Fraction }
+
+pub spec fn Leg.holds(self, reference: TrueClock, world: World) -> Bool {
+  opaque
+  @from.on(reference, world).is_below(@to.on(reference, world).plus(@lag.value()))
+}
+
+pub fn Leg.of(message: Message) -> Leg {
+  claim result.from.clock == message.sender and result.to.clock == message.receiver
+  claim every world: World, reference: TrueClock {
+    if message.is_honest_in(world) { result.holds(reference, world) }
+  }
+
+  from = Instant.start_of(message.sender, message.sent)
+  to = Instant.end_of(message.receiver, message.received)
+  proof honest_messages_go_forward(message, from, to)
+  Leg { from, to, lag: Fraction(0) }
+}
+
+// Returns one leg that goes along all of these, if each starts on the clock where the last ended.
+pub fn joined(legs: [Leg], limits: Limits) -> Leg? {
+  claim if result is some(all) {
+    legs.size > 0
+      and all.from == legs[0].from
+      and all.to == legs[legs.size - 1].to
+      and every i in 1..legs.size { legs[i - 1].to.clock == legs[i].from.clock }
+  }
+
+  claim every world: World, reference: TrueClock {
+    if result is some(all)
+        and are_kept(limits, reference, world)
+        and (every leg in legs { leg.holds(reference, world) }) {
+      all.holds(reference, world)
+    }
+  }
+
+  var all = try legs.first()
+  for index in 1..legs.size {
+    invariant all.from == legs[0].from and all.to == legs[index - 1].to
+    invariant every i in 1..index { legs[i - 1].to.clock == legs[i].from.clock }
+    invariant every world: World, reference: TrueClock {
+      if are_kept(limits, reference, world)
+          and (every leg in legs { leg.holds(reference, world) }) {
+        all.holds(reference, world)
+      }
+    }
+
+    next = legs[index]
+    all.extend(next, lag_between(all.to, next.from, limits) else return none)
+  }
+
+  all
+}
+
+// Goes on by a walk along the clock where this leg ends, and then by the next leg.
+fn Leg.extend(edit self, next: Leg, walk: Fraction) {
+  claim @from == old @from and @to == next.to
+  claim every world: World, reference: TrueClock {
+    if (old self).holds(reference, world)
+        and next.holds(reference, world)
+        and (old @to).on(reference, world)
+          .is_at_most(next.from.on(reference, world).plus(walk.value())) {
+      @holds(reference, world)
+    }
+  }
+
+  walked = @lag.plus(walk)
+  proof lags_add_up(@to, next.from, @lag.value(), walk.value())
+  proof lags_add_up(next.from, next.to, walked.value(), next.lag.value())
+  (@to, @lag) = (next.to, walked.plus(next.lag))
+}
+
+// Returns the same leg with its lag in lowest terms, so that it's cheap to go along.
+pub fn Leg.reduced(take self) -> Leg {
+  claim every world: World, reference: TrueClock {
+    if (old self).holds(reference, world) { result.holds(reference, world) }
+  } by {
+    algebra.adding_more(result.to.on(reference, world), (old @lag).value(), result.lag.value())
+  }
+
+  Leg { ..self, lag: @lag.reduced() }
+}
+
+// Returns true if the leg goes from one instant's clock to the other's, and shows that the first
+// came strictly before the second.
+pub fn Leg.orders(self, first: Instant, second: Instant, limits: Limits) -> Bool {
+  claim if result { @from.clock == first.clock and @to.clock == second.clock }
+  claim every world: World, reference: TrueClock {
+    if result and are_kept(limits, reference, world) and @holds(reference, world) {
+      first.time(world).is_below(second.time(world))
+    }
+  }
+
+  before = lag_between(first, @from, limits) else return false
+  after = lag_between(@to, second, limits) else return false
+  total = before.plus(@lag).plus(after)
+  if total.is_positive() { return false }
+
+  prove every world: World, reference: TrueClock {
+    if are_kept(limits, reference, world) and @holds(reference, world) {
+      first.on(reference, world).is_below(second.on(reference, world))
+    }
+  } by {
+    algebra.adding_in_turn_strictly(
+      @from.on(reference, world),
+      @to.on(reference, world),
+      before.value(),
+      @lag.value(),
+    )
+    lags_add_up(@to, second, before.value().plus(@lag.value()), after.value())
+    algebra.adding_a_loss(second.on(reference, world), total.value())
+  }
+
+  true
+}
+
+// The same for a route of messages.
 pub fn orders(route: [Message], first: Instant, second: Instant, limits: Limits) -> Bool {
   claim if result { leads(route, first.clock, second.clock) }
   claim every world: World, reference: TrueClock {
@@ -49,42 +166,8 @@ pub fn orders(route: [Message], first: Instant, second: Instant, limits: Limits)
     }
   }
 
-  // The first instant is no more than `lag` of the reference's ticks after the one that's reached.
-  var lag = Fraction(0), reached = first
-  for index, message in route {
-    invariant leads(route[..index], first.clock, reached.clock)
-    invariant every world: World, reference: TrueClock {
-      if are_kept(limits, reference, world) and are_honest_in(route, world) {
-        if index == 0 {
-          reached == first and lag.value() == whole(0)
-        } else {
-          first.on(reference, world).is_below(reached.on(reference, world).plus(lag.value()))
-        }
-      }
-    }
-
-    departure = Instant.start_of(message.sender, message.sent)
-    walk = lag_between(reached, departure, limits) else return false
-    arrival = Instant.end_of(message.receiver, message.received)
-    proof lags_add_up(reached, departure, lag.value(), walk.value())
-    proof honesty_adds_no_lag(message, departure, arrival, lag.value().plus(walk.value()))
-    (lag, reached) = (lag.plus(walk), arrival)
-  }
-
-  walk = lag_between(reached, second, limits) else return false
-  total = lag.plus(walk)
-  if route.is_empty() or total.is_positive() { return false }
-
-  prove every world: World, reference: TrueClock {
-    if are_kept(limits, reference, world) and are_honest_in(route, world) {
-      first.on(reference, world).is_below(second.on(reference, world))
-    }
-  } by {
-    lags_add_up(reached, second, lag.value(), walk.value())
-    algebra.adding_a_loss(second.on(reference, world), total.value())
-  }
-
-  true
+  joined(route.map(message => Leg.of(message)), limits) is some(leg)
+    and leg.orders(first, second, limits)
 }
 
 // Returns the most of the reference's ticks by which one instant can come after another on the same
@@ -129,24 +212,6 @@ proof fn lags_add_up(b: Instant, c: Instant, lag: Rational, next: Rational) {
     }
   } by {
     algebra.adding_in_turn(b.on(reference, world), c.on(reference, world), lag, next)
-  }
-}
-
-proof fn honesty_adds_no_lag(
-  message: Message,
-  departure: Instant,
-  arrival: Instant,
-  lag: Rational,
-) {
-  require departure.clock == message.sender, departure.position == message.sent
-  require arrival.clock == message.receiver, arrival.position == message.received + 1
-  claim every world: World, reference: TrueClock {
-    if message.is_honest_in(world) {
-      departure.on(reference, world).plus(lag).is_below(arrival.on(reference, world).plus(lag))
-    }
-  } by {
-    honest_messages_go_forward(message, departure, arrival)
-    algebra.sums_keep_order(departure.on(reference, world), arrival.on(reference, world), lag, lag)
   }
 }
 

@@ -98,6 +98,21 @@ pub proof fn adding_in_turn(a: Rational, b: Rational, first: Rational, next: Rat
   ordered_alike(a.plus(first), b.plus(first.plus(next)), a, b.plus(next), factor)
 }
 
+pub proof fn adding_in_turn_strictly(a: Rational, b: Rational, first: Rational, next: Rational) {
+  require a.is_below(b.plus(next))
+  claim a.plus(first).is_below(b.plus(first.plus(next)))
+
+  factor = first.denominator * first.denominator
+  ordered_alike(b.plus(first.plus(next)), a.plus(first), b.plus(next), a, factor)
+}
+
+pub proof fn adding_more(a: Rational, less: Rational, more: Rational) {
+  require less.is_at_most(more)
+  claim a.plus(less).is_at_most(a.plus(more))
+
+  ordered_alike(a.plus(less), a.plus(more), less, more, a.denominator * a.denominator)
+}
+
 pub proof fn adding_a_loss(a: Rational, loss: Rational) {
   require loss.numerator <= 0
   claim a.plus(loss).is_at_most(a)

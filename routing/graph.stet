@@ -24,6 +24,7 @@ pub type Graph {
   hops: List<Hop>,
   stops: List<Stop>,
   spans: Map<Size, Span> = Map(),
+  renewed: Set<Size> = Set(),  // The spans that have changed since they were last handed out.
 }
 
 // A clock's stops, by position and then by number. One position, the origin, has a given latest
@@ -110,17 +111,8 @@ pub fn Graph.place(self, event: Event) -> Place {
   place
 }
 
-// Returns the hops of the best route from a place.
-pub fn Graph.route_from(self, place: Place) -> List<Hop> {
-  var route = List<Hop>(), next = place.exit
-  for _ in 0..=@hops.size {
-    number = next else return route
-    route.push(@hop(number))
-    next = @exit_after(number)
-  }
-
-  panic("a best route takes no hop twice")
-}
+// Returns the best route from a place.
+pub fn Graph.route_from(self, place: Place) -> List<Stage> { @stages_by(place.exit).0 }
 
 fn Graph.exit_after(self, hop: Size) -> Size? { @stop(2 * hop + 1).exit }
 

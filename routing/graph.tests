@@ -105,11 +105,9 @@ fn relay(edit rng: random.Rng) -> List<Hop> {
 fn relay_scale() -> Scale { Scale([Limit.ppm(0)] + List.filled(3, Limit.ppm(100_000))) }
 
 fn Graph.expect_true_shortcuts(self) {
-  for hop, _ in @spans {
-    start = @hop(hop).from
-    place = Place { event: start, time: Integer.from_int(0), exit: hop, neighbors: [] }
-    hop_by_hop = @route_from(place).map(taken => Stage.hop(taken))
-    expect follow(@scale, start, @stages_by(hop).0) == follow(@scale, start, hop_by_hop)
+  for hop, span in @spans {
+    hop_by_hop = @hops_within(hop).map(taken => Stage.hop(taken))
+    expect follow(@scale, @hop(hop).from, hop_by_hop).0 == span.lag
   }
 }
 

@@ -60,9 +60,30 @@ fn Graph.renew_shortcut(edit self, hop: Size) {
 
   (route, last) = @stages_within(hop)
   if route.size < fewest_stages {
-    _ = @spans.swap_remove(hop)
+    if @spans.swap_remove(hop) is not none { @renewed.swap_remove(hop) }
     return
   }
 
   @spans[hop] = Span { last, lag: follow(@scale, @hop(hop).from, route).0 }
+  @renewed.add(hop)
+}
+
+// Returns the first hop of each shortcut that's new since the last call, with what it stands for.
+// Each comes after any that it takes.
+pub fn Graph.take_renewed(edit self) -> List<(Size, List<Stage>)> {
+  hops = replace(edit @renewed, Set()).keys().sorted_by(hop => rank(hop))
+  hops.map(hop => (hop, @stages_within(hop).0))
+}
+
+// Returns every hop that the shortcut from this one takes.
+pub fn Graph.hops_within(self, first: Size) -> List<Hop> {
+  span = @spans.get(first) else panic("a route's shortcuts are the graph's present ones")
+  var route = List<Hop>(), number = first
+  for _ in 0..@hops.size {
+    route.push(@hop(number))
+    if number == span.last { return route }
+    number = @exit_after(number) else break
+  }
+
+  panic("a shortcut follows the best route")
 }

@@ -5,7 +5,7 @@ import random
 import ../failures { NoRange }
 import ../limit { Limit }
 import ./graph { Graph, follow }
-import ./hop { Event, Hop, Stage }
+import ./hop { Event, Hop, ShortcutName, Stage }
 import ./scale { Scale }
 
 // The backward graph has every hop mirrored, so its latest times are the earliest ones, negated.
@@ -27,7 +27,7 @@ pub fn Router.admit(edit self, limit: Limit) {
 pub fn Router.add(edit self, hop: Hop) -> List<Hop>? {
   claim if result is not none { identical(self, old self) }
 
-  if @route_that_orders(hop.to, hop.from) is some(route) { return route }
+  if @route_that_orders(hop.to, hop.from) is some(route) { return @hops_along(route) }
   @forward.add(hop)
   @backward.add(hop.mirrored())
   none
@@ -49,12 +49,32 @@ pub fn Router.with_all(take self, take hops: List<Hop>) -> Router fails Impossib
 }
 
 // Returns a route which shows that the first event came before the second, on another clock.
-pub fn Router.route_that_orders(self, first: Event, second: Event) -> List<Hop>? {
+pub fn Router.route_that_orders(self, first: Event, second: Event) -> List<Stage>? {
   find_route(@forward, @backward, first, second, zero())
 }
 
+// Returns a route's hops, with none twice.
+pub fn Router.hops_along(self, route: [Stage]) -> List<Hop> {
+  hops_along(@forward, @backward, route)
+}
+
+// Returns each shortcut that's new since the last call, with the route that it stands for. Each
+// comes after any that it takes.
+pub fn Router.take_new_shortcuts(edit self) -> List<(ShortcutName, List<Stage>)> {
+  var found = List<(ShortcutName, List<Stage>)>()
+  for (hop, route) in @forward.take_renewed() {
+    found.push((ShortcutName { hop, is_mirrored: false }, route))
+  }
+
+  for (hop, route) in @backward.take_renewed() {
+    found.push((ShortcutName { hop, is_mirrored: true }, mirrored(route)))
+  }
+
+  found
+}
+
 // One end of a range, and the route that it rests on.
-pub data End { reading: Int, route: List<Hop> }
+pub data End { reading: Int, route: List<Stage> }
 
 // Returns the last reading that the target can show while another clock shows this one.
 pub fn Router.latest(self, source: Int, reading: Int, target: Int) -> End fails NoRange {
@@ -72,9 +92,16 @@ pub fn Router.earliest(self, source: Int, reading: Int, target: Int) -> End fail
 fn find_latest(forward: Graph, backward: Graph, from: Event, target: Int) -> End fails NoRange {
   var route = find_route(forward, backward, from, Event.start_of(target, 0), forward.scale.horizon)
     else fail NoRange.unbounded
+
+  // The reference doesn't drift, so one route to it is the best for every reading.
+  if target == 0 {
+    return End { reading: latest_by(route, from, forward.scale) else fail NoRange.overflow, route }
+  }
+
+  route = stages_of(hops_along(forward, backward, route))
   var ruled_out = Event.end_of(target, Int.max_value())
   if latest_by(route, from, forward.scale) is none {
-    route = find_route(forward, backward, from, ruled_out, zero()) else fail NoRange.overflow
+    route = find_plain_route(forward, backward, from, ruled_out) else fail NoRange.overflow
   }
 
   loop {
@@ -83,14 +110,13 @@ fn find_latest(forward: Graph, backward: Graph, from: Event, target: Int) -> End
     reading = latest_by(route, from, forward.scale) else fail NoRange.overflow
     if reading >= ruled_out.position { panic("each route rules out what it was found for") }
     ruled_out = Event.start_of(target, reading)
-    route = find_route(forward, backward, from, ruled_out, zero())
-      else return End { reading, route }
+    route = find_plain_route(forward, backward, from, ruled_out) else return End { reading, route }
   }
 }
 
 // Returns the last reading that a route allows at its end, or none if that doesn't fit in an Int.
-fn latest_by(route: [Hop], from: Event, scale: Scale) -> Int? {
-  (lag, end) = follow(scale, from, route.map(hop => Stage.hop(hop)))
+fn latest_by(route: [Stage], from: Event, scale: Scale) -> Int? {
+  (lag, end) = follow(scale, from, route)
   scale.ticks_to_make_up(lag, end.clock).add(Integer.from_i128(end.position - 1)).to_int()
 }
 
@@ -102,30 +128,59 @@ fn find_route(
   from: Event,
   to: Event,
   most: Integer,
-) -> List<Hop>? {
+) -> List<Stage>? {
   (start, mirrored_end) = (forward.place(from), backward.place(to.mirrored()))
   if start.time.add(mirrored_end.time).compare(most) < 0 {
-    return joined(forward.route_from(start), mirrored(backward.route_from(mirrored_end)))
+    return forward.route_from(start) + mirrored(backward.route_from(mirrored_end))
   }
 
   // Either graph can find the route, and the one that has less slack to spend has less to search.
   (end, mirrored_start) = (forward.place(to), backward.place(from.mirrored()))
   gain = most.add(end.time).sub(start.time)
   mirrored_gain = most.add(mirrored_start.time).sub(mirrored_end.time)
-  if gain.compare(mirrored_gain) <= 0 { return forward.route_between(start, end, gain) }
-  mirrored(try backward.route_between(mirrored_end, mirrored_start, mirrored_gain))
-}
-
-// Returns one route and then another. If they share a hop, this leaves out the loop from it back to
-// itself, which only adds lag.
-fn joined(first: [Hop], next: [Hop]) -> List<Hop> {
-  for at, hop in first {
-    if next.find(hop) is some(again) { return first[..at] + next[again..] }
+  if gain.compare(mirrored_gain) <= 0 {
+    return stages_of(try forward.route_between(start, end, gain))
   }
 
-  first + next
+  mirrored(stages_of(try backward.route_between(mirrored_end, mirrored_start, mirrored_gain)))
 }
 
-fn mirrored(route: [Hop]) -> List<Hop> { route.reversed().map(hop => hop.mirrored()) }
+// Returns a route that orders two events, and has no shortcut that could hide a loop.
+fn find_plain_route(forward: Graph, backward: Graph, from: Event, to: Event) -> List<Stage>? {
+  stages_of(hops_along(forward, backward, try find_route(forward, backward, from, to, zero())))
+}
+
+fn hops_along(forward: Graph, backward: Graph, route: [Stage]) -> List<Hop> {
+  var hops = List<Hop>()
+  for stage in route {
+    match stage {
+      :hop(hop) => hops.push(hop)
+      :shortcut(by) if by.name.is_mirrored => {
+        for hop in reverse backward.hops_within(by.name.hop) { hops.push(hop.mirrored()) }
+      }
+      :shortcut(by) => hops.append(forward.hops_within(by.name.hop))
+    }
+  }
+
+  without_loop(hops)
+}
+
+// Takes one route and then another. If they share a hop, this leaves out the loop from it back to
+// itself, which only adds lag.
+fn without_loop(take hops: List<Hop>) -> List<Hop> {
+  var last_places = Map<Hop, Size>()
+  for at, hop in hops { last_places[hop] = at }
+  for at, hop in hops {
+    if last_places.get(hop) is some(again) and at < again < hops.size {
+      return hops[..at] + hops[again..]
+    }
+  }
+
+  hops
+}
+
+fn stages_of(hops: [Hop]) -> List<Stage> { hops.map(hop => Stage.hop(hop)) }
+
+fn mirrored(route: [Stage]) -> List<Stage> { route.reversed().map(stage => stage.mirrored()) }
 
 fn zero() -> Integer { Integer.from_int(0) }

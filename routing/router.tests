@@ -14,7 +14,8 @@ test "a route may pass the reference, or go nowhere near it" (middle: Bool) {
   clock = if middle { 0 } else { 3 }
   route: List<Hop> = [hop(1, 100, clock, 200), hop(clock, 210, 2, 300)]
   router = locked_clocks(route)
-  expect router.route_that_orders(Event.start_of(1, 100), Event.start_of(2, 292)) == route
+  expect router.route_that_orders(Event.start_of(1, 100), Event.start_of(2, 292))
+    == stages_of(route)
   expect router.route_that_orders(Event.start_of(1, 100), Event.start_of(2, 291)) is none
   expect router.route_that_orders(Event.start_of(2, 0), Event.start_of(1, 999)) is none
 }

@@ -249,3 +249,44 @@ test "reasons and refusals don't depend on earlier limits, or on the order of th
     }
   }
 }
+
+// Clocks a and b swap edges of their limit between messages, and hub is only heard at the start. So
+// the best routes take half of the messages each, and are long enough to have shortcuts.
+fn seesaw(edit rng: random.Rng) -> List<Message> {
+  var messages: List<Message> = [Message("hub", 0, "a", 0), Message("a", 0, "hub", 0)]
+  var a = 0, b = 0
+  for round in 0..40 {
+    (a, b) = if round % 2 == 0 { (a + 900, b + 1_100) } else { (a + 1_100, b + 900) }
+    messages.push(Message("a", a, "b", b + rng.below(9)))
+    messages.push(Message("b", b, "a", a + rng.below(9)))
+  }
+
+  rng.shuffle(edit messages)
+  messages
+}
+
+fn Modeled.expect_long_routes(self, edit rng: random.Rng) {
+  reading = rng.between(35_000, 40_000)
+  expect @network.reasons_for_latest("a", reading, "hub").size > 30
+  @expect_latest("a", reading, "hub")
+  @expect_earliest("b", reading, "hub")
+  @expect_latest("hub", reading, "b")
+}
+
+test "long routes are as narrow as possible clocks allow, after every kind of edit" {
+  set_time_limit(120s)
+  var rng = random.new(each(0..3))
+  var modeled = Modeled()
+  for _ in 0..2 { modeled.join(Crystal { drift: 1, hertz: 2 }) }
+  modeled.held = seesaw(edit rng)
+  for message in modeled.held[..40] { modeled.network.add(message) }
+  expect modeled.network.add_consistent(modeled.held[40..]).is_empty()
+  modeled.expect_long_routes(edit rng)
+
+  modeled.join(Crystal { drift: 7, hertz: 3 })
+  modeled.expect_long_routes(edit rng)
+  modeled.withdraw(modeled.network.reasons_for_latest("a", 40_000, "hub")[15])
+  modeled.expect_long_routes(edit rng)
+  modeled.change_limit("b", Crystal { drift: 2, hertz: 2 })
+  modeled.expect_long_routes(edit rng)
+}
