@@ -186,9 +186,11 @@ pub fn Network.change_limit(edit self, clock: Str, limit: Limit) fails Contradic
   router = Router(limits.values())
   var changed = Network { reference: @reference, limits, held: @held, router }
 
-  // Sorting keeps the loop that's found from depending on the order that the messages came in.
-  hops = @hops_of(@held).sorted_by(hop => hop.hair)
-  changed.router = router.with_all(hops) catch found {
+  hops = @hops_of(@held)
+  changed.router = router.with_all(hops) else {
+    // Sorting keeps the loop that's found from depending on the order that the messages came in.
+    found = router.first_loop(hops.sorted_by(hop => hop.hair))
+      else panic("hops that disagree have a loop")
     message = @message_of(found.hop)
     if not @held.has(message) { panic("a loop is made of held messages") }
     fail changed.refutation(message, found.back)
@@ -263,7 +265,7 @@ fn Network.add_in_halves(edit self, messages: [Message]) -> List<Contradiction> 
   if messages.size <= 1 + @held.size / batch_ratio { return @add_in_turn(messages) }
 
   fresh = Set.of(messages).difference(@held)
-  if (@router.with_all(@hops_of(fresh)) catch _ { none }) is some(router) {
+  if @router.with_all(@hops_of(fresh)) is some(router) {
     @router = router
     @held.add_all(fresh)
     return []
@@ -303,9 +305,8 @@ pub fn Network.withdraw(edit self, message: Message) -> Bool fails WrongClock {
   if not @held.has(message) { return false }
   @shortcuts.clear()
   @held.swap_remove(message)
-  @router = Router(@limits.values()).with_all(@hops_of(@held)) catch _ {
-    panic("held messages agree with each other")
-  }
+  @router = Router(@limits.values()).with_all(@hops_of(@held))
+    else panic("held messages agree with each other")
 
   @check_shortcuts()
   true

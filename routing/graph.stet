@@ -8,7 +8,7 @@
 // A walk forward has a negative lag, but a step's *slack* is never negative. That's how much worse
 // the step is than the best route from where it starts, so Dijkstra's search works on slacks.
 
-part graph_search, graph_shortcuts
+part graph_search, graph_settling, graph_shortcuts
 
 import big { Integer }
 import sorted { SortedSet }
@@ -77,8 +77,10 @@ pub fn Graph.admit(edit self, limit: Limit) {
   }
 }
 
-// The hop mustn't close a loop whose lag is negative.
-pub fn Graph.add(edit self, hop: Hop) {
+pub fn Graph.hop_count(self) -> Size { @hops.size }
+
+// Returns how many stops the hop moved earlier. It mustn't close a loop whose lag is negative.
+pub fn Graph.add(edit self, hop: Hop) -> ignorable Size {
   departure = @stops.size
   (from, to) = (@place(hop.from), @place(hop.to))
   @hops.push(hop)
@@ -88,7 +90,7 @@ pub fn Graph.add(edit self, hop: Hop) {
 
   slack = less_a_hair(to.time, hop).sub(from.time)
   @stop(departure + 1).steps_in[Int(Side.across)] = Step { stop: departure, slack }
-  if slack.sign() < 0 { @tighten(departure, slack.neg()) }
+  if slack.sign() < 0 { @tighten(departure, slack.neg()) } else { 0 }
 }
 
 pub fn Graph.place(self, event: Event) -> Place {
@@ -158,14 +160,19 @@ fn Graph.insert(edit self, place: Place) {
     @stop(neighbor.stop).steps_in[Int(neighbor.side.opposite())] = outward
   }
 
+  @push_stop(stop, place.event, place.time)
+}
+
+// The time is only used if this is the clock's first stop, which becomes its origin.
+fn Graph.push_stop(edit self, take stop: Stop, event: Event, time: Integer) {
+  first = Timeline { stops: SortedSet(), origin: event.position, origin_time: time }
+  _ = @timelines.get_or_insert(event.clock, first).stops.add((event.position, @stops.size))
   @stops.push(stop)
-  Event { clock, position } = place.event
-  first = Timeline { stops: SortedSet(), origin: position, origin_time: place.time }
-  _ = @timelines.get_or_insert(clock, first).stops.add((position, number))
 }
 
 // Makes a stop's latest time earlier by `gain`, along with each stop that has a better route by it.
-fn Graph.tighten(edit self, start: Size, gain: Integer) {
+// Returns how many those are.
+fn Graph.tighten(edit self, start: Size, gain: Integer) -> Size {
   zero = Integer.from_int(0)
   var search = Search(self)
   search.offer(Approach { stop: start, side: :across, toward: none }, gain, zero)
@@ -189,6 +196,8 @@ fn Graph.tighten(edit self, start: Size, gain: Integer) {
     if stop % 2 == 1 and highest < rank(stop / 2) { @renew_shortcut(stop / 2) }
     @shift_slack(stop, group, search)
   }
+
+  search.visits.size
 }
 
 // A stop's gain comes out of the slack of each step into it, and goes to each step out of it.

@@ -68,6 +68,13 @@ fn Graph.renew_shortcut(edit self, hop: Size) {
   @renewed.add(hop)
 }
 
+// A shortcut only takes others of lower rank, so those are made first.
+fn Graph.renew_all_shortcuts(edit self) {
+  for hop in List.filled_by(@hops.size, hop => Size(hop)).sorted_by(hop => rank(hop)) {
+    @renew_shortcut(hop)
+  }
+}
+
 // Returns the first hop of each shortcut that's new since the last call, with what it stands for.
 // Each comes after any that it takes.
 pub fn Graph.take_renewed(edit self) -> List<(Size, List<Stage>)> {

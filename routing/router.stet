@@ -8,6 +8,10 @@ import ./graph { Graph, follow }
 import ./hop { Event, Hop, ShortcutName, Stage }
 import ./scale { Scale }
 
+// Once a batch has moved this many stops for each hop, it's quicker to settle the rest together. A
+// day with short routes moves about ten.
+const most_moves = 64
+
 // The backward graph has every hop mirrored, so its latest times are the earliest ones, negated.
 pub type Router { forward: Graph, backward: Graph }
 
@@ -28,24 +32,54 @@ pub fn Router.add(edit self, hop: Hop) -> List<Hop>? {
   claim if result is not none { identical(self, old self) }
 
   if @route_that_orders(hop.to, hop.from) is some(route) { return @hops_along(route) }
-  @forward.add(hop)
-  @backward.add(hop.mirrored())
+  @insert(hop)
   none
+}
+
+// Adds a hop that closes no impossible loop, and returns how many stops it moved.
+fn Router.insert(edit self, hop: Hop) -> ignorable Int {
+  @forward.add(hop) + @backward.add(hop.mirrored())
+}
+
+// Returns the router with all of these hops, or none if they close an impossible loop.
+pub fn Router.with_all(take self, take given: List<Hop>) -> Router? {
+  hops = shuffled(given)
+  var moves_left = most_moves * (@forward.hop_count() + hops.size)
+  for at, hop in hops {
+    if moves_left < 0 { return @settled_with(hops[at..]) }
+    if @route_that_orders(hop.to, hop.from) is not none { return none }
+    moves_left -= @insert(hop)
+  }
+
+  self
+}
+
+fn Router.settled_with(take self, hops: [Hop]) -> Router? {
+  Router { forward, backward } = take self
+  Router {
+    forward: try forward.with_all(hops),
+    backward: try backward.with_all(hops.map(hop => hop.mirrored())),
+  }
 }
 
 // A hop, and a route back from its end that would arrive before it starts.
 pub data ImpossibleLoop { hop: Hop, back: List<Hop> }
 
-// Returns the router with all of these hops, or fails with the first loop that it finds.
-pub fn Router.with_all(take self, take hops: List<Hop>) -> Router fails ImpossibleLoop {
-  // In some orders, each hop moves most of the earlier ones. In a random order, few of them do.
-  var rng = random.new(hops.size)
-  rng.shuffle(edit hops)
-  for hop in hops {
-    if @add(hop) is some(back) { fail ImpossibleLoop { hop, back } }
+// Adds the hops until one closes an impossible loop, and returns that.
+pub fn Router.first_loop(take self, take hops: List<Hop>) -> ImpossibleLoop? {
+  for hop in shuffled(hops) {
+    if @add(hop) is some(back) { return ImpossibleLoop { hop, back } }
   }
 
-  self
+  none
+}
+
+// In some orders, each hop moves most of the earlier ones. In a random order few of them do, unless
+// routes are long.
+fn shuffled(take hops: List<Hop>) -> List<Hop> {
+  var rng = random.new(hops.size)
+  rng.shuffle(edit hops)
+  hops
 }
 
 // Returns a route which shows that the first event came before the second, on another clock.

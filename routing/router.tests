@@ -34,7 +34,29 @@ test "a route doesn't go all the way around a ring" {
 
 test "hops that disagree are named in order around their loop" {
   ring: List<Hop> = [hop(1, 100, 2, 200), hop(2, 200, 3, 300), hop(3, 300, 1, 97)]
-  expect locked_clocks([]).with_all(ring + [hop(0, 5, 1, 5)]) fails ImpossibleLoop(found)
+  expect locked_clocks([]).with_all(ring + [hop(0, 5, 1, 5)]) is none
+  expect locked_clocks([]).first_loop(ring + [hop(0, 5, 1, 5)]) is some(found)
     and ring.find(found.hop) is some(at)
     and found.back == ring[at + 1..] + ring[..at]
+}
+
+// Returns hops among four clocks that tick alike. A few seem to arrive early, so some sets
+// disagree.
+fn drawn_hops(count: Int, edit rng: random.Rng) -> List<Hop> {
+  List.filled_by(count, _ => {
+    (pair, sent) = (rng.sample([0, 1, 2, 3], 2), rng.below(300))
+    hop(pair[0], sent, pair[1], sent + rng.between(-6, 20))
+  })
+}
+
+fn drifting_clocks(edit rng: random.Rng) -> Router {
+  Router(
+    [Limit.ppm(0)] + List.filled_by(3, _ => Limit.ppm(rng.choice([0, 10_000, 99_000]) else never))
+  )
+}
+
+test "settling hops together fails just when adding them in turn does" (seed: Int) {
+  var rng = random.new(seed)
+  (router, hops) = (drifting_clocks(edit rng), drawn_hops(20, edit rng))
+  expect (router.settled_with(hops) is none) == (router.first_loop(hops) is not none)
 }
