@@ -112,6 +112,11 @@ pub fn Day.link_by_link(self) -> List<Message> {
   @messages.sorted_by(message => (message.sender[..], message.receiver[..]))
 }
 
+// Makes the messages at these places in the log seem to arrive a second early.
+pub fn Day.spoil(edit self, places: [Int]) {
+  for place in places { @messages[place].received -= second }
+}
+
 pub fn Day.empty_network(self) -> Network {
   var network = Network("hub")
   for crystal in @crystals[1..] { network.join(crystal.name, Limit.ppm(crystal.ppm)) }
