@@ -158,6 +158,15 @@ pub fn Day.fits_in_a_minute(self, label: Str, edit rng: random.Rng) -> Bool {
   times.all(taken => taken < 1m)
 }
 
+// Returns the messages that were refused, or none if the batch took longer than the README says.
+pub fn sift(label: Str, take network: Network, batch: [Message]) -> List<Message>? {
+  began = Clock.monotonic()
+  refused = network.add_consistent(batch).map(found => found.messages[0])
+  taken = Clock.monotonic() - began
+  Console.print("{label}: {refused.size} refused in {taken.ms()} ms")
+  if taken <= 15s { refused } else { none }
+}
+
 pub fn Day.answer_from(self, network: Network, edit rng: random.Rng) {
   @convert_onto_hub(network, 100_000, edit rng)
   @compare(network, 1_000, edit rng)

@@ -1,9 +1,9 @@
 // Checks that a day's batch takes at most 15 s when it has contradictions, in order of device or of
 // time.
 
-import drift { Limit, Message, Network }
+import drift { Limit }
 import random
-import ../bench/day { Day }
+import ../bench/day { Day, sift }
 
 fn main() -> u8 {
   var rng = random.new(1)
@@ -22,13 +22,4 @@ fn main() -> u8 {
   passed.push(sift("bad stamps, by time", log.empty_network(), log.messages) == spoiled)
 
   if passed.has(false) { 1 } else { 0 }
-}
-
-// Returns the messages that were refused, or none if the batch took too long.
-fn sift(label: Str, take network: Network, batch: [Message]) -> List<Message>? {
-  began = Clock.monotonic()
-  refused = network.add_consistent(batch).map(found => found.messages[0])
-  taken = Clock.monotonic() - began
-  Console.print("{label}: {refused.size} refused in {taken.ms()} ms")
-  if taken <= 15s { refused } else { none }
 }
