@@ -17,7 +17,8 @@ import ./truth { World }
 // A batch is tried on a copy, which doesn't pay if the network holds this many times as much.
 const batch_ratio = 64
 
-// The router numbers the clocks in the order that they joined, and has a hop for each held message.
+// The router numbers the clocks in the order that they joined, and has a hop for each held message
+// that a best route could take.
 pub type Network {
   pub readonly reference: Text,
   limits: Limits,

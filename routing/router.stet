@@ -6,6 +6,7 @@ import ../failures { NoRange }
 import ../limit { Limit }
 import ./graph { Graph, follow }
 import ./hop { Event, Hop, ShortcutName, Stage }
+import ./rivals { winners }
 import ./scale { Scale }
 
 // Once a batch has moved this many stops for each hop, it's quicker to settle the rest together. A
@@ -42,8 +43,8 @@ fn Router.insert(edit self, hop: Hop) -> ignorable Int {
 }
 
 // Returns the router with all of these hops, or none if they close an impossible loop.
-pub fn Router.with_all(take self, take given: List<Hop>) -> Router? {
-  hops = shuffled(given)
+pub fn Router.with_all(take self, given: [Hop]) -> Router? {
+  hops = @worth_adding(given)
   var moves_left = most_moves * (@forward.hop_count() + hops.size)
   for at, hop in hops {
     if moves_left < 0 { return @settled_with(hops[at..]) }
@@ -52,6 +53,12 @@ pub fn Router.with_all(take self, take given: List<Hop>) -> Router? {
   }
 
   self
+}
+
+// A hop that beats many others tends to come early, so that a contradiction shows as soon as it
+// would have with them.
+fn Router.worth_adding(self, hops: [Hop]) -> List<Hop> {
+  Set.of(shuffled(winners(hops, @forward.scale))).keys()
 }
 
 fn Router.settled_with(take self, hops: [Hop]) -> Router? {
