@@ -258,10 +258,10 @@ pub fn Network.add_consistent(edit self, messages: [Message]) -> List<Contradict
 }
 
 // Order only matters among messages that disagree, so this adds any stretch that agrees at once.
-fn Network.add_in_halves(edit self, messages: [Message]) -> List<Contradiction> fails WrongClock {
+fn Network.add_in_halves(edit self, messages: [Message]) -> List<Contradiction> {
   proved require every message in messages { @can_carry(message) }
   decreases messages.size
-  claim succeeds and @has_sifted(old self, messages, result)
+  claim @has_sifted(old self, messages, result)
 
   if messages.size <= 1 + @held.size / batch_ratio { return @add_in_turn(messages) }
 
@@ -277,15 +277,20 @@ fn Network.add_in_halves(edit self, messages: [Message]) -> List<Contradiction> 
   refused + @add_in_halves(messages[middle..])
 }
 
-fn Network.add_in_turn(edit self, messages: [Message]) -> List<Contradiction> fails WrongClock {
+fn Network.add_in_turn(edit self, messages: [Message]) -> List<Contradiction> {
   proved require every message in messages { @can_carry(message) }
-  claim succeeds and @has_sifted(old self, messages, result)
+  claim @has_sifted(old self, messages, result)
 
+  fresh = messages.filter(message => not @held.has(message))
+  verdicts = @router.add_in_turn(fresh.map(message => @hop_of(message)))
   var refused = List<Contradiction>()
-  for index, message in messages {
-    invariant @has_sifted(old self, messages[..index], refused)
+  for index, message in fresh {
+    invariant @has_sifted(old self, fresh[..index], refused)
 
-    @add(message) catch Contradiction(found) { refused.push(found) }
+    match verdicts.get(index) else panic("each hop has a verdict") {
+      :accepted => _ = @held.add(message)
+      :refused(back) => refused.push(@refutation(message, back))
+    }
   }
 
   refused

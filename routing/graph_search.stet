@@ -5,7 +5,7 @@ part of graph
 
 // Stops that are joined by steps with no slack are visited as one group, and share its gain. A
 // stop's mark is the number of its visit.
-type Search { gains: List<Integer>, visits: List<Visit>, marks: Marks, queue: Heap<Offer> }
+pub type Search { gains: List<Integer>, visits: List<Visit>, marks: Marks, queue: Heap<Offer> }
 
 // The stop is on this side of the one in visit number `toward`, which is next on the way to where
 // the search started.
@@ -14,36 +14,68 @@ type Approach { stop: Size, side: Side, toward: Size? }
 type Visit { approach: Approach, group: Size }
 type Offer { approach: Approach, gain: Integer }
 
+// A route, and its lag less any credit for where it ends.
+pub data Found { route: List<Hop>, cost: Integer }
+
 // Returns the route with the least lag between places on two clocks, if the total of its slack is
 // less than `gain`.
 pub fn Graph.route_between(self, from: Place, to: Place, gain: Integer) -> List<Hop>? {
   if gain.sign() <= 0 { return none }
 
   var search = Search(self)
-  for next in to.neighbors {
-    approach = Approach { stop: next.stop, side: next.side, toward: none }
-    search.offer(approach, gain, @slack_from(next, to))
+  search.start_at(self, to, gain)
+  search.most_gainful(self, from)?.0
+}
+
+// Starts a search for routes that end at any of these events, each of which has its own credit.
+pub fn Graph.search_to(self, ends: [(Event, Integer)]) -> Search {
+  var search = Search(self)
+  for (event, credit) in ends {
+    end = @place(event)
+    search.start_at(self, end, @scale.horizon.add(end.time).add(credit))
   }
 
-  first_steps = from.neighbors.map(next => Step { stop: next.stop, slack: @slack_to(from, next) })
+  search
+}
+
+// Returns the cheapest route from an event on another clock, in a search that `search_to` started.
+// Each call goes on from where the last got to.
+pub fn Search.cheapest_from(edit self, graph: Graph, event: Event) -> Found? {
+  from = graph.place(event)
+  (route, left) = try @most_gainful(graph, from)
+  Found { route, cost: graph.scale.horizon.add(from.time).sub(left) }
+}
+
+fn Search.start_at(edit self, graph: Graph, end: Place, gain: Integer) {
+  for next in end.neighbors {
+    approach = Approach { stop: next.stop, side: next.side, toward: none }
+    @offer(approach, gain, graph.slack_from(next, end))
+  }
+}
+
+// Returns the route from a place that leaves the most gain, and that gain.
+fn Search.most_gainful(edit self, graph: Graph, from: Place) -> (List<Hop>, Integer)? {
+  first_steps =
+    from.neighbors.map(next => Step { stop: next.stop, slack: graph.slack_to(from, next) })
   var best: Size? = none, most_left = Integer.from_int(0)
-  for _ in 0..@stops.size {
-    if not search.advance(self, most_left) { break }
+  for _ in 0..=graph.stops.size {
     for step in first_steps {
-      number = search.marks.get(step.stop) else continue
-      left = search.gain(search.visit(number).group).sub(step.slack)
+      number = @marks.get(step.stop) else continue
+      left = @gain(@visit(number).group).sub(step.slack)
       if left.compare(most_left) > 0 { (best, most_left) = (number, left) }
     }
+
+    if not @advance(graph, most_left) { break }
   }
 
   var route = List<Hop>(), next: Size? = try best
-  for _ in 0..search.visits.size {
-    Approach { stop, side, toward } = search.visit(next else break).approach
-    if side == :across { route.push(@hop(stop / 2)) }
+  for _ in 0..@visits.size {
+    Approach { stop, side, toward } = @visit(next else break).approach
+    if side == :across { route.push(graph.hop(stop / 2)) }
     next = toward
   }
 
-  route
+  (route, most_left)
 }
 
 fn Search.new(graph: Graph) -> Search {
@@ -70,8 +102,7 @@ fn has_more_gain(a: Offer, b: Offer) -> Bool { a.gain.compare(b.gain) > 0 }
 
 // Visits the next group, or returns false if there's none whose gain is more than `least`.
 fn Search.advance(edit self, graph: Graph, least: Integer) -> Bool {
-  Offer { approach: first, gain } = @best_offer() else return false
-  if gain.compare(least) <= 0 { return false }
+  Offer { approach: first, gain } = @best_offer(least) else return false
 
   // A step that has slack waits until the group is whole, since most turn out to be inside it.
   var waiting = List<Approach>()
@@ -104,8 +135,10 @@ inline fn Search.record(edit self, approach: Approach) {
   @visits.push(Visit { approach, group: @gains.size })
 }
 
-fn Search.best_offer(edit self) -> Offer? {
-  while @queue.pop(has_more_gain) is some(offer) {
+fn Search.best_offer(edit self, least: Integer) -> Offer? {
+  for _ in 0..@queue.size {
+    if (try @queue.peek()).gain.compare(least) <= 0 { break }
+    offer = try @queue.pop(has_more_gain)
     if not @has_visited(offer.approach.stop) { return offer }
   }
 

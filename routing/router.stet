@@ -1,10 +1,12 @@
 // Finds the routes of messages that show one event to have come before another.
 
+part router_in_turn
+
 import big { Integer }
 import random
 import ../failures { NoRange }
 import ../limit { Limit }
-import ./graph { Graph, follow }
+import ./graph { Graph, Place, follow }
 import ./hop { Event, Hop, ShortcutName, Stage }
 import ./rivals { winners }
 import ./scale { Scale }
@@ -171,9 +173,7 @@ fn find_route(
   most: Integer,
 ) -> List<Stage>? {
   (start, mirrored_end) = (forward.place(from), backward.place(to.mirrored()))
-  if start.time.add(mirrored_end.time).compare(most) < 0 {
-    return forward.route_from(start) + mirrored(backward.route_from(mirrored_end))
-  }
+  if by_reference(forward, backward, start, mirrored_end, most) is some(route) { return route }
 
   // Either graph can find the route, and the one that has less slack to spend has less to search.
   (end, mirrored_start) = (forward.place(to), backward.place(from.mirrored()))
@@ -186,6 +186,17 @@ fn find_route(
   mirrored(stages_of(try backward.route_between(mirrored_end, mirrored_start, mirrored_gain)))
 }
 
+fn by_reference(
+  forward: Graph,
+  backward: Graph,
+  start: Place,
+  mirrored_end: Place,
+  most: Integer,
+) -> List<Stage>? {
+  if start.time.add(mirrored_end.time).compare(most) >= 0 { return none }
+  forward.route_from(start) + mirrored(backward.route_from(mirrored_end))
+}
+
 // Returns a route that orders two events, and has no shortcut that could hide a loop.
 fn find_plain_route(forward: Graph, backward: Graph, from: Event, to: Event) -> List<Stage>? {
   stages_of(hops_along(forward, backward, try find_route(forward, backward, from, to, zero())))
@@ -196,9 +207,8 @@ fn hops_along(forward: Graph, backward: Graph, route: [Stage]) -> List<Hop> {
   for stage in route {
     match stage {
       :hop(hop) => hops.push(hop)
-      :shortcut(by) if by.name.is_mirrored => {
-        for hop in reverse backward.hops_within(by.name.hop) { hops.push(hop.mirrored()) }
-      }
+      :shortcut(by) if by.name.is_mirrored =>
+        hops.append(mirrored_hops(backward.hops_within(by.name.hop)))
       :shortcut(by) => hops.append(forward.hops_within(by.name.hop))
     }
   }
@@ -223,5 +233,7 @@ fn without_loop(take hops: List<Hop>) -> List<Hop> {
 fn stages_of(hops: [Hop]) -> List<Stage> { hops.map(hop => Stage.hop(hop)) }
 
 fn mirrored(route: [Stage]) -> List<Stage> { route.reversed().map(stage => stage.mirrored()) }
+
+fn mirrored_hops(route: [Hop]) -> List<Hop> { route.reversed().map(hop => hop.mirrored()) }
 
 fn zero() -> Integer { Integer.from_int(0) }

@@ -60,3 +60,46 @@ test "settling hops together fails just when adding them in turn does" (seed: In
   (router, hops) = (drifting_clocks(edit rng), drawn_hops(20, edit rng))
   expect (router.settled_with(hops) is none) == (router.first_loop(hops) is not none)
 }
+
+// A log in order of device, in which a few stamps are far too early. Some clocks never hear from
+// the reference, and a hop may come twice.
+fn spoiled_log(edit rng: random.Rng) -> List<Hop> {
+  lowest = rng.below(2)
+  var hops = List.filled_by(120, _ => {
+    (pair, sent) = (rng.sample([0, 1, 2, 3][lowest..], 2), rng.below(9_000))
+    hop(pair[0], sent, pair[1], sent + rng.below(20) - if rng.chance(0.03) { 300 } else { 0 })
+  })
+
+  hops.append(rng.sample(hops, 3))
+  is_by_link = rng.chance(0.7)
+  hops.sorted_by(drawn => {
+    (-drawn.from.clock, if is_by_link { drawn.to.clock } else { 0 }, drawn.from.position)
+  })
+}
+
+test "verdicts that are foreseen are those of adding each hop in turn" (seed: Int) {
+  var rng = random.new(seed)
+  var router = drifting_clocks(edit rng)
+  hops = spoiled_log(edit rng)
+  for at, next in hops {
+    if at % 10 == 0 {
+      var singly = copy router, together = copy router, verdicts = List<Verdict>()
+      _ = together.add_foreseen(hops[at..], router.foresee(hops[at..]), edit verdicts)
+      for ahead, verdict in verdicts { expect verdict == verdict_of(singly.add(hops[at + ahead])) }
+    }
+
+    _ = router.add(next)
+  }
+}
+
+test "a log that's added in turn gets the verdicts of adding each hop" (seed: Int) {
+  var rng = random.new(seed)
+  var singly = drifting_clocks(edit rng)
+  var together = copy singly
+  hops = spoiled_log(edit rng)
+  expect together.add_in_turn(hops) == hops.map(next => verdict_of(singly.add(next)))
+}
+
+fn verdict_of(back: List<Hop>?) -> Verdict {
+  if back is some(route) { :refused(route) } else { :accepted }
+}

@@ -1,0 +1,124 @@
+// Adds hops in turn, as `add` would, but judges a run from one clock together where that's quicker.
+//
+// A device's log can have thousands of refusals in a row, whose loops all go back by way of the
+// same distant message. A search for each would cover most of the day, and two will do for them
+// all.
+
+part of router
+
+// A hop that's refused has the rest of its loop.
+pub type Verdict = accepted | refused(List<Hop>)
+
+// Two searches don't pay for fewer hops than this.
+const shortest_run = 4
+
+// A hop that moves this many stops costs about as much as a search.
+const costly_moves = 1_000
+
+// Returns a verdict for each hop.
+pub fn Router.add_in_turn(edit self, hops: [Hop]) -> List<Verdict> {
+  var verdicts = List<Verdict>(), was_costly = false, last_run: Size = 1
+  for at, hop in hops {
+    if at < verdicts.size { continue }
+
+    // The second search is slower for a longer run, so runs only grow while they're foreseen.
+    run = hops[at..].first_items(shortest_run * (last_run + 1))
+    foreseen: List<Verdict> = if was_costly { @foresee(run) } else { [] }
+    if not foreseen.is_empty() {
+      last_run = foreseen.size
+      was_costly = @add_foreseen(run, foreseen, edit verdicts)
+    } else if @route_that_orders(hop.to, hop.from) is some(back) {
+      verdicts.push(:refused(@hops_along(back)))
+      was_costly = true
+    } else {
+      verdicts.push(:accepted)
+      was_costly = @insert(hop) > costly_moves
+    }
+  }
+
+  verdicts
+}
+
+// Returns whether any hop was refused or costly. Between two refusals, the order of the accepted
+// ones doesn't matter.
+fn Router.add_foreseen(
+  edit self,
+  run: [Hop],
+  foreseen: [Verdict],
+  edit verdicts: List<Verdict>,
+) -> Bool {
+  var accepted = List<Hop>()
+  for at, hop in run {
+    match foreseen.get(at) else break {
+      :accepted => {
+        accepted.push(hop)
+        verdicts.push(:accepted)
+      }
+      :refused(best) => {
+        @insert_all(replace(edit accepted, []))
+        verdicts.push(:refused(@way_back_by_reference(hop) else best))
+      }
+    }
+  }
+
+  @insert_all(accepted) or accepted.size < foreseen.size
+}
+
+// Returns whether any of the hops was costly.
+fn Router.insert_all(edit self, hops: [Hop]) -> ignorable Bool {
+  var was_costly = false
+  for hop in @worth_adding(hops) {
+    if @insert(hop) > costly_moves { was_costly = true }
+  }
+
+  was_costly
+}
+
+// If there's one that refutes the hop, `add` prefers it to the best route of all.
+fn Router.way_back_by_reference(self, hop: Hop) -> List<Hop>? {
+  (start, mirrored_end) = (@forward.place(hop.to), @backward.place(hop.from.mirrored()))
+  @hops_along(try by_reference(@forward, @backward, start, mirrored_end, zero()))
+}
+
+// Returns verdicts on the first few hops, as far as it can be sure of them. A refusal has the best
+// route back, which stays the best after the hops before it are accepted.
+//
+// One search finds the best route from the first hop's end to each hop's start. The other finds the
+// cheapest from each hop's end to any of those starts, with that first lag as its credit. No route
+// back can have less lag than its cost and its own credit together. And it has just that lag if the
+// two routes meet, since it can then begin as one and end as the other.
+fn Router.foresee(self, hops: [Hop]) -> List<Verdict> {
+  first = hops.first() else return []
+  run = hops[..hops.find_where(hop => hop.from.clock != first.from.clock) else hops.size]
+  if run.size < shortest_run or @way_back_by_reference(first) is not none { return [] }
+
+  var outward = @backward.search_to([(first.to.mirrored(), zero())])
+  var outs = List<(Hop, List<Hop>, Integer)>()
+  for hop in run {
+    found = outward.cheapest_from(@backward, hop.from.mirrored()) else break
+    outs.push((hop, mirrored_hops(found.route), found.cost))
+  }
+
+  // With no route back at all, no more hops on the same link can make one.
+  if outs.is_empty() {
+    on_link = run.find_where(hop => hop.to.clock != first.to.clock) else run.size
+    return List.filled(on_link, Verdict.accepted)
+  }
+
+  var inward = @forward.search_to(outs.map(((hop, _, credit)) => (hop.from, credit)))
+  var verdicts = List<Verdict>()
+  for at, (hop, out, credit) in outs {
+    found = inward.cheapest_from(@forward, hop.to) else break
+    if found.cost.add(credit).compare(Integer.from_i128(hop.hair)) >= 0 {
+      verdicts.push(:accepted)  // And it makes no route cheaper, so later verdicts still hold.
+    } else if at == 0 {
+      verdicts.push(:refused(out))
+    } else if Set.of(out).has_any(Set.of(found.route)) {
+      verdicts.push(:refused(without_loop(found.route + out)))
+    } else {
+      break
+    }
+  }
+
+  verdicts
+}
