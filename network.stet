@@ -17,6 +17,9 @@ import ./truth { World }
 // A batch is tried on a copy, which doesn't pay if the network holds this many times as much.
 const batch_ratio = 64
 
+// Nor does it pay within this many messages of a refusal, since a fault seldom causes just one.
+const refusal_spacing = 100
+
 // The router numbers the clocks in the order that they joined, and has a hop for each held message
 // that a best route could take.
 pub type Network {
@@ -258,23 +261,31 @@ pub fn Network.add_consistent(edit self, messages: [Message]) -> List<Contradict
 }
 
 // Order only matters among messages that disagree, so this adds any stretch that agrees at once.
-fn Network.add_in_halves(edit self, messages: [Message]) -> List<Contradiction> {
+fn Network.add_in_halves(
+  edit self,
+  messages: [Message],
+  follows_refusal: Bool = false,
+) -> List<Contradiction> {
   proved require every message in messages { @can_carry(message) }
   decreases messages.size
   claim @has_sifted(old self, messages, result)
 
   if messages.size <= 1 + @held.size / batch_ratio { return @add_in_turn(messages) }
 
-  fresh = Set.of(messages).difference(@held)
-  if @router.with_all(@hops_of(fresh)) is some(router) {
-    @router = router
-    @held.add_all(fresh)
-    return []
+  if not follows_refusal {
+    fresh = Set.of(messages).difference(@held)
+    if @router.with_all(@hops_of(fresh)) is some(router) {
+      @router = router
+      @held.add_all(fresh)
+      return []
+    }
   }
 
   middle = messages.size / 2
-  refused = @add_in_halves(messages[..middle])
-  refused + @add_in_halves(messages[middle..])
+  refused = @add_in_halves(messages[..middle], follows_refusal)
+  has_just_refused =
+    messages[..middle].last_items(refusal_spacing).any(message => not @held.has(message))
+  refused + @add_in_halves(messages[middle..], has_just_refused)
 }
 
 fn Network.add_in_turn(edit self, messages: [Message]) -> List<Contradiction> {
