@@ -34,6 +34,11 @@ pub fn Hop.new(message: Message, sender: Int, receiver: Int) -> Hop {
   }
 }
 
+// Returns true if the two go the same way between the same clocks.
+pub fn Hop.shares_a_link(self, other: Hop) -> Bool {
+  @from.clock == other.from.clock and @to.clock == other.to.clock
+}
+
 pub fn Hop.mirrored(self) -> Hop { Hop { ..self, from: @to.mirrored(), to: @from.mirrored() } }
 
 // Stands for several hops of a route, and the walks between them.

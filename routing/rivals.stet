@@ -24,7 +24,7 @@ fn swept(take hops: List<Hop>, scale: Scale) -> List<Hop> {
 
 // Returns true if walking to the rival, taking it and walking back has less lag than the hop has.
 fn beats(rival: Hop, hop: Hop, scale: Scale) -> Bool {
-  if rival.from.clock != hop.from.clock or rival.to.clock != hop.to.clock { return false }
+  if not rival.shares_a_link(hop) { return false }
 
   (lag, end) = follow(scale, hop.from, [Stage.hop(rival)])
   lag.add(scale.lag(end, hop.to.position)).add(Integer.from_i128(hop.hair)).sign() < 0

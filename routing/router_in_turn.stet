@@ -1,4 +1,4 @@
-// Adds hops in turn, as `add` would, but judges a run from one clock together where that's quicker.
+// Adds hops in turn, as `add` would, but judges a run on one link together where that's quicker.
 //
 // A device's log can have thousands of refusals in a row, whose loops all go back by way of the
 // same distant message. A search for each would cover most of the day, and two will do for them
@@ -89,7 +89,7 @@ fn Router.way_back_by_reference(self, hop: Hop) -> List<Hop>? {
 // two routes meet, since it can then begin as one and end as the other.
 fn Router.foresee(self, hops: [Hop]) -> List<Verdict> {
   first = hops.first() else return []
-  run = hops[..hops.find_where(hop => hop.from.clock != first.from.clock) else hops.size]
+  run = hops[..hops.find_where(hop => not hop.shares_a_link(first)) else hops.size]
   if run.size < shortest_run or @way_back_by_reference(first) is not none { return [] }
 
   var outward = @backward.search_to([(first.to.mirrored(), zero())])
@@ -100,10 +100,7 @@ fn Router.foresee(self, hops: [Hop]) -> List<Verdict> {
   }
 
   // With no route back at all, no more hops on the same link can make one.
-  if outs.is_empty() {
-    on_link = run.find_where(hop => hop.to.clock != first.to.clock) else run.size
-    return List.filled(on_link, Verdict.accepted)
-  }
+  if outs.is_empty() { return List.filled(run.size, Verdict.accepted) }
 
   var inward = @forward.search_to(outs.map(((hop, _, credit)) => (hop.from, credit)))
   var verdicts = List<Verdict>()
