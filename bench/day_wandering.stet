@@ -21,6 +21,8 @@ pub data Wander {
   seconds: Int = 60,
   links: Links = :ring,
   hub_hours: List<Int> = [0],
+  // In microseconds. The shortest is 50, and routes tie if it's the same.
+  longest_delay: Int = 200,
 }
 
 pub fn Wander.draw(edit rng: random.Rng) -> Wander {
@@ -29,6 +31,7 @@ pub fn Wander.draw(edit rng: random.Rng) -> Wander {
     seconds: rng.choice([2, 10, 60, 600]) else never,
     links: rng.choice(Links.all) else never,
     hub_hours: List.filled_by(rng.between(1, 3), _ => rng.between(0, 24)),
+    longest_delay: rng.choice([50, 200]) else never,
   }
 }
 
@@ -37,7 +40,7 @@ pub fn Day.wandering(wander: Wander, edit rng: random.Rng) -> Day {
   var arrivals = List<(Int, Message)>()
   for (client, server, sent) in wander.requests(edit rng) {
     arrivals.extend(exchange(crystals[client], crystals[server], sent, () => {
-      rng.between(50 * microsecond, 200 * microsecond)
+      rng.between(50 * microsecond, wander.longest_delay * microsecond)
     }))
   }
 

@@ -1,23 +1,31 @@
 // Finds all of the best routes at once, for a batch that's slow to add a hop at a time.
 //
 // This is policy iteration. Each round works out every stop's time by its exit, and gives it a
-// better exit if it can. A day takes a few dozen rounds, however long its routes are.
+// better exit if it can. A day takes a few dozen rounds, however long its routes are. If many
+// routes nearly tie it takes a few hundred, but few stops move in most of those.
 
 part of graph
 
-// The latest time of each stop, once it's known.
-type Times { by_stop: List<Integer?> }
-
-fn Times.has(self, stop: Int) -> Bool { 0 <= stop < @by_stop.size and @by_stop[stop] is not none }
+// Each stop's latest time so far, and whether that has changed since the steps into it were tried.
+type Times { by_stop: List<Integer>, has_moved: List<Bool> }
 
 fn Times.at(self, stop: Int) -> read Integer {
-  if not 0 <= stop < @by_stop.size { panic("each stop has a slot") }
-  @by_stop[stop] else panic("times are found in order")
+  @by_stop.get(stop) else panic("each stop has a time")
 }
 
 fn Times.set(edit self, stop: Int, take time: Integer) {
-  if not 0 <= stop < @by_stop.size { panic("each stop has a slot") }
-  @by_stop[stop] = time
+  edit known = @by_stop.get(stop) else panic("each stop has a time")
+  known = time
+  flag(edit @has_moved, stop)
+}
+
+fn is_flagged(flags: [Bool], stop: Int) -> Bool {
+  flags.get(stop) else panic("each stop has a flag")
+}
+
+fn flag(edit flags: [Bool], stop: Int) {
+  edit flagged = flags.get(stop) else panic("each stop has a flag")
+  flagged = true
 }
 
 // A step along a clock, from the stop `from` to the stop `to`. It comes in on this side of `to`.
@@ -34,9 +42,15 @@ pub fn Graph.with_all(take self, hops: [Hop]) -> Graph? {
 
   // Each round gets at least one more step of every best route right.
   walks = @walks()
+  var times = Times {
+    by_stop: List.filled(@stops.size, Integer.from_int(0)),
+    has_moved: List.filled(@stops.size, true),
+  }
+
   for _ in 0..=@stops.size {
-    var times = try @times()
-    if not @improve_exits(walks, edit times) {
+    if not @follow_exits(edit times) { return none }
+    @improve_exits(walks, edit times)
+    if not times.has_moved.has(true) {
       @set_slacks(walks, times)
       @renew_all_shortcuts()
       return self
@@ -63,24 +77,31 @@ fn Graph.walks(self) -> List<Walk> {
   walks
 }
 
-// Returns none if the exits go around a loop. Each was an improvement, so its lag is negative.
-fn Graph.times(self) -> Times? {
-  var times = Times { by_stop: List.filled(@stops.size, none) }, waiting = List<Int>()
+// Works out the time of each stop whose route has changed. Returns false if the exits go around a
+// loop. Each was an improvement, so its lag is negative.
+fn Graph.follow_exits(self, edit times: Times) -> Bool {
+  var is_done = List.filled(@stops.size, false), waiting = List<Int>()
   for start in 0..@stops.size {
     // A stop has to wait for the one at the end of its exit.
     var stop = start
     for _ in 0..=@stops.size {
-      if times.has(stop) { break }
-      if waiting.size > @hops.size { return none }
+      if is_flagged(is_done, stop) { break }
+      if waiting.size > @hops.size { return false }
       waiting.push(stop)
       stop = 2 * (@stop(stop).exit else break) + 1
     }
 
-    for next in reverse waiting { times.set(next, @time_of(next, times)) }
+    var has_moved = is_flagged(times.has_moved, stop)
+    for next in reverse waiting {
+      has_moved = has_moved or is_flagged(times.has_moved, next)
+      if has_moved { times.set(next, @time_of(next, times)) }
+      flag(edit is_done, next)
+    }
+
     waiting.clear()
   }
 
-  times
+  true
 }
 
 fn Graph.time_of(self, stop: Int, times: Times) -> Integer {
@@ -98,33 +119,28 @@ fn Graph.time_along(self, walk: Walk, times: Times) -> Integer {
   @scale.lag(walk.start, walk.end).add(times.at(walk.to))
 }
 
-// Returns false if no stop has a better exit.
-fn Graph.improve_exits(edit self, walks: [Walk], edit times: Times) -> Bool {
-  var has_improved = false
+// Tries each step into a stop that has moved. Afterward, those that have moved have a new exit.
+fn Graph.improve_exits(edit self, walks: [Walk], edit times: Times) {
+  had_moved = replace(edit times.has_moved, List.filled(@stops.size, false))
   for hop in 0..@hops.size {
-    if @try_exit(2 * hop, hop, @time_across(hop, times), edit times) { has_improved = true }
+    if is_flagged(had_moved, 2 * hop + 1) {
+      @try_exit(2 * hop, hop, @time_across(hop, times), edit times)
+    }
   }
 
   for walk in walks {
+    if not is_flagged(had_moved, walk.to) and not is_flagged(times.has_moved, walk.to) { continue }
     exit = @stop(walk.to).exit
-    if exit == @stop(walk.from).exit { continue }
-    if @try_exit(walk.from, exit, @time_along(walk, times), edit times) { has_improved = true }
+    if exit != @stop(walk.from).exit {
+      @try_exit(walk.from, exit, @time_along(walk, times), edit times)
+    }
   }
-
-  has_improved
 }
 
-fn Graph.try_exit(
-  edit self,
-  stop: Int,
-  exit: Size?,
-  take time: Integer,
-  edit times: Times,
-) -> Bool {
-  if time.compare(times.at(stop)) >= 0 { return false }
+fn Graph.try_exit(edit self, stop: Int, exit: Size?, take time: Integer, edit times: Times) {
+  if time.compare(times.at(stop)) >= 0 { return }
   @stop(stop).exit = exit
   times.set(stop, time)
-  true
 }
 
 fn Graph.set_slacks(edit self, walks: [Walk], times: Times) {

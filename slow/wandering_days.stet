@@ -5,9 +5,17 @@ import random
 import ../bench/day { Day, Wander }
 
 fn main() -> u8 {
+  // This has the most routes that nearly tie, which are slow to settle.
+  tied = Wander {
+    course: :seesaw,
+    seconds: 2,
+    links: :one_pair,
+    hub_hours: [0, 24],
+    longest_delay: 50,
+  }
+
   var passed = List<Bool>(), rng = random.new(1)
-  for _ in 0..12 {
-    wander = Wander.draw(edit rng)
+  for wander in [tied] + List.filled_by(12, _ => Wander.draw(edit rng)) {
     passed.push(Day.wandering(wander, edit rng).fits_in_a_minute("{wander}", edit rng))
   }
 
