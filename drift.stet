@@ -512,7 +512,7 @@ pub fn Relation.chain(self, next: Relation) -> Relation fails WrongClock {
   proof chaining_keeps_agreement(
     @forward, onward.forward, forward, @backward, onward.backward, backward,
   )
-  pair_limits = merged(@pair_limits, next.pair_limits.value)
+  pair_limits = merged(@pair_limits, next.pair_limits)
   Relation { source: @source, target: onward.target, forward, backward, pair_limits }
 }
 
@@ -600,7 +600,7 @@ pub fn Relation.intersect(self, other: Relation) -> Relation
   if conflict is some(evidence) { fail contradiction_of(evidence) }
   proof agreement_spreads_from_corners(forward, backward)
 
-  pair_limits = merged(@pair_limits, other.pair_limits.value)
+  pair_limits = merged(@pair_limits, other.pair_limits)
   if find_impossible_loop(forward, pair_limits.value) is some(found) { fail found }
   if find_impossible_loop(backward, pair_limits.value) is some(found) { fail found }
   Relation { source: @source, target: @target, forward, backward, pair_limits }

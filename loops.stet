@@ -27,12 +27,15 @@ pub spec fn are_kept(limits: PairLimits, world: World) -> Bool {
 }
 
 // Returns the limits of both. The first is shared if the other adds nothing to it.
-pub fn merged(take one: Frozen<PairLimits>, other: PairLimits) -> Frozen<PairLimits> {
+pub fn merged(take one: Frozen<PairLimits>, other: Frozen<PairLimits>) -> Frozen<PairLimits> {
   claim every world: World {
-    if are_kept(old one.value, world) and are_kept(other, world) { are_kept(result.value, world) }
+    if are_kept(old one.value, world) and are_kept(other.value, world) {
+      are_kept(result.value, world)
+    }
   }
 
-  for pair, limit in other {
+  if one == other { return other }
+  for pair, limit in other.value {
     var tighter = limit
     if one.value.get(pair) is some(known) {
       if known == limit or known.is_within(limit) { continue }
@@ -45,8 +48,9 @@ pub fn merged(take one: Frozen<PairLimits>, other: PairLimits) -> Frozen<PairLim
   one
 }
 
-// Returns the messages that one of the bound's routes takes more than once, if the limits show that
-// they can't all be honest.
+// Returns the messages that a route takes more than once, if the limits show that they can't all be
+// honest. This is slow, so it only checks the longest route that goes twice around a loop. One
+// that's running away soon is that.
 pub fn find_impossible_loop(bound: Bound, limits: PairLimits) -> Contradiction? {
   claim if result is some(found) { found.names_each_once() }
   claim every world: World {
@@ -62,17 +66,33 @@ pub fn find_impossible_loop(bound: Bound, limits: PairLimits) -> Contradiction? 
   }
 
   curve = try bound.curve
-  var cleared = Set<List<Message>>()
+  var suspects = List<Message>(), longest = shortest_double_loop - 1
   for index in 0..curve.piece_count() {
+    invariant longest >= shortest_double_loop - 1
+    invariant suspects.is_empty() or are_taken_again(suspects, bound)
+
     evidence = curve.evidence_of(index)
-    if evidence.size < shortest_double_loop { continue }
+    if evidence.size <= longest { continue }
     messages = taken_again(evidence)
-    if has_loop(messages) and cleared.add(messages) and are_impossible(messages, limits) {
-      return Contradiction { messages }
-    }
+    if has_loop(messages) { (suspects, longest) = (messages, evidence.size) }
   }
 
-  none
+  if suspects.is_empty() or not are_impossible(suspects, limits) { return none }
+  Contradiction { messages: suspects }
+}
+
+// Whether these messages are all on one of the bound's routes, which is long enough to repeat them.
+spec fn are_taken_again(messages: List<Message>, bound: Bound) -> Bool {
+  found = Contradiction { messages }
+  found.names_each_once()
+    and (every world: World {
+      if rests_on_honest(bound.curve, world) { are_honest_in(messages, world) }
+    })
+    and every given: List<Message>, links: Int {
+      if draws_on(bound.curve, given, links) {
+        links >= shortest_double_loop and found.is_drawn_from(given, links)
+      }
+    }
 }
 
 fn taken_again(evidence: Evidence) -> List<Message> {
@@ -100,22 +120,41 @@ fn has_loop(messages: [Message]) -> Bool {
   not left.is_empty()
 }
 
-// Returns true if tightening all of the clocks' bounds through each other, with just these
-// messages, leads to a contradiction.
 fn are_impossible(messages: [Message], limits: PairLimits) -> Bool {
   claim every world: World {
     if are_kept(limits, world) and are_honest_in(messages, world) { not result }
   }
 
-  var mesh = Mesh { bounds: Map() }, clocks = Set<Text>()
+  // The limits among the messages' own clocks usually settle it, and are far quicker to go through.
+  own = Set.of(messages.flat_map(message => [message.sender, message.receiver]))
+  var near = copy limits
+  near.retain((pair, _) => own.has(pair.0) and own.has(pair.1))
+  are_refuted(messages, own, near)
+    or (near.size < limits.size and are_refuted(messages, own, limits))
+}
+
+// Returns true if tightening the clocks' bounds through each other, with just these messages, leads
+// to a contradiction.
+fn are_refuted(messages: [Message], own: Set<Text>, limits: PairLimits) -> Bool {
+  claim every world: World {
+    if are_kept(limits, world) and are_honest_in(messages, world) { not result }
+  }
+
+  var mesh = Mesh { bounds: Map() }, clocks = copy own
   for (source, target), limit in limits {
-    invariant every world: World {
-      if are_kept(limits, world) { mesh.is_true_in(world) }
-    }
+    invariant mesh.follows_from(messages, limits)
 
     clocks.extend([source, target])
     if not mesh.learn(source, target, Bound(limit)) { return true }
     if not mesh.learn(target, source, Bound(limit.reversed())) { return true }
+  }
+
+  // Any other clock has only its limits to pass on, so it's gone through once and then left out.
+  for other in clocks.difference(own) {
+    invariant mesh.follows_from(messages, limits)
+
+    clocks.swap_remove(other)
+    if not mesh.tighten_through(other, clocks) { return true }
   }
 
   for _ in 0..most_rounds {
