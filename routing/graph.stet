@@ -175,41 +175,52 @@ fn Graph.push_stop(edit self, take stop: Stop, event: Event, time: Integer) {
 fn Graph.tighten(edit self, start: Size, gain: Integer) -> Size {
   zero = Integer.from_int(0)
   var search = Search(self)
-  search.offer(Approach { stop: start, side: :across, toward: none }, gain, zero)
+  search.offer(Visit { stop: start, side: :across, toward: none }, gain, zero)
   for _ in 0..@stops.size {
     if not search.advance(self, zero) { break }
   }
 
-  // For each visit, this is the highest rank on its route up to the first exit that changed. A
-  // shortcut from a lower rank ends before that, and so is still right.
-  var highest_ranks = List<Rank>()
-  for Visit { approach: Approach { stop, side, toward }, group } in search.visits {
-    var exit: Size? = stop / 2, highest: Rank = 0
-    if toward is some(next) {
-      highest = highest_ranks.get(next) else panic("a visit is toward an earlier one")
-      if side != :across { exit = @stop(search.visit(next).approach.stop).exit }
+  var turns = List<Turn>()
+  turns.reserve(search.visits.size)
+  for group in search.groups {
+    for number in group.start..group.end {
+      visit = search.visit(number)
+      turns.push(@turn(visit, turns))
+      @shift_slack(visit.stop, group, search)
     }
-
-    if side == :across { highest = max(highest, rank(stop / 2)) }
-    if replace(edit @stop(stop).exit, exit) != exit { highest = 0 }
-    highest_ranks.push(highest)
-    if stop % 2 == 1 and highest < rank(stop / 2) { @renew_shortcut(stop / 2) }
-    @shift_slack(stop, group, search)
   }
 
   search.visits.size
 }
 
+// A visited stop's exit, and the highest rank on its route up to the first exit that changed. A
+// shortcut from a lower rank ends before that, and so is still right.
+type Turn { exit: Size?, highest: Rank }
+
+// Points a stop toward where the search started, given the turns of the visits before it.
+inline fn Graph.turn(edit self, visit: Visit, earlier: [Turn]) -> Turn {
+  hop = visit.stop / 2
+  var turn = Turn { exit: hop, highest: 0 }
+  if visit.toward is some(next) {
+    turn = earlier.get(next) else panic("a visit is toward an earlier one")
+    if visit.side == :across {
+      turn = Turn { exit: hop, highest: max(turn.highest, rank(hop)) }
+    }
+  }
+
+  if replace(edit @stop(visit.stop).exit, turn.exit) != turn.exit { turn.highest = 0 }
+  if visit.stop % 2 == 1 and turn.highest < rank(hop) { @renew_shortcut(hop) }
+  turn
+}
+
 // A stop's gain comes out of the slack of each step into it, and goes to each step out of it.
 // Within a group, those cancel.
-inline fn Graph.shift_slack(edit self, stop: Size, group: Size, search: Search) {
+inline fn Graph.shift_slack(edit self, stop: Size, group: Group, search: Search) {
   for side in Side.all {
     other = @beside(stop, side) else continue
-    if search.marks.get(other) is some(number) and search.visit(number).group == group { continue }
-    if edit @step(stop, side) is some(step) { step.slack = step.slack.sub(search.gain(group)) }
-    if edit @step(other, side.opposite()) is some(step) {
-      step.slack = step.slack.add(search.gain(group))
-    }
+    if search.marks.get(other) is some(number) and group.start <= number < group.end { continue }
+    if edit @step(stop, side) is some(step) { step.slack = step.slack.sub(group.gain) }
+    if edit @step(other, side.opposite()) is some(step) { step.slack = step.slack.add(group.gain) }
   }
 }
 

@@ -5,14 +5,16 @@ part of graph
 
 // Stops that are joined by steps with no slack are visited as one group, and share its gain. A
 // stop's mark is the number of its visit.
-pub type Search { gains: List<Integer>, visits: List<Visit>, marks: Marks, queue: Heap<Offer> }
+pub type Search { groups: List<Group>, visits: List<Visit>, marks: Marks, queue: Heap<Offer> }
+
+// A group has the visits from `start` up to `end`.
+type Group { start: Size, end: Size, gain: Integer }
 
 // The stop is on this side of the one in visit number `toward`, which is next on the way to where
 // the search started.
-type Approach { stop: Size, side: Side, toward: Size? }
+type Visit { stop: Size, side: Side, toward: Size? }
 
-type Visit { approach: Approach, group: Size }
-type Offer { approach: Approach, gain: Integer }
+type Offer { visit: Visit, gain: Integer }
 
 // A route, and its lag less any credit for where it ends.
 pub data Found { route: List<Hop>, cost: Integer }
@@ -48,8 +50,8 @@ pub fn Search.cheapest_from(edit self, graph: Graph, event: Event) -> Found? {
 
 fn Search.start_at(edit self, graph: Graph, end: Place, gain: Integer) {
   for next in end.neighbors {
-    approach = Approach { stop: next.stop, side: next.side, toward: none }
-    @offer(approach, gain, graph.slack_from(next, end))
+    visit = Visit { stop: next.stop, side: next.side, toward: none }
+    @offer(visit, gain, graph.slack_from(next, end))
   }
 }
 
@@ -61,7 +63,7 @@ fn Search.most_gainful(edit self, graph: Graph, from: Place) -> (List<Hop>, Inte
   for _ in 0..=graph.stops.size {
     for step in first_steps {
       number = @marks.get(step.stop) else continue
-      left = @gain(@visit(number).group).sub(step.slack)
+      left = @gain_at(number).sub(step.slack)
       if left.compare(most_left) > 0 { (best, most_left) = (number, left) }
     }
 
@@ -70,7 +72,7 @@ fn Search.most_gainful(edit self, graph: Graph, from: Place) -> (List<Hop>, Inte
 
   var route = List<Hop>(), next: Size? = try best
   for _ in 0..@visits.size {
-    Approach { stop, side, toward } = @visit(next else break).approach
+    Visit { stop, side, toward } = @visit(next else break)
     if side == :across { route.push(graph.hop(stop / 2)) }
     next = toward
   }
@@ -79,22 +81,24 @@ fn Search.most_gainful(edit self, graph: Graph, from: Place) -> (List<Hop>, Inte
 }
 
 fn Search.new(graph: Graph) -> Search {
-  Search { gains: [], visits: [], marks: Marks(graph.stops.size), queue: Heap() }
+  Search { groups: [], visits: [], marks: Marks(graph.stops.size), queue: Heap() }
 }
 
-fn Search.gain(self, group: Int) -> read Integer {
-  @gains.get(group) else panic("every group has a gain")
+fn Search.gain_at(self, visit: Size) -> read Integer {
+  group = @groups.get(@groups.partition_point(earlier => earlier.end <= visit))
+    else panic("every visit is in a group")
+  group.gain
 }
 
-fn Search.visit(self, number: Int) -> read Visit {
+fn Search.visit(self, number: Int) -> Visit {
   @visits.get(number) else panic("visits are never removed")
 }
 
 fn Search.has_visited(self, stop: Size) -> Bool { @marks.get(stop) is not none }
 
-fn Search.offer(edit self, approach: Approach, gain: Integer, slack: Integer) {
+fn Search.offer(edit self, visit: Visit, gain: Integer, slack: Integer) {
   if slack.compare(gain) < 0 {
-    @queue.push(Offer { approach, gain: gain.sub(slack) }, has_more_gain)
+    @queue.push(Offer { visit, gain: gain.sub(slack) }, has_more_gain)
   }
 }
 
@@ -102,44 +106,44 @@ fn has_more_gain(a: Offer, b: Offer) -> Bool { a.gain.compare(b.gain) > 0 }
 
 // Visits the next group, or returns false if there's none whose gain is more than `least`.
 fn Search.advance(edit self, graph: Graph, least: Integer) -> Bool {
-  Offer { approach: first, gain } = @best_offer(least) else return false
+  Offer { visit: first, gain } = @best_offer(least) else return false
 
   // A step that has slack waits until the group is whole, since most turn out to be inside it.
-  var waiting = List<Approach>()
+  var waiting = List<Visit>()
   start = @visits.size
   @record(first)
   for at in start..graph.stops.size {
-    stop = @visits.get(at)?.approach.stop else break
+    stop = @visits.get(at)?.stop else break
     for side in Side.all {
       step = graph.step(stop, side) else continue
       if @has_visited(step.stop) { continue }
-      approach = Approach { stop: step.stop, side, toward: at }
-      if step.slack.is_zero() { @record(approach) } else { waiting.push(approach) }
+      visit = Visit { stop: step.stop, side, toward: at }
+      if step.slack.is_zero() { @record(visit) } else { waiting.push(visit) }
     }
   }
 
-  for approach in waiting {
-    if not @has_visited(approach.stop)
-        and approach.toward is some(at)
-        and graph.step(@visit(at).approach.stop, approach.side) is some(step) {
-      @offer(approach, gain, step.slack)
+  for visit in waiting {
+    if not @has_visited(visit.stop)
+        and visit.toward is some(at)
+        and graph.step(@visit(at).stop, visit.side) is some(step) {
+      @offer(visit, gain, step.slack)
     }
   }
 
-  @gains.push(gain)
+  @groups.push(Group { start, end: @visits.size, gain })
   true
 }
 
-inline fn Search.record(edit self, approach: Approach) {
-  @marks.set(approach.stop, @visits.size)
-  @visits.push(Visit { approach, group: @gains.size })
+inline fn Search.record(edit self, visit: Visit) {
+  @marks.set(visit.stop, @visits.size)
+  @visits.push(visit)
 }
 
 fn Search.best_offer(edit self, least: Integer) -> Offer? {
   for _ in 0..@queue.size {
     if (try @queue.peek()).gain.compare(least) <= 0 { break }
     offer = try @queue.pop(has_more_gain)
-    if not @has_visited(offer.approach.stop) { return offer }
+    if not @has_visited(offer.visit.stop) { return offer }
   }
 
   none

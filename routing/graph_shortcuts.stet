@@ -12,8 +12,8 @@ type Rank = u32
 // One hop in this many has a rank.
 const rank_spacing = 8
 
-// Keeping a shortcut up to date doesn't pay unless it stands for this many stages.
-const fewest_stages = 6
+// Keeping a shortcut up to date doesn't pay unless it takes this many hops.
+const fewest_hops = 6
 
 // The last hop that a shortcut takes, and its lag. The graph keeps it under its first hop.
 type Span { last: Size, lag: Integer }
@@ -58,14 +58,25 @@ fn Graph.stages_within(self, hop: Size) -> (List<Stage>, Size) {
 fn Graph.renew_shortcut(edit self, hop: Size) {
   if rank(hop) == 0 { return }
 
-  (route, last) = @stages_within(hop)
-  if route.size < fewest_stages {
+  if not @is_worth_a_shortcut(hop) {
     if @spans.swap_remove(hop) is not none { @renewed.swap_remove(hop) }
     return
   }
 
+  (route, last) = @stages_within(hop)
   @spans[hop] = Span { last, lag: follow(@scale, @hop(hop).from, route).0 }
   @renewed.add(hop)
+}
+
+// This is far quicker than making one, which a day of short routes would often do for nothing.
+fn Graph.is_worth_a_shortcut(self, first: Size) -> Bool {
+  var hop = first
+  for _ in 1..fewest_hops {
+    hop = @exit_after(hop) else return false
+    if rank(hop) >= rank(first) { return false }
+  }
+
+  true
 }
 
 // A shortcut only takes others of lower rank, so those are made first.
