@@ -59,9 +59,9 @@ panic in your code. Check figures from outside with `Ppm.of`, `Ppb.of` or `Hertz
 You can chain and intersect many clocks' relations in rounds, and carry on after a contradiction.
 With a bad stamp, a loop of messages can arrive before it left, so that a route looks tighter each
 time that it goes around. The rule is: **`intersect` fails if its result would rest on a route that
-goes twice around messages that it can show aren't all right.** The `Contradiction` names those
-messages, and they're judged by the limits of all of the relations that went into the two. No range
-is right until you leave the bad message out.
+goes twice around messages that it can show aren't all right.** It checks the longest such route
+each way, under the limits of all of the relations that went into the two, and the `Contradiction`
+names the messages that the route repeats. No range is right until you leave the bad message out.
 
 Relations then stop growing within a few rounds, with one rare exception that needs no bad stamp.
 Say that a never drifts from c, nor b from d, and the other pairs are at 100 ppm. By a 0 → b 0 and
@@ -139,6 +139,10 @@ message is no proof that its limit holds. And a bad stamp that's accepted is bel
 wrong, and good messages are refused. If many contradictions name one accepted message, withdraw it
 from a network, or build a relation again without it.
 
+**A batch in order of device can let a bad stamp in first, and so lose many good messages.** In one
+day with ten receive stamps that were a second early, a batch in order of time refused just those
+ten, and one in order of device refused 7,688. So put a batch in order of time if you can.
+
 ## What's proved
 truth.stet describes the clocks that the proofs are about, and the claims are in drift.stet,
 laws.stet, limit.stet and range.stet. This section is about relations, and networks have their own.
@@ -212,7 +216,8 @@ The first two points apply to networks too.
 ## What's proved of a network, and what's tested
 A search that isn't proved finds the route of messages for each end, order and contradiction. Each
 route is **checked on every call** by code that is proved (route.stet), and a wrong one would panic.
-With that check, network.stet proves that:
+A long route has shortcuts, which the same code checks once, when they're made. With those checks,
+network.stet proves that:
 - If the [assumptions](#what-it-assumes) hold, the true reading is inside the range, events are
   never put in the wrong order, and no contradiction is ever reported.
 - A refused message's contradiction is that message and then held ones, in order around a loop. If
@@ -223,9 +228,10 @@ With that check, network.stet proves that:
 - Reasons are held messages, in order along a route between the two clocks.
 
 These are proved outright:
-- A call fails with `WrongClock` exactly when its names are wrong. An edit that fails changes
-  nothing, and nor does adding a held message, withdrawing one that isn't held, or giving a clock
-  the limit that it has.
+- A call fails with `WrongClock` exactly when its names are wrong. If it says that a clock has
+  joined, hasn't joined or is the reference, that's so.
+- An edit that fails changes nothing, and nor does adding a held message, withdrawing one that isn't
+  held, or giving a clock the limit that it has.
 - Changing a limit records the new one. Every message is still held, and every other clock keeps its
   limit.
 - Adding or withdrawing a message leaves the others held. So does a batch, which adds only its own
@@ -236,8 +242,8 @@ These are proved outright:
 "Held" means that a message is on the network's record. The search works from its own copy of the
 messages and limits, which the proofs don't cover. If it lost a message or kept an old limit, a
 range could be too wide, a contradiction could be missed, or a call could panic. That the search
-uses every held message and each present limit, and misses no route, is **only tested**. So are
-these:
+uses each present limit and every held message that could matter, and misses no route, is **only
+tested**. So are these:
 - Each range is the narrowest that's safe, every contradiction is found, and events are ordered
   exactly when one is outside the other's range. These are checked against a plain model of possible
   clocks.
@@ -250,7 +256,7 @@ these:
   those of relations do.
 - No call panics. A network's calls of `panic`, which `stet add` counts, are each for a fault in the
   search.
-- How long calls take. [REVIEWS.md](REVIEWS.md) has cases that are far slower than the times below.
+- How long calls take, and the words of each failure.
 
 If two routes tie, a hash of their messages chooses which is named, and not the order that they came
 in.
@@ -267,6 +273,10 @@ Chaining two such days takes a second, and intersecting that with a third takes 
 intersection is a snapshot, so make it once and convert many readings, and make it again to take in
 its parts' later messages.
 
+Two hundred rounds of tightening five clocks' relations take 0.1 s, with a bad stamp or without.
+Checking a loop is slow if it passes many clocks: with bad stamps among 20 clocks, a round that
+usually takes 0.1 s has taken 25 s.
+
 ### Networks
 bench/network.stet times a day among 20 clocks of 2 to 100 ppm, up to four hops from the reference,
 in which 30 pairs exchange once a minute. Those 86,400 messages take about 170 MB. The times are the
@@ -276,20 +286,41 @@ limits.
 | Job | Time |
 |-|-|
 | Adding them singly, as they happen | 1 to 2 s |
-| Adding them as one batch, in any order | 2 to 4 s |
-| Converting 100,000 readings onto the reference | 2 to 3 s |
-| Comparing 1,000 pairs of events on other clocks, at most a second apart | 0.04 to 1.5 s |
-| Withdrawing a message, which adds all the others again | 2 to 3.5 s |
-| Changing a clock's limit, which adds them all again | 2 to 4 s, or less if it's refused |
+| Adding them as one batch, in any order | 0.2 to 3 s |
+| Converting 100,000 readings onto the reference | 0.6 to 2 s |
+| Comparing 1,000 pairs of events on other clocks, at most a second apart | 0.02 to 1.5 s |
+| Withdrawing a message, which adds all the others again | 0.2 to 3 s |
+| Changing a clock's limit, which adds them all again | 0.2 to 3 s |
 | Joining a clock afterward | up to 0.5 s |
 
+If the clocks' speeds wander and the reference is seldom heard, a route can have thousands of
+messages. Adding such a day, converting and comparing take 2 to 8 s in all, or up to 20 s with one
+batch. Joining 30,000 clocks that share a limit, with an exchange each, takes 0.3 s.
+
 These are slower:
-- **Adding singly while delays fall all day.** A message costs more the more of the past it
-  tightens. With every delay falling steadily from 864 ms to none, each tightens all of it, and the
-  day takes 100 s. Other such days took up to 200 s. As one batch, it still takes 4 s.
+- **Adding singly or in small batches while delays fall all day.** A message costs more the more of
+  the past it tightens. With every delay falling steadily from 864 ms to none, each tightens all of
+  it, and the day takes 90 s, whether singly or in batches of 600. Other such days took up to 200 s.
+  As one batch, it takes 3 s.
+- **The reference's log coming late.** If the other clocks' day is already held, its 14,400 messages
+  take 50 s, singly or in batches of 600. As one batch, they take 2 s.
 - **Converting between two clocks that aren't the reference** searches the messages around that
-  time, and further when delays are long. That takes 2 to 60 ms. Comparisons that have to search
+  time, and further when delays are long. That takes 1 to 60 ms. Comparisons that have to search
   most of the day take 20 ms each.
-- **A batch that has contradictions** is split until it finds them, and takes 8 to 15 s.
-- **Many clocks.** Exact numbers grow with each different limit, and work grows with a route's
-  length. Adding 20,000 messages along a line of 500 clocks takes 13 s.
+- **Converting onto a very loosely limited clock, with no word from the reference.** One conversion
+  took 2 s at 990,000 ppm, and 25 s at 999,999 ppm.
+- **Listing a long route,** which reasons, contradictions and conversions onto other clocks do. One
+  of 1,500 messages takes 3 ms, and one of 43,000 takes 2 s.
+- **A batch that has contradictions** is split until it finds them. In order of time or of device
+  (by sender, then receiver, then time), that takes about 1 s with delays of 20 to 200 ms, and up to
+  15 s with quick or steady ones. It has taken 27 s with each sender's receivers mixed together, and
+  22 s on a wandering day, whose loops are long.
+- **A limit that's refused** takes under 0.1 s if it's far out. If few messages contradict it, it can
+  take twice as long as one that's accepted, and a minute or more on a wandering day.
+- **Many clocks that each have a different limit,** since the exact numbers grow with each. For 1,000
+  of them with ten exchanges each, joining each just before its messages takes 63 s. Joining them all
+  first takes 3 s. Those 20,000 messages need 1 GB.
+- **Long lines of clocks.** Work grows with a route's length. Adding 20,000 messages along a line of
+  500 clocks takes 1 s.
+
+slow/ has timed checks of many more days, which are too long for `stet test --scripts`.
