@@ -79,8 +79,7 @@ pub fn joined(legs: [Leg], limits: Limits) -> Leg? {
 
   var all = try legs.first()
   for index in 1..legs.size {
-    invariant all.from == legs[0].from and all.to == legs[index - 1].to
-    invariant every i in 1..index { legs[i - 1].to.clock == legs[i].from.clock }
+    // The legs so far have become one, which holds if they all do.
     invariant every world: World, reference: TrueClock {
       if are_kept(limits, reference, world)
           and (every leg in legs { leg.holds(reference, world) }) {

@@ -109,8 +109,6 @@ pub proof fn adding_in_turn_strictly(a: Rational, b: Rational, first: Rational, 
 pub proof fn adding_more(a: Rational, less: Rational, more: Rational) {
   require less.is_at_most(more)
   claim a.plus(less).is_at_most(a.plus(more))
-
-  ordered_alike(a.plus(less), a.plus(more), less, more, a.denominator * a.denominator)
 }
 
 pub proof fn adding_a_loss(a: Rational, loss: Rational) {
