@@ -5,8 +5,8 @@
   ranges must stay as they are wherever all of the messages and limits can be true. The two clash if
   two separate loops of messages can only both be right because a third message was very slow. Each
   round then shows a little more of that delay, and makes the relations a little larger. README.md
-  has an example. We keep the exact ranges. The alternative is for `intersect` to ignore a route that
-  takes a message twice, which would widen some ranges from honest messages.
+  has an example. We keep the exact ranges. The alternative is for `intersect` to ignore a route
+  that takes a message twice, which would widen some ranges from honest messages.
 
 ## Rules that must always hold
 1. If my drift limit holds and my stamps are honest, the true reading is inside the range that I
@@ -21,9 +21,9 @@
 8. A long log doesn't make adding, converting or reversing much slower, in whatever order it comes.
    Of a network, this only asks that a day's 86,400 honest messages among 20 clocks are added, as
    they happen or as one batch in any order, with 100,000 conversions onto the reference and 1,000
-   comparisons, in under a minute, however their speeds wander within their limits and however seldom
-   the reference is heard. That doesn't cover adding them singly while delays fall all day, which a
-   batch serves. A withdrawal or a change of limit may cost as much as that batch.
+   comparisons, in under a minute, however their speeds wander within their limits and however
+   seldom the reference is heard. That doesn't cover adding them singly while delays fall all day,
+   which a batch serves. A withdrawal or a change of limit may cost as much as that batch.
 9. Combining relations again and again, with no new messages, doesn't keep making them larger, even
    if some stamps are bad.
 10. A network's ranges, orders and refusals depend only on its clocks and the messages that it now

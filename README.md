@@ -185,7 +185,8 @@ the order of two events.
   between the wrong clocks, it fails and changes nothing.
 
 **Calls end,** and no index, sum or other check in a relation's own code can fail, apart from the
-two in the next section. An overflow is reported only when an end of the range doesn't fit in an Int.
+two in the next section. An overflow is reported only when an end of the range doesn't fit in an
+Int.
 
 ## Where the proofs stop
 The first two points apply to networks too.
@@ -210,7 +211,8 @@ The first two points apply to networks too.
   themselves. That's for loops which take each message once.
 - How long calls take: that a long log doesn't slow them, in any order.
 - That relations stop growing when they're tightened through each other again and again, with honest
-  stamps or bad ones. The check of a loop gives up after four rounds of its own, so it could miss one.
+  stamps or bad ones. The check of a loop gives up after four rounds of its own, so it could miss
+  one.
 - The clock that a `WrongClock` names, and the text of each failure.
 
 ## What's proved of a network, and what's tested
@@ -315,11 +317,11 @@ These are slower:
   (by sender, then receiver, then time), that takes about 1 s with delays of 20 to 200 ms, and up to
   15 s with quick or steady ones. It has taken 27 s with each sender's receivers mixed together, and
   22 s on a wandering day, whose loops are long.
-- **A limit that's refused** takes under 0.1 s if it's far out. If few messages contradict it, it can
-  take twice as long as one that's accepted, and a minute or more on a wandering day.
-- **Many clocks that each have a different limit,** since the exact numbers grow with each. For 1,000
-  of them with ten exchanges each, joining each just before its messages takes 63 s. Joining them all
-  first takes 3 s. Those 20,000 messages need 1 GB.
+- **A limit that's refused** takes under 0.1 s if it's far out. If few messages contradict it, it
+  can take twice as long as one that's accepted, and on a wandering day it has taken 25 s.
+- **Many clocks that each have a different limit,** since the exact numbers grow with each. For
+  1,000 of them with ten exchanges each, joining each just before its messages takes 63 s. Joining
+  them all first takes 3 s. Those 20,000 messages need 1 GB.
 - **Long lines of clocks.** Work grows with a route's length. Adding 20,000 messages along a line of
   500 clocks takes 1 s.
 
