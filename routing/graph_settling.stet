@@ -65,7 +65,9 @@ pub fn Graph.with_all(take self, hops: [Hop]) -> Graph? {
 fn Graph.walks(self) -> List<Walk> {
   var walks = List<Walk>()
   for clock, timeline in @timelines {
-    in_order = timeline.stops.iter().list()
+    var rest = timeline.stops.iter()
+    in_order =
+      List.filled_by(timeline.stops.size(), _ => rest.next() else panic("a set has its size"))
     for (side, stops) in [(Side.later, in_order), (Side.earlier, in_order.reversed())] {
       for at in 1..stops.size {
         ((end, to), (position, from)) = (stops[at - 1], stops[at])
