@@ -1,11 +1,6 @@
 import drift { Contradiction, Limit, Message, Network, WrongClock }
 import ../samples as relations { range }
-import ./samples { base_and_phone, by_phone, hub_with }
-
-const request = Message("hub", 1_000, "a", 50_012)
-const reply = Message("a", 50_013, "hub", 1_020)
-
-fn two_clocks() -> Network { hub_with([("a", 100)], [request, reply]) }
+import ./samples { base_and_phone, by_phone, hub_with, reply, request, two_clocks }
 
 test "a looser limit widens ranges, past and future, and changing it back restores them" {
   var network = two_clocks()

@@ -1,11 +1,7 @@
 import drift { Limit, Message, Network, NoRange, WrongClock }
 import random
 import ../samples as relations { range }
-import ./samples { base_and_phone, by_phone, hub_with }
-
-fn two_clocks() -> Network {
-  hub_with([("a", 100)], [Message("hub", 1_000, "a", 50_012), Message("a", 50_013, "hub", 1_020)])
-}
+import ./samples { base_and_phone, by_phone, hub_with, two_clocks }
 
 expect two_clocks().convert("hub", 61_000, "a") == range(109_986, 110_020)
 expect two_clocks().convert("a", 110_000, "hub") == range(60_981, 61_014)

@@ -1,9 +1,8 @@
 import drift { Message, WrongClock }
-import ./samples { base_and_phone, by_phone, hub_with }
+import ./samples { base_and_phone, by_phone, hub_with, two_clocks }
 
 test "events are ordered just outside their ranges" {
-  exchange = [Message("hub", 1_000, "a", 50_012), Message("a", 50_013, "hub", 1_020)]
-  network = hub_with([("a", 100)], exchange)
+  network = two_clocks()
   expect network.compare("hub", 61_000, "a", 110_021) == :before
   expect network.compare("hub", 61_000, "a", 110_020) == :too_close
   expect network.compare("hub", 61_000, "a", 109_986) == :too_close

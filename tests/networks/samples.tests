@@ -8,6 +8,12 @@ pub fn hub_with(clocks: [(Str, Int)], messages: [Message] = []) -> Network {
   network
 }
 
+pub const request = Message("hub", 1_000, "a", 50_012)
+pub const reply = Message("a", 50_013, "hub", 1_020)
+
+// The hub and one other clock, which have had one exchange.
+pub fn two_clocks() -> Network { hub_with([("a", 100)], [request, reply]) }
+
 // A good clock's slow exchange with the hub, and then a poor clock's quick one with each of them.
 pub const by_phone: List<Message> = [
   Message("hub", 0, "base", 5_250),
