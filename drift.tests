@@ -133,6 +133,24 @@ test "the same five clocks meet no contradiction if that stamp is honest" {
   expect mesh.between("d", "e").convert(500_000) == Range { earliest: 499_978, latest: 500_023 }
 }
 
+// Since b gained on a and d lost on c, which can't have been at once, the last message was slow.
+test "a mesh that can be true stays exact, although it never settles" {
+  var mesh = Mesh(4, (x, y) => Limit.ppm(if y - x == 2 { 0 } else { 100 }))
+  mesh.add(Message("a", 0, "b", 0))
+  mesh.add(Message("b", 1_000_050, "a", 1_000_000))
+  mesh.add(Message("d", 0, "c", 0))
+  mesh.add(Message("c", 1_000_000, "d", 999_950))
+  mesh.add(Message("a", 0, "c", 0))
+
+  var latest = List<Int>()
+  for _ in 0..20 {
+    expect mesh.tighten().is_empty()
+    latest.push(mesh.between("a", "c").latest(0))
+  }
+
+  expect (latest[0], latest[9], latest[19]) == (1, -382, -862)
+}
+
 // A few messages arrive early, some by no more than the drift could nearly explain. With few
 // messages, many relations are only bounded one way, so nothing contradicts a route that runs away.
 fn lying_mesh(edit rng: random.Rng) -> Mesh {

@@ -1,4 +1,4 @@
-import drift { Contradiction, Limit, Message, Network, WrongClock }
+import drift { Contradiction, Limit, Message, Network, NoRange, WrongClock }
 import ../samples as relations { range }
 import ./samples { base_and_phone, by_phone, hub_with, reply, request, two_clocks }
 
@@ -94,4 +94,17 @@ test "a limit is refused by a loop that has never heard from the reference" {
   expect network.change_limit("b", Limit.ppm(100)) fails Contradiction(found)
     and ring.find(found.messages[0]) is some(at)
     and found.messages == ring[at..] + ring[..at]
+}
+
+test "a copy goes its own way" {
+  original = two_clocks()
+  var changed = copy original
+  changed.change_limit("a", Limit.ppm(10))
+  expect changed.withdraw(reply)
+  changed.join("b", Limit.ppm(100))
+  expect changed.latest("hub", 61_000, "a") == 110_014
+  expect changed.earliest("hub", 61_000, "a") fails NoRange.unbounded
+
+  expect original.convert("hub", 61_000, "a") == range(109_986, 110_020)
+  expect original.convert("hub", 61_000, "b") fails WrongClock.not_joined("b")
 }
