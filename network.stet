@@ -10,8 +10,9 @@ import ./limit { Limit }
 import ./message { Message, are_honest_in }
 import ./range { Order, Range }
 import ./route { Instant, Leg, Limits, are_kept, honest_messages_go_forward, joined, leads, orders }
-import ./routing/hop { Event, Hop, ShortcutName, Stage }
+import ./routing/hop { Event, Hop }
 import ./routing/router { Router }
+import ./routing/stage { Route, ShortcutName, Stage }
 import ./truth { World }
 
 // A batch is tried on a copy, which doesn't pay if the network holds this many times as much.
@@ -473,7 +474,7 @@ fn Network.is_before(self, one: Str, reading: Int, other: Str, other_reading: In
 }
 
 // One end of a range, and the route that puts the first instant before the second.
-type End { reading: Int, route: List<Stage>, first: Instant, second: Instant }
+type End { reading: Int, route: Route, first: Instant, second: Instant }
 
 fn Network.find_earliest(self, source: Str, reading: Int, target: Str) -> End
     fails NoRange | WrongClock {
@@ -499,11 +500,11 @@ fn Network.find_latest(self, source: Str, reading: Int, target: Str) -> End
 
 fn Network.reasons(self, end: End) -> List<Message> {
   if end.first.clock == end.second.clock { return [] }
-  @checked(@router.hops_along(end.route), end.first, end.second)
+  @checked(@router.expanded(end.route), end.first, end.second)
 }
 
 // Returns the loop of a message and a route back, which the router says is impossible.
-fn Network.refutation(self, message: Message, back: [Hop]) -> Contradiction {
+fn Network.refutation(self, message: Message, back: [Stage]) -> Contradiction {
   claim result.messages.first() == message and @is_refutation(result)
 
   arrival = Instant.end_of(message.receiver, message.received)
@@ -513,7 +514,7 @@ fn Network.refutation(self, message: Message, back: [Hop]) -> Contradiction {
 }
 
 // Returns the messages of a route that the router says puts one instant before another.
-fn Network.checked(self, hops: [Hop], first: Instant, second: Instant) -> List<Message> {
+fn Network.checked(self, route: [Stage], first: Instant, second: Instant) -> List<Message> {
   claim @has_route(result, first.clock, second.clock)
   claim every world: World {
     if @keeps_limits_in(world) and are_honest_in(result, world) {
@@ -521,7 +522,7 @@ fn Network.checked(self, hops: [Hop], first: Instant, second: Instant) -> List<M
     }
   }
 
-  messages = hops.map(hop => @message_of(hop))
+  messages = route.map(stage => @message_of(stage.as_hop()))
   if messages.all(message => @held.has(message)) and orders(messages, first, second, @limits) {
     return messages
   }

@@ -1,9 +1,7 @@
 // The latest time at which each event can have happened, by the reference clock.
 //
-// A *route* from one event to another walks along clocks, forward or back, and takes hops between
-// them. Its *lag* is the most by which it lets the first event come after the second. An event's
-// latest time is given by its best route to the reference, which the graph keeps for both ends of
-// every hop. Those are its *stops*.
+// An event's latest time is given by its best route to the reference, which the graph keeps for
+// both ends of every hop. Those are its *stops*. stage.stet says what routes and lags are.
 //
 // A walk forward has a negative lag, but a step's *slack* is never negative. That's how much worse
 // the step is than the best route from where it starts, so Dijkstra's search works on slacks.
@@ -13,9 +11,10 @@ part graph_search, graph_settling, graph_shortcuts
 import big { Integer }
 import sorted { SortedSet }
 import ../limit { Limit }
-import ./hop { Event, Hop, Position, Shortcut, ShortcutName, Stage }
+import ./hop { Event, Hop, Position }
 import ./marks { Marks }
 import ./scale { Scale, refined }
+import ./stage { Arrival, Route, Shortcut, ShortcutName, Stage, follow, less_a_hair }
 
 // Hop n goes from stop 2n to stop 2n + 1.
 pub type Graph {
@@ -114,32 +113,17 @@ pub fn Graph.place(self, event: Event) -> Place {
 }
 
 // Returns the best route from a place.
-pub fn Graph.route_from(self, place: Place) -> List<Stage> { @stages_by(place.exit).0 }
+pub fn Graph.route_from(self, place: Place) -> Route { @stages_by(place.exit).0 }
 
 fn Graph.exit_after(self, hop: Size) -> Size? { @stop(2 * hop + 1).exit }
 
 // Returns the latest time that an event has by one exit. Times aren't stored, so that a message can
 // move a long history earlier without any arithmetic on the stops that move together.
 fn Graph.time_by(self, event: Event, exit: Size?) -> Integer {
-  (lag, end) = follow(@scale, event, @stages_by(exit).0)
+  Arrival { end, lag } = follow(@scale, event, @stages_by(exit).0)
   timeline = @timelines.get(end.clock) else return @scale.horizon.mul_int(2)
   lag.add(@scale.lag(end, timeline.origin)).add(timeline.origin_time)
 }
-
-// Returns the lag from an event to the end of a route's last stage, and the event there.
-pub fn follow(scale: Scale, start: Event, route: [Stage]) -> (Integer, Event) {
-  var lag = Integer.from_int(0), reached = start
-  for stage in route {
-    (lag, reached) = match stage {
-      :hop(hop) => (less_a_hair(lag.add(scale.lag(reached, hop.from.position)), hop), hop.to)
-      :shortcut(by) => (lag.add(scale.lag(reached, by.from.position)).add(by.lag), by.to)
-    }
-  }
-
-  (lag, reached)
-}
-
-fn less_a_hair(time: Integer, hop: Hop) -> Integer { time.sub(Integer.from_i128(hop.hair)) }
 
 fn Graph.slack_to(self, place: Place, neighbor: Neighbor) -> Integer {
   @scale.lag(place.event, neighbor.event.position).add(neighbor.time).sub(place.time)

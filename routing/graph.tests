@@ -106,8 +106,7 @@ fn relay_scale() -> Scale { Scale([Limit.ppm(0)] + List.filled(3, Limit.ppm(100_
 
 fn Graph.expect_true_shortcuts(self) {
   for hop, span in @spans {
-    hop_by_hop = @hops_within(hop).map(taken => Stage.hop(taken))
-    expect follow(@scale, @hop(hop).from, hop_by_hop).0 == span.lag
+    expect follow(@scale, @hop(hop).from, @expand_shortcut(hop)).lag == span.lag
   }
 }
 

@@ -17,11 +17,11 @@ type Visit { stop: Size, side: Side, toward: Size? }
 type Offer { visit: Visit, gain: Integer }
 
 // A route, and its lag less any credit for where it ends.
-pub data Found { route: List<Hop>, cost: Integer }
+pub data Found { route: Route, cost: Integer }
 
 // Returns the route with the least lag between places on two clocks, if the total of its slack is
 // less than `gain`.
-pub fn Graph.route_between(self, from: Place, to: Place, gain: Integer) -> List<Hop>? {
+pub fn Graph.route_between(self, from: Place, to: Place, gain: Integer) -> Route? {
   if gain.sign() <= 0 { return none }
 
   var search = Search(self)
@@ -56,7 +56,7 @@ fn Search.start_at(edit self, graph: Graph, end: Place, gain: Integer) {
 }
 
 // Returns the route from a place that leaves the most gain, and that gain.
-fn Search.most_gainful(edit self, graph: Graph, from: Place) -> (List<Hop>, Integer)? {
+fn Search.most_gainful(edit self, graph: Graph, from: Place) -> (Route, Integer)? {
   first_steps =
     from.neighbors.map(next => Step { stop: next.stop, slack: graph.slack_to(from, next) })
   var best: Size? = none, most_left = Integer.from_int(0)
@@ -70,10 +70,10 @@ fn Search.most_gainful(edit self, graph: Graph, from: Place) -> (List<Hop>, Inte
     if not @advance(graph, most_left) { break }
   }
 
-  var route = List<Hop>(), next: Size? = try best
+  var route = Route(), next: Size? = try best
   for _ in 0..@visits.size {
     Visit { stop, side, toward } = @visit(next else break)
-    if side == :across { route.push(graph.hop(stop / 2)) }
+    if side == :across { route.push(:hop(graph.hop(stop / 2))) }
     next = toward
   }
 

@@ -26,8 +26,8 @@ fn rank(hop: Size) -> Rank {
 }
 
 // Returns the best route by an exit, up to any hop that ranks as high as `top`, and its last hop.
-fn Graph.stages_by(self, exit: Size?, top: Rank? = none) -> (List<Stage>, Size?) {
-  var route = List<Stage>(), next = exit, last: Size? = none
+fn Graph.stages_by(self, exit: Size?, top: Rank? = none) -> (Route, Size?) {
+  var route = Route(), next = exit, last: Size? = none
   for _ in 0..=@hops.size {
     number = next else return (route, last)
     if top is some(too_high) and rank(number) >= too_high { return (route, last) }
@@ -49,7 +49,7 @@ fn Graph.stages_by(self, exit: Size?, top: Rank? = none) -> (List<Stage>, Size?)
 }
 
 // Returns the stages that a hop's shortcut would stand for, and the last hop of them.
-fn Graph.stages_within(self, hop: Size) -> (List<Stage>, Size) {
+fn Graph.stages_within(self, hop: Size) -> (Route, Size) {
   (rest, last) = @stages_by(@exit_after(hop), rank(hop))
   ([Stage.hop(@hop(hop))] + rest, last else hop)
 }
@@ -64,7 +64,7 @@ fn Graph.renew_shortcut(edit self, hop: Size) {
   }
 
   (route, last) = @stages_within(hop)
-  @spans[hop] = Span { last, lag: follow(@scale, @hop(hop).from, route).0 }
+  @spans[hop] = Span { last, lag: follow(@scale, @hop(hop).from, route).lag }
   @renewed.add(hop)
 }
 
@@ -88,17 +88,17 @@ fn Graph.renew_all_shortcuts(edit self) {
 
 // Returns the first hop of each shortcut that's new since the last call, with what it stands for.
 // Each comes after any that it takes.
-pub fn Graph.take_renewed(edit self) -> List<(Size, List<Stage>)> {
+pub fn Graph.take_renewed(edit self) -> List<(Size, Route)> {
   hops = replace(edit @renewed, Set()).keys().sorted_by(hop => rank(hop))
   hops.map(hop => (hop, @stages_within(hop).0))
 }
 
-// Returns every hop that the shortcut from this one takes.
-pub fn Graph.hops_within(self, first: Size) -> List<Hop> {
+// Returns the expanded route that the shortcut from this hop stands for.
+pub fn Graph.expand_shortcut(self, first: Size) -> Route {
   span = @spans.get(first) else panic("a route's shortcuts are the graph's present ones")
-  var route = List<Hop>(), number = first
+  var route = Route(), number = first
   for _ in 0..@hops.size {
-    route.push(@hop(number))
+    route.push(:hop(@hop(number)))
     if number == span.last { return route }
     number = @exit_after(number) else break
   }

@@ -1,6 +1,5 @@
 // Messages as the search for routes sees them, with clocks as numbers.
 
-import big { Integer }
 import siphash { siphash }
 import ../message { Message }
 
@@ -40,24 +39,3 @@ pub fn Hop.shares_a_link(self, other: Hop) -> Bool {
 }
 
 pub fn Hop.mirrored(self) -> Hop { Hop { ..self, from: @to.mirrored(), to: @from.mirrored() } }
-
-// Stands for several hops of a route, and the walks between them.
-pub data Shortcut { name: ShortcutName, from: Event, to: Event, lag: Integer }
-
-// The number of the shortcut's first hop, in the graph that has it.
-pub data ShortcutName { hop: Size, is_mirrored: Bool }
-
-// One part of a route. The walks are left out.
-pub type Stage = hop(Hop) | shortcut(Shortcut)
-
-pub fn Stage.mirrored(self) -> Stage {
-  match self {
-    :hop(hop) => :hop(hop.mirrored())
-    :shortcut(Shortcut { name, from, to, lag }) => :shortcut(Shortcut {
-      name: ShortcutName { ..name, is_mirrored: not name.is_mirrored },
-      from: to.mirrored(),
-      to: from.mirrored(),
-      lag,
-    })
-  }
-}

@@ -2,9 +2,9 @@
 // takes such a hop, so leaving it out changes no answer.
 
 import big { Integer }
-import ./graph { follow }
-import ./hop { Hop, Stage }
+import ./hop { Hop }
 import ./scale { Scale }
+import ./stage { Arrival, Stage, follow }
 
 // Returns a hop for each of these, in no particular order. That's the hop itself, or a rival
 // between the same clocks that beats it.
@@ -26,6 +26,6 @@ fn swept(take hops: List<Hop>, scale: Scale) -> List<Hop> {
 fn beats(rival: Hop, hop: Hop, scale: Scale) -> Bool {
   if not rival.shares_a_link(hop) { return false }
 
-  (lag, end) = follow(scale, hop.from, [Stage.hop(rival)])
+  Arrival { end, lag } = follow(scale, hop.from, [Stage.hop(rival)])
   lag.add(scale.lag(end, hop.to.position)).add(Integer.from_i128(hop.hair)).sign() < 0
 }

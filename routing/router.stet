@@ -6,10 +6,11 @@ import big { Integer }
 import random
 import ../failures { NoRange }
 import ../limit { Limit }
-import ./graph { Graph, Place, follow }
-import ./hop { Event, Hop, ShortcutName, Stage }
+import ./graph { Graph, Place }
+import ./hop { Event, Hop }
 import ./rivals { winners }
 import ./scale { Scale }
+import ./stage { Arrival, Route, ShortcutName, Stage, follow, mirrored, share_a_hop, without_loop }
 
 // Once a batch has moved this many stops for each hop, it's quicker to settle the rest together. A
 // day with short routes moves about ten.
@@ -30,11 +31,12 @@ pub fn Router.admit(edit self, limit: Limit) {
   @backward.admit(limit)
 }
 
-// Adds a hop, unless it closes an impossible loop. Then this returns the rest of the loop.
-pub fn Router.add(edit self, hop: Hop) -> List<Hop>? {
+// Adds a hop, unless it closes an impossible loop. Then this returns the rest of the loop,
+// expanded.
+pub fn Router.add(edit self, hop: Hop) -> Route? {
   claim if result is not none { identical(self, old self) }
 
-  if @route_that_orders(hop.to, hop.from) is some(route) { return @hops_along(route) }
+  if @route_that_orders(hop.to, hop.from) is some(route) { return @expanded(route) }
   @insert(hop)
   none
 }
@@ -71,8 +73,8 @@ fn Router.settled_with(take self, hops: [Hop]) -> Router? {
   }
 }
 
-// A hop, and a route back from its end that would arrive before it starts.
-pub data ImpossibleLoop { hop: Hop, back: List<Hop> }
+// A hop, and an expanded route back from its end that would arrive before it starts.
+pub data ImpossibleLoop { hop: Hop, back: Route }
 
 // Adds the hops until one closes an impossible loop, and returns that.
 pub fn Router.first_loop(take self, take hops: List<Hop>) -> ImpossibleLoop? {
@@ -92,19 +94,18 @@ fn shuffled(take hops: List<Hop>) -> List<Hop> {
 }
 
 // Returns a route which shows that the first event came before the second, on another clock.
-pub fn Router.route_that_orders(self, first: Event, second: Event) -> List<Stage>? {
+pub fn Router.route_that_orders(self, first: Event, second: Event) -> Route? {
   find_route(@forward, @backward, first, second, zero())
 }
 
-// Returns a route's hops, with none twice.
-pub fn Router.hops_along(self, route: [Stage]) -> List<Hop> {
-  hops_along(@forward, @backward, route)
-}
+// Replaces a route's shortcuts by their hops. Do so before the next hop is added, which may change
+// what they stand for.
+pub fn Router.expanded(self, route: [Stage]) -> Route { expanded(@forward, @backward, route) }
 
 // Returns each shortcut that's new since the last call, with the route that it stands for. Each
 // comes after any that it takes.
-pub fn Router.take_new_shortcuts(edit self) -> List<(ShortcutName, List<Stage>)> {
-  var found = List<(ShortcutName, List<Stage>)>()
+pub fn Router.take_new_shortcuts(edit self) -> List<(ShortcutName, Route)> {
+  var found = List<(ShortcutName, Route)>()
   for (hop, route) in @forward.take_renewed() {
     found.push((ShortcutName { hop, is_mirrored: false }, route))
   }
@@ -117,7 +118,7 @@ pub fn Router.take_new_shortcuts(edit self) -> List<(ShortcutName, List<Stage>)>
 }
 
 // One end of a range, and the route that it rests on.
-pub data End { reading: Int, route: List<Stage> }
+pub data End { reading: Int, route: Route }
 
 // Returns the last reading that the target can show while another clock shows this one.
 pub fn Router.latest(self, source: Int, reading: Int, target: Int) -> End fails NoRange {
@@ -141,10 +142,10 @@ fn find_latest(forward: Graph, backward: Graph, from: Event, target: Int) -> End
     return End { reading: latest_by(route, from, forward.scale) else fail NoRange.overflow, route }
   }
 
-  route = stages_of(hops_along(forward, backward, route))
+  route = expanded(forward, backward, route)
   var ruled_out = Event.end_of(target, Int.max_value())
   if latest_by(route, from, forward.scale) is none {
-    route = find_plain_route(forward, backward, from, ruled_out) else fail NoRange.overflow
+    route = find_expanded_route(forward, backward, from, ruled_out) else fail NoRange.overflow
   }
 
   loop {
@@ -153,25 +154,20 @@ fn find_latest(forward: Graph, backward: Graph, from: Event, target: Int) -> End
     reading = latest_by(route, from, forward.scale) else fail NoRange.overflow
     if reading >= ruled_out.position { panic("each route rules out what it was found for") }
     ruled_out = Event.start_of(target, reading)
-    route = find_plain_route(forward, backward, from, ruled_out) else return End { reading, route }
+    route = find_expanded_route(forward, backward, from, ruled_out)
+      else return End { reading, route }
   }
 }
 
 // Returns the last reading that a route allows at its end, or none if that doesn't fit in an Int.
 fn latest_by(route: [Stage], from: Event, scale: Scale) -> Int? {
-  (lag, end) = follow(scale, from, route)
+  Arrival { end, lag } = follow(scale, from, route)
   scale.ticks_to_make_up(lag, end.clock).add(Integer.from_i128(end.position - 1)).to_int()
 }
 
 // Returns a route whose lag is less than `most`. That's the best by way of the reference, if that
 // will do, and otherwise the best of all.
-fn find_route(
-  forward: Graph,
-  backward: Graph,
-  from: Event,
-  to: Event,
-  most: Integer,
-) -> List<Stage>? {
+fn find_route(forward: Graph, backward: Graph, from: Event, to: Event, most: Integer) -> Route? {
   (start, mirrored_end) = (forward.place(from), backward.place(to.mirrored()))
   if by_reference(forward, backward, start, mirrored_end, most) is some(route) { return route }
 
@@ -179,11 +175,9 @@ fn find_route(
   (end, mirrored_start) = (forward.place(to), backward.place(from.mirrored()))
   gain = most.add(end.time).sub(start.time)
   mirrored_gain = most.add(mirrored_start.time).sub(mirrored_end.time)
-  if gain.compare(mirrored_gain) <= 0 {
-    return stages_of(try forward.route_between(start, end, gain))
-  }
+  if gain.compare(mirrored_gain) <= 0 { return forward.route_between(start, end, gain) }
 
-  mirrored(stages_of(try backward.route_between(mirrored_end, mirrored_start, mirrored_gain)))
+  mirrored(try backward.route_between(mirrored_end, mirrored_start, mirrored_gain))
 }
 
 fn by_reference(
@@ -192,48 +186,28 @@ fn by_reference(
   start: Place,
   mirrored_end: Place,
   most: Integer,
-) -> List<Stage>? {
+) -> Route? {
   if start.time.add(mirrored_end.time).compare(most) >= 0 { return none }
   forward.route_from(start) + mirrored(backward.route_from(mirrored_end))
 }
 
-// Returns a route that orders two events, and has no shortcut that could hide a loop.
-fn find_plain_route(forward: Graph, backward: Graph, from: Event, to: Event) -> List<Stage>? {
-  stages_of(hops_along(forward, backward, try find_route(forward, backward, from, to, zero())))
+// Returns a route that orders two events. It's expanded, since a shortcut could hide a loop.
+fn find_expanded_route(forward: Graph, backward: Graph, from: Event, to: Event) -> Route? {
+  expanded(forward, backward, try find_route(forward, backward, from, to, zero()))
 }
 
-fn hops_along(forward: Graph, backward: Graph, route: [Stage]) -> List<Hop> {
-  var hops = List<Hop>()
+fn expanded(forward: Graph, backward: Graph, route: [Stage]) -> Route {
+  var stages = Route()
   for stage in route {
     match stage {
-      :hop(hop) => hops.push(hop)
+      :hop(_) => stages.push(stage)
       :shortcut(by) if by.name.is_mirrored =>
-        hops.append(mirrored_hops(backward.hops_within(by.name.hop)))
-      :shortcut(by) => hops.append(forward.hops_within(by.name.hop))
+        stages.append(mirrored(backward.expand_shortcut(by.name.hop)))
+      :shortcut(by) => stages.append(forward.expand_shortcut(by.name.hop))
     }
   }
 
-  without_loop(hops)
+  without_loop(stages)
 }
-
-// Takes one route and then another. If they share a hop, this leaves out the loop from it back to
-// itself, which only adds lag.
-fn without_loop(take hops: List<Hop>) -> List<Hop> {
-  var last_places = Map<Hop, Size>()
-  for at, hop in hops { last_places[hop] = at }
-  for at, hop in hops {
-    if last_places.get(hop) is some(again) and at < again < hops.size {
-      return hops[..at] + hops[again..]
-    }
-  }
-
-  hops
-}
-
-fn stages_of(hops: [Hop]) -> List<Stage> { hops.map(hop => Stage.hop(hop)) }
-
-fn mirrored(route: [Stage]) -> List<Stage> { route.reversed().map(stage => stage.mirrored()) }
-
-fn mirrored_hops(route: [Hop]) -> List<Hop> { route.reversed().map(hop => hop.mirrored()) }
 
 fn zero() -> Integer { Integer.from_int(0) }

@@ -4,6 +4,8 @@ fn hop(sender: Int, sent: Int, receiver: Int, received: Int) -> Hop {
   Hop(Message("{sender}", sent, "{receiver}", received), sender, receiver)
 }
 
+fn route_of(hops: [Hop]) -> Route { hops.map(taken => Stage.hop(taken)) }
+
 fn locked_clocks(hops: [Hop]) -> Router {
   var router = Router(List.filled(4, Limit.ppm(0)))
   for added in hops { expect router.add(added) is none }
@@ -14,8 +16,7 @@ test "a route may pass the reference, or go nowhere near it" (middle: Bool) {
   clock = if middle { 0 } else { 3 }
   route: List<Hop> = [hop(1, 100, clock, 200), hop(clock, 210, 2, 300)]
   router = locked_clocks(route)
-  expect router.route_that_orders(Event.start_of(1, 100), Event.start_of(2, 292))
-    == stages_of(route)
+  expect router.route_that_orders(Event.start_of(1, 100), Event.start_of(2, 292)) == route_of(route)
   expect router.route_that_orders(Event.start_of(1, 100), Event.start_of(2, 291)) is none
   expect router.route_that_orders(Event.start_of(2, 0), Event.start_of(1, 999)) is none
 }
@@ -23,13 +24,13 @@ test "a route may pass the reference, or go nowhere near it" (middle: Bool) {
 test "a loop is impossible even if its lag is exactly zero" {
   route: List<Hop> = [hop(1, 100, 2, 200), hop(2, 200, 3, 300)]
   var router = locked_clocks(route)
-  expect router.add(hop(3, 300, 1, 97)) == route
+  expect router.add(hop(3, 300, 1, 97)) == route_of(route)
   expect router.add(hop(3, 300, 1, 98)) is none
 }
 
 test "a route doesn't go all the way around a ring" {
   var router = locked_clocks([hop(0, 0, 1, 1), hop(1, 0, 2, 1), hop(2, 0, 0, 1)])
-  expect router.add(hop(2, 500, 1, 0)) == [hop(1, 0, 2, 1)]
+  expect router.add(hop(2, 500, 1, 0)) == route_of([hop(1, 0, 2, 1)])
 }
 
 test "hops that disagree are named in order around their loop" {
@@ -37,7 +38,7 @@ test "hops that disagree are named in order around their loop" {
   expect locked_clocks([]).with_all(ring + [hop(0, 5, 1, 5)]) is none
   expect locked_clocks([]).first_loop(ring + [hop(0, 5, 1, 5)]) is some(found)
     and ring.find(found.hop) is some(at)
-    and found.back == ring[at + 1..] + ring[..at]
+    and found.back == route_of(ring[at + 1..] + ring[..at])
 }
 
 // Returns hops among four clocks that tick alike. A few seem to arrive early, so some sets
@@ -100,6 +101,6 @@ test "a log that's added in turn gets the verdicts of adding each hop" (seed: In
   expect together.add_in_turn(hops) == hops.map(next => verdict_of(singly.add(next)))
 }
 
-fn verdict_of(back: List<Hop>?) -> Verdict {
+fn verdict_of(back: Route?) -> Verdict {
   if back is some(route) { :refused(route) } else { :accepted }
 }

@@ -6,8 +6,8 @@
 
 part of router
 
-// A hop that's refused has the rest of its loop.
-pub type Verdict = accepted | refused(List<Hop>)
+// A hop that's refused has the rest of its loop, expanded.
+pub type Verdict = accepted | refused(Route)
 
 // Two searches don't pay for fewer hops than this.
 const shortest_run = 4
@@ -28,7 +28,7 @@ pub fn Router.add_in_turn(edit self, hops: [Hop]) -> List<Verdict> {
       last_run = foreseen.size
       was_costly = @add_foreseen(run, foreseen, edit verdicts)
     } else if @route_that_orders(hop.to, hop.from) is some(back) {
-      verdicts.push(:refused(@hops_along(back)))
+      verdicts.push(:refused(@expanded(back)))
       was_costly = true
     } else {
       verdicts.push(:accepted)
@@ -75,9 +75,9 @@ fn Router.insert_all(edit self, hops: [Hop]) -> ignorable Bool {
 }
 
 // If there's one that refutes the hop, `add` prefers it to the best route of all.
-fn Router.way_back_by_reference(self, hop: Hop) -> List<Hop>? {
+fn Router.way_back_by_reference(self, hop: Hop) -> Route? {
   (start, mirrored_end) = (@forward.place(hop.to), @backward.place(hop.from.mirrored()))
-  @hops_along(try by_reference(@forward, @backward, start, mirrored_end, zero()))
+  @expanded(try by_reference(@forward, @backward, start, mirrored_end, zero()))
 }
 
 // Returns verdicts on the first few hops, as far as it can be sure of them. A refusal has the best
@@ -93,10 +93,10 @@ fn Router.foresee(self, hops: [Hop]) -> List<Verdict> {
   if run.size < shortest_run or @way_back_by_reference(first) is not none { return [] }
 
   var outward = @backward.search_to([(first.to.mirrored(), zero())])
-  var outs = List<(Hop, List<Hop>, Integer)>()
+  var outs = List<(Hop, Route, Integer)>()
   for hop in run {
     found = outward.cheapest_from(@backward, hop.from.mirrored()) else break
-    outs.push((hop, mirrored_hops(found.route), found.cost))
+    outs.push((hop, mirrored(found.route), found.cost))
   }
 
   // With no route back at all, no more hops on the same link can make one.
@@ -110,7 +110,7 @@ fn Router.foresee(self, hops: [Hop]) -> List<Verdict> {
       verdicts.push(:accepted)  // And it makes no route cheaper, so later verdicts still hold.
     } else if at == 0 {
       verdicts.push(:refused(out))
-    } else if Set.of(out).has_any(Set.of(found.route)) {
+    } else if share_a_hop(out, found.route) {
       verdicts.push(:refused(without_loop(found.route + out)))
     } else {
       break
