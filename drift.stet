@@ -213,7 +213,7 @@ pub fn Relation.add(edit self, message: Message) fails Contradiction | WrongCloc
     }
   }
 
-  @check_clocks(message.sender, message.receiver)
+  @reject_wrong_clocks(message.sender, message.receiver)
   if message.sender == @source {
     add_unless_refuted(message, edit @forward, @backward)
   } else {
@@ -256,7 +256,7 @@ pub fn Relation.add_consistent(edit self, messages: [Message]) -> List<Contradic
     }
   }
 
-  for message in messages { @check_clocks(message.sender, message.receiver) }
+  for message in messages { @reject_wrong_clocks(message.sender, message.receiver) }
 
   prove every message in messages { @is_between(message.sender, message.receiver) }
 
@@ -577,7 +577,7 @@ pub fn Relation.intersect(self, other: Relation) -> Relation
     }
   }
 
-  @check_clocks(other.source, other.target)
+  @reject_wrong_clocks(other.source, other.target)
   aligned = other.starting_from(@source)
   limit = @forward.limit.intersect(aligned.forward.limit) else fail DisjointLimits {}
   reversed = limit.reversed()
@@ -613,7 +613,7 @@ fn Relation.starting_from(self, clock: Str) -> Relation fails WrongClock {
 }
 
 // Fails unless these are the relation's two clocks, in either order.
-fn Relation.check_clocks(self, one: Str, another: Str) fails WrongClock {
+fn Relation.reject_wrong_clocks(self, one: Str, another: Str) fails WrongClock {
   if one != @source and one != @target { fail WrongClock.unrelated(one) }
   if another != @source and another != @target { fail WrongClock.unrelated(another) }
   if one == another { fail WrongClock.repeated(one) }

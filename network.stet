@@ -1,18 +1,21 @@
 // Many clocks, each with a limit against one reference, and the messages among them.
 //
-// A search in routing/ finds the route of messages that each answer rests on. It isn't proved, so
-// each route is checked before it's believed. A long route has shortcuts, which are checked once,
-// when they're made.
+// This file has the public calls. A search in routing/ finds the route of messages that each answer
+// rests on. It isn't proved, so network_routes.stet verifies each route before it's believed.
+
+part network_hops, network_routes
 
 import ./failures { Contradiction, NoRange, WrongClock }
 import ./geometry/rational { Rational, wholes_keep_order }
 import ./limit { Limit }
 import ./message { Message, are_honest_in }
 import ./range { Order, Range }
-import ./route { Instant, Leg, Limits, are_kept, honest_messages_go_forward, joined, leads, orders }
+import ./route {
+  Instant, Leg, Limits, are_kept, connect, honest_messages_go_forward, joined, leads, orders,
+}
 import ./routing/hop { Event, Hop }
-import ./routing/router { Router }
-import ./routing/stage { Route, ShortcutName, Stage }
+import ./routing/router { End, Router }
+import ./routing/stage { ShortcutName, Stage }
 import ./truth { World }
 
 // A batch is tried on a copy, which doesn't pay if the network holds this many times as much.
@@ -196,12 +199,10 @@ pub fn Network.change_limit(edit self, clock: Str, limit: Limit) fails Contradic
     // Sorting keeps the loop that's found from depending on the order that the messages came in.
     found = router.first_loop(hops.sorted_by(hop => hop.hair))
       else panic("hops that disagree have a loop")
-    message = @message_of(found.hop)
-    if not @held.has(message) { panic("a loop is made of held messages") }
-    fail changed.refutation(message, found.back)
+    fail changed.refutation(@held_message(found.hop), found.back)
   }
 
-  changed.check_shortcuts()
+  changed.record_new_shortcuts()
   self = changed
 }
 
@@ -226,11 +227,11 @@ pub fn Network.add(edit self, message: Message) fails Contradiction | WrongClock
     }
   }
 
-  @check_clocks(message)
+  @reject_wrong_clocks(message)
   if @held.has(message) { return }
   if @router.add(@hop_of(message)) is some(back) { fail @refutation(message, back) }
   @held.add(message)
-  @check_shortcuts()
+  @record_new_shortcuts()
 }
 
 // Adds each message that agrees with those before it, and returns a contradiction for each that
@@ -245,9 +246,9 @@ pub fn Network.add_consistent(edit self, messages: [Message]) -> List<Contradict
     }
   }
 
-  for message in messages { @check_clocks(message) }
+  for message in messages { @reject_wrong_clocks(message) }
   refused = @add_in_halves(messages)
-  @check_shortcuts()
+  @record_new_shortcuts()
   prove every found in refused {
     every message in found.messages { @held.has(message) or messages.has(message) }
   }
@@ -319,14 +320,14 @@ pub fn Network.withdraw(edit self, message: Message) -> Bool fails WrongClock {
     @held.has(other) == ((old @held).has(other) and (fails or other != message))
   }
 
-  @check_clocks(message)
+  @reject_wrong_clocks(message)
   if not @held.has(message) { return false }
   @shortcuts.clear()
   @held.swap_remove(message)
   @router = Router(@limits.values()).with_all(@hops_of(@held))
     else panic("held messages agree with each other")
 
-  @check_shortcuts()
+  @record_new_shortcuts()
   true
 }
 
@@ -401,7 +402,8 @@ pub fn Network.reasons_for_earliest(self, source: Str, reading: Int, target: Str
     @has_route(result, target, source) and result.is_empty() == (source == target)
   }
 
-  @reasons(@find_earliest(source, reading, target))
+  end = @find_earliest(source, reading, target)
+  @reasons(end.route, Instant.start_of(target, end.reading), Instant.start_of(source, reading))
 }
 
 // Returns the messages that the end of a reading's range rests on, from the source to the target.
@@ -412,7 +414,8 @@ pub fn Network.reasons_for_latest(self, source: Str, reading: Int, target: Str) 
     @has_route(result, source, target) and result.is_empty() == (source == target)
   }
 
-  @reasons(@find_latest(source, reading, target))
+  end = @find_latest(source, reading, target)
+  @reasons(end.route, Instant.end_of(source, reading), Instant.end_of(target, end.reading))
 }
 
 // Says when an event that the source stamped happened, compared with one that the target stamped.
@@ -469,135 +472,41 @@ fn Network.is_before(self, one: Str, reading: Int, other: Str, other_reading: In
   second = Event.start_of(@number_of(other), other_reading)
   if one == other { return reading < other_reading }
   route = @router.route_that_orders(first, second) else return false
-  @check(route, Instant.end_of(one, reading), Instant.start_of(other, other_reading))
+  @verify_given_all_held(
+    route,
+    Instant.end_of(one, reading),
+    Instant.start_of(other, other_reading),
+  )
   true
 }
-
-// One end of a range, and the route that puts the first instant before the second.
-type End { reading: Int, route: Route, first: Instant, second: Instant }
 
 fn Network.find_earliest(self, source: Str, reading: Int, target: Str) -> End
     fails NoRange | WrongClock {
   (from, to) = (@number_of(source), @number_of(target))
-  second = Instant.start_of(source, reading)
-  if source == target { return End { reading, route: [], first: second, second } }
-  found = @router.earliest(from, reading, to)
-  first = Instant.start_of(target, found.reading)
-  @check(found.route, first, second)
-  End { reading: found.reading, route: found.route, first, second }
+  if source == target { return End { reading, route: [] } }
+  end = @router.earliest(from, reading, to)
+  (first, second) = (Instant.start_of(target, end.reading), Instant.start_of(source, reading))
+  @verify_given_all_held(end.route, first, second)
+  end
 }
 
 fn Network.find_latest(self, source: Str, reading: Int, target: Str) -> End
     fails NoRange | WrongClock {
   (from, to) = (@number_of(source), @number_of(target))
-  first = Instant.end_of(source, reading)
-  if source == target { return End { reading, route: [], first, second: first } }
-  found = @router.latest(from, reading, to)
-  second = Instant.end_of(target, found.reading)
-  @check(found.route, first, second)
-  End { reading: found.reading, route: found.route, first, second }
+  if source == target { return End { reading, route: [] } }
+  end = @router.latest(from, reading, to)
+  (first, second) = (Instant.end_of(source, reading), Instant.end_of(target, end.reading))
+  @verify_given_all_held(end.route, first, second)
+  end
 }
 
-fn Network.reasons(self, end: End) -> List<Message> {
-  if end.first.clock == end.second.clock { return [] }
-  @checked(@router.expanded(end.route), end.first, end.second)
-}
-
-// Returns the loop of a message and a route back, which the router says is impossible.
-fn Network.refutation(self, message: Message, back: [Stage]) -> Contradiction {
-  claim result.messages.first() == message and @is_refutation(result)
-
-  arrival = Instant.end_of(message.receiver, message.received)
-  departure = Instant.start_of(message.sender, message.sent)
-  proof honest_messages_go_forward(message, departure, arrival)
-  Contradiction { messages: [message] + @checked(back, arrival, departure) }
-}
-
-// Returns the messages of a route that the router says puts one instant before another.
-fn Network.checked(self, route: [Stage], first: Instant, second: Instant) -> List<Message> {
-  claim @has_route(result, first.clock, second.clock)
-  claim every world: World {
-    if @keeps_limits_in(world) and are_honest_in(result, world) {
-      first.time(world).is_below(second.time(world))
-    }
-  }
-
-  messages = route.map(stage => @message_of(stage.as_hop()))
-  if messages.all(message => @held.has(message)) and orders(messages, first, second, @limits) {
-    return messages
-  }
-
-  panic("a route is made of held messages, and shows what the router says")
-}
-
-// The same check for a route that may have shortcuts, which is quick however long it is.
-fn Network.check(self, route: [Stage], first: Instant, second: Instant) {
-  claim every world: World {
-    if @is_true_in(world) { first.time(world).is_below(second.time(world)) }
-  }
-
-  if not @leg_along(route).orders(first, second, @limits) {
-    panic("a route shows what the router says")
-  }
-}
-
-// Works out what each of the router's new shortcuts really shows.
-fn Network.check_shortcuts(edit self) {
-  for (name, route) in @router.take_new_shortcuts() {
-    @shortcuts[name] = @leg_along(route).reduced()
-  }
-}
-
-fn Network.leg_along(self, route: [Stage]) -> Leg {
-  claim every world: World {
-    if @is_true_in(world) { result.holds(world.clock(@reference), world) }
-  }
-
-  joined(route.map(stage => @leg_of(stage)), @limits) else panic("a route is unbroken")
-}
-
-fn Network.leg_of(self, stage: Stage) -> Leg {
-  claim every world: World {
-    if @is_true_in(world) { result.holds(world.clock(@reference), world) }
-  }
-
-  match stage {
-    :hop(hop) => {
-      message = @message_of(hop)
-      if not @held.has(message) { panic("a route is made of held messages") }
-      Leg.of(message)
-    }
-    :shortcut(by) => @shortcuts.get(by.name) else panic("a shortcut is checked before it's taken")
-  }
-}
-
-fn Network.hops_of(self, messages: Set<Message>) -> List<Hop> {
-  messages.map(message => @hop_of(message))
-}
-
-fn Network.hop_of(self, message: Message) -> Hop {
-  Hop(message, @number_of(message.sender), @number_of(message.receiver)) catch _ {
-    panic("a message's clocks are checked first")
-  }
-}
-
-fn Network.message_of(self, hop: Hop) -> Message {
-  sent = Int.of(hop.from.position) else panic("a hop starts where a tick does")
-  received = Int.of(hop.to.position - 1) else panic("a hop ends where a tick does")
-  Message(@name_of(hop.from.clock), sent, @name_of(hop.to.clock), received)
-}
-
-fn Network.number_of(self, clock: Str) -> Int fails WrongClock {
-  @limits.position(clock) else fail WrongClock.not_joined(clock)
-}
-
-fn Network.name_of(self, number: Int) -> Str {
-  if not 0 <= number < @limits.size { panic("the router only has the network's clocks") }
-  @limits.key_at(number)
+fn Network.reasons(self, route: [Stage], first: Instant, second: Instant) -> List<Message> {
+  if first.clock == second.clock { return [] }
+  @sufficient_messages(@router.expanded(route), first, second)
 }
 
 // Fails unless the message is between two different clocks of the network.
-fn Network.check_clocks(self, message: Message) fails WrongClock {
+fn Network.reject_wrong_clocks(self, message: Message) fails WrongClock {
   if @number_of(message.sender) == @number_of(message.receiver) {
     fail WrongClock.repeated(message.sender)
   }

@@ -4,7 +4,7 @@ import ./geometry/fraction { Fraction }
 import ./geometry/algebra
 import ./geometry/rational { Rational, whole, wholes_keep_order }
 import ./limit { Limit }
-import ./message { Message, are_honest_in }
+import ./message { Message }
 import ./routing/hop { Position }
 import ./truth { TrueClock, World }
 
@@ -46,6 +46,14 @@ pub data Leg { from: Instant, to: Instant, lag: Fraction }
 pub spec fn Leg.holds(self, reference: TrueClock, world: World) -> Bool {
   opaque
   @from.on(reference, world).is_below(@to.on(reference, world).plus(@lag.value()))
+}
+
+// The same as `leads`, for at least one leg.
+pub spec fn connect(legs: [Leg], from: Text, to: Text) -> Bool {
+  legs.size > 0
+    and legs[0].from.clock == from
+    and legs[legs.size - 1].to.clock == to
+    and every i in 1..legs.size { legs[i - 1].to.clock == legs[i].from.clock }
 }
 
 pub fn Leg.of(message: Message) -> Leg {
@@ -123,9 +131,23 @@ pub fn Leg.reduced(take self) -> Leg {
   Leg { ..self, lag: @lag.reduced() }
 }
 
-// Returns true if the leg goes from one instant's clock to the other's, and shows that the first
+// Returns true if the legs lead from one instant's clock to the other's, and show that the first
 // came strictly before the second.
-pub fn Leg.orders(self, first: Instant, second: Instant, limits: Limits) -> Bool {
+pub fn orders(legs: [Leg], first: Instant, second: Instant, limits: Limits) -> Bool {
+  claim if result { connect(legs, first.clock, second.clock) }
+  claim every world: World, reference: TrueClock {
+    if result
+        and are_kept(limits, reference, world)
+        and (every leg in legs { leg.holds(reference, world) }) {
+      first.time(world).is_below(second.time(world))
+    }
+  }
+
+  joined(legs, limits) is some(leg) and leg.orders(first, second, limits)
+}
+
+// The same for a single leg.
+fn Leg.orders(self, first: Instant, second: Instant, limits: Limits) -> Bool {
   claim if result { @from.clock == first.clock and @to.clock == second.clock }
   claim every world: World, reference: TrueClock {
     if result and are_kept(limits, reference, world) and @holds(reference, world) {
@@ -154,19 +176,6 @@ pub fn Leg.orders(self, first: Instant, second: Instant, limits: Limits) -> Bool
   }
 
   true
-}
-
-// The same for a route of messages.
-pub fn orders(route: [Message], first: Instant, second: Instant, limits: Limits) -> Bool {
-  claim if result { leads(route, first.clock, second.clock) }
-  claim every world: World, reference: TrueClock {
-    if result and are_kept(limits, reference, world) and are_honest_in(route, world) {
-      first.time(world).is_below(second.time(world))
-    }
-  }
-
-  joined(route.map(message => Leg.of(message)), limits) is some(leg)
-    and leg.orders(first, second, limits)
 }
 
 // Returns the most of the reference's ticks by which one instant can come after another on the same

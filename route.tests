@@ -6,7 +6,8 @@ fn limits() -> Limits {
 }
 
 fn shows(route: [Message], clock: Str, reading: Int) -> Bool {
-  orders(route, Instant.start_of("a", 100), Instant.start_of(clock, reading), limits())
+  legs = route.map(message => Leg.of(message))
+  orders(legs, Instant.start_of("a", 100), Instant.start_of(clock, reading), limits())
 }
 
 // Going back 90 ticks on b may take 100 of the reference's, and going on 110 takes at least 100.

@@ -31,8 +31,8 @@ pub fn mirrored(take route: Route) -> Route {
   route
 }
 
-fn Stage.mirrored(self) -> Stage {
-  match self {
+fn Stage.mirrored(take self) -> Stage {
+  match take self {
     :hop(hop) => :hop(hop.mirrored())
     :shortcut(Shortcut { name, from, to, lag }) => :shortcut(Shortcut {
       name: ShortcutName { ..name, is_mirrored: not name.is_mirrored },
