@@ -3,7 +3,7 @@
 // This file has the public calls. A search in routing/ finds the route of messages that each answer
 // rests on. It isn't proved, so network_routes.stet verifies each route before it's believed.
 
-part network_hops, network_routes
+part network_batches, network_hops, network_routes
 
 import ./failures { Contradiction, NoRange, WrongClock }
 import ./geometry/rational { Rational, wholes_keep_order }
@@ -17,12 +17,6 @@ import ./routing/hop { Event, Hop }
 import ./routing/router { End, Router }
 import ./routing/stage { ShortcutName, Stage }
 import ./truth { World }
-
-// A batch is tried on a copy, which doesn't pay if the network holds this many times as much.
-const batch_ratio = 64
-
-// Nor does it pay within this many messages of a refusal, since a fault seldom causes just one.
-const refusal_spacing = 100
 
 // The router numbers the clocks in the order that they joined, and has a hop for each held message
 // that a best route could take.
@@ -195,10 +189,8 @@ pub fn Network.change_limit(edit self, clock: Str, limit: Limit) fails Contradic
   var changed = Network { reference: @reference, limits, held: @held, router }
 
   hops = @hops_of(@held)
-  changed.router = router.with_all(hops) else {
-    // Sorting keeps the loop that's found from depending on the order that the messages came in.
-    found = router.first_loop(hops.sorted_by(hop => hop.hair))
-      else panic("hops that disagree have a loop")
+  changed.router = router.with_all_at_once(hops) else {
+    found = router.first_loop(hops) else panic("hops that disagree have a loop")
     fail changed.refutation(@held_message(found.hop), found.back)
   }
 
@@ -229,7 +221,7 @@ pub fn Network.add(edit self, message: Message) fails Contradiction | WrongClock
 
   @reject_wrong_clocks(message)
   if @held.has(message) { return }
-  if @router.add(@hop_of(message)) is some(back) { fail @refutation(message, back) }
+  if @router.add(@hop_of(message)).verdict is :refused(back) { fail @refutation(message, back) }
   @held.add(message)
   @record_new_shortcuts()
 }
@@ -262,53 +254,6 @@ pub fn Network.add_consistent(edit self, messages: [Message]) -> List<Contradict
   refused
 }
 
-// Order only matters among messages that disagree, so this adds any stretch that agrees at once.
-fn Network.add_in_halves(
-  edit self,
-  messages: [Message],
-  follows_refusal: Bool = false,
-) -> List<Contradiction> {
-  proved require every message in messages { @can_carry(message) }
-  decreases messages.size
-  claim @has_sifted(old self, messages, result)
-
-  if messages.size <= 1 + @held.size / batch_ratio { return @add_in_turn(messages) }
-
-  if not follows_refusal {
-    fresh = Set.of(messages).difference(@held)
-    if @router.with_all(@hops_of(fresh)) is some(router) {
-      @router = router
-      @held.add_all(fresh)
-      return []
-    }
-  }
-
-  middle = messages.size / 2
-  refused = @add_in_halves(messages[..middle], follows_refusal)
-  has_just_refused =
-    messages[..middle].last_items(refusal_spacing).any(message => not @held.has(message))
-  refused + @add_in_halves(messages[middle..], has_just_refused)
-}
-
-fn Network.add_in_turn(edit self, messages: [Message]) -> List<Contradiction> {
-  proved require every message in messages { @can_carry(message) }
-  claim @has_sifted(old self, messages, result)
-
-  fresh = messages.filter(message => not @held.has(message))
-  verdicts = @router.add_in_turn(fresh.map(message => @hop_of(message)))
-  var refused = List<Contradiction>()
-  for index, message in fresh {
-    invariant @has_sifted(old self, fresh[..index], refused)
-
-    match verdicts.get(index) else panic("each hop has a verdict") {
-      :accepted => _ = @held.add(message)
-      :refused(back) => refused.push(@refutation(message, back))
-    }
-  }
-
-  refused
-}
-
 // Takes a message away, and returns whether it was there. This costs as much as adding all the
 // rest.
 pub fn Network.withdraw(edit self, message: Message) -> Bool fails WrongClock {
@@ -324,7 +269,7 @@ pub fn Network.withdraw(edit self, message: Message) -> Bool fails WrongClock {
   if not @held.has(message) { return false }
   @shortcuts.clear()
   @held.swap_remove(message)
-  @router = Router(@limits.values()).with_all(@hops_of(@held))
+  @router = Router(@limits.values()).with_all_at_once(@hops_of(@held))
     else panic("held messages agree with each other")
 
   @record_new_shortcuts()

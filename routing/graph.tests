@@ -130,7 +130,7 @@ test "hops that are settled together give the graph that adding each would" (
   scale = Scale([Limit.ppm(0)] + drifts.map(tenths => Limit.ppm(tenths * 100_000)))
   expected = graph_of(scale, notes)
   begun = graph_of(scale, notes[..known % 14])
-  settled = begun.with_all(expected.hops[begun.hops.size..]) else never
+  settled = begun.settled_with(expected.hops[begun.hops.size..]) else never
   for stop in settled.stops {
     expect stop.steps_in.all(step => step is not some(known_step) or known_step.slack.sign() >= 0)
   }
@@ -148,10 +148,10 @@ test "long routes are settled too, and an impossible loop among them is found" {
   var expected = Graph(relay_scale()), begun = Graph(relay_scale())
   for hop in hops { expected.add(hop) }
   for hop in hops[..150] { begun.add(hop) }
-  settled = begun.with_all(hops[150..]) else never
+  settled = begun.settled_with(hops[150..]) else never
   expect settled.stops == expected.stops and settled.spans == expected.spans
 
   // This goes back the way that a hop came, and arrives just as it left.
   back = Hop { from: hops[200].to, to: hops[200].from, hair: 1 }
-  expect begun.with_all(hops[150..] + [back]) is none
+  expect begun.settled_with(hops[150..] + [back]) is none
 }

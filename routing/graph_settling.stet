@@ -32,7 +32,7 @@ fn flag(edit flags: [Bool], stop: Int) {
 type Walk { start: Event, from: Size, end: Position, to: Size, side: Side }
 
 // Returns the graph with all of these hops, or none if they close a loop whose lag is negative.
-pub fn Graph.with_all(take self, hops: [Hop]) -> Graph? {
+pub fn Graph.settled_with(take self, hops: [Hop]) -> Graph? {
   for hop in hops {
     @hops.push(hop)
     for event in [hop.from, hop.to] {

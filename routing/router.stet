@@ -1,6 +1,6 @@
 // Finds the routes of messages that show one event to have come before another.
 
-part router_in_turn
+part router_at_once, router_in_turn
 
 import big { Integer }
 import random
@@ -11,10 +11,6 @@ import ./hop { Event, Hop }
 import ./rivals { winners }
 import ./scale { Scale }
 import ./stage { Arrival, Route, ShortcutName, Stage, follow, mirrored, share_a_hop, without_loop }
-
-// Once a batch has moved this many stops for each hop, it's quicker to settle the rest together. A
-// day with short routes moves about ten.
-const most_moves = 64
 
 // The backward graph has every hop mirrored, so its latest times are the earliest ones, negated.
 pub type Router { forward: Graph, backward: Graph }
@@ -31,67 +27,28 @@ pub fn Router.admit(edit self, limit: Limit) {
   @backward.admit(limit)
 }
 
-// Adds a hop, unless it closes an impossible loop. Then this returns the rest of the loop,
-// expanded.
-pub fn Router.add(edit self, hop: Hop) -> Route? {
-  claim if result is not none { identical(self, old self) }
+// A hop that's refused has the rest of its impossible loop, as an expanded route.
+pub type Verdict = accepted | refused(Route)
 
-  if @route_that_orders(hop.to, hop.from) is some(route) { return @expanded(route) }
-  @insert(hop)
-  none
-}
+// `moves` is how many stops the hop moved, which is a measure of what it cost.
+pub data Outcome { verdict: Verdict, moves: Int }
 
-// Adds a hop that closes no impossible loop, and returns how many stops it moved.
-fn Router.insert(edit self, hop: Hop) -> ignorable Int {
-  @forward.add(hop) + @backward.add(hop.mirrored())
-}
+// Adds a hop, unless it closes an impossible loop.
+pub fn Router.add(edit self, hop: Hop) -> Outcome {
+  claim if result.verdict is :refused(_) { identical(self, old self) }
 
-// Returns the router with all of these hops, or none if they close an impossible loop.
-pub fn Router.with_all(take self, given: [Hop]) -> Router? {
-  hops = @worth_adding(given)
-  var moves_left = most_moves * (@forward.hop_count() + hops.size)
-  for at, hop in hops {
-    if moves_left < 0 { return @settled_with(hops[at..]) }
-    if @route_that_orders(hop.to, hop.from) is not none { return none }
-    moves_left -= @insert(hop)
+  if @way_back(hop) is some(back) {
+    return Outcome { verdict: :refused(@expanded(back)), moves: 0 }
   }
 
-  self
+  Outcome { verdict: :accepted, moves: @insert(hop) }
 }
 
-// A hop that beats many others tends to come early, so that a contradiction shows as soon as it
-// would have with them.
-fn Router.worth_adding(self, hops: [Hop]) -> List<Hop> {
-  Set.of(shuffled(winners(hops, @forward.scale))).keys()
-}
+// Returns a route from the hop's end that would arrive before the hop starts.
+fn Router.way_back(self, hop: Hop) -> Route? { @route_that_orders(hop.to, hop.from) }
 
-fn Router.settled_with(take self, hops: [Hop]) -> Router? {
-  Router { forward, backward } = take self
-  Router {
-    forward: try forward.with_all(hops),
-    backward: try backward.with_all(hops.map(hop => hop.mirrored())),
-  }
-}
-
-// A hop, and an expanded route back from its end that would arrive before it starts.
-pub data ImpossibleLoop { hop: Hop, back: Route }
-
-// Adds the hops until one closes an impossible loop, and returns that.
-pub fn Router.first_loop(take self, take hops: List<Hop>) -> ImpossibleLoop? {
-  for hop in shuffled(hops) {
-    if @add(hop) is some(back) { return ImpossibleLoop { hop, back } }
-  }
-
-  none
-}
-
-// In some orders, each hop moves most of the earlier ones. In a random order few of them do, unless
-// routes are long.
-fn shuffled(take hops: List<Hop>) -> List<Hop> {
-  var rng = random.new(hops.size)
-  rng.shuffle(edit hops)
-  hops
-}
+// Adds a hop that has no way back, and returns how many stops it moved.
+fn Router.insert(edit self, hop: Hop) -> Int { @forward.add(hop) + @backward.add(hop.mirrored()) }
 
 // Returns a route which shows that the first event came before the second, on another clock.
 pub fn Router.route_that_orders(self, first: Event, second: Event) -> Route? {

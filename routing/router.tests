@@ -8,7 +8,7 @@ fn route_of(hops: [Hop]) -> Route { hops.map(taken => Stage.hop(taken)) }
 
 fn locked_clocks(hops: [Hop]) -> Router {
   var router = Router(List.filled(4, Limit.ppm(0)))
-  for added in hops { expect router.add(added) is none }
+  for added in hops { expect router.add(added).verdict == :accepted }
   router
 }
 
@@ -24,18 +24,18 @@ test "a route may pass the reference, or go nowhere near it" (middle: Bool) {
 test "a loop is impossible even if its lag is exactly zero" {
   route: List<Hop> = [hop(1, 100, 2, 200), hop(2, 200, 3, 300)]
   var router = locked_clocks(route)
-  expect router.add(hop(3, 300, 1, 97)) == route_of(route)
-  expect router.add(hop(3, 300, 1, 98)) is none
+  expect router.add(hop(3, 300, 1, 97)).verdict == :refused(route_of(route))
+  expect router.add(hop(3, 300, 1, 98)).verdict == :accepted
 }
 
 test "a route doesn't go all the way around a ring" {
   var router = locked_clocks([hop(0, 0, 1, 1), hop(1, 0, 2, 1), hop(2, 0, 0, 1)])
-  expect router.add(hop(2, 500, 1, 0)) == route_of([hop(1, 0, 2, 1)])
+  expect router.add(hop(2, 500, 1, 0)).verdict == :refused(route_of([hop(1, 0, 2, 1)]))
 }
 
 test "hops that disagree are named in order around their loop" {
   ring: List<Hop> = [hop(1, 100, 2, 200), hop(2, 200, 3, 300), hop(3, 300, 1, 97)]
-  expect locked_clocks([]).with_all(ring + [hop(0, 5, 1, 5)]) is none
+  expect locked_clocks([]).with_all_at_once(ring + [hop(0, 5, 1, 5)]) is none
   expect locked_clocks([]).first_loop(ring + [hop(0, 5, 1, 5)]) is some(found)
     and ring.find(found.hop) is some(at)
     and found.back == route_of(ring[at + 1..] + ring[..at])
@@ -86,7 +86,7 @@ test "verdicts that are foreseen are those of adding each hop in turn" (seed: In
     if at % 10 == 0 {
       var singly = copy router, together = copy router, verdicts = List<Verdict>()
       _ = together.add_foreseen(hops[at..], router.foresee(hops[at..]), edit verdicts)
-      for ahead, verdict in verdicts { expect verdict == verdict_of(singly.add(hops[at + ahead])) }
+      for ahead, verdict in verdicts { expect verdict == singly.add(hops[at + ahead]).verdict }
     }
 
     _ = router.add(next)
@@ -98,9 +98,5 @@ test "a log that's added in turn gets the verdicts of adding each hop" (seed: In
   var singly = drifting_clocks(edit rng)
   var together = copy singly
   hops = spoiled_log(edit rng)
-  expect together.add_in_turn(hops) == hops.map(next => verdict_of(singly.add(next)))
-}
-
-fn verdict_of(back: Route?) -> Verdict {
-  if back is some(route) { :refused(route) } else { :accepted }
+  expect together.add_in_turn(hops) == hops.map(next => singly.add(next).verdict)
 }

@@ -2,12 +2,9 @@
 //
 // A device's log can have thousands of refusals in a row, whose loops all go back by way of the
 // same distant message. A search for each would cover most of the day, and two will do for them
-// all.
+// all. network_batches.stet says how this fits into the path of a batch.
 
 part of router
-
-// A hop that's refused has the rest of its loop, expanded.
-pub type Verdict = accepted | refused(Route)
 
 // Two searches don't pay for fewer hops than this.
 const shortest_run = 4
@@ -17,37 +14,40 @@ const costly_moves = 1_000
 
 // Returns a verdict for each hop.
 pub fn Router.add_in_turn(edit self, hops: [Hop]) -> List<Verdict> {
-  var verdicts = List<Verdict>(), was_costly = false, last_run: Size = 1
+  var verdicts = List<Verdict>(), should_foresee = false, last_run: Size = 1
   for at, hop in hops {
     if at < verdicts.size { continue }
 
     // The second search is slower for a longer run, so runs only grow while they're foreseen.
     run = hops[at..].first_items(shortest_run * (last_run + 1))
-    foreseen: List<Verdict> = if was_costly { @foresee(run) } else { [] }
-    if not foreseen.is_empty() {
-      last_run = foreseen.size
-      was_costly = @add_foreseen(run, foreseen, edit verdicts)
-    } else if @route_that_orders(hop.to, hop.from) is some(back) {
-      verdicts.push(:refused(@expanded(back)))
-      was_costly = true
+    foreseen: List<Verdict> = if should_foresee { @foresee(run) } else { [] }
+    var moves = 0
+    if foreseen.is_empty() {
+      outcome = @add(hop)
+      moves = outcome.moves
+      verdicts.push(outcome.verdict)
     } else {
-      verdicts.push(:accepted)
-      was_costly = @insert(hop) > costly_moves
+      last_run = foreseen.size
+      moves = @add_foreseen(run, foreseen, edit verdicts)
     }
+
+    // A hop that's refused or costly is likely to be followed by more.
+    was_refused = verdicts.last_items(max(1, foreseen.size)).any(verdict => verdict is :refused(_))
+    should_foresee = was_refused or moves > costly_moves
   }
 
   verdicts
 }
 
-// Returns whether any hop was refused or costly. Between two refusals, the order of the accepted
-// ones doesn't matter.
+// Adds the hops that are foreseen to be accepted, and returns the most stops that one of them
+// moved. Between two refusals, their order doesn't matter.
 fn Router.add_foreseen(
   edit self,
   run: [Hop],
   foreseen: [Verdict],
   edit verdicts: List<Verdict>,
-) -> Bool {
-  var accepted = List<Hop>()
+) -> Int {
+  var accepted = List<Hop>(), most = 0
   for at, hop in run {
     match foreseen.get(at) else break {
       :accepted => {
@@ -55,23 +55,20 @@ fn Router.add_foreseen(
         verdicts.push(:accepted)
       }
       :refused(best) => {
-        @insert_all(replace(edit accepted, []))
+        most = max(most, @insert_all(replace(edit accepted, [])))
         verdicts.push(:refused(@way_back_by_reference(hop) else best))
       }
     }
   }
 
-  @insert_all(accepted) or accepted.size < foreseen.size
+  max(most, @insert_all(accepted))
 }
 
-// Returns whether any of the hops was costly.
-fn Router.insert_all(edit self, hops: [Hop]) -> ignorable Bool {
-  var was_costly = false
-  for hop in @worth_adding(hops) {
-    if @insert(hop) > costly_moves { was_costly = true }
-  }
-
-  was_costly
+// Returns the most stops that one of the hops moved.
+fn Router.insert_all(edit self, hops: [Hop]) -> Int {
+  var most = 0
+  for hop in @thinned_and_shuffled(hops) { most = max(most, @insert(hop)) }
+  most
 }
 
 // If there's one that refutes the hop, `add` prefers it to the best route of all.
