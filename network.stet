@@ -37,6 +37,11 @@ pub type Network {
     if fails WrongClock(wrong) { @bears_out(wrong) }
   }
 
+  // No edit can forget to record the shortcuts that it makes, which a later route may take.
+  claim every pub method {
+    if (old @router).has_handed_out_shortcuts() { @router.has_handed_out_shortcuts() }
+  }
+
 // Whether what the failure says of its clock is true of this network.
 spec fn Network.bears_out(self, wrong: WrongClock) -> Bool {
   match wrong {
@@ -185,17 +190,7 @@ pub fn Network.change_limit(edit self, clock: Str, limit: Limit) fails Contradic
 
   var limits = copy @limits
   limits[clock] = limit
-  router = Router(limits.values())
-  var changed = Network { reference: @reference, limits, held: @held, router }
-
-  hops = @hops_of(@held)
-  changed.router = router.with_all_at_once(hops) else {
-    found = router.first_loop(hops) else panic("hops that disagree have a loop")
-    fail changed.refutation(@held_message(found.hop), found.back)
-  }
-
-  changed.record_new_shortcuts()
-  self = changed
+  self = Network.holding(@reference, limits, copy @held)
 }
 
 // Tightens the network with a message between any two of its clocks. A message that's refused
@@ -267,12 +262,13 @@ pub fn Network.withdraw(edit self, message: Message) -> Bool fails WrongClock {
 
   @reject_wrong_clocks(message)
   if not @held.has(message) { return false }
-  @shortcuts.clear()
-  @held.swap_remove(message)
-  @router = Router(@limits.values()).with_all_at_once(@hops_of(@held))
-    else panic("held messages agree with each other")
 
-  @record_new_shortcuts()
+  var held = replace(edit @held, Set())
+  held.swap_remove(message)
+  self = Network.holding(@reference, @limits, held) catch _ {
+    panic("held messages agree with each other")
+  }
+
   true
 }
 

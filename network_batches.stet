@@ -11,7 +11,7 @@
 //    rest are *settled* together (routing/graph_settling.stet). An impossible loop ends the try.
 // 3. Otherwise, or if that try fails, it's *halved*, and each half starts again from 1.
 //
-// A withdrawal or a change of limit adds all of the held messages at once, to a new router.
+// A withdrawal or a change of limit adds all of the held messages at once, in `Network.holding`.
 
 part of network
 
@@ -70,4 +70,20 @@ fn Network.add_in_turn(edit self, messages: [Message]) -> List<Contradiction> {
   }
 
   refused
+}
+
+// Starts the search afresh, and returns a network with just these clocks and messages. If the
+// messages disagree, this fails with a loop of them.
+fn Network.holding(reference: Str, take limits: Limits, take held: Set<Message>) -> Network
+    fails Contradiction {
+  blank = Router(limits.values())
+  var network = Network { reference, limits, held, router: blank }
+  hops = network.hops_of(network.held)
+  network.router = blank.with_all_at_once(hops) else {
+    found = blank.first_loop(hops) else panic("hops that disagree have a loop")
+    fail network.refutation(network.held_message(found.hop), found.back)
+  }
+
+  network.record_new_shortcuts()
+  network
 }

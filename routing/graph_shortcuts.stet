@@ -93,6 +93,8 @@ pub fn Graph.take_renewed(edit self) -> List<(Size, Route)> {
   hops.map(hop => (hop, @stages_within(hop).0))
 }
 
+pub spec fn Graph.has_handed_out_shortcuts(self) -> Bool { @renewed.is_empty() }
+
 // Returns the expanded route that the shortcut from this hop stands for.
 pub fn Graph.expand_shortcut(self, first: Size) -> Route {
   span = @spans.get(first) else panic("a route's shortcuts are the graph's present ones")

@@ -62,6 +62,8 @@ pub fn Router.expanded(self, route: [Stage]) -> Route { expanded(@forward, @back
 // Returns each shortcut that's new since the last call, with the route that it stands for. Each
 // comes after any that it takes.
 pub fn Router.take_new_shortcuts(edit self) -> List<(ShortcutName, Route)> {
+  claim @has_handed_out_shortcuts()
+
   var found = List<(ShortcutName, Route)>()
   for (hop, route) in @forward.take_renewed() {
     found.push((ShortcutName { hop, is_mirrored: false }, route))
@@ -72,6 +74,10 @@ pub fn Router.take_new_shortcuts(edit self) -> List<(ShortcutName, Route)> {
   }
 
   found
+}
+
+pub spec fn Router.has_handed_out_shortcuts(self) -> Bool {
+  @forward.has_handed_out_shortcuts() and @backward.has_handed_out_shortcuts()
 }
 
 // One end of a range, and the route that it rests on.
