@@ -11,32 +11,33 @@ part graph_search, graph_settling, graph_shortcuts
 import big { Integer }
 import sorted { SortedSet }
 import ../limit { Limit }
-import ./hop { Event, Hop, Position }
+import ./hop { Event, Hop, Position, reference_clock }
 import ./marks { Marks }
+import ./numbering { HopNumber, StopNumber }
 import ./scale { Scale, refined }
 import ./stage { Arrival, Route, Shortcut, ShortcutName, Stage, follow, less_a_hair }
 
-// Hop n goes from stop 2n to stop 2n + 1.
+// The hops and the stops are in the order that numbering.stet gives them.
 pub type Graph {
   pub readonly scale: Scale,
   timelines: Map<Int, Timeline>,
   hops: List<Hop>,
   stops: List<Stop>,
-  spans: Map<Size, Span> = Map(),
-  renewed: Set<Size> = Set(),  // The spans that have changed since they were last handed out.
+  spans: Map<HopNumber, Span> = Map(),
+  renewed: Set<HopNumber> = Set(),  // The spans that have changed since they were last handed out.
 }
 
 // A clock's stops, by position and then by number. One position, the origin, has a given latest
 // time. On any clock but the reference that's past the horizon, so that it only counts until
 // there's a real route. Clocks that have none still get times that agree with each other, and so
 // slacks.
-type Timeline { stops: SortedSet<(Position, Size)>, origin: Position, origin_time: Integer }
+type Timeline { stops: SortedSet<(Position, StopNumber)>, origin: Position, origin_time: Integer }
 
 // The best route leaves the stop's clock by the hop `exit`, or else ends at the clock's origin.
-type Stop { exit: Size?, steps_in: [Step?; 3] = [none, none, none] }
+type Stop { exit: HopNumber?, steps_in: [Step?; 3] = [none, none, none] }
 
 // A step between this stop and the one that's named.
-type Step { stop: Size, slack: Integer }
+type Step { stop: StopNumber, slack: Integer }
 
 // Where a step comes from. Only the end of a hop has one from across it.
 type Side = earlier | later | across
@@ -50,13 +51,18 @@ fn Side.opposite(self) -> Side {
 }
 
 // Any event, with its latest time and the stops that are next to it.
-pub type Place { event: Event, pub readonly time: Integer, exit: Size?, neighbors: List<Neighbor> }
+pub type Place {
+  event: Event,
+  pub readonly time: Integer,
+  exit: HopNumber?,
+  neighbors: List<Neighbor>,
+}
 
-type Neighbor { side: Side, stop: Size, event: Event, time: Integer }
+type Neighbor { side: Side, stop: StopNumber, event: Event, time: Integer }
 
 pub fn Graph.new(take scale: Scale) -> Graph {
   reference = Timeline { stops: SortedSet(), origin: 0, origin_time: Integer.from_int(0) }
-  Graph { scale, timelines: Map.of_pairs([(0, reference)]), hops: [], stops: [] }
+  Graph { scale, timelines: Map.of_pairs([(reference_clock, reference)]), hops: [], stops: [] }
 }
 
 // Takes the next clock's limit, which may need a finer scale. The best routes stay the same.
@@ -80,23 +86,23 @@ pub fn Graph.hop_count(self) -> Size { @hops.size }
 
 // Returns how many stops the hop moved earlier. It mustn't close a loop whose lag is negative.
 pub fn Graph.add(edit self, hop: Hop) -> ignorable Size {
-  departure = @stops.size
   (from, to) = (@place(hop.from), @place(hop.to))
+  number = HopNumber(@hops.size)
   @hops.push(hop)
   @insert(from)
   @insert(to)
-  @renew_shortcut(departure / 2)
+  @renew_shortcut(number)
 
   slack = less_a_hair(to.time, hop).sub(from.time)
-  @stop(departure + 1).steps_in[Int(Side.across)] = Step { stop: departure, slack }
-  if slack.sign() < 0 { @tighten(departure, slack.neg()) } else { 0 }
+  @set_step(number.end(), :across, Step { stop: number.start(), slack })
+  if slack.sign() < 0 { @tighten(number.start(), slack.neg()) } else { 0 }
 }
 
 pub fn Graph.place(self, event: Event) -> Place {
   var place = Place { event, time: @time_by(event, none), exit: none, neighbors: [] }
   timeline = @timelines.get(event.clock) else return place
 
-  key = (event.position, @stops.size)
+  key = (event.position, @next_stop())
   var before = timeline.stops.iter().at_most(key).descending()
   var after = timeline.stops.iter().greater_than(key)
   for (side, entry) in [(Side.earlier, before.next()), (Side.later, after.next())] {
@@ -113,14 +119,14 @@ pub fn Graph.place(self, event: Event) -> Place {
 }
 
 // Returns the best route from a place.
-pub fn Graph.route_from(self, place: Place) -> Route { @stages_by(place.exit).0 }
+pub fn Graph.route_from(self, place: Place) -> Route { @onward_by(place.exit).route }
 
-fn Graph.exit_after(self, hop: Size) -> Size? { @stop(2 * hop + 1).exit }
+fn Graph.exit_after(self, number: HopNumber) -> HopNumber? { @stop(number.end()).exit }
 
 // Returns the latest time that an event has by one exit. Times aren't stored, so that a message can
 // move a long history earlier without any arithmetic on the stops that move together.
-fn Graph.time_by(self, event: Event, exit: Size?) -> Integer {
-  Arrival { end, lag } = follow(@scale, event, @stages_by(exit).0)
+fn Graph.time_by(self, event: Event, exit: HopNumber?) -> Integer {
+  Arrival { end, lag } = follow(@scale, event, @onward_by(exit).route)
   timeline = @timelines.get(end.clock) else return @scale.horizon.mul_int(2)
   lag.add(@scale.lag(end, timeline.origin)).add(timeline.origin_time)
 }
@@ -135,13 +141,13 @@ fn Graph.slack_from(self, neighbor: Neighbor, place: Place) -> Integer {
 
 // Makes a stop of a place, which changes no latest time.
 fn Graph.insert(edit self, place: Place) {
-  number = @stops.size
+  number = @next_stop()
   var stop = Stop { exit: place.exit }
   for neighbor in place.neighbors {
     inward = Step { stop: neighbor.stop, slack: @slack_from(neighbor, place) }
     outward = Step { stop: number, slack: @slack_to(place, neighbor) }
     stop.steps_in[Int(neighbor.side)] = inward
-    @stop(neighbor.stop).steps_in[Int(neighbor.side.opposite())] = outward
+    @set_step(neighbor.stop, neighbor.side.opposite(), outward)
   }
 
   @push_stop(stop, place.event, place.time)
@@ -149,14 +155,15 @@ fn Graph.insert(edit self, place: Place) {
 
 // The time is only used if this is the clock's first stop, which becomes its origin.
 fn Graph.push_stop(edit self, take stop: Stop, event: Event, time: Integer) {
+  stop_number = @next_stop()
   first = Timeline { stops: SortedSet(), origin: event.position, origin_time: time }
-  _ = @timelines.get_or_insert(event.clock, first).stops.add((event.position, @stops.size))
+  _ = @timelines.get_or_insert(event.clock, first).stops.add((event.position, stop_number))
   @stops.push(stop)
 }
 
 // Makes a stop's latest time earlier by `gain`, along with each stop that has a better route by it.
 // Returns how many those are.
-fn Graph.tighten(edit self, start: Size, gain: Integer) -> Size {
+fn Graph.tighten(edit self, start: StopNumber, gain: Integer) -> Size {
   zero = Integer.from_int(0)
   var search = Search(self)
   search.offer(Visit { stop: start, side: :across, toward: none }, gain, zero)
@@ -167,8 +174,8 @@ fn Graph.tighten(edit self, start: Size, gain: Integer) -> Size {
   var turns = List<Turn>()
   turns.reserve(search.visits.size)
   for group in search.groups {
-    for number in group.start..group.end {
-      visit = search.visit(number)
+    for at in group.start..group.end {
+      visit = search.visit(at)
       turns.push(@turn(visit, turns))
       @shift_slack(visit.stop, group, search)
     }
@@ -179,44 +186,55 @@ fn Graph.tighten(edit self, start: Size, gain: Integer) -> Size {
 
 // A visited stop's exit, and the highest rank on its route up to the first exit that changed. A
 // shortcut from a lower rank ends before that, and so is still right.
-type Turn { exit: Size?, highest: Rank }
+type Turn { exit: HopNumber?, highest: Rank }
 
 // Points a stop toward where the search started, given the turns of the visits before it.
 inline fn Graph.turn(edit self, visit: Visit, earlier: [Turn]) -> Turn {
-  hop = visit.stop / 2
-  var turn = Turn { exit: hop, highest: 0 }
+  number = visit.stop.hop_number()
+  var turn = Turn { exit: number, highest: 0 }
   if visit.toward is some(next) {
     turn = earlier.get(next) else panic("a visit is toward an earlier one")
     if visit.side == :across {
-      turn = Turn { exit: hop, highest: max(turn.highest, rank(hop)) }
+      turn = Turn { exit: number, highest: max(turn.highest, rank(number)) }
     }
   }
 
   if replace(edit @stop(visit.stop).exit, turn.exit) != turn.exit { turn.highest = 0 }
-  if visit.stop % 2 == 1 and turn.highest < rank(hop) { @renew_shortcut(hop) }
+  if visit.stop.is_end() and turn.highest < rank(number) { @renew_shortcut(number) }
   turn
 }
 
 // A stop's gain comes out of the slack of each step into it, and goes to each step out of it.
 // Within a group, those cancel.
-inline fn Graph.shift_slack(edit self, stop: Size, group: Group, search: Search) {
+inline fn Graph.shift_slack(edit self, stop: StopNumber, group: Group, search: Search) {
   for side in Side.all {
     other = @beside(stop, side) else continue
-    if search.marks.get(other) is some(number) and group.start <= number < group.end { continue }
+    if search.marks.get(other) is some(at) and group.start <= at < group.end { continue }
     if edit @step(stop, side) is some(step) { step.slack = step.slack.sub(group.gain) }
     if edit @step(other, side.opposite()) is some(step) { step.slack = step.slack.add(group.gain) }
   }
 }
 
-inline fn Graph.beside(self, stop: Size, side: Side) -> Size? {
-  if side == :across { stop ^ 1 } else { @step(stop, side)?.stop }
+inline fn Graph.beside(self, stop: StopNumber, side: Side) -> StopNumber? {
+  if side == :across { stop.across() } else { @step(stop, side)?.stop }
 }
 
 // Returns the step into a stop from one side.
-inline fn Graph.step(self, stop: Size, side: Side) -> edit Step? { @stop(stop).steps_in[Int(side)] }
-
-fn Graph.stop(self, number: Int) -> edit Stop {
-  @stops.get(number) else panic("stops are never removed")
+inline fn Graph.step(self, stop: StopNumber, side: Side) -> edit Step? {
+  @stop(stop).steps_in[Int(side)]
 }
 
-fn Graph.hop(self, number: Int) -> Hop { @hops.get(number) else panic("hops are never removed") }
+inline fn Graph.set_step(edit self, stop: StopNumber, side: Side, take step: Step) {
+  @stop(stop).steps_in[Int(side)] = step
+}
+
+fn Graph.stop(self, number: StopNumber) -> edit Stop {
+  @stops.get(Int(number)) else panic("stops are never removed")
+}
+
+fn Graph.hop(self, number: HopNumber) -> Hop {
+  @hops.get(Int(number)) else panic("hops are never removed")
+}
+
+// Every stop that the graph has is below this.
+fn Graph.next_stop(self) -> StopNumber { StopNumber(@stops.size) }

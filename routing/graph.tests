@@ -22,7 +22,7 @@ fn plain_time(scale: Scale, hops: [Hop], event: Event) -> Integer? {
 }
 
 fn best_time(scale: Scale, departures: [(Event, Integer)], event: Event) -> Integer? {
-  if event.clock == 0 { return scale.lag(event, 0) }
+  if event.clock == reference_clock { return scale.lag(event, 0) }
   var best: Integer? = none
   for (departure, time) in departures {
     if departure.clock != event.clock { continue }
@@ -105,8 +105,8 @@ fn relay(edit rng: random.Rng) -> List<Hop> {
 fn relay_scale() -> Scale { Scale([Limit.ppm(0)] + List.filled(3, Limit.ppm(100_000))) }
 
 fn Graph.expect_true_shortcuts(self) {
-  for hop, span in @spans {
-    expect follow(@scale, @hop(hop).from, @expand_shortcut(hop)).lag == span.lag
+  for first, span in @spans {
+    expect follow(@scale, @hop(first).from, @expand_shortcut(first)).lag == span.lag
   }
 }
 

@@ -12,7 +12,7 @@ type Group { start: Size, end: Size, gain: Integer }
 
 // The stop is on this side of the one in visit number `toward`, which is next on the way to where
 // the search started.
-type Visit { stop: Size, side: Side, toward: Size? }
+type Visit { stop: StopNumber, side: Side, toward: Size? }
 
 type Offer { visit: Visit, gain: Integer }
 
@@ -26,7 +26,8 @@ pub fn Graph.route_between(self, from: Place, to: Place, gain: Integer) -> Route
 
   var search = Search(self)
   search.start_at(self, to, gain)
-  search.most_gainful(self, from)?.0
+  (route, _) = try search.most_gainful(self, from)
+  route
 }
 
 // Starts a search for routes that end at any of these events, each of which has its own credit.
@@ -73,7 +74,7 @@ fn Search.most_gainful(edit self, graph: Graph, from: Place) -> (Route, Integer)
   var route = Route(), next: Size? = try best
   for _ in 0..@visits.size {
     Visit { stop, side, toward } = @visit(next else break)
-    if side == :across { route.push(:hop(graph.hop(stop / 2))) }
+    if side == :across { route.push(:hop(graph.hop(stop.hop_number()))) }
     next = toward
   }
 
@@ -94,7 +95,7 @@ fn Search.visit(self, number: Int) -> Visit {
   @visits.get(number) else panic("visits are never removed")
 }
 
-fn Search.has_visited(self, stop: Size) -> Bool { @marks.get(stop) is not none }
+fn Search.has_visited(self, stop: StopNumber) -> Bool { @marks.get(stop) is not none }
 
 fn Search.offer(edit self, visit: Visit, gain: Integer, slack: Integer) {
   if slack.compare(gain) < 0 {

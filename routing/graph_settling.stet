@@ -9,27 +9,27 @@ part of graph
 // Each stop's latest time so far, and whether that has changed since the steps into it were tried.
 type Times { by_stop: List<Integer>, has_moved: List<Bool> }
 
-fn Times.at(self, stop: Int) -> read Integer {
-  @by_stop.get(stop) else panic("each stop has a time")
+fn Times.at(self, stop: StopNumber) -> read Integer {
+  @by_stop.get(Int(stop)) else panic("each stop has a time")
 }
 
-fn Times.set(edit self, stop: Int, take time: Integer) {
-  edit known = @by_stop.get(stop) else panic("each stop has a time")
+fn Times.set(edit self, stop: StopNumber, take time: Integer) {
+  edit known = @by_stop.get(Int(stop)) else panic("each stop has a time")
   known = time
   flag(edit @has_moved, stop)
 }
 
-fn is_flagged(flags: [Bool], stop: Int) -> Bool {
-  flags.get(stop) else panic("each stop has a flag")
+fn is_flagged(flags: [Bool], stop: StopNumber) -> Bool {
+  flags.get(Int(stop)) else panic("each stop has a flag")
 }
 
-fn flag(edit flags: [Bool], stop: Int) {
-  edit flagged = flags.get(stop) else panic("each stop has a flag")
+fn flag(edit flags: [Bool], stop: StopNumber) {
+  edit flagged = flags.get(Int(stop)) else panic("each stop has a flag")
   flagged = true
 }
 
 // A step along a clock, from the stop `from` to the stop `to`. It comes in on this side of `to`.
-type Walk { start: Event, from: Size, end: Position, to: Size, side: Side }
+type Walk { start: Event, from: StopNumber, end: Position, to: StopNumber, side: Side }
 
 // Returns the graph with all of these hops, or none if they close a loop whose lag is negative.
 pub fn Graph.settled_with(take self, hops: [Hop]) -> Graph? {
@@ -82,15 +82,15 @@ fn Graph.walks(self) -> List<Walk> {
 // Works out the time of each stop whose route has changed. Returns false if the exits go around a
 // loop. Each was an improvement, so its lag is negative.
 fn Graph.follow_exits(self, edit times: Times) -> Bool {
-  var is_done = List.filled(@stops.size, false), waiting = List<Int>()
-  for start in 0..@stops.size {
+  var is_done = List.filled(@stops.size, false), waiting = List<StopNumber>()
+  for start in 0..@next_stop() {
     // A stop has to wait for the one at the end of its exit.
     var stop = start
     for _ in 0..=@stops.size {
       if is_flagged(is_done, stop) { break }
       if waiting.size > @hops.size { return false }
       waiting.push(stop)
-      stop = 2 * (@stop(stop).exit else break) + 1
+      stop = (@stop(stop).exit else break).end()
     }
 
     var has_moved = is_flagged(times.has_moved, stop)
@@ -106,15 +106,16 @@ fn Graph.follow_exits(self, edit times: Times) -> Bool {
   true
 }
 
-fn Graph.time_of(self, stop: Int, times: Times) -> Integer {
-  event = if stop % 2 == 0 { @hop(stop / 2).from } else { @hop(stop / 2).to }
+fn Graph.time_of(self, stop: StopNumber, times: Times) -> Integer {
+  hop = @hop(stop.hop_number())
+  event = if stop.is_end() { hop.to } else { hop.from }
   exit = @stop(stop).exit else return @time_by(event, none)
   @scale.lag(event, @hop(exit).from.position).add(@time_across(exit, times))
 }
 
 // Returns the time that a hop's start has by way of the hop.
-fn Graph.time_across(self, hop: Size, times: Times) -> Integer {
-  less_a_hair(times.at(2 * hop + 1), @hop(hop))
+fn Graph.time_across(self, number: HopNumber, times: Times) -> Integer {
+  less_a_hair(times.at(number.end()), @hop(number))
 }
 
 fn Graph.time_along(self, walk: Walk, times: Times) -> Integer {
@@ -124,9 +125,10 @@ fn Graph.time_along(self, walk: Walk, times: Times) -> Integer {
 // Tries each step into a stop that has moved. Afterward, those that have moved have a new exit.
 fn Graph.improve_exits(edit self, walks: [Walk], edit times: Times) {
   had_moved = replace(edit times.has_moved, List.filled(@stops.size, false))
-  for hop in 0..@hops.size {
-    if is_flagged(had_moved, 2 * hop + 1) {
-      @try_exit(2 * hop, hop, @time_across(hop, times), edit times)
+  for at in 0..@hops.size {
+    number = HopNumber(at)
+    if is_flagged(had_moved, number.end()) {
+      @try_exit(number.start(), number, @time_across(number, times), edit times)
     }
   }
 
@@ -139,20 +141,27 @@ fn Graph.improve_exits(edit self, walks: [Walk], edit times: Times) {
   }
 }
 
-fn Graph.try_exit(edit self, stop: Int, exit: Size?, take time: Integer, edit times: Times) {
+fn Graph.try_exit(
+  edit self,
+  stop: StopNumber,
+  exit: HopNumber?,
+  take time: Integer,
+  edit times: Times,
+) {
   if time.compare(times.at(stop)) >= 0 { return }
   @stop(stop).exit = exit
   times.set(stop, time)
 }
 
 fn Graph.set_slacks(edit self, walks: [Walk], times: Times) {
-  for hop in 0..@hops.size {
-    slack = @time_across(hop, times).sub(times.at(2 * hop))
-    @stop(2 * hop + 1).steps_in[Int(Side.across)] = Step { stop: 2 * hop, slack }
+  for at in 0..@hops.size {
+    number = HopNumber(at)
+    slack = @time_across(number, times).sub(times.at(number.start()))
+    @set_step(number.end(), :across, Step { stop: number.start(), slack })
   }
 
   for walk in walks {
     slack = @time_along(walk, times).sub(times.at(walk.from))
-    @stop(walk.to).steps_in[Int(walk.side)] = Step { stop: walk.from, slack }
+    @set_step(walk.to, walk.side, Step { stop: walk.from, slack })
   }
 }

@@ -16,26 +16,29 @@ const rank_spacing = 8
 const fewest_hops = 6
 
 // The last hop that a shortcut takes, and its lag. The graph keeps it under its first hop.
-type Span { last: Size, lag: Integer }
+type Span { last: HopNumber, lag: Integer }
 
 // Ranks only have to look random, since no answer depends on them.
-fn rank(hop: Size) -> Rank {
-  spread = u32.wrap(hop) *% 0x9E37_79B1
+fn rank(number: HopNumber) -> Rank {
+  spread = u32.wrap(Int(number)) *% 0x9E37_79B1
   mixed = (spread ^ (spread >> 15)) *% 0x85EB_CA6B
   if mixed <= u32.max_value() / rank_spacing { mixed } else { 0 }
 }
 
-// Returns the best route by an exit, up to any hop that ranks as high as `top`, and its last hop.
-fn Graph.stages_by(self, exit: Size?, top: Rank? = none) -> (Route, Size?) {
-  var route = Route(), next = exit, last: Size? = none
+// Some or all of a best route, and the last hop that it takes.
+type Onward { route: Route, last: HopNumber? }
+
+// Returns the best route by an exit, up to any hop that ranks as high as `top`.
+fn Graph.onward_by(self, exit: HopNumber?, top: Rank? = none) -> Onward {
+  var route = Route(), next = exit, last: HopNumber? = none
   for _ in 0..=@hops.size {
-    number = next else return (route, last)
-    if top is some(too_high) and rank(number) >= too_high { return (route, last) }
+    number = next else return Onward { route, last }
+    if top is some(too_high) and rank(number) >= too_high { return Onward { route, last } }
 
     var end = number
     if rank(number) > 0 and @spans.get(number) is some(span) {
       end = span.last
-      name = ShortcutName { hop: number, is_mirrored: false }
+      name = ShortcutName { first: number, is_mirrored: false }
       (from, to) = (@hop(number).from, @hop(end).to)
       route.push(:shortcut(Shortcut { name, from, to, lag: span.lag }))
     } else {
@@ -48,32 +51,32 @@ fn Graph.stages_by(self, exit: Size?, top: Rank? = none) -> (Route, Size?) {
   panic("a best route takes no hop twice")
 }
 
-// Returns the stages that a hop's shortcut would stand for, and the last hop of them.
-fn Graph.stages_within(self, hop: Size) -> (Route, Size) {
-  (rest, last) = @stages_by(@exit_after(hop), rank(hop))
-  ([Stage.hop(@hop(hop))] + rest, last else hop)
+// Returns the route that a hop's shortcut would stand for, and the last hop of it.
+fn Graph.within_shortcut(self, first: HopNumber) -> (Route, HopNumber) {
+  rest = @onward_by(@exit_after(first), rank(first))
+  ([Stage.hop(@hop(first))] + rest.route, rest.last else first)
 }
 
 // The shortcuts further along the hop's route have to be right already.
-fn Graph.renew_shortcut(edit self, hop: Size) {
-  if rank(hop) == 0 { return }
+fn Graph.renew_shortcut(edit self, first: HopNumber) {
+  if rank(first) == 0 { return }
 
-  if not @is_worth_a_shortcut(hop) {
-    if @spans.swap_remove(hop) is not none { @renewed.swap_remove(hop) }
+  if not @is_worth_a_shortcut(first) {
+    if @spans.swap_remove(first) is not none { @renewed.swap_remove(first) }
     return
   }
 
-  (route, last) = @stages_within(hop)
-  @spans[hop] = Span { last, lag: follow(@scale, @hop(hop).from, route).lag }
-  @renewed.add(hop)
+  (route, last) = @within_shortcut(first)
+  @spans[first] = Span { last, lag: follow(@scale, @hop(first).from, route).lag }
+  @renewed.add(first)
 }
 
 // This is far quicker than making one, which a day of short routes would often do for nothing.
-fn Graph.is_worth_a_shortcut(self, first: Size) -> Bool {
-  var hop = first
+fn Graph.is_worth_a_shortcut(self, first: HopNumber) -> Bool {
+  var number = first
   for _ in 1..fewest_hops {
-    hop = @exit_after(hop) else return false
-    if rank(hop) >= rank(first) { return false }
+    number = @exit_after(number) else return false
+    if rank(number) >= rank(first) { return false }
   }
 
   true
@@ -81,22 +84,24 @@ fn Graph.is_worth_a_shortcut(self, first: Size) -> Bool {
 
 // A shortcut only takes others of lower rank, so those are made first.
 fn Graph.renew_all_shortcuts(edit self) {
-  for hop in List.filled_by(@hops.size, hop => Size(hop)).sorted_by(hop => rank(hop)) {
-    @renew_shortcut(hop)
-  }
+  numbers = List.filled_by(@hops.size, at => HopNumber(at))
+  for first in numbers.sorted_by(number => rank(number)) { @renew_shortcut(first) }
 }
 
 // Returns the first hop of each shortcut that's new since the last call, with what it stands for.
 // Each comes after any that it takes.
-pub fn Graph.take_renewed(edit self) -> List<(Size, Route)> {
-  hops = replace(edit @renewed, Set()).keys().sorted_by(hop => rank(hop))
-  hops.map(hop => (hop, @stages_within(hop).0))
+pub fn Graph.take_renewed(edit self) -> List<(HopNumber, Route)> {
+  numbers = replace(edit @renewed, Set()).keys().sorted_by(number => rank(number))
+  numbers.map(first => {
+    (route, _) = @within_shortcut(first)
+    (first, route)
+  })
 }
 
 pub spec fn Graph.has_handed_out_shortcuts(self) -> Bool { @renewed.is_empty() }
 
 // Returns the expanded route that the shortcut from this hop stands for.
-pub fn Graph.expand_shortcut(self, first: Size) -> Route {
+pub fn Graph.expand_shortcut(self, first: HopNumber) -> Route {
   span = @spans.get(first) else panic("a route's shortcuts are the graph's present ones")
   var route = Route(), number = first
   for _ in 0..@hops.size {

@@ -8,7 +8,10 @@ const reach: i128 = i128(Int.max_value()) + 1
 // The start or the end of any tick.
 pub type Position = i128 where -reach <= it <= reach
 
-// The instant at which a clock reaches a position. Clock 0 is the reference.
+// Clocks are numbered in the order that they joined, so the reference comes first.
+pub const reference_clock = 0
+
+// The instant at which a clock reaches a position.
 pub data Event { clock: Int, position: Position }
 
 pub fn Event.start_of(clock: Int, reading: Int) -> Event { Event { clock, position: reading } }
@@ -29,6 +32,7 @@ pub fn Hop.new(message: Message, sender: Int, receiver: Int) -> Hop {
   Hop {
     from: Event.start_of(sender, message.sent),
     to: Event.end_of(receiver, message.received),
+    // A hair is never zero, or a loop that arrives just as it left would seem possible.
     hair: siphash([0; 16], "{message}") | 1,
   }
 }

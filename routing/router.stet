@@ -7,7 +7,7 @@ import random
 import ../failures { NoRange }
 import ../limit { Limit }
 import ./graph { Graph, Place }
-import ./hop { Event, Hop }
+import ./hop { Event, Hop, reference_clock }
 import ./rivals { winners }
 import ./scale { Scale }
 import ./stage { Arrival, Route, ShortcutName, Stage, follow, mirrored, share_a_hop, without_loop }
@@ -65,12 +65,12 @@ pub fn Router.take_new_shortcuts(edit self) -> List<(ShortcutName, Route)> {
   claim @has_handed_out_shortcuts()
 
   var found = List<(ShortcutName, Route)>()
-  for (hop, route) in @forward.take_renewed() {
-    found.push((ShortcutName { hop, is_mirrored: false }, route))
+  for (first, route) in @forward.take_renewed() {
+    found.push((ShortcutName { first, is_mirrored: false }, route))
   }
 
-  for (hop, route) in @backward.take_renewed() {
-    found.push((ShortcutName { hop, is_mirrored: true }, mirrored(route)))
+  for (first, route) in @backward.take_renewed() {
+    found.push((ShortcutName { first, is_mirrored: true }, mirrored(route)))
   }
 
   found
@@ -101,7 +101,7 @@ fn find_latest(forward: Graph, backward: Graph, from: Event, target: Int) -> End
     else fail NoRange.unbounded
 
   // The reference doesn't drift, so one route to it is the best for every reading.
-  if target == 0 {
+  if target == reference_clock {
     return End { reading: latest_by(route, from, forward.scale) else fail NoRange.overflow, route }
   }
 
@@ -165,8 +165,8 @@ fn expanded(forward: Graph, backward: Graph, route: [Stage]) -> Route {
     match stage {
       :hop(_) => stages.push(stage)
       :shortcut(by) if by.name.is_mirrored =>
-        stages.append(mirrored(backward.expand_shortcut(by.name.hop)))
-      :shortcut(by) => stages.append(forward.expand_shortcut(by.name.hop))
+        stages.append(mirrored(backward.expand_shortcut(by.name.first)))
+      :shortcut(by) => stages.append(forward.expand_shortcut(by.name.first))
     }
   }
 

@@ -5,6 +5,7 @@
 
 import big { Integer }
 import ./hop { Event, Hop }
+import ./numbering { HopNumber }
 import ./scale { Scale }
 
 // The walks are left out. A route is *expanded* if it has no shortcuts, and takes no hop twice.
@@ -16,7 +17,7 @@ pub type Stage = hop(Hop) | shortcut(Shortcut)
 pub data Shortcut { name: ShortcutName, from: Event, to: Event, lag: Integer }
 
 // The number of the shortcut's first hop, in the graph that has it.
-pub data ShortcutName { hop: Size, is_mirrored: Bool }
+pub data ShortcutName { first: HopNumber, is_mirrored: Bool }
 
 // Returns the hop that a stage of an expanded route is.
 pub fn Stage.as_hop(self) -> Hop {
