@@ -20,9 +20,10 @@ import ./failures
 import ./geometry/fraction { Fraction }
 import ./geometry/rational { Rational, whole, wholes_keep_order }
 import ./limit as limits
-import ./loops { PairLimits, are_kept, find_impossible_loop, merged }
+import ./loops { find_impossible_loop, most_links_exempt }
 import ./message as stamped { are_honest_in }
 import ./network
+import ./pair_limits { PairLimits, merged, pairs_keep_to }
 import ./range as ranges
 import ./truth { World }
 
@@ -63,7 +64,7 @@ internal spec fn Relation.is_true_in(self, world: World) -> Bool {
   (source, target) = (world.clock(@source), world.clock(@target))
   @forward.holds(source, target)
     and @backward.holds(target, source)
-    and are_kept(@pair_limits.value, world)
+    and pairs_keep_to(@pair_limits.value, world)
     and rests_on_honest(@forward.curve, world)
     and rests_on_honest(@backward.curve, world)
 }
@@ -76,7 +77,7 @@ internal spec fn Relation.is_justified_in(self, world: World) -> Bool {
   (source, target) = (world.clock(@source), world.clock(@target))
   @forward.is_justified(source, target, world)
     and @backward.is_justified(target, source, world)
-    and are_kept(@pair_limits.value, world)
+    and pairs_keep_to(@pair_limits.value, world)
 }
 
 // Whether all of the relation's evidence is among these messages, and reaches from one of its
@@ -517,7 +518,8 @@ pub fn Relation.chain(self, next: Relation) -> Relation fails WrongClock {
 }
 
 // Combines two relations between the same clocks, in either direction. Both limits are taken to
-// hold, so the tighter one applies to the evidence of both.
+// hold, so the tighter one applies to the evidence of both. The result has to agree with itself,
+// and keep to the rule on loops (loops.stet).
 pub fn Relation.intersect(self, other: Relation) -> Relation
     fails Contradiction | DisjointLimits | WrongClock {
   claim (fails WrongClock) == not @is_between(other.source, other.target)
@@ -548,8 +550,8 @@ pub fn Relation.intersect(self, other: Relation) -> Relation
   claim every common: Relation, given: List<Message> {
     if common.is_within(self)
         and common.is_within(other.facing_like(self))
-        and @draws_on(given, 3)
-        and other.draws_on(given, 3) {
+        and @draws_on(given, most_links_exempt)
+        and other.draws_on(given, most_links_exempt) {
       succeeds
     }
   }
@@ -601,8 +603,9 @@ pub fn Relation.intersect(self, other: Relation) -> Relation
   proof agreement_spreads_from_corners(forward, backward)
 
   pair_limits = merged(@pair_limits, other.pair_limits)
-  if find_impossible_loop(forward, pair_limits.value) is some(found) { fail found }
-  if find_impossible_loop(backward, pair_limits.value) is some(found) { fail found }
+  impossible_loop = find_impossible_loop(forward, pair_limits.value)
+    else find_impossible_loop(backward, pair_limits.value)
+  if impossible_loop is some(found) { fail found }
   Relation { source: @source, target: @target, forward, backward, pair_limits }
 }
 
