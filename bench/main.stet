@@ -3,6 +3,7 @@
 
 import drift { Limit, Message, Relation }
 import random
+import ./timing { timed }
 
 const seconds_per_day = 86_400
 const second = 1_000_000_000
@@ -47,11 +48,4 @@ fn total_width(relation: Relation) -> Int {
   }
 
   total
-}
-
-fn timed<T: Owned, E>(label: Str, work: fn() -> T fails E) -> T fails E {
-  began = Clock.monotonic()
-  answer = work()
-  Console.print("{label}: {(Clock.monotonic() - began).ms()} ms")
-  answer
 }

@@ -4,6 +4,7 @@
 import drift { Limit }
 import random
 import ./day { Day, Weather }
+import ./timing { timed }
 
 fn main() {
   wanted = Env.args()
@@ -13,7 +14,7 @@ fn main() {
 }
 
 fn time_a_day(weather: Weather) {
-  Console.print("{weather}:")
+  Console.print("# {weather}")
   var rng = random.new(1)
   log = Day(weather, edit rng)
   var network = log.empty_network(), batched = log.empty_network()
@@ -35,10 +36,4 @@ fn time_a_day(weather: Weather) {
 
   timed("refuse a limit", () => log.offer_wrong_limit(edit batched))
   timed("join a clock", () => batched.join("late", Limit.ppb(12_345)))
-}
-
-fn timed<E>(label: Str, work: fn() fails E) fails E {
-  began = Clock.monotonic()
-  work()
-  Console.print("  {label}: {(Clock.monotonic() - began).ms()} ms")
 }

@@ -3,6 +3,7 @@
 
 import drift { Limit, Message, Network, Range }
 import random
+import ../bench/timing { exit_code, quickest_of, time_of }
 
 const large = 30_000
 const batches = 10
@@ -24,17 +25,16 @@ fn main() -> u8 {
   }
 
   for joining in Joining.all {
-    taken = time_to_gather(large, joining)
+    taken = time_of(() => gather(large, joining))
     Console.print("{joining}: {taken.ms()} ms")
     passed.push(taken < 10s)
   }
 
-  if passed.has(false) { 1 } else { 0 }
+  exit_code(passed)
 }
 
 // Each clock has one exchange with the hub.
-fn time_to_gather(count: Int, joining: Joining) -> Duration {
-  began = Clock.monotonic()
+fn gather(count: Int, joining: Joining) {
   var network = Network("hub")
   if joining == :all_first {
     for number in 1..=count { network.join("c{number}", Limit.ppm(50)) }
@@ -52,26 +52,20 @@ fn time_to_gather(count: Int, joining: Joining) -> Duration {
       panic("every clock has the range that its exchange gives")
     }
   }
-
-  Clock.monotonic() - began
 }
 
-// Draws a fleet from a few models of clock, and times some more of them. A batch is so brief that
-// one pause would swamp it, so this takes the quickest of several.
+// Draws a fleet from a few models of clock, and times some more of them.
 fn micros_to_grow(count: Int, seed: Int) -> Int {
   var rng = random.new(seed)
   models = List.filled_by(seed, _ => Limit.ppb(rng.between(1_000, 100_000)))
   var network = Network("hub"), names: List<Text> = ["hub"]
   for _ in 0..count { enroll(edit network, edit names, models, edit rng) }
 
-  var quickest = Int.max_value()
-  for _ in 0..batches {
-    began = Clock.monotonic()
+  quickest = quickest_of(batches, _ => {
     for _ in 0..batch_size { enroll(edit network, edit names, models, edit rng) }
-    quickest = min(quickest, (Clock.monotonic() - began).micros())
-  }
+  })
 
-  quickest
+  quickest.micros()
 }
 
 // Joins one more clock, which has an exchange with the hub or with one of the first few.

@@ -2,6 +2,7 @@
 
 import drift { Limit, Message, Relation }
 import random
+import ../bench/timing { exit_code, quickest_of, time_of }
 
 const second = 1_000_000_000
 const short = 5_000
@@ -25,7 +26,7 @@ fn main() -> u8 {
     passed.push(keeps_pace("{call}", count => nanos_to_call(call, count)))
   }
 
-  if passed.has(false) { 1 } else { 0 }
+  exit_code(passed)
 }
 
 fn keeps_pace<E>(job: Str, nanos_each: fn(Int) -> Int fails E) -> Bool fails E {
@@ -36,31 +37,23 @@ fn keeps_pace<E>(job: Str, nanos_each: fn(Int) -> Int fails E) -> Bool fails E {
 
 fn nanos_to_add(arrival: Arrival, count: Int) -> Int {
   seconds = arrival.seconds(count)
-  began = Clock.monotonic()
-  _ = relate("a", "b", seconds)
-  nanos_since(began) / count
+  nanos(time_of(() => { _ = relate("a", "b", seconds) })) / count
 }
 
 fn nanos_to_combine(count: Int) -> Int {
   seconds = Arrival.oldest_first.seconds(count)
   (first, next) = (relate("a", "b", seconds), relate("b", "c", seconds))
   direct = relate("a", "c", seconds)
-  began = Clock.monotonic()
-  _ = first.chain(next).intersect(direct)
-  nanos_since(began) / count
+  nanos(time_of(() => { _ = first.chain(next).intersect(direct) })) / count
 }
 
-// A batch is so brief that one pause would swamp it, so this takes the quickest of several.
 fn nanos_to_call(call: Call, count: Int) -> Int {
   var relation = relate("a", "b", Arrival.oldest_first.seconds(count))
-  var quickest = Int.max_value()
-  for batch in 0..batches {
-    began = Clock.monotonic()
+  quickest = quickest_of(batches, batch => {
     for i in 0..batch_size { call.make(edit relation, count + batch * batch_size + i) }
-    quickest = min(quickest, nanos_since(began))
-  }
+  })
 
-  quickest / batch_size
+  nanos(quickest) / batch_size
 }
 
 fn Call.make(self, edit relation: Relation, seconds: Int) {
@@ -107,4 +100,4 @@ fn message_at(seconds: Int, sender: Str, receiver: Str) -> Message {
   Message(sender, seconds * second, receiver, seconds * second + 200_000)
 }
 
-fn nanos_since(began: MonotonicTime) -> Int { (Clock.monotonic() - began).micros() * 1_000 }
+fn nanos(taken: Duration) -> Int { taken.micros() * 1_000 }
