@@ -1,8 +1,9 @@
-// A day of honest exchanges among 20 clocks and their reference, with stamps in nanoseconds.
+// Draws a day of exchanges among 20 clocks and their reference, with stamps in nanoseconds. They're
+// honest, unless `spoil` makes some arrive early. jobs.stet puts a day through a network.
 
 part day_wandering
 
-import drift { Contradiction, Limit, Message, Network }
+import drift { Message }
 import random
 
 const millisecond = 1_000_000
@@ -22,13 +23,13 @@ pub type Weather =
   | draining  // Falling all day from 864 ms to none, so that each message tightens the whole past.
 
 // A clock keeps each of its paces for one period, and the last from then on.
-type Crystal { name: Text, ppm: Int, period: Int, paces: List<Pace> }
+pub type Crystal { pub readonly name: Text, pub readonly ppm: Int, period: Int, paces: List<Pace> }
 
 // `excess` is how fast the clock really runs, in parts per billion.
 type Pace { start: Int, excess: Int }
 
 // The reference is the first crystal. The messages are in the order that they arrived.
-pub type Day { crystals: List<Crystal>, pub readonly messages: List<Message> }
+pub type Day { pub readonly crystals: List<Crystal>, pub readonly messages: List<Message> }
 
 fn Crystal.steady(name: Str, ppm: Int, pace: Pace) -> Crystal {
   Crystal { name, ppm, period: day, paces: [pace] }
@@ -36,10 +37,13 @@ fn Crystal.steady(name: Str, ppm: Int, pace: Pace) -> Crystal {
 
 fn hub() -> Crystal { Crystal.steady("hub", 0, Pace { start: 0, excess: 0 }) }
 
-fn Crystal.reading(self, time: Int) -> Int {
+// Returns what the clock really shows, this many nanoseconds into the day.
+pub fn Crystal.reading(self, time: Int) -> Int {
   index = min(time / @period, @paces.size - 1)
   @paces[index].reading(time - index * @period)
 }
+
+pub fn any_time(edit rng: random.Rng) -> Int { rng.below(day) }
 
 fn Pace.reading(self, time: Int) -> Int {
   @start + time + Int((i128(time) * @excess).floor_div(1_000_000_000))
@@ -115,90 +119,4 @@ pub fn Day.link_by_link(self) -> List<Message> {
 // Makes the messages at these places in the log seem to arrive a second early.
 pub fn Day.spoil(edit self, places: [Int]) {
   for place in places { @messages[place].received -= second }
-}
-
-pub fn Day.empty_network(self) -> Network {
-  var network = Network("hub")
-  for crystal in @crystals[1..] { network.join(crystal.name, Limit.ppm(crystal.ppm)) }
-  network
-}
-
-// Gives the first clock a limit that it keeps. It joined at 2 ppm, and relates others to the hub.
-pub fn Day.change_limit(self, edit network: Network, ppm: Int) {
-  network.change_limit(@crystals[1].name, Limit.ppm(ppm))
-}
-
-// Offers a clock the limit that it joined with, but at a tick rate that's 1,000 ppm too fast.
-pub fn Day.offer_wrong_limit(self, edit network: Network) {
-  crystal = @crystals[1]
-  network.change_limit(crystal.name, Limit.ppm(crystal.ppm, 1_000, 1_001)) catch Contradiction(_) {
-    return
-  }
-
-  panic("a day's messages refute a wrong tick rate")
-}
-
-// Does the promised job twice, with the messages added as they happen and as one batch, and prints
-// how long each took.
-pub fn Day.fits_in_a_minute(self, label: Str, edit rng: random.Rng) -> Bool {
-  times = [false, true].map(is_batch => {
-    began = Clock.monotonic()
-    var network = @empty_network()
-    if not is_batch {
-      for message in @messages { network.add(message) }
-    } else if not network.add_consistent(@messages).is_empty() {
-      panic("honest messages are never refused")
-    }
-
-    @answer_from(network, edit rng)
-    Clock.monotonic() - began
-  })
-
-  Console.print("{label}: {times[0].ms()} ms singly, and {times[1].ms()} ms as a batch")
-  times.all(taken => taken < 1m)
-}
-
-// Returns the messages that were refused, or none if the batch took longer than the README says.
-pub fn sift(label: Str, take network: Network, batch: [Message]) -> List<Message>? {
-  began = Clock.monotonic()
-  refused = network.add_consistent(batch).map(found => found.messages[0])
-  taken = Clock.monotonic() - began
-  Console.print("{label}: {refused.size} refused in {taken.ms()} ms")
-  if taken <= 15s { refused } else { none }
-}
-
-pub fn Day.answer_from(self, network: Network, edit rng: random.Rng) {
-  @convert_onto_hub(network, 100_000, edit rng)
-  @compare(network, 1_000, edit rng)
-}
-
-// Converts readings onto the reference, and checks each range.
-pub fn Day.convert_onto_hub(self, network: Network, count: Int, edit rng: random.Rng) {
-  for _ in 0..count {
-    source = rng.choice(@crystals[1..]) else never
-    check_range(network, source, @crystals[0], rng.below(day))
-  }
-}
-
-pub fn Day.convert_between_others(self, network: Network, count: Int, edit rng: random.Rng) {
-  for _ in 0..count {
-    pair = rng.sample(@crystals[1..], 2)
-    check_range(network, pair[0], pair[1], rng.below(day))
-  }
-}
-
-fn check_range(network: Network, source: Crystal, target: Crystal, time: Int) {
-  range = network.convert(source.name, source.reading(time), target.name)
-  if not range.has(target.reading(time)) { panic("the true reading is inside its range") }
-}
-
-// Compares events on other clocks that are at most a second apart, since others need no search.
-pub fn Day.compare(self, network: Network, count: Int, edit rng: random.Rng) {
-  for _ in 0..count {
-    (pair, time) = (rng.sample(@crystals[1..], 2), rng.below(day))
-    (ours, theirs) = (pair[0].reading(time), pair[1].reading(time + rng.below(1 << rng.below(30))))
-    if network.compare(pair[0].name, ours, pair[1].name, theirs) == :after {
-      panic("events are never put in the wrong order")
-    }
-  }
 }

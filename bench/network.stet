@@ -4,6 +4,7 @@
 import drift { Limit }
 import random
 import ./day { Day, Weather }
+import ./jobs
 import ./timing { timed }
 
 fn main() {
@@ -17,23 +18,23 @@ fn time_a_day(weather: Weather) {
   Console.print("# {weather}")
   var rng = random.new(1)
   log = Day(weather, edit rng)
-  var network = log.empty_network(), batched = log.empty_network()
-  timed("add it singly", () => {
-    for message in log.messages { network.add(message) }
+  var network = jobs.empty_network(log), batched = jobs.empty_network(log)
+  timed("add it singly", () => jobs.add_singly(edit network, log.messages))
+  timed("add it as a batch", () => jobs.add_honest_batch(edit batched, log.messages))
+  timed("convert 100,000 onto the reference", () => {
+    jobs.convert_onto_hub(log, batched, 100_000, edit rng)
   })
 
-  timed("add it as a batch", () => { _ = batched.add_consistent(log.messages) })
-  timed(
-    "convert 100,000 onto the reference",
-    () => log.convert_onto_hub(batched, 100_000, edit rng),
-  )
-  timed("convert 100 between others", () => log.convert_between_others(batched, 100, edit rng))
-  timed("compare 1,000", () => log.compare(batched, 1_000, edit rng))
+  timed("convert 100 between others", () => {
+    jobs.convert_between_others(log, batched, 100, edit rng)
+  })
+
+  timed("compare 1,000", () => jobs.compare_close_events(log, batched, 1_000, edit rng))
   timed("withdraw one", () => { _ = batched.withdraw(log.messages[0]) })
   for ppm in [990_000, 1_000, 2] {
-    timed("change a limit to {ppm} ppm", () => log.change_limit(edit batched, ppm))
+    timed("change a limit to {ppm} ppm", () => jobs.give_true_limit(log, edit batched, ppm))
   }
 
-  timed("refuse a limit", () => log.offer_wrong_limit(edit batched))
+  timed("refuse a limit", () => jobs.offer_wrong_limit(log, edit batched))
   timed("join a clock", () => batched.join("late", Limit.ppb(12_345)))
 }

@@ -3,7 +3,10 @@
 
 import drift { Limit }
 import random
-import ../bench/day { Day, Weather, sift }
+import ../bench/day { Day, Weather }
+import ../bench/deadlines { sift }
+import ../bench/jobs { empty_network }
+import ../bench/timing { exit_code }
 
 type Fault = wrong_rate | bad_stamps
 
@@ -15,16 +18,16 @@ fn main() -> u8 {
     }
   }
 
-  if passed.has(false) { 1 } else { 0 }
+  exit_code(passed)
 }
 
 fn is_in_time(weather: Weather, fault: Fault, edit rng: random.Rng) -> Bool {
   var log = Day(weather, edit rng)
-  var network = log.empty_network()
+  var network = empty_network(log)
   match fault {
     :wrong_rate => network.change_limit("c{rng.between(1, 20)}", Limit.ppm(50, 1_000, 1_001))
     :bad_stamps => log.spoil(List.filled_by(rng.between(1, 10), _ => rng.below(log.messages.size)))
   }
 
-  sift("{weather}, {fault}", network, log.link_by_link()) is not none
+  sift("{weather}, {fault}", network, log.link_by_link()).is_in_time
 }

@@ -3,6 +3,8 @@
 
 import random
 import ../bench/day { Day, Wander }
+import ../bench/deadlines { fits_either_way }
+import ../bench/timing { exit_code }
 
 fn main() -> u8 {
   // This has the most routes that nearly tie, which are slow to settle.
@@ -16,8 +18,9 @@ fn main() -> u8 {
 
   var passed = List<Bool>(), rng = random.new(1)
   for wander in [tied] + List.filled_by(12, _ => Wander.draw(edit rng)) {
-    passed.push(Day.wandering(wander, edit rng).fits_in_a_minute("{wander}", edit rng))
+    log = Day.wandering(wander, edit rng)
+    passed.push(fits_either_way("{wander}", log, edit rng))
   }
 
-  if passed.has(false) { 1 } else { 0 }
+  exit_code(passed)
 }

@@ -1,35 +1,31 @@
 // Checks that a network takes in a day's messages, and answers from them, in under a minute,
 // even if a limit is changed afterward.
 
-import drift { Network }
 import random
-import ../bench/day { Day, Weather }
+import ../bench/day { Day }
+import ../bench/deadlines { fits_in_a_minute }
+import ../bench/jobs { add_honest_batch, add_singly, give_true_limit, offer_wrong_limit }
+import ../bench/timing { exit_code }
 
-fn main() -> u8 {
-  singly = is_in_time("singly", :at_limit, (log, edit network) => {
-    for message in log.messages { network.add(message) }
-  })
+fn main() -> u8 { exit_code([fits_singly(), fits_as_a_batch()]) }
 
-  batched = is_in_time("as a batch", :slow, (log, edit network) => {
-    if not network.add_consistent(log.link_by_link()).is_empty() {
-      panic("honest messages are never refused")
-    }
-
-    log.change_limit(edit network, 1_000)
-    log.offer_wrong_limit(edit network)
-  })
-
-  if singly and batched { 0 } else { 1 }
+fn fits_singly() -> Bool {
+  var rng = random.new(1)
+  log = Day(:at_limit, edit rng)
+  fits_in_a_minute(
+    "singly",
+    log,
+    edit rng,
+    (edit network) => add_singly(edit network, log.messages),
+  )
 }
 
-fn is_in_time<E>(way: Str, weather: Weather, add: fn(Day, edit Network) fails E) -> Bool {
+fn fits_as_a_batch() -> Bool {
   var rng = random.new(1)
-  log = Day(weather, edit rng)
-  began = Clock.monotonic()
-  var network = log.empty_network()
-  add(log, edit network)
-  log.answer_from(network, edit rng)
-  taken = Clock.monotonic() - began
-  Console.print("{way}: {taken.ms()} ms")
-  taken < 1m
+  log = Day(:slow, edit rng)
+  fits_in_a_minute("as a batch", log, edit rng, (edit network) => {
+    add_honest_batch(edit network, log.link_by_link())
+    give_true_limit(log, edit network, 1_000)
+    offer_wrong_limit(log, edit network)
+  })
 }

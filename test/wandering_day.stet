@@ -2,14 +2,17 @@
 
 import random
 import ../bench/day { Day, Wander }
+import ../bench/deadlines { fits_either_way }
+import ../bench/timing { exit_code }
 
 fn main() -> u8 {
   // On the second of these, a best route takes a message from nearly every exchange.
   longest_routes = Wander { course: :seesaw, seconds: 2, links: :one_pair }
   var passed = List<Bool>(), rng = random.new(1)
   for wander in [Wander {}, longest_routes] {
-    passed.push(Day.wandering(wander, edit rng).fits_in_a_minute("{wander}", edit rng))
+    log = Day.wandering(wander, edit rng)
+    passed.push(fits_either_way("{wander}", log, edit rng))
   }
 
-  if passed.has(false) { 1 } else { 0 }
+  exit_code(passed)
 }
