@@ -1,5 +1,5 @@
 import drift { Limit, Message, Network }
-import ../samples as relations { range }
+import ../ranges { range }
 import ./samples { hub_with, reply, request, two_clocks }
 
 const slow_before = Message("hub", 0, "a", 11)

@@ -1,5 +1,5 @@
 import drift { Contradiction, Limit, Message, Network, NoRange, WrongClock }
-import ../samples as relations { range }
+import ../ranges { range }
 import ./samples { base_and_phone, by_phone, hub_with, reply, request, two_clocks }
 
 test "a looser limit widens ranges, past and future, and changing it back restores them" {

@@ -1,6 +1,6 @@
 import drift { Limit, Message, Network, NoRange, WrongClock }
 import random
-import ../samples as relations { range }
+import ../ranges { range }
 import ./samples { base_and_phone, by_phone, hub_with, two_clocks }
 
 expect two_clocks().convert("hub", 61_000, "a") == range(109_986, 110_020)

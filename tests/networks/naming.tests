@@ -1,7 +1,7 @@
 // What a call says when it's given the wrong clock. Clock a has joined, and y and z haven't.
 
 import drift { Limit, Message, NoRange, Relation, WrongClock }
-import ../samples as relations { range }
+import ../ranges { range }
 import ./samples { hub_with, two_clocks }
 
 test "joining twice says that the clock is already there" {

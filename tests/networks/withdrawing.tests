@@ -1,5 +1,5 @@
 import drift { Contradiction, Message, NoRange, WrongClock }
-import ../samples as relations { range }
+import ../ranges { range }
 import ./samples { base_and_phone, by_phone, hub_with }
 
 test "a message that was added twice is withdrawn at once, and its range widens" {

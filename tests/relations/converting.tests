@@ -1,5 +1,6 @@
 import drift { Contradiction, Limit, Message, Relation, WrongClock }
-import ./samples { a_to_b, range, round_trip, ten_percent }
+import ../ranges { range }
+import ./samples { a_to_b, round_trip, ten_percent }
 
 test "a range grows with the distance from the evidence" {
   expect a_to_b().convert(110) == range(499, 518)

@@ -1,4 +1,4 @@
-import drift { Limit, Message, Range, Relation }
+import drift { Limit, Message, Relation }
 
 // A limit so loose that its effects can be worked out by hand.
 pub fn ten_percent() -> Limit { Limit.ppm(100_000) }
@@ -14,5 +14,3 @@ pub fn round_trip(source: Str, target: Str, limit: Limit, stamps: [Int; 4]) -> R
 pub fn a_to_b() -> Relation { round_trip("a", "b", ten_percent(), [100, 505, 510, 119]) }
 
 pub fn b_to_c() -> Relation { round_trip("b", "c", ten_percent(), [1_000, 20, 25, 1_009]) }
-
-pub fn range(earliest: Int, latest: Int) -> Range { Range { earliest, latest } }

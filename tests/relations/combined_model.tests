@@ -1,8 +1,8 @@
-// Builds relations among four clocks, and compares each with the plain model in routes.tests.
+// Builds relations among four clocks, and compares each with the plain model in plain.tests.
 
 import drift { Contradiction, DisjointLimits, Limit, Message, Relation }
+import ./plain { Model, Speeds }
 import ./ratio { Ratio }
-import ./routes { Model, Speeds }
 
 // Each clock's nominal ticks per second.
 const hertz: Map<Text, Int> = Map.of_pairs([("a", 2), ("b", 1), ("c", 3), ("d", 2)])

@@ -1,5 +1,6 @@
 import drift { Contradiction, Limit, Message, Relation, WrongClock }
-import ./samples { a_to_b, b_to_c, range, round_trip, ten_percent }
+import ../ranges { range }
+import ./samples { a_to_b, b_to_c, round_trip, ten_percent }
 
 test "a chain converts from its first clock to its last" {
   chained = a_to_b().chain(b_to_c())

@@ -1,5 +1,6 @@
 import drift { Contradiction, DisjointLimits, Limit, Message, Relation, WrongClock }
-import ./samples { a_to_b, b_to_c, range, round_trip, ten_percent }
+import ../ranges { range }
+import ./samples { a_to_b, b_to_c, round_trip, ten_percent }
 
 test "an intersection takes each end from whichever route is tighter" {
   chained = a_to_b().chain(b_to_c())
