@@ -1,6 +1,8 @@
-// A mesh has a relation for each pair of its clocks, and tightens each through the others.
+// Tightens relations through each other in rounds, and checks whether they settle. These tests are
+// here, and not in tests/, so that they can compare all that two relations hold.
 
 import random
+import ./bench/mesh as meshes { Mesh, five_clocks, names, six_messages }
 
 type Drift = Int where 0 <= it < 4
 type Rate = Int where 1 <= it <= 7
@@ -10,31 +12,13 @@ type Delay = Int where 0 <= it <= 3
 // Half of the links don't drift, so that routes often tie.
 const drifts: [Ppm; 4] = [0, 0, 100, 200_000]
 const drift_choices: [[Ppm; 4]; 3] = [[100; 4], drifts, [2, 20, 50, 300]]
-const names: List<Text> = ["a", "b", "c", "d", "e", "f"]
 const pairs: [(Int, Int); 6] = [(0, 1), (0, 2), (0, 3), (1, 2), (1, 3), (2, 3)]
 
 type Note { is_reply: Bool, sent: Second, delay: Delay }
 type Link { drift: Drift, notes: [Note; 3] }
 
-// Each relation goes from the earlier name to the later.
-type Mesh { clocks: List<Text>, relations: Map<(Text, Text), Relation> }
-
-fn Mesh.new<E>(count: Int, limit_between: fn(Int, Int) -> Limit fails E) -> Mesh {
-  clocks = copy names[..count]
-  var relations = Map<(Text, Text), Relation>()
-  for x, source in clocks {
-    for y, target in clocks {
-      if x < y {
-        relations[(source, target)] = Relation(source, target, limit_between(x, y))
-      }
-    }
-  }
-
-  Mesh { clocks, relations }
-}
-
 // Every clock runs at its nominal rate, so all of the messages are honest.
-fn Mesh.honest(rates: [Rate; 4], links: [Link; 6]) -> Mesh {
+fn honest_mesh(rates: [Rate; 4], links: [Link; 6]) -> Mesh {
   var mesh = Mesh(4, (a, b) => {
     Limit.ppm(drifts[links[pairs.find((a, b)) else never].drift], rates[a], rates[b])
   })
@@ -50,37 +34,10 @@ fn Mesh.honest(rates: [Rate; 4], links: [Link; 6]) -> Mesh {
   mesh
 }
 
-fn Mesh.add(edit self, message: Message) {
-  Message { sender, receiver, .. } = message
-  pair = if sender < receiver { (sender, receiver) } else { (receiver, sender) }
-  edit relation = @relations.get(pair) else never
-  relation.add(message)
-}
-
-fn Mesh.between(self, source: Text, target: Text) -> Relation {
-  if source < target {
-    @relations[(source, target)]
-  } else {
-    @relations[(target, source)].reversed()
-  }
-}
-
-// Makes one round. A relation stays as it was on a contradiction, and this returns those.
-fn Mesh.tighten(edit self, is_chain_first: Bool = false) -> List<Contradiction> {
-  var refused = List<Contradiction>()
-  for (a, b) in @relations.keys() {
-    for middle in @clocks {
-      if middle == a or middle == b { continue }
-      (direct, chained) = (@between(a, b), @between(a, middle).chain(@between(middle, b)))
-      (first, second) = if is_chain_first { (chained, direct) } else { (direct, chained) }
-      @relations[(a, b)] = first.intersect(second) catch Contradiction(found) {
-        expect Set.of(found.messages).size == found.messages.size
-        refused.push(found)
-        continue
-      }
-    }
-  }
-
+// Tightens the mesh once, and checks that no contradiction names a message twice.
+fn round(edit mesh: Mesh, is_chain_first: Bool = false) -> List<Contradiction> {
+  refused = mesh.tighten(is_chain_first)
+  for found in refused { expect Set.of(found.messages).size == found.messages.size }
   refused
 }
 
@@ -90,44 +47,26 @@ test "a mesh with no new messages settles, and then holds no more than it did" (
   links: [Link; 6],
   is_chain_first: Bool,
 ) {
-  var mesh = Mesh.honest(rates, links)
-  for _ in 0..6 { expect mesh.tighten(is_chain_first).is_empty() }
+  var mesh = honest_mesh(rates, links)
+  for _ in 0..6 { expect round(edit mesh, is_chain_first).is_empty() }
   settled = mesh
-  expect mesh.tighten(is_chain_first).is_empty()
+  expect round(edit mesh, is_chain_first).is_empty()
   expect mesh == settled
-}
-
-// The first three go around a loop, and an honest third one arrives at 100,000.
-fn six_messages(third_arrival: Int) -> List<Message> {
-  [
-    Message("a", 400_000, "b", 400_000),
-    Message("c", 900_000, "a", 900_000),
-    Message("b", 100_000, "c", third_arrival),
-    Message("d", 400_000, "c", 400_000),
-    Message("c", 300_000, "e", 300_000),
-    Message("e", 700_000, "d", 700_000),
-  ]
-}
-
-fn five_clocks(messages: [Message]) -> Mesh {
-  var mesh = Mesh(5, (_, _) => Limit.ppm(100))
-  for message in messages { mesh.add(message) }
-  mesh
 }
 
 test "five clocks settle although one stamp is bad" {
   messages = six_messages(99_000)
   var mesh = five_clocks(messages)
-  expect Set.of(mesh.tighten()[0].messages) == Set.of(messages[..3])
-  for _ in 2..200 { _ = mesh.tighten() }
+  expect Set.of(round(edit mesh)[0].messages) == Set.of(messages[..3])
+  for _ in 2..200 { _ = round(edit mesh) }
   settled = mesh
-  _ = mesh.tighten()
+  _ = round(edit mesh)
   expect mesh == settled
 }
 
 test "the same five clocks meet no contradiction if that stamp is honest" {
   var mesh = five_clocks(six_messages(100_000))
-  for _ in 0..200 { expect mesh.tighten().is_empty() }
+  for _ in 0..200 { expect round(edit mesh).is_empty() }
   expect mesh.between("a", "b").convert(500_000) == Range { earliest: 499_918, latest: 500_012 }
   expect mesh.between("a", "d").convert(500_000) == Range { earliest: 499_948, latest: 500_064 }
   expect mesh.between("d", "e").convert(500_000) == Range { earliest: 499_978, latest: 500_023 }
@@ -144,7 +83,7 @@ test "a mesh that can be true stays exact, although it never settles" {
 
   var latest = List<Int>()
   for _ in 0..20 {
-    expect mesh.tighten().is_empty()
+    expect round(edit mesh).is_empty()
     latest.push(mesh.between("a", "c").latest(0))
   }
 
@@ -174,7 +113,7 @@ test "a mesh settles whichever of its stamps are bad" {
   is_chain_first = rng.chance(0.3)
   for _ in 0..12 {
     before = mesh
-    _ = mesh.tighten(is_chain_first)
+    _ = round(edit mesh, is_chain_first)
     if mesh == before { return }
   }
 
