@@ -1,11 +1,19 @@
 # drift
-Turns a reading on one device's clock into a guaranteed range on another's. You give it a limit on
-the clocks' drift, and the stamps of messages that they exchanged. It gives you a relation that you
-can reverse, chain through a third clock, intersect with another, and tighten with more messages.
-For more than two devices, a [network](#networks) does all of that for you.
+Devices stamp events with their own clocks, which start at different times and run at slightly
+different speeds. This package turns a reading on one device's clock into a guaranteed range on
+another's, and says whether one event came before another, came after it, or is too close to tell.
 
-Add it to your project with `stet add DIR clocks/drift`, where DIR is this folder. That takes a
-minute or two, since it repeats the proof that no check in the package can fail.
+You give it a limit on how fast the clocks drift apart, and the stamps of messages that the devices
+have exchanged. If the limit holds and the stamps are honest, the true reading is always inside the
+range. More messages can only narrow it, and messages that contradict the limit are refused and
+named. Use a [relation](#relating-two-clocks) for two devices, and a
+[network](#relating-many-clocks) for more.
+
+Add the package to your project with `stet add DIR clocks/drift`, where DIR is this folder. That
+takes a minute or two, since it repeats the proof that no check in the package can fail.
+
+## Relating two clocks
+A relation converts readings from its *source* clock to its *target*. Readings are any Ints.
 
 ```stet
 import clocks/drift { Limit, Message, Relation }
@@ -28,15 +36,9 @@ fn main() {
   }
 }
 ```
-demo/main.stet chains three clocks that tick at different rates.
-
-## Calls
-A relation converts from its *source* clock to its *target*. Readings are any Ints.
 
 | Call | What it does |
 |-|-|
-| `Limit.ppm(n)`, `Limit.ppb(n)` | The target's speed, as the source measures it, is within n parts per million or billion of nominal. |
-| `Limit.each_ppm(m, n)` | The source is within m ppm of true time, and the target within n. **Use this one for figures from data sheets.** |
 | `Relation(source, target, limit)` | Starts a relation between two named clocks. |
 | `add(message)` | Tightens it with a message that went either way, or fails with a `Contradiction`. Messages may come in any order. |
 | `add_consistent(messages)` | Adds those that it can, and returns a `Contradiction` for each of the rest, with the refused message first. |
@@ -47,31 +49,27 @@ A relation converts from its *source* clock to its *target*. Readings are any In
 | `chain(next)` | Goes on from the target to a third clock. |
 | `intersect(other)` | Combines two relations between the same clocks, or fails with a `Contradiction` or `DisjointLimits`. |
 
+A conversion fails with `NoRange.unbounded` until a message has gone each way, and with
+`NoRange.overflow` if the range doesn't fit in Ints. A call whose clock names don't match fails with
+`WrongClock`. A relation can't withdraw a message. To see a chain of three clocks that tick at
+different rates, run `stet run demo/main.stet`.
+
+### Stating a limit
+| Call | What it says |
+|-|-|
+| `Limit.ppm(n)`, `Limit.ppb(n)` | The target's speed, as the source measures it, is within n parts per million or billion of nominal. |
+| `Limit.each_ppm(m, n)` | The source is within m ppm of true time, and the target within n. **Use this one for figures from data sheets.** |
+
 If the clocks' ticks differ, give any limit their rates, as in
-`Limit.ppm(50, source_hz: 32_768, target_hz: 1_000)`. A conversion fails with `NoRange.unbounded`
-until a message has gone each way, and with `NoRange.overflow` if the range doesn't fit in Ints.
-Names that don't match fail with `WrongClock`.
+`Limit.ppm(50, source_hz: 32_768, target_hz: 1_000)`.
 
 A drift below zero or of 100% or more, a rate below 1, or a `Range` that ends before it starts is a
 panic in your code. Check figures from outside with `Ppm.of`, `Ppb.of` or `Hertz.of`.
 
-### Tightening relations through each other
-You can chain and intersect many clocks' relations in rounds, and carry on after a contradiction.
-With a bad stamp, a loop of messages can arrive before it left, so that a route looks tighter each
-time that it goes around. The rule is: **`intersect` fails if its result would rest on a route that
-goes twice around messages that it can show aren't all right.** It checks the longest such route
-each way, under the limits of all of the relations that went into the two, and the `Contradiction`
-names the messages that the route repeats. No range is right until you leave the bad message out.
-
-Relations then stop growing within a few rounds, with one rare exception that needs no bad stamp.
-Say that a never drifts from c, nor b from d, and the other pairs are at 100 ppm. By a 0 → b 0 and
-b 1,000,050 → a 1,000,000, b gained on a. By d 0 → c 0 and c 1,000,000 → d 999,950, d lost on c.
-Both can only be so at different times, so a 0 → c 0 must have been very slow. Each round shows 48
-more ticks of that delay, and adds two messages to a route. So set a limit on your rounds.
-
-## Networks
-A network has a *reference* clock, others that each have a limit against it, and messages between
-any two of them. Every answer uses every message that it holds, whichever clocks that went between.
+## Relating many clocks
+A network has a *reference* clock, and others that each have a limit against it. It takes messages
+between any two of them, and *holds* those that it has accepted until you withdraw them. Every
+answer uses every held message, so you never need to chain or intersect anything yourself.
 
 ```stet
 import clocks/drift { Limit, Message, Network }
@@ -100,7 +98,7 @@ fn main() {
   Console.print("{network.convert("base", 3_606_000, "hub")}")  // 3600990..=3601255
 }
 ```
-`stet run demo/network.stet` runs this.
+You can run this example with `stet run demo/network.stet`.
 
 | Call | What it does |
 |-|-|
@@ -126,6 +124,9 @@ If held messages contradict the new limit, the old one stays, and the `Contradic
 of them, in order. They're all still held. Choose another limit, or withdraw a message that you
 doubt and try again, though there may be more loops.
 
+If two routes tie, a hash of their messages chooses which is named, and not the order that they came
+in.
+
 ## What it assumes
 - Each clock runs forward smoothly, and its reading is the number of whole ticks. Unwrap a counter
   that wraps, and give a clock a new name when it's reset or stepped.
@@ -143,36 +144,33 @@ from a network, or build a relation again without it.
 day with ten receive stamps that were a second early, a batch in order of time refused just those
 ten, and one in order of device refused 7,688. So put a batch in order of time if you can.
 
-## What's proved
-truth.stet describes the clocks that the proofs are about, and the claims are in drift.stet,
-laws.stet, limit.stet and range.stet. This section is about relations, and networks have their own.
+## What is proved, and what is only tested
+**The main promise is proved.** If the [assumptions](#what-it-assumes) hold, the true reading is
+inside the range, events are never put in the wrong order, and no contradiction is ever reported.
+That's so however a relation was built, reversed, chained or intersected. In a network, a search
+that isn't proved finds the route of messages behind each answer, so there the promise is **checked
+on every call** by code that is proved. A wrong route would panic, and never give a wrong answer.
 
-**Answers are true.** If the [assumptions](#what-it-assumes) hold, the true reading is inside the
-range, however the relation was built, reversed, chained or intersected. Events are never put in the
-wrong order, and no contradiction is ever reported.
+truth.stet describes the clocks that the proofs are about. The claims are in drift.stet, laws.stet,
+limit.stet, range.stet and network.stet, and a network's check is in route.stet.
 
-The rest holds even if the stamps are wrong.
-
-**Ranges are exact.**
+**These are proved of relations,** even if the stamps are wrong.
 - A limit allows just the speeds that you stated. A chain's is the product of its links' limits, and
   an intersection's is the speeds that both allow.
-- An accepted message is learned, and is never forgotten by adding more or by intersecting. The
-  relation then rules out just what it did before, and what that message does under its limit. So a
-  range between two clocks leaves out a reading exactly when one of their messages rules it out.
+- Adding more or intersecting never forgets an accepted message. After adding one, a relation rules
+  out just what it did before, and what that message does under its limit. So a range between two
+  clocks leaves out a reading exactly when one of their messages rules it out.
 - A chain rules out just what its second link does, with the middle clock at the unrounded ends of
   the first link's range.
 - An intersection is the widest relation that's no wider than either part, and has both limits.
   While no chain has more than three links, it fails only if there's no such relation. With longer
-  ones, it can also fail by [the rule on loops](#tightening-relations-through-each-other).
+  ones, it can also fail by [the rule on loops](#tightening-relations-in-rounds).
 - A relation and its reverse pair up the same readings, and agree on the order of events.
 - Where a reading has a range, its event is ordered against exactly the readings outside that range.
   Two ranges are ordered exactly when they don't overlap.
-
-**More evidence never widens a range,** in that relation or in any that's made from it by reversing,
-chaining, intersecting or adding the same messages. Nor does it take a reading's range away, or undo
-the order of two events.
-
-**Contradictions are found and named.**
+- More evidence never widens a range, in that relation or in any that's made from it by reversing,
+  chaining, intersecting or adding the same messages. Nor does it take a reading's range away, or
+  undo the order of two events.
 - A message between the right clocks is refused exactly when the relation already puts its arrival
   before its sending. That includes any that contradicts an accepted message under the relation's
   limit. A refused message changes nothing.
@@ -183,53 +181,11 @@ the order of two events.
   link.
 - `add_consistent` accepts and refuses just what `add` would, one message at a time. With a message
   between the wrong clocks, it fails and changes nothing.
+- Calls end, and no index, sum or other check in a relation's own code can fail, apart from the two
+  checks among the gaps below. An overflow is reported only when an end of the range doesn't fit in
+  an Int.
 
-**Calls end,** and no index, sum or other check in a relation's own code can fail, apart from the
-two in the next section. An overflow is reported only when an end of the range doesn't fit in an
-Int.
-
-## Where the proofs stop
-The first two points apply to networks too.
-- The proofs' clocks change speed at any number of moments. That this covers speeds that vary
-  smoothly is argued in truth.stet.
-- They rely on the claims of Stet's big integers, and don't cover a panic inside Stet's libraries.
-  A greatest common divisor isn't proved, so each is checked on every call, and a wrong one would
-  panic. Running out of memory isn't covered, and nor is the check that a relation has no more parts
-  than any memory could hold.
-- Nor is running out of stack, so `stet add` lists three recursions as unproved guards. Each walks
-  down a tree that's proved to stay balanced, which is a few dozen levels at most.
-- A chain keeps its limit and its ranges, and not its middle clock. So messages that are added to
-  it, or intersected with it, may be accepted although the links' messages together would refute
-  them, and its ranges may then be wider than all of those allow. A network has neither gap.
-
-## What's only tested
-- That no narrower range would be safe, for one link or a chain of them. The test makes up clocks
-  that keep their limits, fit every accepted message, and read each end of the range.
-- That ranges and refusals match two plain models. One is of two clocks. The other is of chains that
-  take direct messages, are intersected under tighter limits, and are chained again.
-- That a contradiction lists its messages in order around a loop, and that they're refused again by
-  themselves. That's for loops which take each message once.
-- How long calls take: that a long log doesn't slow them, in any order.
-- That relations stop growing when they're tightened through each other again and again, with honest
-  stamps or bad ones. The check of a loop gives up after four rounds of its own, so it could miss
-  one.
-- The clock that a `WrongClock` names, and the text of each failure.
-
-## What's proved of a network, and what's tested
-A search that isn't proved finds the route of messages for each end, order and contradiction. Each
-route is **checked on every call** by code that is proved (route.stet), and a wrong one would panic.
-A long route has shortcuts, which the same code checks once, when they're made. With those checks,
-network.stet proves that:
-- If the [assumptions](#what-it-assumes) hold, the true reading is inside the range, events are
-  never put in the wrong order, and no contradiction is ever reported.
-- A refused message's contradiction is that message and then held ones, in order around a loop. If
-  the limits hold, they can't all be honest.
-- A refused limit's contradiction is a loop of held messages. If that limit and the other clocks'
-  hold, they can't all be honest. So with honest messages, and the other limits true, a true limit
-  is accepted and the answers are then true, even if the old limit was wrong.
-- Reasons are held messages, in order along a route between the two clocks.
-
-These are proved outright:
+**These are proved of networks.**
 - A call fails with `WrongClock` exactly when its names are wrong. If it says that a clock has
   joined, hasn't joined or is the reference, that's so.
 - An edit that fails changes nothing, and nor does adding a held message, withdrawing one that isn't
@@ -241,11 +197,32 @@ These are proved outright:
 - On a single clock, readings convert to themselves, and are ordered as numbers.
 - Calls end, and no index or sum in a network's own code can fail. It can still call `panic`.
 
-"Held" means that a message is on the network's record. The search works from its own copy of the
-messages and limits, which the proofs don't cover. If it lost a message or kept an old limit, a
-range could be too wide, a contradiction could be missed, or a call could panic. That the search
-uses each present limit and every held message that could matter, and misses no route, is **only
-tested**. So are these:
+**These are checked on every call to a network,** by proved code that would panic otherwise. A long
+route has shortcuts, which the same code checks once, when they're made.
+- A refused message's contradiction is that message and then held ones, in order around a loop. If
+  the limits hold, they can't all be honest.
+- A refused limit's contradiction is a loop of held messages. If that limit and the other clocks'
+  hold, they can't all be honest. So with honest messages, and the other limits true, a true limit
+  is accepted and the answers are then true, even if the old limit was wrong.
+- Reasons are held messages, in order along a route between the two clocks.
+
+**These are only tested of relations.**
+- No narrower range would be safe, for one link or a chain of them. The test makes up clocks that
+  keep their limits, fit every accepted message, and read each end of the range.
+- Ranges and refusals match two plain models. One is of two clocks. The other is of chains that take
+  direct messages, are intersected under tighter limits, and are chained again.
+- A contradiction whose loop takes each message once lists them in order around it, and they're
+  refused again by themselves.
+- Relations stop growing when they're [tightened in rounds](#tightening-relations-in-rounds), with
+  honest stamps or bad ones, apart from the exception there. The check of a loop gives up after four
+  rounds of its own, so it could miss one.
+- A `WrongClock` names the right clock, each failure has the right words, and a long log doesn't
+  slow calls, in any order.
+
+**These are only tested of networks.**
+- The search uses each present limit and every held message that could matter, and misses no route.
+  It works from its own copy of those, which the proofs don't cover. If it lost a message or kept an
+  old limit, a range could be too wide, a contradiction could be missed, or a call could panic.
 - Each range is the narrowest that's safe, every contradiction is found, and events are ordered
   exactly when one is outside the other's range. These are checked against a plain model of possible
   clocks.
@@ -258,10 +235,21 @@ tested**. So are these:
   those of relations do.
 - No call panics. A network's calls of `panic`, which `stet add` counts, are each for a fault in the
   search.
-- How long calls take, and the words of each failure.
+- Each failure has the right words, and a day's messages are handled in time.
 
-If two routes tie, a hash of their messages chooses which is named, and not the order that they came
-in.
+**The proofs have these gaps.**
+- The clocks in them change speed at any number of moments. truth.stet argues that this covers speeds that
+  vary smoothly.
+- They rely on the claims of Stet's big integers, and don't cover a panic inside Stet's libraries.
+  A greatest common divisor isn't proved, so each is checked on every call, and a wrong one would
+  panic.
+- They don't cover running out of memory, or the check that a relation has no more parts than any
+  memory could hold.
+- Nor do they cover running out of stack, so `stet add` lists three recursions as unproved guards.
+  Each walks down a tree that's proved to stay balanced, which is a few dozen levels at most.
+- A chain keeps its limit and its ranges, and not its middle clock. So messages that are added to
+  it, or intersected with it, may be accepted although the links' messages together would refute
+  them, and its ranges may then be wider than all of those allow. A network has neither gap.
 
 ## Speed
 ### Relations
@@ -274,10 +262,6 @@ messages, and copying or reversing a relation shares its evidence, so it's as qu
 Chaining two such days takes a second, and intersecting that with a third takes five. A chain or an
 intersection is a snapshot, so make it once and convert many readings, and make it again to take in
 its parts' later messages.
-
-Two hundred rounds of tightening five clocks' relations take 0.1 s, with a bad stamp or without.
-Checking a loop is slow if it passes many clocks: with bad stamps among 20 clocks, a round that
-usually takes 0.1 s has taken 25 s.
 
 ### Networks
 bench/network.stet times a day among 20 clocks of 2 to 100 ppm, up to four hops from the reference,
@@ -299,30 +283,51 @@ If the clocks' speeds wander and the reference is seldom heard, a route can have
 messages. Adding such a day, converting and comparing take 2 to 8 s in all, or up to 20 s with one
 batch. Joining 30,000 clocks that share a limit, with an exchange each, takes 0.3 s.
 
-These are slower:
-- **Adding singly or in small batches while delays fall all day.** A message costs more the more of
-  the past it tightens. With every delay falling steadily from 864 ms to none, each tightens all of
-  it, and the day takes 90 s, whether singly or in batches of 600. Other such days took up to 200 s.
-  As one batch, it takes 3 s.
-- **The reference's log coming late.** If the other clocks' day is already held, its 14,400 messages
-  take 50 s, singly or in batches of 600. As one batch, they take 2 s.
+The following jobs are slower.
+- **Adding singly or in small batches is slow while delays fall all day.** A message costs more the
+  more of the past it tightens. With every delay falling steadily from 864 ms to none, each tightens
+  all of it, and the day takes 90 s, whether singly or in batches of 600. Other such days took up to
+  200 s. As one batch, it takes 3 s.
+- **The reference's log is slow to add if it comes late.** If the other clocks' day is already held,
+  its 14,400 messages take 50 s, singly or in batches of 600. As one batch, they take 2 s.
 - **Converting between two clocks that aren't the reference** searches the messages around that
   time, and further when delays are long. That takes 1 to 60 ms. Comparisons that have to search
   most of the day take 20 ms each.
-- **Converting onto a very loosely limited clock, with no word from the reference.** One conversion
-  took 2 s at 990,000 ppm, and 25 s at 999,999 ppm.
-- **Listing a long route,** which reasons, contradictions and conversions onto other clocks do. One
-  of 1,500 messages takes 3 ms, and one of 43,000 takes 2 s.
+- **Converting onto a very loosely limited clock is slow if the reference is never heard.** One
+  conversion took 2 s at 990,000 ppm, and 25 s at 999,999 ppm.
+- **A long route is slow to list,** which reasons, contradictions and conversions onto other clocks
+  all do. One of 1,500 messages takes 3 ms, and one of 43,000 takes 2 s.
 - **A batch that has contradictions** is split until it finds them. In order of time or of device
   (by sender, then receiver, then time), that takes about 1 s with delays of 20 to 200 ms, and up to
   15 s with quick or steady ones. It has taken 27 s with each sender's receivers mixed together, and
   22 s on a wandering day, whose loops are long.
 - **A limit that's refused** takes under 0.1 s if it's far out. If few messages contradict it, it
   can take twice as long as one that's accepted, and on a wandering day it has taken 25 s.
-- **Many clocks that each have a different limit,** since the exact numbers grow with each. For
-  1,000 of them with ten exchanges each, joining each just before its messages takes 63 s. Joining
-  them all first takes 3 s. Those 20,000 messages need 1 GB.
-- **Long lines of clocks.** Work grows with a route's length. Adding 20,000 messages along a line of
-  500 clocks takes 1 s.
+- **Many clocks are slow if each has a different limit,** since the exact numbers grow with each.
+  For 1,000 of them with ten exchanges each, joining each just before its messages takes 63 s.
+  Joining them all first takes 3 s. Those 20,000 messages need 1 GB.
+- **A long line of clocks costs more,** since work grows with a route's length. Adding 20,000
+  messages along a line of 500 clocks takes 1 s.
 
-slow/ has timed checks of many more days, which are too long for `stet test --scripts`.
+The scripts in slow/ time many more days, and take too long for `stet test --scripts`.
+
+## Tightening relations in rounds
+A network is the simpler way to use messages among many clocks. But you can also chain and intersect
+their relations in rounds, and carry on after a contradiction. Two hundred rounds among five clocks
+take 0.1 s, with a bad stamp or without.
+
+With a bad stamp, a loop of messages can arrive before it left, so that a route looks tighter each
+time that it goes around. So there's a rule on loops: **`intersect` fails if its result would rest
+on a route that goes twice around messages that it can show aren't all right.** It checks the
+longest such route each way, under the limits of all of the relations that went into the two, and
+the `Contradiction` names the messages that the route repeats. No range is right until you leave the
+bad message out. Checking a loop is slow if it passes many clocks: with bad stamps among 20 clocks,
+a round that usually takes 0.1 s has taken 25 s.
+
+Relations then stop growing within a few rounds, with one rare exception that needs no bad stamp.
+Where all of the messages and limits can be true, ranges stay exact even if they never settle, so
+**set a limit on your rounds.** Say that a never drifts from c, nor b from d, and the other pairs
+are at 100 ppm. Let a 5 → b 7 mean that a sent a message at 5 and b received it at 7. By a 0 → b 0
+and b 1,000,050 → a 1,000,000, b gained on a. By d 0 → c 0 and c 1,000,000 → d 999,950, d lost on c.
+Both can only be so at different times, so a 0 → c 0 must have been very slow. Each round shows 48
+more ticks of that delay, and adds two messages to a route.
